@@ -1,0 +1,43 @@
+# Notes
+
+## Open questions
+- **What if a new window no longer suits a dish that hasn't been started?** A late truck is late
+  whatever we say, so the window is always saved. The driver is warned, and may swap the dish,
+  cancel it or keep it. One that's kept is timed so that the driver waits, and the food doesn't.
+- **May a driver cancel a dish that has been started?** We say no, since canceling and ordering
+  again would be a way to change it. The cook can cancel it.
+- **Does the diner close?** We take it to be open all night, with room on the stove for every
+  order. A cook can pause new orders, but there are no opening hours.
+- **How is it paid for?** At the counter, in dollars. The app only shows prices.
+
+## Rules that must always hold
+Who may see and do what:
+- A **visitor** sees the diner's name, and can join as a driver or sign in.
+- A **driver** sees the menu and their own orders, and never anyone else's. They order, revise
+  their window, say that they've pulled in, and swap or cancel a dish that hasn't been started.
+- A **cook** also sees every order. They keep the menu and the diner's details, check drivers in,
+  and start, hand over or cancel orders. They can invite drivers and disable them.
+- An **admin** is a cook who also gives out roles.
+
+About the food:
+1. I can only order a dish, or swap to one, if it can be ready by my earliest arrival and keeps
+   until my latest.
+2. Once the cook has started my dish, nothing changes the dish or its recorded finishing time.
+3. Every order that's waiting has a start time. If the dish suits my window, starting then has it
+   ready at my earliest arrival and still good at my latest.
+4. My dish is never started so early that it would be past its best before my latest arrival.
+5. The finishing time that's recorded is when the cook started, plus the dish's cooking time.
+6. I get a dish as the menu listed it when I chose it, with that price and those times, and never
+   one that was sold out.
+
+About people:
+
+7. Only I can order in my name, or change my window, my dish or my note.
+8. Only a cook can start a dish, hand it over, or cancel it once it's started. Nothing is handed
+   over before it has been started.
+9. Nobody but me and the cooks can touch my order.
+10. An order that has been handed over or canceled never changes, and no order is ever deleted.
+11. Only a cook can change the menu or the diner's details.
+12. No order is taken while the cook has paused orders.
+
+## Other rules
