@@ -36,16 +36,16 @@ pub const store_options: saved_state.Options = saved_state.Options {
 pub State is saved_state.Stored {
   keeps_members = true
   keeps_jobs = true
-  staff_role = Role.staff.rank()  // The lowest rank for an export that takes `Staff`.
+  staff_role = Role.cook.rank()  // The lowest rank for an export that takes `Staff`.
 
   // This runs after every change, whichever mutation, job or sign-up made it. If a rule is broken,
   // nothing is saved.
   fn rules(before: State, after: State, edit tx: saved_state.Tx) {
     State { names, menu } = after
-    is_cook = tx.role >= Role.staff.rank()
+    is_cook = tx.role >= Role.cook.rank()
 
     only_own_name = names.all_changes(before.names, (member_id, _, _) => member_id == tx.user_id)
-    tx.guard_rule("only staff can set someone else's name", only_own_name or is_cook)
+    tx.guard_rule("only a cook can set someone else's name", only_own_name or is_cook)
 
     is_same_menu = menu.all_changes(before.menu, (_, _, _) => false)
     kept_menu = tx.keeps_rule("only a cook can change the menu", is_cook or is_same_menu)

@@ -10,10 +10,10 @@ fn is_allowed(user_id: Str, role: Int = 0, make_edit: fn(edit State)) -> Bool {
   tx.broken_rule is none  // It's an Error, whose text() is the rule's message, or else its name.
 }
 
-test "only staff can set someone else's name" {
+test "only a cook can set someone else's name" {
   expect is_allowed("ann", current => current.names.put("ann", "Ann"))
   expect not is_allowed("bo", current => current.names.put("ann", "Ann"))
-  expect is_allowed("bo", Role.staff.rank(), current => current.names.put("ann", "Ann"))
+  expect is_allowed("bo", Role.cook.rank(), current => current.names.put("ann", "Ann"))
 }
 
 test "only a cook can change the menu" {
@@ -21,6 +21,6 @@ test "only a cook can change the menu" {
     dish: Dish { name: "Stew", price: 9.50, cook_minutes: 40, keep_minutes: 180 },
   }
 
-  expect is_allowed("cook", Role.staff.rank(), current => current.menu.put("stew", listing))
+  expect is_allowed("cook", Role.cook.rank(), current => current.menu.put("stew", listing))
   expect not is_allowed("ann", current => current.menu.put("stew", listing))
 }

@@ -20,7 +20,7 @@ pub view Layout(children: view()) {
 // Goes around the screens that need an account.
 pub view Shell(children: view()) in Layout {
   live name = await Server.account.my_name()
-  live is_staff = await Server.account.is_staff()
+  live is_cook = await Server.account.is_cook()
 
   task live { await Server.follow_changes() }
 
@@ -29,7 +29,7 @@ pub view Shell(children: view()) in Layout {
       <a class="brand" href="/"><Icon name={icons.soup}/>"Supper"</a>
       <nav>
         <NavLink screen="menu" icon={icons.book_open} label="Menu"/>
-        if @is_staff {
+        if @is_cook {
           <NavLink screen="people" icon={icons.users} label="People"/>
         }
       </nav>

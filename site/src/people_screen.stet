@@ -1,4 +1,4 @@
-// The staff's list of accounts. For anyone else the query is refused, and they get the error page.
+// The cooks' list of accounts. For anyone else the query is refused, and they get the error page.
 import ../../src/account
 import ../../src/people { Person }
 import ../../src/roles { Role }
@@ -27,7 +27,7 @@ view PeopleScreen() at "/people" in Shell {
       <label>
         "Their role"
         <select name="role">
-          for role in Role.all.filter(it => @is_admin or it is :member) key role {
+          for role in Role.all.filter(it => @is_admin or it is :driver) key role {
             <option value={role}>{role.name}</option>
           }
         </select>
