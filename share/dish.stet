@@ -36,3 +36,6 @@ pub data Dish {
   cook_minutes: Minutes,
   keep_minutes: Minutes,  // how long it stays good once it's made
 }
+
+pub fn Dish.cook_time(self) -> Duration { 1m * @cook_minutes }
+pub fn Dish.keep_time(self) -> Duration { 1m * @keep_minutes }

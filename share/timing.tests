@@ -1,0 +1,37 @@
+import time
+
+pub const stew = Dish { name: "Stew", price: 11.50, cook_minutes: 40, keep_minutes: 180 }
+pub const eggs = Dish { name: "Eggs", price: 7.25, cook_minutes: 8, keep_minutes: 15 }
+pub const fries = Dish { name: "Fries", price: 4.00, cook_minutes: 6, keep_minutes: 10 }
+
+// A time such as "18:30", in UTC, on the day that a scene starts.
+pub fn at(time_of_day: Str) -> Moment {
+  day = time.Date { year: 2027, month: 3, day: 1 }
+  day.at(time.TimeOfDay.parse(time_of_day) else panic("that isn't a time"))
+}
+
+pub fn between(earliest: Str, latest: Str) -> ArrivalWindow {
+  ArrivalWindow { earliest: at(earliest), latest: at(latest) }
+}
+
+fn offered_at_nine(window: ArrivalWindow) -> List<Dish> {
+  [stew, eggs, fries].filter(it => offer(it, window, at("09:00")) is :offered)
+}
+
+test "a wide window offers stew, and a narrow one adds eggs and then fries" {
+  expect offered_at_nine(between("12:00", "15:01")).is_empty()
+  expect offered_at_nine(between("12:00", "15:00")) == [stew]
+  expect offered_at_nine(between("12:00", "12:16")) == [stew]
+  expect offered_at_nine(between("12:00", "12:15")) == [stew, eggs]
+  expect offered_at_nine(between("12:00", each("12:10", "12:00"))) == [stew, eggs, fries]
+}
+
+test "a dish has to be ready by the earliest arrival, to the second" {
+  window = between("09:40", "10:30")
+  expect offer(stew, window, at("09:00:00")) is :offered
+  expect offer(stew, window, at("09:00:01")) is :not_ready_in_time
+}
+
+test "nothing is offered for a window that has begun, or has passed" {
+  expect offered_at_nine(between("08:55", each("08:59", "09:05"))).is_empty()
+}
