@@ -1,0 +1,91 @@
+// The timing of one order: when to start it, and whether it still suits the driver's window.
+import ./dish { Dish }
+import ./timing { ArrivalWindow, covers, is_ordinary, offer }
+
+pub data Meal {
+  dish: Dish,
+  window: ArrivalWindow,
+  arrived_at: Moment? = none,  // when the driver pulled in
+  ready_at: Moment? = none,    // the finishing time, which is recorded when the cook starts
+}
+
+pub fn Meal.is_started(self) -> Bool { @ready_at is not none }
+pub fn Meal.has_arrived(self) -> Bool { @arrived_at is not none }
+
+// The window that the cook works to. Once the driver has pulled in, nothing is uncertain.
+pub fn Meal.expected(self) -> ArrivalWindow {
+  claim if @arrived_at is some(time) {
+    result.earliest == time and result.latest == time
+  } else {
+    result == @window
+  }
+
+  arrival = @arrived_at else return @window
+  ArrivalWindow { earliest: arrival, latest: arrival }
+}
+
+// Started any sooner than this, the dish would be past its best before the latest arrival.
+pub fn Meal.first_safe_start(self) -> Moment {
+  @expected().latest - @dish.keep_time() - @dish.cook_time()
+}
+
+// This aims for the earliest arrival, which is as fresh as the dish can be with nobody waiting. If
+// the window has grown wider than the dish keeps, it's the driver who waits, and not the food.
+pub fn Meal.start_time(self) -> Moment {
+  max(@expected().earliest - @dish.cook_time(), @first_safe_start())
+}
+
+// The recorded finishing time, or else the one that the cook is now heading for.
+pub fn Meal.finish_time(self, now: Moment) -> Moment {
+  @ready_at else (max(@start_time(), now) + @dish.cook_time())
+}
+
+pub fn Meal.good_until(self, now: Moment) -> Moment { @finish_time(now) + @dish.keep_time() }
+
+pub type Fit = suits | late | spoils | late_and_spoils
+
+pub fn Meal.fit(self, now: Moment) -> Fit {
+  // Times are shown to the minute, and a cook who starts within the right one isn't late.
+  is_late = @finish_time(now) - @expected().earliest >= 1m
+  spoils = @good_until(now) < @expected().latest
+  match (is_late, spoils) {
+    (false, false) => :suits
+    (true, false) => :late
+    (false, true) => :spoils
+    (true, true) => :late_and_spoils
+  }
+}
+
+pub type Stage = waiting | cooking | ready | past_its_best
+
+pub fn Meal.stage(self, now: Moment) -> Stage {
+  finish = @ready_at else return :waiting
+  if now < finish { return :cooking }
+  if now <= @good_until(now) { :ready } else { :past_its_best }
+}
+
+// An offered dish has a start time that hasn't passed and that covers the window, and the driver is
+// told that it suits.
+pub proof fn start_time_covers(dish: Dish, window: ArrivalWindow, now: Moment) {
+  require is_ordinary(now) and offer(dish, window, now) is :offered
+
+  spec meal = Meal { dish, window }
+  claim now <= meal.start_time() and covers(dish, meal.start_time(), window)
+  claim meal.finish_time(now) == window.earliest and meal.fit(now) is :suits
+}
+
+// However the window has changed, and however late the cook is, the plan never has the food go off
+// before the driver's latest arrival.
+pub proof fn never_planned_to_spoil(meal: Meal, now: Moment) {
+  require not meal.is_started()
+  claim meal.good_until(now) >= meal.expected().latest
+}
+
+// A driver who is told that a started dish suits finds it good whenever in the window they come,
+// after a wait of under a minute.
+pub proof fn suits_is_honest(meal: Meal, now: Moment, arrival: Moment) {
+  require not meal.has_arrived() and meal.window.earliest <= arrival <= meal.window.latest
+  claim if meal.fit(now) is :suits and meal.ready_at is some(ready) {
+    -60_000_000 < arrival.micros() - ready.micros() <= meal.dish.keep_minutes * 60_000_000
+  }
+}
