@@ -41,3 +41,5 @@ About people:
 12. No order is taken while the cook has paused orders.
 
 ## Other rules
+- No two dishes share a name. A dish cooks for 1 to 720 minutes, and keeps for 1 to 720.
+- Editing, selling out or removing a dish leaves the orders that were already placed as they are.

@@ -1,7 +1,20 @@
 import test_tabs { open_tab }
-import server/scenarios { anonymous }
-import ./account { join_by_form }
+import server/scenarios { TestClient, anonymous }
+import ./account { join_by_form, joined }
 import ./main { play }
+import ./people { invited }
+
+// Returns a cook, who has put the sample dishes on the menu.
+pub fn cook_with_menu() -> TestClient {
+  (cook, _) = invited("cook", :cook)
+  cook.send(Server.menu.add_samples())
+  cook
+}
+
+pub fn item_named(reader: TestClient, name: Str) -> MenuItem {
+  items = reader.send(Server.menu.list())
+  copy (items.first_where(item => item.dish.name == name) else panic("that isn't on the menu"))
+}
 
 test "the menu is only for those who are signed in" with scenarios, test_tabs {
   play(() => {
@@ -12,5 +25,47 @@ test "the menu is only for those who are signed in" with scenarios, test_tabs {
     expect tab.is_visible("There's nothing on the menu yet.")
     open_tab("/account").click("Sign out")
     expect tab.is_visible("Sign in") and not tab.is_visible("There's nothing on the menu yet.")
+  })
+}
+
+test "a driver can't change the menu" with scenarios {
+  play(() => {
+    (_, ann) = (cook_with_menu(), joined("ann"))
+    fries = item_named(ann, "Fries")
+    free = Dish { ..fries.dish, name: "Free fries", price: 0.00 }
+    expect ann.send(Server.menu.add(free)) fails e and e.kind is :forbidden
+    expect ann.send(Server.menu.add_samples()) fails e and e.kind is :forbidden
+    expect ann.send(Server.menu.update(fries.id, Edit.of(fries.dish, free))) fails e
+      and e.kind is :forbidden
+    expect ann.send(Server.menu.set_sold_out(fries.id, true)) fails e and e.kind is :forbidden
+    expect ann.send(Server.menu.remove(Seen.of(fries))) fails e and e.kind is :forbidden
+  })
+}
+
+test "no two dishes share a name" with scenarios {
+  play(() => {
+    cook = cook_with_menu()
+    stew = item_named(cook, "Beef stew")
+    (renamed, taken) = (Dish { ..stew.dish, name: " FRIES" }, "Another dish already has that name.")
+    expect cook.send(Server.menu.add(renamed)) fails e and e.message == taken
+    expect cook.send(Server.menu.update(stew.id, Edit.of(stew.dish, renamed))) fails e
+      and e.message == taken
+    expect cook.send(Server.menu.add_samples()) fails e
+      and e.message == "The menu already has dishes on it."
+  })
+}
+
+test "a cook whose screen is behind can't overwrite or remove another's change" with scenarios {
+  play(() => {
+    cook = cook_with_menu()
+    stew = item_named(cook, "Beef stew")
+    _ = cook.send(Server.menu.update(stew.id, Edit.of(stew.dish, Dish {
+      ..stew.dish,
+      price: 13.00,
+    })))
+
+    stale = Edit.of(stew.dish, Dish { ..stew.dish, keep_minutes: 90 })
+    expect cook.send(Server.menu.update(stew.id, stale)) fails e and e.code == "changed_elsewhere"
+    expect cook.send(Server.menu.remove(Seen.of(stew))) fails e and e.code == "changed_elsewhere"
   })
 }
