@@ -6,10 +6,12 @@
   --font-size: 16px;
   --font-heading: Rockwell, "Roboto Slab", Georgia, "DejaVu Serif", serif;
   --radius: 0.7rem;
+  --spacing: 4.75px;  /* It's used with a thumb in a cab, and with wet hands in a kitchen. */
 }
 
 .brand { font-family: var(--font-heading) }
 .account-link { color: inherit; text-decoration: none }
+.pairs { display: grid; grid-template-columns: repeat(2, minmax(0, 1fr)); gap: 1rem; align-items: start }
 
 .sign-in { width: 100%; max-width: 24rem; margin-inline: auto }
 .signed-out { visibility: hidden }

@@ -1,5 +1,6 @@
 // The menu, which everyone reads and the cooks keep.
 import calls { Edit, Seen }
+import fields
 import unicode
 import server/backend { Staff, Tx, User }
 import ../share/dish { Dish }
@@ -7,6 +8,8 @@ import ./sample_menu
 import ./state { Listing, State }
 
 pub data MenuItem { key id: Text, dish: Dish, is_sold_out: Bool }
+
+pub MenuItem is fields.Fields
 
 fn MenuItem.new(id: Str, listing: Listing) -> MenuItem {
   MenuItem { id, dish: listing.dish, is_sold_out: listing.is_sold_out }

@@ -1,4 +1,4 @@
-import test_tabs { open_tab }
+import test_tabs { css, open_tab }
 import server/scenarios { TestClient, anonymous }
 import ./account { join_by_form, joined }
 import ./main { play }
@@ -67,5 +67,46 @@ test "a cook whose screen is behind can't overwrite or remove another's change" 
     stale = Edit.of(stew.dish, Dish { ..stew.dish, keep_minutes: 90 })
     expect cook.send(Server.menu.update(stew.id, stale)) fails e and e.code == "changed_elsewhere"
     expect cook.send(Server.menu.remove(Seen.of(stew))) fails e and e.code == "changed_elsewhere"
+  })
+}
+
+// ## Through the page
+
+test "a cook adds, edits, sells out and removes a dish" with scenarios, test_tabs {
+  play(() => {
+    (cook, _) = invited("cook", :cook)
+    tab = cook.open_tab("/menu")
+    tab.click("Add a dish")
+    tab.type("Name", "Goulash")
+    tab.type("Minutes to cook", "0")
+    tab.type("Minutes it keeps", "150")
+    tab.type("Price in dollars", "9.5")
+    tab.click("Add to the menu")
+    expect tab.is_visible("Enter from 1 to 720 minutes.")
+    tab.type("Minutes to cook", "45")
+    tab.click("Add to the menu")
+    expect tab.texts(css("tbody tr", showing: "Goulash")) == ["🍽️ Goulash 45 min 2 h 30 min $9.50"]
+
+    tab.click("Change Goulash")
+    tab.click("Edit")
+    tab.type("Minutes it keeps", "120")
+    tab.click("Save")
+    expect tab.texts(css("tbody tr", showing: "Goulash")) == ["🍽️ Goulash 45 min 2 h $9.50"]
+
+    tab.click("Goulash is sold out")
+    expect item_named(cook, "Goulash").is_sold_out
+    tab.click("Change Goulash")
+    tab.click("Take off the menu")
+    tab.click("Remove")
+    tab.click("Start with a sample menu")
+    expect tab.count(css(".dish-name")) == 7
+  })
+}
+
+test "a driver reads the menu with no buttons to change it" with scenarios, test_tabs {
+  play(() => {
+    (_, tab) = (cook_with_menu(), joined("ann").open_tab("/menu"))
+    expect tab.is_disabled("Fries is sold out")
+    expect not tab.is_visible("Add a dish") and not tab.is_visible("Change Fries")
   })
 }
