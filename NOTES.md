@@ -43,3 +43,5 @@ About people:
 ## Other rules
 - No two dishes share a name. A dish cooks for 1 to 720 minutes, and keeps for 1 to 720.
 - Editing, selling out or removing a dish leaves the orders that were already placed as they are.
+- Every screen goes by the server's clock, and shows times in the diner's zone. Until a cook has
+  chosen one, each device shows them in its own.

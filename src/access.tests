@@ -13,6 +13,7 @@ test "each route keeps users apart" with scenarios {
   access_test.run(play, set_up_users, [
     :shared("/_calls/account/join"),
     :shared("/_calls/reset/*"),
+    :shared("/_calls/diner/details"),
     :shared("/_calls/menu/list"),
   ])
 }
@@ -49,7 +50,11 @@ fn set_up_users(name: Str) -> Customer {
   Customer {
     people: [user],
     staff: [copy admin, copy clerk],  // They may see every user's data.
-    staff_only: ["/_calls/people/*", "/_calls/menu/* except /_calls/menu/list"],
+    staff_only: [
+      "/_calls/people/*",
+      "/_calls/menu/* except /_calls/menu/list",
+      "/_calls/diner/* except /_calls/diner/details /_calls/diner/clock /_calls/diner/is_taking_orders",
+    ],
     refused: [(signed_out, "/_calls/account/my_name"), (clerk, only_for_admins)],
     leavers: [(leaver, admin.new_call(Server.people.set_disabled(leaver_id, true)))],
   }

@@ -10,11 +10,21 @@ import ./roles { Role }
 pub type UserName = Text
   where not it.is_blank() and it.char_count() <= 100, "Enter a name of up to 100 characters."
 
+pub type DinerName = Text
+  where not it.is_blank() and it.char_count() <= 40, "Enter a name of up to 40 characters."
+
+pub data Diner {
+  name: DinerName = "The Supper Stop",
+  zone: Text? = none,
+  is_taking_orders: Bool = true,
+}
+
 pub data Listing { dish: Dish, is_sold_out: Bool = false }
 
 pub type State {
   // By user id. Show these to others, and not email addresses.
   pub names: store.Table<Text, UserName> = store.Table(),
+  pub diner: Diner = Diner {},
   pub menu: store.Table<Text, Listing> = store.Table(),  // by id
 }
 
@@ -41,7 +51,7 @@ pub State is saved_state.Stored {
   // This runs after every change, whichever mutation, job or sign-up made it. If a rule is broken,
   // nothing is saved.
   fn rules(before: State, after: State, edit tx: saved_state.Tx) {
-    State { names, menu } = after
+    State { names, diner, menu } = after
     is_cook = tx.role >= Role.cook.rank()
 
     only_own_name = names.all_changes(before.names, (member_id, _, _) => member_id == tx.user_id)
@@ -50,5 +60,8 @@ pub State is saved_state.Stored {
     is_same_menu = menu.all_changes(before.menu, (_, _, _) => false)
     kept_menu = tx.keeps_rule("only a cook can change the menu", is_cook or is_same_menu)
     proved require kept_menu
+
+    kept_diner = tx.keeps_rule("only a cook can change the diner", is_cook or diner == before.diner)
+    proved require kept_diner
   }
 }

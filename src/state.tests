@@ -24,3 +24,8 @@ test "only a cook can change the menu" {
   expect is_allowed("cook", Role.cook.rank(), current => current.menu.put("stew", listing))
   expect not is_allowed("ann", current => current.menu.put("stew", listing))
 }
+
+test "only a cook can change the diner" {
+  expect is_allowed("cook", Role.cook.rank(), current => { current.diner.is_taking_orders = false })
+  expect not is_allowed("ann", current => { current.diner.is_taking_orders = false })
+}

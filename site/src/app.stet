@@ -4,6 +4,7 @@ import router
 import site
 import ./layout { Layout, Shell }
 import ./account_screen
+import ./diner_screen
 import ./menu_screen
 import ./people_screen
 import ./reset_screens

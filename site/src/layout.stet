@@ -5,6 +5,7 @@ import router
 import widgets/dialog
 import widgets/toasts
 import ../../src/account
+import ../../src/diner
 import ./sign_in { SignInAgain }
 
 // Goes around every screen.
@@ -22,17 +23,18 @@ pub view Layout(children: view()) {
 // Goes around the screens that need an account.
 pub view Shell(children: view()) in Layout {
   live name = await Server.account.my_name()
+  live details = await Server.diner.details()
   live is_cook = await Server.account.is_cook()
 
   task live { await Server.follow_changes() }
 
   <div class="shell">
     <header>
-      <a class="brand" href="/"><Icon name={icons.soup}/>"Supper"</a>
+      <a class="brand" href="/"><Icon name={icons.soup}/><span>{@details.name}</span></a>
       <nav>
         <NavLink screen="menu" icon={icons.book_open} label="Menu"/>
         if @is_cook {
-          <NavLink screen="people" icon={icons.users} label="People"/>
+          <NavLink screen="diner" icon={icons.store} label="Diner"/>
         }
       </nav>
       <a class="row account-link" href="/account" aria-label="Your account">
