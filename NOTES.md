@@ -45,3 +45,5 @@ About people:
 - Editing, selling out or removing a dish leaves the orders that were already placed as they are.
 - Every screen goes by the server's clock, and shows times in the diner's zone. Until a cook has
   chosen one, each device shows them in its own.
+- An order is for one dish. Ordering several at once places all of them or none.
+- A driver has at most 8 open orders. A window can't have passed, and has to end within 48 hours.

@@ -1,16 +1,18 @@
 import server/access_test { Customer }
 import server/scenarios { anonymous }
 import server/two_worlds
+import ../share/timing { between }
 import ./account { joined, signed_in }
 import ./main { play }
+import ./menu { cook_with_menu, item_named }
+import ./orders { order_dish }
 import ./people { invited }
 
-// This fails if a user can see or change what's another's, or use what's only for staff. It finds
-// each export by itself, so keep it when you replace the example. If the app is meant to share
-// something, list that here.
+// This fails if a driver can see or change what's another's, or use what's only for cooks. It finds
+// each export by itself.
 test "each route keeps users apart" with scenarios {
   set_time_limit(5m)
-  access_test.run(play, set_up_users, [
+  access_test.run(play_with_menu, set_up_users, [
     :shared("/_calls/account/join"),
     :shared("/_calls/reset/*"),
     :shared("/_calls/diner/details"),
@@ -19,8 +21,7 @@ test "each route keeps users apart" with scenarios {
 }
 
 // The test above lets a `:shared` route send anything. This one plays a scene twice, changing only
-// a secret, and fails if any route then sends an outsider something different. Copy it for each
-// thing that your app hides, such as a private title or a bid.
+// a secret, and fails if any route then sends an outsider something different.
 test "only a cook can tell what a driver's email address is" with scenarios {
   set_time_limit(5m)
   two_worlds.run(play, worlds => {
@@ -31,6 +32,28 @@ test "only a cook can tell what a driver's email address is" with scenarios {
       () => admin.post_call(Server.people.invite("Ann", "ann@example.com", :driver)),
       () => admin.post_call(Server.people.invite("Ann", "amy@example.com", :driver)),
     )
+  })
+}
+
+test "a driver can't tell what another has ordered, or when they'll arrive" with scenarios {
+  set_time_limit(5m)
+  two_worlds.run(play, worlds => {
+    (_, ann, bo) = (cook_with_menu(), joined("ann"), joined("bo"))
+    (stew, fries) = (item_named(ann, "Beef stew"), item_named(ann, "Fries"))
+    _ = worlds.secretly_either(
+      owner: ann,
+      outsiders: [bo, anonymous()],
+      () => ann.post_call(Server.orders.place(between("12:00", "14:00"), [stew], "Blue rig")),
+      () => ann.post_call(Server.orders.place(between("10:00", "10:05"), [fries], "Gray rig")),
+    )
+    _ = order_dish(bo, "Fries", between("10:00", "10:05"))
+  })
+}
+
+fn play_with_menu(scene: fn()) {
+  play(() => {
+    signed_in("admin").send(Server.menu.add_samples())
+    scene()
   })
 }
 
@@ -47,6 +70,7 @@ fn set_up_users(name: Str) -> Customer {
   expect signed_out.post("/_calls/sign_out", "").status() == 204
   ((clerk, _), (leaver, leaver_id)) =
     (invited("clerk-{name}", :cook), invited("left-{name}", :cook))
+  _ = order_dish(user, "Beef stew", between("10:00", "10:05"), "{name}'s truck")
   Customer {
     people: [user],
     staff: [copy admin, copy clerk],  // They may see every user's data.

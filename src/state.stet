@@ -1,9 +1,15 @@
 // What the server saves, and the rules that it follows. Rows are held in memory, and each change is
 // synced to a log on disk before the reply is sent.
+part order_rules
+
 import server/members
+import server/private_rows { Private }
 import server/saved_state
 import server/store
 import ../share/dish { Dish }
+import ../share/meal { Meal }
+import ../share/order { Ending, Note }
+import ../share/timing
 import ./roles { Role }
 
 // A form shows the message that follows each `where`.
@@ -21,11 +27,27 @@ pub data Diner {
 
 pub data Listing { dish: Dish, is_sold_out: Bool = false }
 
+// An order is for one dish, and is open until it has an ending.
+pub data Order { dish_id: Text, meal: Meal, note: Note = "", ending: Ending? = none }
+
+pub data OrderIndexes {
+  open: store.Index<Text>,  // by driver
+}
+
+pub OrderIndexes is store.Indexes<Text, Private<Order>> {
+  fn add_keys(edit self, _id: Text, row: Private<Order>) {
+    if row.read_for_index(@open).ending is none { @open.add(row.owner) }
+  }
+}
+
 pub type State {
   // By user id. Show these to others, and not email addresses.
   pub names: store.Table<Text, UserName> = store.Table(),
   pub diner: Diner = Diner {},
   pub menu: store.Table<Text, Listing> = store.Table(),  // by id
+
+  // An order tells where a lone driver will be and when, so each is private, and theirs.
+  pub orders: store.Table<Text, Private<Order>, store.InMemory, OrderIndexes> = store.Table(),
 }
 
 pub State is store.Tables
@@ -51,7 +73,7 @@ pub State is saved_state.Stored {
   // This runs after every change, whichever mutation, job or sign-up made it. If a rule is broken,
   // nothing is saved.
   fn rules(before: State, after: State, edit tx: saved_state.Tx) {
-    State { names, diner, menu } = after
+    State { names, diner, menu, orders } = after
     is_cook = tx.role >= Role.cook.rank()
 
     only_own_name = names.all_changes(before.names, (member_id, _, _) => member_id == tx.user_id)
@@ -63,5 +85,40 @@ pub State is saved_state.Stored {
 
     kept_diner = tx.keeps_rule("only a cook can change the diner", is_cook or diner == before.diner)
     proved require kept_diner
+
+    respects_driver = orders.all_changes(before.orders, (_, was, row) => {
+      was is none or row?.owner == was?.owner
+    })
+
+    kept_driver = tx.keeps_rule("no order is deleted or given to another driver", respects_driver)
+    proved require kept_driver
+
+    respects_offer = orders.all_changes(before.orders, (_, was, row) => {
+      OrderChange(was, row).respects_offer(tx.now)
+    })
+
+    kept_offer = tx.keeps_rule("a chosen dish can be ready in time, and will keep", respects_offer)
+    proved require kept_offer
+
+    respects_listing = orders.all_changes(before.orders, (_, was, row) => {
+      OrderChange(was, row).respects_menu(before)
+    })
+
+    kept_listing = tx.keeps_rule("a dish is only chosen as the menu lists it", respects_listing)
+    proved require kept_listing
+
+    respects_pause = orders.all_changes(before.orders, (_, was, _) => {
+      was is not none or before.diner.is_taking_orders
+    })
+
+    kept_pause = tx.keeps_rule("no order is taken during a pause", respects_pause)
+    proved require kept_pause
+
+    respects_choices = orders.all_changes(before.orders, (_, was, row) => {
+      OrderChange(was, row).respects_choices(tx.user_id)
+    })
+
+    kept_choices = tx.keeps_rule("only the driver sets a dish, window or note", respects_choices)
+    proved require kept_choices
   }
 }

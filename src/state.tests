@@ -1,31 +1,89 @@
 // These tests break each rule in `State.rules` on purpose. The mutations never do, so nothing else
 // would notice if a rule were weakened or removed.
+import ../share/timing { at, between, eggs, stew }
 
-// Returns whether the rules let `user_id` make this edit.
-fn is_allowed(user_id: Str, role: Int = 0, make_edit: fn(edit State)) -> Bool {
-  before = State {}
-  var after = copy before, tx = saved_state.fake_tx(user_id, Moment.epoch(), role)
+// The menu has stew and eggs, and there are no orders.
+fn open_diner() -> State {
+  var db = State {}
+  db.menu.insert("stew", Listing { dish: stew })
+  db.menu.insert("eggs", Listing { dish: eggs })
+  db
+}
+
+// Returns the name of the rule that an edit at 11:00 breaks, or "" if it's allowed. Only "cook" is
+// a cook.
+fn broken_rule(before: State, user_id: Str, make_edit: fn(edit State)) -> Text {
+  role: Role = if user_id == "cook" { :cook } else { :driver }
+  var after = copy before, tx = saved_state.fake_tx(user_id, at("11:00"), role.rank())
   make_edit(edit after)
   saved_state.run_rules(before, after, edit tx)
-  tx.broken_rule is none  // It's an Error, whose text() is the rule's message, or else its name.
+  if tx.broken_rule is some(broken) { "{broken.text()}" } else { "" }
+}
+
+// The same, for an edit that takes an order of Ann's from `was` to `changed`.
+fn broken_by_order(user_id: Str, was: Order?, changed: Order, diner: State = open_diner()) -> Text {
+  var before = copy diner
+  if was is some(previous) { before.orders.insert("1", Private("ann", previous)) }
+  broken_rule(before, user_id, db => db.orders.put("1", Private("ann", changed)))
+}
+
+fn stew_between(earliest: Str, latest: Str) -> Order {
+  Order { dish_id: "stew", meal: Meal { dish: stew, window: between(earliest, latest) } }
+}
+
+fn Order.with_eggs(self) -> Order {
+  Order { ..self, dish_id: "eggs", meal: Meal { ..@meal, dish: eggs } }
 }
 
 test "only a cook can set someone else's name" {
-  expect is_allowed("ann", current => current.names.put("ann", "Ann"))
-  expect not is_allowed("bo", current => current.names.put("ann", "Ann"))
-  expect is_allowed("bo", Role.cook.rank(), current => current.names.put("ann", "Ann"))
+  expect broken_rule(State {}, each("ann", "cook"), db => db.names.put("ann", "Ann")) == ""
+  expect broken_rule(State {}, "bo", db => db.names.put("ann", "Ann")).contains("name")
 }
 
 test "only a cook can change the menu" {
-  listing = Listing {
-    dish: Dish { name: "Stew", price: 9.50, cook_minutes: 40, keep_minutes: 180 },
-  }
-
-  expect is_allowed("cook", Role.cook.rank(), current => current.menu.put("stew", listing))
-  expect not is_allowed("ann", current => current.menu.put("stew", listing))
+  expect broken_rule(open_diner(), "cook", db => db.menu.remove("stew")) == ""
+  expect broken_rule(open_diner(), "ann", db => db.menu.remove("stew")).contains("menu")
 }
 
 test "only a cook can change the diner" {
-  expect is_allowed("cook", Role.cook.rank(), current => { current.diner.is_taking_orders = false })
-  expect not is_allowed("ann", current => { current.diner.is_taking_orders = false })
+  expect broken_rule(State {}, "cook", db => { db.diner.name = "Ann's" }) == ""
+  expect broken_rule(State {}, "ann", db => { db.diner.name = "Ann's" }).contains("diner")
+}
+
+test "a dish is only chosen if it can be ready in time and keep" {
+  wide = stew_between("11:40", "14:40")
+  expect broken_by_order("ann", none, wide) == ""
+  expect broken_by_order("ann", none, stew_between("11:39", "12:00")).contains("can be ready")
+  expect broken_by_order("ann", none, stew_between("11:40", "14:41")).contains("will keep")
+  expect broken_by_order("ann", wide, wide.with_eggs()).contains("will keep")
+}
+
+test "a dish is only chosen as the menu lists it" {
+  var (free, sold_out) = (stew_between("12:00", "13:00"), open_diner())
+  sold_out.menu.put("stew", Listing { dish: stew, is_sold_out: true })
+  expect broken_by_order("ann", none, free, sold_out).contains("menu lists")
+  free.meal.dish.price = 0.00
+  expect broken_by_order("ann", none, free).contains("menu lists")
+}
+
+test "no order is taken during a pause" {
+  var paused = open_diner()
+  paused.diner.is_taking_orders = false
+  expect broken_by_order("ann", none, stew_between("12:00", "13:00"), paused).contains("pause")
+}
+
+test "only its driver chooses an order's dish, window and note" {
+  was = stew_between("12:00", "12:10")
+  changed = each(was.with_eggs(), stew_between("12:00", "12:30"), Order { ..was, note: "No salt" })
+  expect broken_by_order("ann", was, changed) == ""
+  expect broken_by_order("cook", was, changed).contains("only the driver")
+  expect broken_by_order("cook", none, was).contains("only the driver")
+}
+
+test "no order is deleted or given to another driver" {
+  var before = open_diner()
+  before.orders.insert("1", Private("ann", stew_between("12:00", "13:00")))
+  taken = Private("bo", stew_between("12:00", "13:00"))
+  expect broken_rule(before, each("ann", "cook"), db => db.orders.remove("1")).contains("deleted")
+  expect broken_rule(before, "bo", db => db.orders.put("1", taken)).contains("another driver")
 }

@@ -1,0 +1,66 @@
+// What a driver does with their own orders.
+import calls
+import server/backend { Tx, User }
+import server/private_rows { Private }
+import ../share/meal { Meal }
+import ../share/order { Note, max_hours_ahead, max_open_orders }
+import ../share/timing { ArrivalWindow }
+import ./menu { MenuItem }
+import ./state { Order, State }
+import ./tickets { Ticket }
+
+export query open(user: User, db: State) -> List<Ticket> {
+  tickets.with_ids(db, user, open_ids(db, user)).sorted_by(ticket => ticket.meal.window.earliest)
+}
+
+fn open_ids(db: State, user: User) -> List<Text> {
+  db.orders.all_with_key(it => it.open, user.id).keys()
+}
+
+// Places one order for each item, or none if any of them is refused.
+export mutation place(
+  user: User,
+  edit db: State,
+  edit tx: Tx,
+  window: ArrivalWindow,
+  items: List<MenuItem>,
+  note: Note,
+) {
+  if not db.diner.is_taking_orders { fail calls.invalid("The kitchen has paused new orders.") }
+  if items.is_empty() { fail calls.invalid("Choose a dish first.") }
+  if open_ids(db, user).size + items.size > max_open_orders {
+    fail calls.invalid("You can have up to {max_open_orders} dishes on order at once.")
+  }
+
+  check_window(window, tx.now)
+  for item in items {
+    invariant state.chooses_only_what_is_offered(old db, db, tx.now)
+
+    check_offered(db, item, window, tx.now)
+    placed = Order { dish_id: item.id, meal: Meal { dish: item.dish, window }, note }
+    db.orders.insert(tx.new_id(), Private(tx.user_id, placed))
+  }
+}
+
+fn check_window(window: ArrivalWindow, now: Moment) {
+  if window.latest < now { fail calls.invalid("That window has already passed.") }
+  if window.latest > now + 1h * max_hours_ahead {
+    fail calls.invalid("Your window has to end within {max_hours_ahead} hours.")
+  }
+}
+
+// `item` is what the driver's screen showed, which may be out of date or made up.
+fn check_offered(db: State, item: MenuItem, window: ArrivalWindow, now: Moment) {
+  listing = db.menu.get(item.id) else fail refusal(item, "has been taken off the menu")
+  if listing.is_sold_out { fail refusal(item, "has sold out") }
+  if listing.dish != item.dish { fail refusal(item, "has changed since you chose it") }
+  match timing.offer(listing.dish, window, now) {
+    :offered => {}
+    :will_not_keep => fail refusal(item, "won't keep until your latest arrival")
+    :not_ready_in_time => fail refusal(item, "can't be ready by your earliest arrival")
+  }
+}
+
+fn refusal(item: MenuItem, problem: Str) -> calls.CallError {
+  calls.invalid("“{item.dish.name}” {problem}.")
+}

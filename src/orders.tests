@@ -1,0 +1,84 @@
+import tasks
+import server/scenarios { TestClient, kill, start }
+import ../share/dish { Dish }
+import ../share/timing { at, between }
+import ./account { joined }
+import ./main { play }
+import ./menu { cook_with_menu, item_named }
+import ./diner
+
+// Orders one dish from the menu, and returns its ticket.
+pub fn order_dish(driver: TestClient, name: Str, window: ArrivalWindow, note: Note = "") -> Ticket {
+  driver.send(Server.orders.place(window, [item_named(driver, name)], note))
+  copy (driver.send(Server.orders.open()).max_by(ticket => ticket.id[..])
+    else panic("it was placed"))
+}
+
+test "a dish that can't be ready in time, or won't keep, is refused" with scenarios {
+  play(() => {
+    (_, ann) = (cook_with_menu(), joined("ann"))
+    expect order_dish(ann, "Beef stew", between("09:30", "10:00")) fails e
+      and e.message == "“Beef stew” can't be ready by your earliest arrival."
+
+    both: List<MenuItem> = [item_named(ann, "Beef stew"), item_named(ann, "Fries")]
+    expect ann.send(Server.orders.place(between("10:00", "10:11"), both, "")) fails e
+      and e.message == "“Fries” won't keep until your latest arrival."
+    expect ann.send(Server.orders.open()).is_empty()
+
+    ann.send(Server.orders.place(between("10:00", "10:10"), both, ""))
+    expect ann.send(Server.orders.open()).size == 2
+  })
+}
+
+test "a window that has passed, or is days away, is refused" with scenarios {
+  play(() => {
+    (_, ann) = (cook_with_menu(), joined("ann"))
+    expect order_dish(ann, "Fries", between("08:00", "08:05")) fails e
+      and e.message == "That window has already passed."
+
+    far = ArrivalWindow { earliest: at("09:00") + 48h, latest: at("09:05") + 48h }
+    expect order_dish(ann, "Fries", far) fails e
+      and e.message == "Your window has to end within 48 hours."
+  })
+}
+
+test "a dish can't be ordered from a menu that's out of date or made up" with scenarios {
+  play(() => {
+    (cook, ann, window) = (cook_with_menu(), joined("ann"), between("10:00", "10:05"))
+    fries = item_named(ann, "Fries")
+    free = MenuItem { ..fries, dish: Dish { ..fries.dish, price: 0.00 } }
+    expect ann.send(Server.orders.place(window, [free], "")) fails e
+      and e.message == "“Fries” has changed since you chose it."
+
+    placing = Server.orders.place(window, [fries], "")
+    cook.send(Server.menu.set_sold_out(fries.id, true))
+    expect ann.send(placing) fails e and e.message == "“Fries” has sold out."
+    cook.send(Server.menu.remove(calls.Seen.of(item_named(cook, "Fries"))))
+    expect ann.send(placing) fails e and e.message == "“Fries” has been taken off the menu."
+    cook.send(Server.diner.set_taking_orders(false))
+    expect ann.send(placing) fails e and e.message == "The kitchen has paused new orders."
+  })
+}
+
+test "of ten orders that a driver sends at once, eight are taken" with scenarios {
+  play(() => {
+    (_, ann) = (cook_with_menu(), joined("ann"))
+    placing = Server.orders.place(between("10:00", "10:05"), [item_named(ann, "Fries")], "")
+    replies = tasks.map_index(10, _ => ann.post_call(placing))
+    expect replies.count(reply => reply.contains("up to 8 dishes")) == 2
+    expect ann.send(Server.orders.open()).size == 8
+  })
+}
+
+test "an order is placed once, even if it's sent again after a restart" with scenarios {
+  play(() => {
+    (_, ann) = (cook_with_menu(), joined("ann"))
+    placing = Server.orders.place(between("10:00", "10:05"), [item_named(ann, "Fries")], "")
+    same_call = ann.with_header("idempotency-key", "supper")
+    same_call.send(placing)
+    kill()
+    start([])
+    same_call.send(placing)
+    expect ann.send(Server.orders.open()).size == 1
+  })
+}

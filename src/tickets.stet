@@ -1,0 +1,21 @@
+// A ticket is an order as its driver and the cooks see it.
+import server/backend { User }
+import ../share/meal { Meal }
+import ../share/order { Ending }
+import ./access
+import ./account
+import ./state { State }
+
+pub data Ticket { key id: Text, driver: Text, meal: Meal, note: Text, ending: Ending? }
+
+// This leaves out any order that the user may not see.
+pub fn with_ids(db: State, user: User, ids: [Text]) -> List<Ticket> {
+  ids.filter_map(id => with_id(db, user, id))
+}
+
+fn with_id(db: State, user: User, id: Str) -> Ticket? {
+  stored = try db.orders.get(id)
+  saved = try access.read_order(user, stored)
+  driver = account.name_of(db, stored.owner)
+  Ticket { id, driver, meal: saved.meal, note: saved.note, ending: saved.ending }
+}
