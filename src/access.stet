@@ -1,9 +1,10 @@
 // Who may see an order. Orders are private rows, and main.stet claims that only `read_order` can
 // show one to an export.
+import calls
 import server/backend { User }
 import server/private_rows { Private }
 import ./roles { Role }
-import ./state { Order }
+import ./state { Order, State }
 
 // Returns none unless the user is the order's driver, or a cook.
 pub fn read_order(user: User, stored: Private<Order>) -> Order? {
@@ -11,4 +12,15 @@ pub fn read_order(user: User, stored: Private<Order>) -> Order? {
 
   owner = if user.role >= Role.cook.rank() { stored.owner } else { user.id }
   stored.read(private_rows.read_as(owner))
+}
+
+// Returns an order that the user is about to change, after its driver's id.
+pub fn open_order(db: State, user: User, id: Str) -> (Text, Order) {
+  stored = db.orders.get(id) else fail calls.not_found("There's no such order.")
+  saved = read_order(user, stored) else fail calls.not_found("There's no such order.")
+  match saved.ending?.outcome {
+    none => (stored.owner, saved)
+    some(:handed_over) => fail calls.invalid("That order has already been handed over.")
+    some(_) => fail calls.invalid("That order has been canceled.")
+  }
 }

@@ -76,6 +76,7 @@ fn set_up_users(name: Str) -> Customer {
     staff: [copy admin, copy clerk],  // They may see every user's data.
     staff_only: [
       "/_calls/people/*",
+      "/_calls/kitchen/*",
       "/_calls/menu/* except /_calls/menu/list",
       "/_calls/diner/* except /_calls/diner/details /_calls/diner/clock /_calls/diner/is_taking_orders",
     ],

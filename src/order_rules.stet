@@ -29,17 +29,55 @@ fn OrderChange.respects_menu(self, db: State) -> Bool {
   not @chooses_dish() or db.menu.get(changed.dish_id) == on_sale
 }
 
-// The two rules above, for the proof of a loop that places several orders.
-pub spec fn chooses_only_what_is_offered(before: State, after: State, now: Moment) -> Bool {
-  every id: Text {
-    change = OrderChange(before.orders.row(id), after.orders.row(id))
-    change.respects_offer(now) and change.respects_menu(before)
-  }
-}
-
 fn OrderChange.respects_choices(self, user_id: Str) -> Bool {
   @driver_id == user_id
     or (not @chooses_dish()
       and @before?.meal.window == @after?.meal.window
       and @before?.note == @after?.note)
+}
+
+fn OrderChange.respects_started_dish(self) -> Bool {
+  finish = @before?.meal.ready_at else return true
+  not @chooses_dish() and @after?.meal.ready_at == finish
+}
+
+fn OrderChange.starts_dish(self) -> Bool {
+  @before?.meal.ready_at is none and @after?.meal.ready_at is not none
+}
+
+fn OrderChange.respects_cooking_time(self, now: Moment) -> Bool {
+  changed = @after else return true
+  not @starts_dish() or changed.meal.ready_at == now + changed.meal.dish.cook_time()
+}
+
+fn OrderChange.respects_keeping_time(self) -> Bool {
+  changed = @after else return true
+  finish = changed.meal.ready_at else return true
+  not @starts_dish() or finish + changed.meal.dish.keep_time() >= changed.meal.expected().latest
+}
+
+fn OrderChange.respects_roles(self, user_id: Str, is_cook: Bool) -> Bool {
+  changed = @after else return true
+  is_driver = @driver_id == user_id
+  match changed.ending?.outcome {
+    none => is_cook or (is_driver and not @starts_dish())
+    some(:handed_over) => is_cook and changed.meal.is_started()
+    some(:canceled_by_cook(_)) => is_cook
+    some(:canceled_by_driver) => is_driver and not changed.meal.is_started()
+  }
+}
+
+// All that `orders.place` has done so far is add orders that are waiting for offered dishes. The
+// proofs need this to follow its loop.
+pub spec fn only_places_orders(before: State, after: State, tx: saved_state.Tx) -> Bool {
+  every id: Text {
+    change = OrderChange(before.orders.row(id), after.orders.row(id))
+    identical(before.orders.row(id), after.orders.row(id))
+      or (change.before is none
+        and change.driver_id == tx.user_id
+        and change.after?.ending is none
+        and not change.starts_dish()
+        and change.respects_offer(tx.now)
+        and change.respects_menu(before))
+  }
 }

@@ -34,7 +34,7 @@ export mutation place(
 
   check_window(window, tx.now)
   for item in items {
-    invariant state.chooses_only_what_is_offered(old db, db, tx.now)
+    invariant state.only_places_orders(old db, db, tx)
 
     check_offered(db, item, window, tx.now)
     placed = Order { dish_id: item.id, meal: Meal { dish: item.dish, window }, note }

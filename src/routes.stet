@@ -4,6 +4,7 @@ import server/http
 import ./account
 import ./account_mail
 import ./diner
+import ./kitchen
 import ./menu
 import ./orders
 import ./people
@@ -21,6 +22,7 @@ pub fn config() -> http.Config {
 pub fn add(edit router: backend.Router) {
   account.add_routes(edit router)
   diner.add_routes(edit router)
+  kitchen.add_routes(edit router)
   menu.add_routes(edit router)
   orders.add_routes(edit router)
   people.add_routes(edit router)

@@ -120,5 +120,41 @@ pub State is saved_state.Stored {
 
     kept_choices = tx.keeps_rule("only the driver sets a dish, window or note", respects_choices)
     proved require kept_choices
+
+    respects_start = orders.all_changes(before.orders, (_, was, row) => {
+      OrderChange(was, row).respects_started_dish()
+    })
+
+    kept_start = tx.keeps_rule("a started dish and its finishing time stay", respects_start)
+    proved require kept_start
+
+    respects_finish = orders.all_changes(before.orders, (_, was, row) => {
+      OrderChange(was, row).respects_cooking_time(tx.now)
+    })
+
+    kept_finish =
+      tx.keeps_rule("a dish finishes its cooking time after it's started", respects_finish)
+    proved require kept_finish
+
+    respects_keeping = orders.all_changes(before.orders, (_, was, row) => {
+      OrderChange(was, row).respects_keeping_time()
+    })
+
+    kept_keeping = tx.keeps_rule("no dish is started too soon to keep", respects_keeping)
+    proved require kept_keeping
+
+    respects_roles = orders.all_changes(before.orders, (_, was, row) => {
+      OrderChange(was, row).respects_roles(tx.user_id, is_cook)
+    })
+
+    kept_roles = tx.keeps_rule("each step is taken by the right person", respects_roles)
+    proved require kept_roles
+
+    respects_ending = orders.all_changes(before.orders, (_, was, row) => {
+      OrderChange(was, row).before?.ending is none
+    })
+
+    kept_ending = tx.keeps_rule("an order that has ended never changes", respects_ending)
+    proved require kept_ending
   }
 }

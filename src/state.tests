@@ -87,3 +87,53 @@ test "no order is deleted or given to another driver" {
   expect broken_rule(before, each("ann", "cook"), db => db.orders.remove("1")).contains("deleted")
   expect broken_rule(before, "bo", db => db.orders.put("1", taken)).contains("another driver")
 }
+
+fn Order.ready_at(self, finish: Str) -> Order {
+  Order { ..self, meal: Meal { ..@meal, ready_at: at(finish) } }
+}
+
+fn Order.ended(self, outcome: order.Outcome) -> Order {
+  Order { ..self, ending: Ending { outcome, at: at("11:00") } }
+}
+
+test "a started dish and its finishing time never change, though its window may" {
+  started = stew_between("12:00", "12:10").ready_at("11:30")
+  expect broken_by_order("ann", started, stew_between("16:00", "17:00").ready_at("11:30")) == ""
+
+  changed = each(started.with_eggs(), started.ready_at("11:40"), stew_between("12:00", "12:10"))
+  expect broken_by_order("ann", started, changed).contains("a started dish")
+  expect broken_by_order("cook", started, started.ready_at("11:40")).contains("a started dish")
+}
+
+test "a start records the true finishing time, and isn't too soon" {
+  (due, not_due) = (stew_between("12:00", "14:40"), stew_between("12:00", "14:41"))
+  expect broken_by_order("cook", due, due.ready_at("11:40")) == ""
+  expect broken_by_order("cook", due, due.ready_at("12:00")).contains("cooking time")
+  expect broken_by_order("cook", not_due, not_due.ready_at("11:40")).contains("too soon")
+}
+
+test "each step of an order is taken by the right person" {
+  waiting = stew_between("12:00", "13:00")
+  started = waiting.ready_at("11:40")
+  arrived = Order { ..waiting, meal: Meal { ..waiting.meal, arrived_at: at("11:00") } }
+  expect broken_by_order(each("ann", "cook"), waiting, arrived) == ""
+  expect broken_by_order("ann", waiting, waiting.ended(:canceled_by_driver)) == ""
+  expect broken_by_order("cook", started, started.ended(:handed_over)) == ""
+
+  broken = [
+    broken_by_order("bo", waiting, arrived),
+    broken_by_order("ann", waiting, started),
+    broken_by_order("ann", started, started.ended(:canceled_by_driver)),
+    broken_by_order("ann", started, started.ended(:canceled_by_cook("Burnt"))),
+    broken_by_order("ann", started, started.ended(:handed_over)),
+    broken_by_order("cook", waiting, waiting.ended(:handed_over)),
+    broken_by_order("cook", waiting, waiting.ended(:canceled_by_driver)),
+  ]
+  for rule in broken { expect rule.contains("right person") }
+}
+
+test "an order that has ended never changes" {
+  waiting = stew_between("12:00", "13:00")
+  canceled = waiting.ended(:canceled_by_driver)
+  expect broken_by_order(each("ann", "cook"), canceled, waiting).contains("has ended")
+}

@@ -4,9 +4,14 @@ import ../share/meal { Meal }
 import ../share/order { Ending }
 import ./access
 import ./account
-import ./state { State }
+import ./state { Order, State }
 
 pub data Ticket { key id: Text, driver: Text, meal: Meal, note: Text, ending: Ending? }
+
+pub fn Ticket.new(db: State, id: Str, driver_id: Str, saved: Order) -> Ticket {
+  driver = account.name_of(db, driver_id)
+  Ticket { id, driver, meal: saved.meal, note: saved.note, ending: saved.ending }
+}
 
 // This leaves out any order that the user may not see.
 pub fn with_ids(db: State, user: User, ids: [Text]) -> List<Ticket> {
@@ -15,7 +20,5 @@ pub fn with_ids(db: State, user: User, ids: [Text]) -> List<Ticket> {
 
 fn with_id(db: State, user: User, id: Str) -> Ticket? {
   stored = try db.orders.get(id)
-  saved = try access.read_order(user, stored)
-  driver = account.name_of(db, stored.owner)
-  Ticket { id, driver, meal: saved.meal, note: saved.note, ending: saved.ending }
+  Ticket(db, id, stored.owner, try access.read_order(user, stored))
 }

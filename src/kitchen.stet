@@ -1,0 +1,50 @@
+// What a cook does with orders.
+import calls { Seen }
+import server/backend { Staff, Tx, User }
+import server/private_rows { Private }
+import ../share/dish { Dish }
+import ../share/order { Ending, Reason }
+import ./access
+import ./state { State }
+import ./tickets { Ticket }
+
+// Every open order, with the one to start first at the top.
+export query board(cook: Staff, db: State) -> List<Ticket> {
+  ids = db.orders.all_by(it => it.open).keys().sorted()
+  tickets.with_ids(db, User.of_staff(cook), ids).sorted_by(ticket => ticket.meal.start_time())
+}
+
+// `seen` is the dish that the cook is putting on, which the driver may just have swapped.
+export mutation start(cook: Staff, edit db: State, edit tx: Tx, id: Text, seen: Seen<Dish>) {
+  var (driver_id, saved) = access.open_order(db, User.of_staff(cook), id)
+  if saved.meal.is_started() { fail calls.invalid("That dish has already been started.") }
+  seen.check_unchanged(saved.meal.dish, "The driver has just swapped to another dish.")
+  if tx.now < saved.meal.first_safe_start() {
+    fail calls.invalid("It's too soon. That dish wouldn't keep until the driver's latest arrival.")
+  }
+
+  saved.meal.ready_at = tx.now + saved.meal.dish.cook_time()
+  db.orders.put(id, Private(driver_id, saved))
+}
+
+// A dish may be done a little early, so this doesn't wait for its finishing time.
+export mutation hand_over(cook: Staff, edit db: State, edit tx: Tx, id: Text) {
+  var (driver_id, saved) = access.open_order(db, User.of_staff(cook), id)
+  if not saved.meal.is_started() { fail calls.invalid("That dish hasn't been started yet.") }
+  saved.ending = Ending { outcome: :handed_over, at: tx.now }
+  db.orders.put(id, Private(driver_id, saved))
+}
+
+export mutation cancel(
+  cook: Staff,
+  edit db: State,
+  edit tx: Tx,
+  seen: Seen<Ticket>,
+  reason: Reason,
+) {
+  id = seen.value.id
+  var (driver_id, saved) = access.open_order(db, User.of_staff(cook), id)
+  seen.check_unchanged(Ticket(db, id, driver_id, saved))
+  saved.ending = Ending { outcome: :canceled_by_cook(reason), at: tx.now }
+  db.orders.put(id, Private(driver_id, saved))
+}

@@ -1,0 +1,64 @@
+import tasks
+import server/scenarios { TestClient, wait }
+import ../share/timing { at, between }
+import ./account { joined, signed_in }
+import ./main { play }
+import ./menu { cook_with_menu }
+import ./orders { order_dish }
+
+pub fn starting(ticket: Ticket) -> calls.ExportCall<()> {
+  Server.kitchen.start(ticket.id, Seen.of(ticket.meal.dish))
+}
+
+pub fn first_ticket(cook: TestClient) -> Ticket { copy cook.send(Server.kitchen.board())[0] }
+
+test "the board goes by start time, and not by who arrives first" with scenarios {
+  play(() => {
+    (cook, ann, bo) = (cook_with_menu(), joined("ann"), joined("bo"))
+    _ = order_dish(ann, "Fries", between("10:00", "10:05"))
+    _ = order_dish(bo, "Beef stew", between("10:20", "12:00"))
+    board = cook.send(Server.kitchen.board())
+    expect board.map(ticket => ticket.driver) == ["bo", "ann"]
+    expect board.map(ticket => ticket.meal.start_time()) == [at("09:40"), at("09:54")]
+  })
+}
+
+test "a dish is started once it's safe to, and is then handed over once" with scenarios {
+  play(() => {
+    (cook, ann) = (cook_with_menu(), joined("ann"))
+    fries = order_dish(ann, "Fries", between("09:15", "09:20"))
+    handing_over = Server.kitchen.hand_over(fries.id)
+    wait(3m)
+    expect cook.send(starting(fries)) fails e and e.message.starts_with("It's too soon.")
+    expect cook.send(handing_over) fails e and e.message == "That dish hasn't been started yet."
+
+    wait(1m)
+    cook.send(starting(fries))
+    expect first_ticket(cook).meal.ready_at?.round_down(1m) == at("09:10")
+    cook.send(handing_over)
+    expect cook.send(Server.kitchen.board()).is_empty()
+    expect cook.send(handing_over) fails e
+      and e.message == "That order has already been handed over."
+  })
+}
+
+test "of two cooks who start a dish at once, one is told that it's been started" with scenarios {
+  play(() => {
+    cooks = [cook_with_menu(), signed_in("admin")]
+    stew = order_dish(joined("ann"), "Beef stew", between("10:00", "11:00"))
+    replies = tasks.map_index(2, i => cooks[i].post_call(starting(stew)))
+    expect replies.count(reply => reply.status() == 200) == 1
+    expect replies.count(reply => reply.contains("That dish has already been started.")) == 1
+  })
+}
+
+test "a driver can't use the kitchen, even for their own order" with scenarios {
+  play(() => {
+    (_, ann) = (cook_with_menu(), joined("ann"))
+    stew = order_dish(ann, "Beef stew", between("10:00", "11:00"))
+    expect ann.send(Server.kitchen.board()) fails e and e.kind is :forbidden
+    expect ann.send(starting(stew)) fails e and e.kind is :forbidden
+    expect ann.send(Server.kitchen.hand_over(stew.id)) fails e and e.kind is :forbidden
+    expect ann.send(Server.kitchen.cancel(Seen.of(stew), "No")) fails e and e.kind is :forbidden
+  })
+}
