@@ -50,3 +50,7 @@ About people:
 - A cook may start a dish late, and may hand one over early or past its best. A start can't be
   undone, so a dish that was started by mistake, or burnt, has to be canceled.
 - A cook who cancels an order gives a reason, which the driver sees.
+- A driver's open orders that have the same window are one stop. A new window or a check-in applies
+  to all of them.
+- Once a driver has checked in, that moment takes the place of their window, so their dishes can be
+  started at once, and can't be swapped. Undoing the check-in, or giving a new window, ends that.

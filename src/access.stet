@@ -24,3 +24,13 @@ pub fn open_order(db: State, user: User, id: Str) -> (Text, Order) {
     some(_) => fail calls.invalid("That order has been canceled.")
   }
 }
+
+// The same, for a change that not even a cook may make to someone else's order.
+pub fn own_open_order(db: State, user: User, id: Str) -> Order {
+  (driver_id, saved) = open_order(db, user, id)
+  if driver_id != user.id {
+    fail calls.forbidden("Only its driver can change that order.")
+  }
+
+  saved
+}

@@ -1,12 +1,13 @@
 import server/access_test { Customer }
-import server/scenarios { anonymous }
+import server/scenarios { TestClient, anonymous }
 import server/two_worlds
 import ../share/timing { between }
 import ./account { joined, signed_in }
 import ./main { play }
-import ./menu { cook_with_menu, item_named }
+import ./menu { item_named }
 import ./orders { order_dish }
 import ./people { invited }
+import ./arrivals
 
 // This fails if a driver can see or change what's another's, or use what's only for cooks. It finds
 // each export by itself.
@@ -24,7 +25,7 @@ test "each route keeps users apart" with scenarios {
 // a secret, and fails if any route then sends an outsider something different.
 test "only a cook can tell what a driver's email address is" with scenarios {
   set_time_limit(5m)
-  two_worlds.run(play, worlds => {
+  two_worlds.run(play_with_menu, worlds => {
     (admin, (bo, _)) = (signed_in("admin"), invited("bo"))
     _ = worlds.secretly_either(
       owner: admin,
@@ -32,13 +33,14 @@ test "only a cook can tell what a driver's email address is" with scenarios {
       () => admin.post_call(Server.people.invite("Ann", "ann@example.com", :driver)),
       () => admin.post_call(Server.people.invite("Ann", "amy@example.com", :driver)),
     )
+    order_and_change(bo, "bo")
   })
 }
 
 test "a driver can't tell what another has ordered, or when they'll arrive" with scenarios {
   set_time_limit(5m)
-  two_worlds.run(play, worlds => {
-    (_, ann, bo) = (cook_with_menu(), joined("ann"), joined("bo"))
+  two_worlds.run(play_with_menu, worlds => {
+    (ann, bo) = (joined("ann"), joined("bo"))
     (stew, fries) = (item_named(ann, "Beef stew"), item_named(ann, "Fries"))
     _ = worlds.secretly_either(
       owner: ann,
@@ -46,7 +48,7 @@ test "a driver can't tell what another has ordered, or when they'll arrive" with
       () => ann.post_call(Server.orders.place(between("12:00", "14:00"), [stew], "Blue rig")),
       () => ann.post_call(Server.orders.place(between("10:00", "10:05"), [fries], "Gray rig")),
     )
-    _ = order_dish(bo, "Fries", between("10:00", "10:05"))
+    order_and_change(bo, "bo")
   })
 }
 
@@ -70,7 +72,7 @@ fn set_up_users(name: Str) -> Customer {
   expect signed_out.post("/_calls/sign_out", "").status() == 204
   ((clerk, _), (leaver, leaver_id)) =
     (invited("clerk-{name}", :cook), invited("left-{name}", :cook))
-  _ = order_dish(user, "Beef stew", between("10:00", "10:05"), "{name}'s truck")
+  order_and_change(user, name)
   Customer {
     people: [user],
     staff: [copy admin, copy clerk],  // They may see every user's data.
@@ -83,4 +85,11 @@ fn set_up_users(name: Str) -> Customer {
     refused: [(signed_out, "/_calls/account/my_name"), (clerk, only_for_admins)],
     leavers: [(leaver, admin.new_call(Server.people.set_disabled(leaver_id, true)))],
   }
+}
+
+// The tests copy these calls, whose arguments they couldn't make up.
+fn order_and_change(driver: TestClient, name: Str) {
+  stew = order_dish(driver, "Beef stew", between("10:00", "10:05"), "{name}'s truck")
+  driver.send(Server.orders.swap(stew.id, item_named(driver, "Three-bean chili")))
+  driver.send(Server.arrivals.revise(stew.meal.window, stew.meal.window))
 }

@@ -81,3 +81,18 @@ pub spec fn only_places_orders(before: State, after: State, tx: saved_state.Tx) 
         and change.respects_menu(before))
   }
 }
+
+// The same for the loops in arrivals.stet, which only change when a driver is expected.
+pub spec fn only_changes_arrivals(before: State, after: State, user_id: Str, role: Int) -> Bool {
+  every id: Text {
+    change = OrderChange(before.orders.row(id), after.orders.row(id))
+    identical(before.orders.row(id), after.orders.row(id))
+      or (change.driver_id == before.orders.row(id)?.owner
+        and change.before?.ending is none
+        and change.after?.ending is none
+        and change.before?.meal.ready_at == change.after?.meal.ready_at
+        and not change.chooses_dish()
+        and change.respects_choices(user_id)
+        and (change.driver_id == user_id or role >= Role.cook.rank()))
+  }
+}

@@ -1,20 +1,17 @@
 // What a driver does with their own orders.
-import calls
+import calls { Seen }
 import server/backend { Tx, User }
 import server/private_rows { Private }
 import ../share/meal { Meal }
-import ../share/order { Note, max_hours_ahead, max_open_orders }
+import ../share/order { Ending, Note, max_hours_ahead, max_open_orders }
 import ../share/timing { ArrivalWindow }
+import ./access
 import ./menu { MenuItem }
 import ./state { Order, State }
 import ./tickets { Ticket }
 
 export query open(user: User, db: State) -> List<Ticket> {
-  tickets.with_ids(db, user, open_ids(db, user)).sorted_by(ticket => ticket.meal.window.earliest)
-}
-
-fn open_ids(db: State, user: User) -> List<Text> {
-  db.orders.all_with_key(it => it.open, user.id).keys()
+  tickets.with_ids(db, user, db.open_ids(user.id)).sorted_by(ticket => ticket.meal.window.earliest)
 }
 
 // Places one order for each item, or none if any of them is refused.
@@ -28,7 +25,7 @@ export mutation place(
 ) {
   if not db.diner.is_taking_orders { fail calls.invalid("The kitchen has paused new orders.") }
   if items.is_empty() { fail calls.invalid("Choose a dish first.") }
-  if open_ids(db, user).size + items.size > max_open_orders {
+  if db.open_ids(user.id).size + items.size > max_open_orders {
     fail calls.invalid("You can have up to {max_open_orders} dishes on order at once.")
   }
 
@@ -42,7 +39,32 @@ export mutation place(
   }
 }
 
-fn check_window(window: ArrivalWindow, now: Moment) {
+export mutation swap(user: User, edit db: State, edit tx: Tx, id: Text, item: MenuItem) {
+  var saved = waiting_order(db, user, id)
+  check_offered(db, item, saved.meal.expected(), tx.now)
+  saved.dish_id = item.id
+  saved.meal.dish = item.dish
+  db.orders.put(id, Private(user.id, saved))
+}
+
+export mutation cancel(user: User, edit db: State, edit tx: Tx, seen: Seen<Ticket>) {
+  id = seen.value.id
+  var saved = waiting_order(db, user, id)
+  seen.check_unchanged(Ticket(db, id, user.id, saved))
+  saved.ending = Ending { outcome: :canceled_by_driver, at: tx.now }
+  db.orders.put(id, Private(user.id, saved))
+}
+
+fn waiting_order(db: State, user: User, id: Str) -> Order {
+  saved = access.own_open_order(db, user, id)
+  if saved.meal.is_started() {
+    fail calls.invalid("The cook has started that dish, so it can't be swapped or canceled.")
+  }
+
+  saved
+}
+
+pub fn check_window(window: ArrivalWindow, now: Moment) {
   if window.latest < now { fail calls.invalid("That window has already passed.") }
   if window.latest > now + 1h * max_hours_ahead {
     fail calls.invalid("Your window has to end within {max_hours_ahead} hours.")

@@ -3,6 +3,7 @@ import server/backend
 import server/http
 import ./account
 import ./account_mail
+import ./arrivals
 import ./diner
 import ./kitchen
 import ./menu
@@ -21,6 +22,7 @@ pub fn config() -> http.Config {
 // A file's add_routes serves its queries and mutations.
 pub fn add(edit router: backend.Router) {
   account.add_routes(edit router)
+  arrivals.add_routes(edit router)
   diner.add_routes(edit router)
   kitchen.add_routes(edit router)
   menu.add_routes(edit router)

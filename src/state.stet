@@ -9,7 +9,7 @@ import server/store
 import ../share/dish { Dish }
 import ../share/meal { Meal }
 import ../share/order { Ending, Note }
-import ../share/timing
+import ../share/timing { ArrivalWindow }
 import ./roles { Role }
 
 // A form shows the message that follows each `where`.
@@ -28,7 +28,13 @@ pub data Diner {
 pub data Listing { dish: Dish, is_sold_out: Bool = false }
 
 // An order is for one dish, and is open until it has an ending.
-pub data Order { dish_id: Text, meal: Meal, note: Note = "", ending: Ending? = none }
+pub data Order {
+  dish_id: Text,
+  meal: Meal,
+  note: Note = "",
+  former_window: ArrivalWindow? = none,  // the one before the driver's last revision
+  ending: Ending? = none,
+}
 
 pub data OrderIndexes {
   open: store.Index<Text>,  // by driver
@@ -51,6 +57,10 @@ pub type State {
 }
 
 pub State is store.Tables
+
+pub fn State.open_ids(self, driver_id: Str) -> List<Text> {
+  @orders.all_with_key(it => it.open, driver_id).keys()
+}
 
 pub const database = saved_state.Database<State>.new()
 

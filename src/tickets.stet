@@ -2,15 +2,23 @@
 import server/backend { User }
 import ../share/meal { Meal }
 import ../share/order { Ending }
+import ../share/timing { ArrivalWindow }
 import ./access
 import ./account
 import ./state { Order, State }
 
-pub data Ticket { key id: Text, driver: Text, meal: Meal, note: Text, ending: Ending? }
+pub data Ticket {
+  key id: Text,
+  driver: Text,
+  meal: Meal,
+  note: Text,
+  former_window: ArrivalWindow?,
+  ending: Ending?,
+}
 
 pub fn Ticket.new(db: State, id: Str, driver_id: Str, saved: Order) -> Ticket {
-  driver = account.name_of(db, driver_id)
-  Ticket { id, driver, meal: saved.meal, note: saved.note, ending: saved.ending }
+  Order { meal, note, former_window, ending, .. } = saved
+  Ticket { id, driver: account.name_of(db, driver_id), meal, note, former_window, ending }
 }
 
 // This leaves out any order that the user may not see.

@@ -1,0 +1,60 @@
+// Revising a window, and pulling in. A driver's open orders that have the same window are one stop,
+// and these act on all of them, since the truck can't be late for the stew but on time for the
+// fries.
+import calls
+import server/backend { Tx, User }
+import server/private_rows { Private }
+import ../share/timing { ArrivalWindow }
+import ./access
+import ./orders
+import ./state { State }
+import ./tickets
+
+// The new window is saved even if a dish doesn't suit it, since the cook needs the truth.
+export mutation revise(
+  user: User,
+  edit db: State,
+  edit tx: Tx,
+  was: ArrivalWindow,
+  window: ArrivalWindow,
+) {
+  ids = stop_ids(db, user, user.id, was)
+  if ids.is_empty() {
+    fail calls.invalid("You no longer have an open order for that window.")
+  }
+
+  orders.check_window(window, tx.now)
+  for id in ids {
+    invariant state.only_changes_arrivals(old db, db, user.id, user.role)
+
+    var saved = access.own_open_order(db, user, id)
+    if window != was { saved.former_window = was }
+    saved.meal.window = window
+    saved.meal.arrived_at = none
+    db.orders.put(id, Private(user.id, saved))
+  }
+}
+
+// A cook can do this too, for a driver who walks in with their phone still in the cab.
+export mutation set_arrived(user: User, edit db: State, edit tx: Tx, id: Text, has_arrived: Bool) {
+  (driver_id, named) = access.open_order(db, user, id)
+  arrived_at: Moment? = if has_arrived { named.meal.arrived_at else tx.now } else { none }
+  record_arrival(edit db, user, stop_ids(db, user, driver_id, named.meal.window), arrived_at)
+}
+
+fn record_arrival(edit db: State, user: User, ids: [Text], arrived_at: Moment?) {
+  claim if succeeds { state.only_changes_arrivals(old db, db, user.id, user.role) }
+
+  for id in ids {
+    invariant state.only_changes_arrivals(old db, db, user.id, user.role)
+
+    var (driver_id, saved) = access.open_order(db, user, id)
+    saved.meal.arrived_at = arrived_at
+    db.orders.put(id, Private(driver_id, saved))
+  }
+}
+
+fn stop_ids(db: State, user: User, driver_id: Str, window: ArrivalWindow) -> List<Text> {
+  open = tickets.with_ids(db, user, db.open_ids(driver_id))
+  open.filter(ticket => ticket.meal.window == window).map(ticket => ticket.id)
+}
