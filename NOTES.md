@@ -54,3 +54,5 @@ About people:
   to all of them.
 - Once a driver has checked in, that moment takes the place of their window, so their dishes can be
   started at once, and can't be swapped. Undoing the check-in, or giving a new window, ends that.
+- A typed earliest arrival means the next time that the clock shows it, unless that was within the
+  last hour, and it takes the latest along. A typed latest is the next such time after the earliest.

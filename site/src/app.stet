@@ -6,6 +6,7 @@ import ./layout { Layout, Shell }
 import ./account_screen
 import ./diner_screen
 import ./menu_screen
+import ./order_screen
 import ./people_screen
 import ./reset_screens
 import ./sign_in { SignInForm }
@@ -13,7 +14,7 @@ import ./sign_in { SignInForm }
 const config = site.Config {}
 
 view Home() at "/" in Shell {
-  task redirect { router.replace("/menu") }
+  task redirect { router.replace("/order") }
 }
 
 // This takes a screen's place if there's no such address, or if a query that the screen awaits is

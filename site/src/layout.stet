@@ -32,6 +32,7 @@ pub view Shell(children: view()) in Layout {
     <header>
       <a class="brand" href="/"><Icon name={icons.soup}/><span>{@details.name}</span></a>
       <nav>
+        <NavLink screen="order" icon={icons.utensils} label="Order"/>
         <NavLink screen="menu" icon={icons.book_open} label="Menu"/>
         if @is_cook {
           <NavLink screen="diner" icon={icons.store} label="Diner"/>

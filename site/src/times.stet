@@ -1,0 +1,57 @@
+// Writes and reads times by the diner's clock.
+import locale
+import time
+import ../../share/timing { ArrivalWindow }
+import ../../src/diner { DinerClock }
+
+// As in "6:30 PM", whichever day that's on.
+pub fn hour(clock: DinerClock, at: Moment) -> Text { locale.moment_time(at, zone: clock.zone) }
+
+// As in "today", "tomorrow" or "Mar 3".
+pub fn day(clock: DinerClock, at: Moment) -> Text {
+  match time.days_between(date(clock, clock.now), date(clock, at)) {
+    -1 => "yesterday"
+    0 => "today"
+    1 => "tomorrow"
+    else => locale.moment_date(at, :month_and_day, clock.zone)
+  }
+}
+
+// As in "6:30 PM" or "1:15 AM tomorrow".
+pub fn moment(clock: DinerClock, at: Moment) -> Text {
+  if is_same_day(clock, at, clock.now) { return hour(clock, at) }
+  "{hour(clock, at)} {day(clock, at)}"
+}
+
+pub fn window(clock: DinerClock, shown: ArrivalWindow) -> Text {
+  ArrivalWindow { earliest, latest } = shown
+  if earliest == latest { return moment(clock, latest) }
+  from = if is_same_day(clock, earliest, latest) {
+    hour(clock, earliest)
+  } else {
+    moment(clock, earliest)
+  }
+
+  "{from} – {moment(clock, latest)}"
+}
+
+pub fn time_of_day(clock: DinerClock, at: Moment) -> time.TimeOfDay {
+  time.time_of_day(as_if_utc(clock, at))
+}
+
+// The first moment, from `from` on, at which the diner's clock shows this time.
+pub fn next(clock: DinerClock, typed: time.TimeOfDay, from: Moment) -> Moment? {
+  first_day = date(clock, from)
+  that_day = try locale.moment_at(first_day, typed, clock.zone)
+  if that_day >= from { return that_day }
+  locale.moment_at(try first_day.plus_days(1), typed, clock.zone)
+}
+
+fn is_same_day(clock: DinerClock, a: Moment, b: Moment) -> Bool { date(clock, a) == date(clock, b) }
+
+fn date(clock: DinerClock, at: Moment) -> time.Date { time.date(as_if_utc(clock, at)) }
+
+// A browser that doesn't know the zone writes its times in UTC, so this falls back to that too.
+fn as_if_utc(clock: DinerClock, at: Moment) -> Moment {
+  at + (locale.utc_offset(at, clock.zone) else 0s)
+}

@@ -1,0 +1,106 @@
+// The controls for choosing an arrival window: two times, a slider, and a few shortcuts.
+import icons { Icon }
+import time
+import widgets/range_slider { Range }
+import ../../share/timing { ArrivalWindow }
+import ../../src/diner { DinerClock }
+import ./times
+import ./words
+
+// A window, as minutes along the slider. The slider's ends are kept with it, so that they stay put
+// during a drag.
+pub type WindowChoice { origin: Moment, span: Duration, minutes: Range }
+
+pub fn WindowChoice.new(window: ArrivalWindow) -> WindowChoice {
+  origin = (window.earliest - 1h).round_down(30m)
+  minutes = Range { low: (window.earliest - origin) / 1m, high: (window.latest - origin) / 1m }
+  WindowChoice { origin, span: max(4h, (window.latest + 30m - origin).round_up(2h)), minutes }
+}
+
+pub fn WindowChoice.lasting(earliest: Moment, width: Duration) -> WindowChoice {
+  WindowChoice(ArrivalWindow { earliest, latest: earliest + width })
+}
+
+pub fn WindowChoice.window(self) -> ArrivalWindow {
+  ArrivalWindow { earliest: @origin + 1m * @minutes.low, latest: @origin + 1m * @minutes.high }
+}
+
+const usual_widths = [10m, 30m, 1h, 2h, 3h]
+
+pub view WindowPicker(edit choice: WindowChoice, clock: DinerClock) {
+  live window = @choice.window()
+
+  fn move_to(earliest: Moment) { @choice = WindowChoice.lasting(earliest, @window.width()) }
+
+  // A time that has only just passed is more likely to mean today than tomorrow.
+  fn set_earliest(typed: time.TimeOfDay) {
+    if times.next(clock, typed, clock.now - 1h) is some(earliest) { move_to(earliest) }
+  }
+
+  fn set_latest(typed: time.TimeOfDay) {
+    latest = times.next(clock, typed, @window.earliest) else return
+    @choice = WindowChoice(ArrivalWindow { earliest: @window.earliest, latest })
+  }
+
+  <div class="stack">
+    <div class="pairs">
+      <TimeField
+        label="Earliest"
+        at={@window.earliest}
+        clock={clock}
+        on.enter={set_earliest(value)}
+      />
+      <TimeField label="Latest" at={@window.latest} clock={clock} on.enter={set_latest(value)}/>
+    </div>
+    <div>
+      <range_slider.Slider
+        aria-label="Your window, in minutes after {times.hour(clock, @choice.origin)}"
+        low_label="Start of window"
+        high_label="End of window"
+        max={@choice.span / 1m}
+        step={5}
+        value={edit @choice.minutes}
+      />
+      <div class="marks muted" aria-hidden="true">
+        for quarter in 0..=4 {
+          <span>{times.hour(clock, @choice.origin + @choice.span / 4 * quarter)}</span>
+        }
+      </div>
+    </div>
+    <div class="segmented" role="group" aria-label="Width of your window">
+      for i, width in usual_widths key i {
+        <button
+          type="button"
+          aria-pressed={@window.width() == width}
+          on.click={@choice = WindowChoice.lasting(@window.earliest, width)}
+        >
+          {words.length(width)}
+        </button>
+      }
+    </div>
+    <div class="pairs">
+      <button type="button" on.click={move_to(@window.earliest - 15m)}>
+        <Icon name={icons.chevron_left}/>"15 min earlier"
+      </button>
+      <button type="button" on.click={move_to(@window.earliest + 15m)}>
+        "15 min later"<Icon name={icons.chevron_right}/>
+      </button>
+    </div>
+    <small class="muted">
+      "Times are by the diner's clock, which says {times.hour(clock, clock.now)}."
+    </small>
+  </div>
+}
+
+view TimeField(label: Str, at: Moment, clock: DinerClock, on.enter: time.TimeOfDay) {
+  <label class="time-field">
+    <span>"{label} " <span class="muted">{times.day(clock, at)}</span></span>
+    <input
+      type="time"
+      aria-label={label}
+      required
+      value={times.time_of_day(clock, at)}
+      on.change={on.enter(value)}
+    />
+  </label>
+}

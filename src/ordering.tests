@@ -1,0 +1,92 @@
+// The screen where a driver orders. A scene starts at 9:00, and the window at 10:00 to 11:00.
+import calls { Edit }
+import test_tabs { BrowserTab, css }
+import server/scenarios { becomes_true, wait }
+import ../share/dish { Dish }
+import ../share/timing { ArrivalWindow, at, between }
+import ./account { joined }
+import ./diner { Details }
+import ./main { play }
+import ./menu { cook_with_menu, item_named }
+import ./orders
+
+fn offered(tab: BrowserTab) -> List<Text> { tab.texts(css(".offered .dish-name")) }
+
+test "a wide window offers stew, and a narrow one adds eggs and fries" with scenarios, test_tabs {
+  play(() => {
+    (_, tab) = (cook_with_menu(), joined("ann").open_tab("/order"))
+    tab.click("3 h")
+    expect offered(tab) == ["Beef stew"] and tab.is_visible("1 dish for a window of 3 h")
+    expect tab.is_disabled("Fries") and tab.is_visible("Needs a window of 10 min or less")
+
+    tab.type("End of window", "75")
+    expect tab.value("Latest") == "10:15" and offered(tab).last() == "Eggs and toast"
+    tab.type("Latest", "10:10")
+    expect offered(tab).size == 7
+
+    tab.type("Earliest", "09:25")
+    expect offered(tab) == ["Cheeseburger", "Eggs and toast", "Fries"]
+    expect tab.is_visible("Can't be ready until 9:41 AM")
+    tab.click("15 min earlier")
+    expect offered(tab) == ["Eggs and toast", "Fries"]
+    wait(130s)
+    expect offered(tab) == ["Fries"]
+  })
+}
+
+test "two dishes are ordered once, whatever the network does" with scenarios, test_tabs {
+  play(() => {
+    (_, ann) = (cook_with_menu(), joined("ann"))
+    tab = ann.open_tab("/order")
+    expect tab.is_disabled("Place order")
+    for target in ["10 min", "15 min later", "Beef stew", "Fries"] { tab.click(target) }
+    tab.type("Note for the cook", "No salt")
+    expect tab.is_visible("Arriving 10:15 AM – 10:25 AM")
+    expect tab.is_visible("Pay $15.50 at the counter.")
+
+    tab.set_network(each(:ok, :lost_request(1), :lost_reply(1)))
+    tab.click("Place order")
+    wait(45s)
+    placed = ann.send(Server.orders.open())
+    expect placed.map(ticket => ticket.meal.dish.name) == ["Beef stew", "Fries"]
+    expect placed.all(it => it.meal.window == between("10:15", "10:25") and it.note == "No salt")
+  })
+}
+
+test "a ticked dish that stops suiting, or changes, holds up the order" with scenarios, test_tabs {
+  play(() => {
+    (cook, tab) = (cook_with_menu(), joined("ann").open_tab("/order"))
+    for target in ["10 min", "Beef stew", "Fries", "1 h"] { tab.click(target) }
+    expect tab.texts(css(".pick .danger")) == ["Needs a window of 10 min or less"]
+    expect tab.is_disabled("Place order")
+    tab.click("Remove Fries")
+    expect tab.is_enabled("Place order")
+
+    stew = item_named(cook, "Beef stew")
+    _ = cook.send(Server.menu.update(stew.id, Edit.of(stew.dish, Dish {
+      ..stew.dish,
+      price: 20.00,
+    })))
+
+    expect becomes_true(5s, () => tab.is_disabled("Place order"))
+    expect tab.is_visible("The cook has changed this, so choose it again")
+  })
+}
+
+test "a window is typed by the diner's clock, and may cross midnight" with scenarios, test_tabs {
+  play(() => {
+    (cook, ann) = (cook_with_menu(), joined("ann"))
+    was = cook.send(Server.diner.details())
+    _ = cook.send(Server.diner.update(Edit.of(was, Details { ..was, zone: "America/Chicago" })))
+
+    tab = ann.open_tab("/order")
+    expect tab.is_visible("Times are by the diner's clock, which says 3:00 AM.")
+    tab.type("Earliest", "23:30")
+    tab.type("Latest", "01:00")
+    expect tab.is_visible("Arriving 11:30 PM – 1:00 AM tomorrow")
+    tab.click("Beef stew")
+    tab.click("Place order")
+    in_utc = ArrivalWindow { earliest: at("05:30") + 24h, latest: at("07:00") + 24h }
+    expect ann.send(Server.orders.open())[0].meal.window == in_utc
+  })
+}
