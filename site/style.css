@@ -14,6 +14,15 @@
 button.large { width: 100%; min-height: 3rem; font-size: 1.05rem; font-weight: 700 }
 .pairs { display: grid; grid-template-columns: repeat(2, minmax(0, 1fr)); gap: 1rem; align-items: start }
 
+.road-sign {
+  padding: 1rem 1.25rem;
+  border-radius: var(--radius);
+  outline: 2px solid #fff;
+  outline-offset: -6px;
+  background: #14603c;
+  color: #fff;
+}
+
 .sign-in { width: 100%; max-width: 24rem; margin-inline: auto }
 .signed-out { visibility: hidden }
 .sign-in-again { width: 26rem; border: 0; background: none; box-shadow: none }

@@ -6,6 +6,7 @@ import ./layout { Layout, Shell }
 import ./account_screen
 import ./diner_screen
 import ./menu_screen
+import ./my_orders_screen
 import ./order_screen
 import ./people_screen
 import ./reset_screens

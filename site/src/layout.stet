@@ -33,6 +33,7 @@ pub view Shell(children: view()) in Layout {
       <a class="brand" href="/"><Icon name={icons.soup}/><span>{@details.name}</span></a>
       <nav>
         <NavLink screen="order" icon={icons.utensils} label="Order"/>
+        <NavLink screen="orders" icon={icons.truck} label="My orders"/>
         <NavLink screen="menu" icon={icons.book_open} label="Menu"/>
         if @is_cook {
           <NavLink screen="diner" icon={icons.store} label="Diner"/>

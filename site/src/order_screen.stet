@@ -1,5 +1,5 @@
 // Where a driver gives their window, sees what it's offered, and orders.
-import widgets/toasts
+import router
 import ../../share/order { Note }
 import ../../share/timing { ArrivalWindow }
 import ../../src/diner { DinerClock }
@@ -102,8 +102,7 @@ view Basket(
 
   fn place(note: Note) {
     await Server.orders.place(window, @picks, note)
-    @picks = []
-    toasts.show("Your order is in.", kind: :success)
+    router.push("/orders")
   }
 
   <form id="basket" class="card basket" on.submit={await place(form)}>

@@ -1,0 +1,120 @@
+// A driver's open orders, grouped into stops by their windows.
+import calls
+import icons { Icon }
+import widgets/dialog
+import ../../share/timing { ArrivalWindow }
+import ../../src/arrivals
+import ../../src/diner { DinerClock }
+import ../../src/orders
+import ../../src/tickets { Ticket }
+import ./dish_parts { DishTitle }
+import ./layout { Shell }
+import ./timeline { MealTimeline }
+import ./times
+import ./verdict { StageBadge, Verdict }
+import ./words
+
+view MyOrdersScreen() at "/orders" in Shell {
+  live open = await Server.orders.open()
+  live clock = await Server.diner.clock()
+
+  // Each stop goes by its first order, so that it stays the same stop when its window changes.
+  live firsts = @open.filter(ticket => at_stop(@open, ticket.meal.window).first()?.id == ticket.id)
+
+  <title>"My orders"</title>
+  <main class="flow narrow">
+    <h1>"My orders"</h1>
+    if @open.is_empty() {
+      <div class="empty">
+        <p>"You have nothing on order."</p>
+        <a class="button primary" href="/order">"Order ahead"</a>
+      </div>
+    }
+    for first in @firsts {
+      <Stop first={first} stop={at_stop(@open, first.meal.window)} clock={@clock}/>
+    }
+  </main>
+}
+
+fn at_stop(open: [Ticket], window: ArrivalWindow) -> List<Ticket> {
+  open.filter(ticket => ticket.meal.window == window)
+}
+
+view Stop(first: Ticket, stop: [Ticket], clock: DinerClock) {
+  live window = first.meal.window
+  live has_arrived = stop.all(ticket => ticket.meal.has_arrived())
+
+  // A slip of the thumb could otherwise have supper cooked hours early.
+  fn check_in() {
+    if clock.now < @window.earliest - 15m {
+      detail = "You're early, and the cook will start your order as soon as they can."
+      if not await dialog.confirm("Are you at the diner?", detail, accept: "Yes, I'm here") {
+        return
+      }
+    }
+
+    await Server.arrivals.set_arrived(first.id, true)
+  }
+
+  <article class="stop">
+    <header class="road-sign">
+      <hgroup>
+        <p>
+          if @has_arrived { "You've pulled in" } else { "Arriving" }
+        </p>
+        <h2>
+          {times.window(clock, if @has_arrived { first.meal.expected() } else { @window })}
+        </h2>
+      </hgroup>
+      <p>"{words.price(stop.sum(ticket => ticket.meal.dish.price))} to pay"</p>
+    </header>
+    <div class="pairs">
+      if @has_arrived {
+        <button class="large" on.click={await Server.arrivals.set_arrived(first.id, false)}>
+          "I'm not here yet"
+        </button>
+      } else {
+        <button class="large" on.click={await check_in()}>
+          <Icon name={icons.map_pin}/>"I'm here"
+        </button>
+      }
+    </div>
+    for ticket in stop { <OpenOrder ticket={ticket} clock={clock}/> }
+  </article>
+}
+
+view OpenOrder(ticket: Ticket, clock: DinerClock) {
+  live dish = ticket.meal.dish
+  live decision = calls.deciding_on(ticket)
+
+  fn cancel() {
+    if await dialog.confirm(
+      "Cancel {@dish.name}?",
+      accept: "Cancel it",
+      decline: "Keep it",
+      is_destructive: true,
+    ) {
+      await Server.orders.cancel(@decision.seen)
+    }
+  }
+
+  <div class="order stack">
+    <div class="row">
+      <DishTitle dish={@dish} detail={ticket.note}/>
+      <StageBadge meal={ticket.meal} clock={clock}/>
+    </div>
+    <Verdict meal={ticket.meal} clock={clock}/>
+    <MealTimeline meal={ticket.meal} clock={clock}/>
+    if ticket.meal.is_started() {
+      <small class="muted">
+        "The cook has started this, so the dish and its timing are fixed."
+      </small>
+    } else {
+      <div class="row">
+        <button class="ghost" aria-label="Cancel {@dish.name}" on.click={await cancel()}>
+          "Cancel"
+        </button>
+      </div>
+    }
+  </div>
+}

@@ -1,0 +1,69 @@
+// Draws a meal along a stretch of time: when it cooks, when it's good, and when the driver may
+// come.
+import ../../share/meal { Meal }
+import ../../share/timing { ArrivalWindow }
+import ../../src/diner { DinerClock }
+import ./times
+
+pub data Scale { from: Moment, to: Moment } where from < to
+
+// How far along the scale a moment is. One that's off the scale is put at its end.
+pub fn Scale.percent(self, at: Moment) -> F64 {
+  (100.0 * (at - @from).float_seconds() / (@to - @from).float_seconds()).clamp(0.0, 100.0)
+}
+
+fn cooking_start(meal: Meal, now: Moment) -> Moment {
+  meal.finish_time(now) - meal.dish.cook_time()
+}
+
+pub view Track(meal: Meal, scale: Scale, now: Moment) {
+  <div class="track" aria-hidden="true">
+    <Bar
+      class="bar-window"
+      from={meal.expected().earliest}
+      to={meal.expected().latest}
+      scale={scale}
+    />
+    <Bar
+      class="bar-cooking"
+      from={cooking_start(meal, now)}
+      to={meal.finish_time(now)}
+      scale={scale}
+    />
+    <Bar class="bar-good" from={meal.finish_time(now)} to={meal.good_until(now)} scale={scale}/>
+    if scale.from <= now <= scale.to {
+      <div class="now" style.left="{scale.percent(now).round_to(1)}%"></div>
+    }
+  </div>
+}
+
+view Bar(from: Moment, to: Moment, scale: Scale, ...div) {
+  (left, right) = (scale.percent(from), scale.percent(to))
+  if from <= scale.to and scale.from <= to {
+    <div style.left="{left.round_to(1)}%" style.width="{(right - left).round_to(1)}%" ...></div>
+  }
+}
+
+// A track that's just long enough for one meal, with its times written underneath.
+pub view MealTimeline(meal: Meal, clock: DinerClock) {
+  (start, expected) = (cooking_start(meal, clock.now), meal.expected())
+  good = ArrivalWindow { earliest: meal.finish_time(clock.now), latest: meal.good_until(clock.now) }
+  scale = Scale { from: min(start, expected.earliest), to: max(good.latest, expected.latest) }
+
+  <div>
+    <Track meal={meal} scale={scale} now={clock.now}/>
+    <Legend
+      cooking="Cooks from {times.moment(clock, start)}"
+      good="Good {times.window(clock, good)}"
+      window="You arrive"
+    />
+  </div>
+}
+
+pub view Legend(cooking: Str, good: Str, window: Str) {
+  <p class="legend muted">
+    <span><i class="bar-cooking"></i>{cooking}</span>
+    <span><i class="bar-good"></i>{good}</span>
+    <span><i class="bar-window"></i>{window}</span>
+  </p>
+}

@@ -1,0 +1,58 @@
+// Tells a driver how far along their dish is, and whether it still suits their window.
+import icons { Icon }
+import ../../share/meal { Meal }
+import ../../src/diner { DinerClock }
+import ./times
+import ./words
+
+pub view Verdict(meal: Meal, clock: DinerClock) {
+  (is_fine, sentence) = if meal.has_arrived() {
+    at_the_diner(meal, clock)
+  } else {
+    on_the_road(meal, clock)
+  }
+
+  <p class="verdict" class.success={is_fine} class.danger={not is_fine} role="status">
+    <Icon name={if is_fine { icons.circle_check } else { icons.triangle_alert }}/>
+    <span>{sentence}</span>
+  </p>
+}
+
+fn on_the_road(meal: Meal, clock: DinerClock) -> (Bool, Text) {
+  if meal.window.latest < clock.now {
+    return (false, "Your window has passed. Change it, so that the cook knows when to expect you.")
+  }
+
+  ready = times.moment(clock, meal.finish_time(clock.now))
+  until = times.moment(clock, meal.good_until(clock.now))
+  keeps = meal.dish.keep_time()
+  match meal.fit(clock.now) {
+    :suits => (true, "Suits your window.")
+    :late if not meal.is_started() and meal.window.width() > keeps => (
+      false,
+      "Only keeps {words.length(keeps)}, so it can't cover your window. It will be ready at {ready}, and you may have to wait.",
+    )
+    :late => (false, "Won't be ready until {ready}, so you may have to wait.")
+    :spoils => (false, "Only good until {until}, which is before your window ends.")
+    :late_and_spoils => (false, "Won't be ready until {ready}, and is only good until {until}.")
+  }
+}
+
+fn at_the_diner(meal: Meal, clock: DinerClock) -> (Bool, Text) {
+  match meal.stage(clock.now) {
+    :waiting =>
+      (true, "The cook knows that you're here. It takes {words.length(meal.dish.cook_time())}.")
+    :cooking => (true, "It will be ready at {times.moment(clock, meal.finish_time(clock.now))}.")
+    :ready => (true, "It's ready. Come to the counter.")
+    :past_its_best => (false, "It has waited longer than it keeps. Have a word with the cook.")
+  }
+}
+
+pub view StageBadge(meal: Meal, clock: DinerClock) {
+  match meal.stage(clock.now) {
+    :waiting => <span class="badge">"Not started"</span>
+    :cooking => <span class="badge warning">"Cooking"</span>
+    :ready => <span class="badge success">"Ready"</span>
+    :past_its_best => <span class="badge danger">"Past its best"</span>
+  }
+}

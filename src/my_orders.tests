@@ -1,0 +1,75 @@
+// The screen where a driver follows their orders.
+import test_tabs { BrowserTab, css }
+import server/scenarios { becomes_true, wait }
+import ../share/timing { between }
+import ./account { joined }
+import ./kitchen { first_ticket, starting }
+import ./main { play }
+import ./menu { cook_with_menu }
+import ./orders { order_dish }
+
+fn verdicts(tab: BrowserTab) -> List<Text> { tab.texts(css(".order .verdict")) }
+
+test "orders are grouped into stops, each with its window and total" with scenarios, test_tabs {
+  play(() => {
+    (_, ann) = (cook_with_menu(), joined("ann"))
+    _ = order_dish(joined("bo"), "Cheeseburger", between("10:00", "10:10"))
+    _ = order_dish(ann, "Beef stew", between("18:00", "20:00"))
+    for name in ["Eggs and toast", "Fries"] { _ = order_dish(ann, name, between("10:00", "10:10")) }
+
+    tab = ann.open_tab("/orders")
+    expect tab.texts(css(".road-sign"))
+      == ["Arriving 10:00 AM – 10:10 AM $11.25 to pay", "Arriving 6:00 PM – 8:00 PM $11.50 to pay"]
+    tab.click("Cancel Eggs and toast")
+    tab.click("Cancel it")
+    expect tab.texts(css(".order .dish-name")) == ["Fries", "Beef stew"]
+    expect tab.is_visible("$4.00 to pay")
+  })
+}
+
+test "the timeline draws the cooking, the keeping and the window to scale"
+    with scenarios, test_tabs {
+  play(() => {
+    (_, ann) = (cook_with_menu(), joined("ann"))
+    _ = order_dish(ann, "Fries", between("10:00", "10:04"))
+    tab = ann.open_tab("/orders")
+    expect tab.is_visible("Cooks from 9:54 AM") and tab.is_visible("Good 10:00 AM – 10:10 AM")
+
+    // The whole track is 16 minutes.
+    expect tab.attribute(css(".track .bar-cooking"), "style") == "left: 0%; width: 37.5%;"
+    expect tab.attribute(css(".track .bar-good"), "style") == "left: 37.5%; width: 62.5%;"
+    expect tab.attribute(css(".track .bar-window"), "style") == "left: 37.5%; width: 25%;"
+  })
+}
+
+test "a driver watches their dish cook, wait, and pass its best" with scenarios, test_tabs {
+  play(() => {
+    (cook, ann) = (cook_with_menu(), joined("ann"))
+    fries = order_dish(ann, "Fries", between("09:07", "09:12"))
+    tab = ann.open_tab("/orders")
+    expect tab.is_visible("Not started")
+
+    cook.send(starting(fries))
+    expect becomes_true(5s, () => tab.is_visible("Cooking"))
+    expect verdicts(tab) == ["Suits your window."] and not tab.is_visible("Cancel Fries")
+    wait(8m)
+    expect tab.is_visible("Ready")
+    wait(10m)
+    expect tab.is_visible("Past its best")
+      and verdicts(tab)[0].starts_with("Your window has passed.")
+  })
+}
+
+test "a driver who checks in early is asked first, and can take it back" with scenarios, test_tabs {
+  play(() => {
+    (cook, ann) = (cook_with_menu(), joined("ann"))
+    _ = order_dish(ann, "Fries", between("10:00", "10:10"))
+    tab = ann.open_tab("/orders")
+    tab.click("I'm here")
+    expect not first_ticket(cook).meal.has_arrived()
+    tab.click("Yes, I'm here")
+    expect verdicts(tab) == ["The cook knows that you're here. It takes 6 min."]
+    tab.click("I'm not here yet")
+    expect verdicts(tab) == ["Suits your window."]
+  })
+}
