@@ -20,7 +20,7 @@ export mutation revise(
 ) {
   ids = stop_ids(db, user, user.id, was)
   if ids.is_empty() {
-    fail calls.invalid("You no longer have an open order for that window.")
+    fail calls.invalid("Your orders have changed. Look at them again first.")
   }
 
   orders.check_window(window, tx.now)

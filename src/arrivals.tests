@@ -84,7 +84,7 @@ test "a window can't be moved into the past, or from a screen that's behind" wit
       and e.message == "That window has already passed."
     ann.send(Server.arrivals.revise(was, between("08:55", "09:30")))
     expect ann.send(Server.arrivals.revise(was, between("12:00", "13:00"))) fails e
-      and e.message == "You no longer have an open order for that window."
+      and e.message == "Your orders have changed. Look at them again first."
   })
 }
 

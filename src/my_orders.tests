@@ -73,3 +73,58 @@ test "a driver who checks in early is asked first, and can take it back" with sc
     expect verdicts(tab) == ["Suits your window."]
   })
 }
+
+fn previews(tab: BrowserTab) -> List<Text> { tab.texts(css(".preview .verdict")) }
+
+test "a driver widens their window, is warned about the fries, and swaps them"
+    with scenarios, test_tabs {
+  play(() => {
+    (cook, ann) = (cook_with_menu(), joined("ann"))
+    for name in ["Beef stew", "Fries"] { _ = order_dish(ann, name, between("10:00", "10:10")) }
+    tab = ann.open_tab("/orders")
+    tab.click("Change window")
+    tab.click("1 h")
+    warning = "Only keeps 10 min, so it can't cover your window. It will be ready at 10:50 AM, and you may have to wait."
+    expect previews(tab) == ["Suits your window.", warning]
+    expect first_ticket(cook).meal.window == between("10:00", "10:10")
+
+    tab.click("Tell the cook")
+    expect verdicts(tab) == ["Suits your window.", warning]
+    tab.click("Swap Fries")
+    expect tab.texts(css("dialog .dish-name"))
+      == ["Beef stew", "Three-bean chili", "Chicken pot pie"]
+    tab.click("Swap to Chicken pot pie")
+    expect verdicts(tab) == ["Suits your window.", "Suits your window."]
+    expect tab.is_visible("$23.50 to pay")
+  })
+}
+
+test "a started dish keeps its times while the driver tries new windows" with scenarios, test_tabs {
+  play(() => {
+    (cook, ann) = (cook_with_menu(), joined("ann"))
+    cook.send(starting(order_dish(ann, "Beef stew", between("10:00", "11:00"))))
+    tab = ann.open_tab("/orders")
+    tab.click("Change window")
+    tab.type("Earliest", "09:30")
+    expect previews(tab) == ["Won't be ready until 9:40 AM, so you may have to wait."]
+    tab.type("Latest", "13:00")
+    expect previews(tab) == ["Won't be ready until 9:40 AM, and is only good until 12:40 PM."]
+    tab.type("Earliest", "12:00")
+    tab.click("Tell the cook")
+    expect verdicts(tab) == ["Only good until 12:40 PM, which is before your window ends."]
+    expect tab.is_visible("Good 9:40 AM – 12:40 PM") and not tab.is_visible("Swap Beef stew")
+  })
+}
+
+test "a driver who is choosing a swap as the cook starts is told so" with scenarios, test_tabs {
+  play(() => {
+    (cook, ann) = (cook_with_menu(), joined("ann"))
+    stew = order_dish(ann, "Beef stew", between("10:00", "11:00"))
+    tab = ann.open_tab("/orders")
+    tab.click("Swap Beef stew")
+    cook.send(starting(stew))
+    wait(2s)
+    tab.click("Swap to Three-bean chili")
+    expect tab.has_text(css("body"), "The cook has started that dish, so it can't be swapped")
+  })
+}

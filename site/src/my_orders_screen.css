@@ -8,6 +8,7 @@
   background: var(--card);
 }
 
+.stop > * { margin: 0 }
 .road-sign { display: flex; flex-wrap: wrap; align-items: end; justify-content: space-between; gap: 0 1rem }
 .road-sign :is(h2, p) { margin: 0; color: inherit }
 .road-sign h2 { font-size: 1.5rem }

@@ -9,6 +9,7 @@ import ../../src/orders
 import ../../src/tickets { Ticket }
 import ./dish_parts { DishTitle }
 import ./layout { Shell }
+import ./order_dialogs { ReviseDialog, SwapDialog }
 import ./timeline { MealTimeline }
 import ./times
 import ./verdict { StageBadge, Verdict }
@@ -43,6 +44,7 @@ fn at_stop(open: [Ticket], window: ArrivalWindow) -> List<Ticket> {
 view Stop(first: Ticket, stop: [Ticket], clock: DinerClock) {
   live window = first.meal.window
   live has_arrived = stop.all(ticket => ticket.meal.has_arrived())
+  var is_revising = false
 
   // A slip of the thumb could otherwise have supper cooked hours early.
   fn check_in() {
@@ -69,6 +71,7 @@ view Stop(first: Ticket, stop: [Ticket], clock: DinerClock) {
       <p>"{words.price(stop.sum(ticket => ticket.meal.dish.price))} to pay"</p>
     </header>
     <div class="pairs">
+      <button class="large primary" on.click={@is_revising = true}>"Change window"</button>
       if @has_arrived {
         <button class="large" on.click={await Server.arrivals.set_arrived(first.id, false)}>
           "I'm not here yet"
@@ -81,11 +84,15 @@ view Stop(first: Ticket, stop: [Ticket], clock: DinerClock) {
     </div>
     for ticket in stop { <OpenOrder ticket={ticket} clock={clock}/> }
   </article>
+  if @is_revising {
+    <ReviseDialog window={@window} stop={stop} clock={clock} on.close={@is_revising = false}/>
+  }
 }
 
 view OpenOrder(ticket: Ticket, clock: DinerClock) {
   live dish = ticket.meal.dish
   live decision = calls.deciding_on(ticket)
+  var is_swapping = false
 
   fn cancel() {
     if await dialog.confirm(
@@ -111,10 +118,16 @@ view OpenOrder(ticket: Ticket, clock: DinerClock) {
       </small>
     } else {
       <div class="row">
+        if not ticket.meal.has_arrived() {
+          <button aria-label="Swap {@dish.name}" on.click={@is_swapping = true}>"Swap dish"</button>
+        }
         <button class="ghost" aria-label="Cancel {@dish.name}" on.click={await cancel()}>
           "Cancel"
         </button>
       </div>
     }
   </div>
+  if @is_swapping {
+    <SwapDialog ticket={ticket} clock={clock} on.close={@is_swapping = false}/>
+  }
 }

@@ -1,0 +1,100 @@
+// The dialogs in which a driver revises their window, or swaps a dish.
+import widgets/dialog
+import ../../share/meal { Meal }
+import ../../share/timing { ArrivalWindow }
+import ../../src/arrivals
+import ../../src/diner { DinerClock }
+import ../../src/menu { MenuItem }
+import ../../src/orders
+import ../../src/tickets { Ticket }
+import ./dish_parts { DishTitle }
+import ./offers
+import ./timeline { MealTimeline }
+import ./times
+import ./verdict { StageBadge, Verdict }
+import ./window_picker { WindowChoice, WindowPicker }
+import ./words
+
+// Shows how each dish would fare in the new window, before that's saved.
+pub view ReviseDialog(window: ArrivalWindow, stop: [Ticket], clock: DinerClock, on.close) {
+  var was = window  // This stays put, so that a revision from another device isn't overwritten.
+  var choice = WindowChoice(window)
+
+  <dialog.Dialog class="roomy" aria-label="Change your window" on.close={on.close()}>
+    <form
+      on.submit={
+        await Server.arrivals.revise(@was, @choice.window())
+        on.close()
+      }
+    >
+      <h2>"Change your window"</h2>
+      <div class="columns">
+        <WindowPicker choice={edit @choice} clock={clock}/>
+        <div class="stack">
+          for ticket in stop {
+            <Preview
+              meal={Meal { ..ticket.meal, window: @choice.window(), arrived_at: none }}
+              clock={clock}
+            />
+          }
+        </div>
+      </div>
+      <footer>
+        <button type="button" on.click={on.close()}>"Leave it"</button>
+        <button class="primary">"Tell the cook"</button>
+      </footer>
+    </form>
+  </dialog.Dialog>
+}
+
+view Preview(meal: Meal, clock: DinerClock) {
+  <div class="preview stack">
+    <div class="row">
+      <DishTitle
+        dish={meal.dish}
+        detail={if meal.is_started() { "Its timing is fixed." } else { "" }}
+      />
+      <StageBadge meal={meal} clock={clock}/>
+    </div>
+    <Verdict meal={meal} clock={clock}/>
+    <MealTimeline meal={meal} clock={clock}/>
+  </div>
+}
+
+pub view SwapDialog(ticket: Ticket, clock: DinerClock, on.close) {
+  live items = Server.menu.list()
+  live window = ticket.meal.expected()
+
+  fn is_choice(item: MenuItem) -> Bool {
+    item.dish != ticket.meal.dish and offers.obstacle(item, @window, clock) is none
+  }
+
+  <dialog.Dialog aria-label="Swap your dish" on.close={on.close()}>
+    <hgroup>
+      <h2>"Swap {ticket.meal.dish.name}"</h2>
+      <p>"For {times.window(clock, @window)}"</p>
+    </hgroup>
+    if @items is some(items) {
+      if not items.any(item => is_choice(item)) {
+        <p class="empty">"No other dish can be ready in time and keep for that window."</p>
+      }
+      <ul class="list">
+        for item in items if is_choice(item) {
+          <li>
+            <DishTitle dish={item.dish} detail={words.price(item.dish.price)}/>
+            <button
+              aria-label="Swap to {item.dish.name}"
+              on.click={
+                await Server.orders.swap(ticket.id, item)
+                on.close()
+              }
+            >
+              "Choose"
+            </button>
+          </li>
+        }
+      </ul>
+    }
+    <footer><button on.click={on.close()}>"Keep my dish"</button></footer>
+  </dialog.Dialog>
+}
