@@ -2,9 +2,12 @@
 import calls { CallError }
 import router
 import site
+import ../../src/account
+import ../../src/orders
 import ./layout { Layout, Shell }
 import ./account_screen
 import ./diner_screen
+import ./kitchen_screen
 import ./menu_screen
 import ./my_orders_screen
 import ./order_screen
@@ -14,8 +17,16 @@ import ./sign_in { SignInForm }
 
 const config = site.Config {}
 
+// Sends each person to the screen that they most likely came for.
 view Home() at "/" in Shell {
-  task redirect { router.replace("/order") }
+  live is_cook = await Server.account.is_cook()
+  live open = await Server.orders.open()
+
+  task redirect {
+    router.replace(
+      if @is_cook { "/kitchen" } else if @open.is_empty() { "/order" } else { "/orders" }
+    )
+  }
 }
 
 // This takes a screen's place if there's no such address, or if a query that the screen awaits is

@@ -32,11 +32,13 @@ pub view Shell(children: view()) in Layout {
     <header>
       <a class="brand" href="/"><Icon name={icons.soup}/><span>{@details.name}</span></a>
       <nav>
-        <NavLink screen="order" icon={icons.utensils} label="Order"/>
-        <NavLink screen="orders" icon={icons.truck} label="My orders"/>
-        <NavLink screen="menu" icon={icons.book_open} label="Menu"/>
         if @is_cook {
+          <NavLink screen="kitchen" icon={icons.chef_hat} label="Kitchen"/>
+          <NavLink screen="menu" icon={icons.book_open} label="Menu"/>
           <NavLink screen="diner" icon={icons.store} label="Diner"/>
+        } else {
+          <NavLink screen="order" icon={icons.utensils} label="Order"/>
+          <NavLink screen="orders" icon={icons.truck} label="My orders"/>
         }
       </nav>
       <a class="row account-link" href="/account" aria-label="Your account">

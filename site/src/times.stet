@@ -3,6 +3,7 @@ import locale
 import time
 import ../../share/timing { ArrivalWindow }
 import ../../src/diner { DinerClock }
+import ./words
 
 // As in "6:30 PM", whichever day that's on.
 pub fn hour(clock: DinerClock, at: Moment) -> Text { locale.moment_time(at, zone: clock.zone) }
@@ -33,6 +34,13 @@ pub fn window(clock: DinerClock, shown: ArrivalWindow) -> Text {
   }
 
   "{from} – {moment(clock, latest)}"
+}
+
+// As in "in 5 min", "now" or "2 h ago".
+pub fn from_now(clock: DinerClock, at: Moment) -> Text {
+  ahead = at.round_down(1m) - clock.now
+  if ahead == 0s { return "now" }
+  if ahead > 0s { "in {words.length(ahead)}" } else { "{words.length(-ahead)} ago" }
 }
 
 pub fn time_of_day(clock: DinerClock, at: Moment) -> time.TimeOfDay {

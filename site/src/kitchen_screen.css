@@ -1,0 +1,8 @@
+.lanes {
+  display: grid;
+  grid-template-columns: repeat(auto-fit, minmax(min(17rem, 100%), 1fr));
+  gap: 1.5rem;
+  align-items: start;
+}
+
+.lane { --gap: 0.75rem }

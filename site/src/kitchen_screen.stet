@@ -1,0 +1,69 @@
+// The cook's board, with a ticket for every open order.
+import ../../share/meal { Stage }
+import ../../src/diner { DinerClock }
+import ../../src/kitchen
+import ../../src/tickets { Ticket }
+import ./kitchen_ticket { KitchenTicket }
+import ./layout { Shell }
+import ./times
+
+view KitchenScreen() at "/kitchen" in Shell {
+  live board = await Server.kitchen.board()
+  live clock = await Server.diner.clock()
+  live is_taking_orders = await Server.diner.is_taking_orders()
+  live due = @board.count(ticket => kitchen_ticket.is_due(ticket.meal, @clock))
+
+  fn at_stages(stages: [Stage]) -> List<Ticket> {
+    @board.filter(ticket => stages.has(ticket.meal.stage(@clock.now)))
+  }
+
+  live cooking = at_stages([:cooking]).sorted_by(it => it.meal.finish_time(@clock.now))
+  live ready = at_stages([:ready, :past_its_best]).sorted_by(it => it.meal.good_until(@clock.now))
+
+  <title>
+    {if @due > 0 { "({@due}) Kitchen" } else { "Kitchen" }}
+  </title>
+  <main class="flow">
+    <header>
+      <hgroup>
+        <h1>"Kitchen"</h1>
+        <p>
+          "It's {times.hour(@clock, @clock.now)}, with {@due.with_noun("dish", "dishes")} due to start."
+        </p>
+      </hgroup>
+      <TakingOrdersSwitch is_on={@is_taking_orders}/>
+    </header>
+    <div class="lanes">
+      <Lane
+        title="To start"
+        empty="No orders are waiting."
+        tickets={at_stages([:waiting])}
+        clock={@clock}
+      />
+      <Lane title="On the stove" empty="Nothing is cooking." tickets={@cooking} clock={@clock}/>
+      <Lane title="Ready" empty="Nothing is waiting for a driver." tickets={@ready} clock={@clock}/>
+    </div>
+  </main>
+}
+
+view TakingOrdersSwitch(is_on: Bool) {
+  live shown = Server.diner.set_taking_orders.pending.last()?.args.is_on else is_on
+
+  <label>
+    <input
+      type="checkbox"
+      role="switch"
+      checked={@shown}
+      on.change={Server.diner.set_taking_orders(checked)}
+    />
+    "Taking orders"
+  </label>
+}
+
+view Lane(title: Str, empty: Str, tickets: [Ticket], clock: DinerClock) {
+  <div class="lane stack" role="region" aria-label={title}>
+    <h2>"{title} " <span class="badge">"{tickets.size}"</span></h2>
+    if tickets.is_empty() { <p class="empty">{empty}</p> }
+    for ticket in tickets { <KitchenTicket ticket={ticket} clock={clock}/> }
+  </div>
+}

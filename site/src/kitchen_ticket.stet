@@ -1,0 +1,150 @@
+// One order on the cook's board.
+import calls
+import icons { Icon }
+import widgets/dialog
+import widgets/menus
+import ../../share/meal { Meal }
+import ../../share/order { Reason }
+import ../../src/arrivals
+import ../../src/diner { DinerClock }
+import ../../src/kitchen
+import ../../src/tickets { Ticket }
+import ./dish_parts { DishTitle }
+import ./layout { Field }
+import ./times
+import ./words
+
+pub fn is_due(meal: Meal, clock: DinerClock) -> Bool {
+  not meal.is_started() and meal.start_time() <= clock.now
+}
+
+pub view KitchenTicket(ticket: Ticket, clock: DinerClock) {
+  live meal = ticket.meal
+  live name = "{@meal.dish.name} for {ticket.driver}"
+  live decision = calls.deciding_on(ticket)
+  var is_canceling = false
+
+  <article class="ticket stage-{@meal.stage(clock.now).name}" class.due={is_due(@meal, clock)}>
+    (when, countdown) = headline(@meal, clock)
+    <div class="headline"><strong>{when}</strong> <span>{countdown}</span></div>
+    <div class="row">
+      <DishTitle dish={@meal.dish} detail="{ticket.driver} · {words.price(@meal.dish.price)}"/>
+      <menus.Menu class="ghost icon" aria-label="More on {@name}">
+        view label() { <Icon name={icons.ellipsis}/> }
+        <menus.MenuItem
+          on.click={await Server.arrivals.set_arrived(ticket.id, not @meal.has_arrived())}
+        >
+          if @meal.has_arrived() { "The driver isn't here" } else { "The driver is here" }
+        </menus.MenuItem>
+        <menus.MenuItem on.click={@is_canceling = true}>"Cancel the order…"</menus.MenuItem>
+      </menus.Menu>
+    </div>
+    <Whereabouts ticket={ticket} clock={clock}/>
+    if not ticket.note.is_blank() { <p class="note">"“{ticket.note}”"</p> }
+    if warning(@meal, clock) is some(text) { <p class="trouble danger">{text}</p> }
+    <NextStep id={ticket.id} meal={@meal} name={@name} clock={clock}/>
+  </article>
+  if @is_canceling {
+    <CancelDialog
+      name={@name}
+      on.give_reason={await Server.kitchen.cancel(@decision.seen, value)}
+      on.close={@is_canceling = false}
+    />
+  }
+}
+
+// The time that matters next, and how far off it is.
+fn headline(meal: Meal, clock: DinerClock) -> (Text, Text) {
+  now = clock.now
+  (start, finish, until) = (meal.start_time(), meal.finish_time(now), meal.good_until(now))
+  match meal.stage(now) {
+    :waiting if meal.has_arrived() => ("Start now", "")
+    :waiting => ("Start at {times.moment(clock, start)}", times.from_now(clock, start))
+    :cooking => ("Ready at {times.moment(clock, finish)}", times.from_now(clock, finish))
+    :ready => ("Good until {times.moment(clock, until)}", "{words.length(until - now)} left")
+    :past_its_best => ("Past its best", times.from_now(clock, until))
+  }
+}
+
+fn warning(meal: Meal, clock: DinerClock) -> Str? {
+  if meal.has_arrived() { return none }
+  if meal.window.latest < clock.now { return "The driver is overdue." }
+  match meal.fit(clock.now) {
+    :suits => none
+    :late => "The driver may arrive before it's ready."
+    :spoils | :late_and_spoils => "It won't keep until the latest arrival."
+  }
+}
+
+view Whereabouts(ticket: Ticket, clock: DinerClock) {
+  <p class="whereabouts">
+    if ticket.meal.arrived_at is some(arrival) {
+      <Icon name={icons.map_pin} class="success"/>
+      <strong class="success">"Here since {times.moment(clock, arrival)}"</strong>
+    } else {
+      <Icon name={icons.truck}/>
+      <span>
+        {times.window(clock, ticket.meal.window)}
+        if ticket.former_window is some(former) {
+          <small class="muted">"Changed from {times.window(clock, former)}"</small>
+        }
+      </span>
+    }
+  </p>
+}
+
+view NextStep(id: Text, meal: Meal, name: Str, clock: DinerClock) {
+  live decision = calls.deciding_on(meal.dish)
+
+  fn hand_over() {
+    doubt: Str? = match meal.stage(clock.now) {
+      :cooking => "It isn't due to be ready yet."
+      :past_its_best => "It has waited longer than it keeps."
+      else => none
+    }
+
+    if doubt is some(detail) {
+      if not await dialog.confirm("Hand over {name}?", detail, accept: "Hand it over") { return }
+    }
+
+    await Server.kitchen.hand_over(id)
+  }
+
+  if meal.is_started() {
+    <button
+      class.primary={meal.has_arrived() and meal.stage(clock.now) is :ready}
+      aria-label="Hand over {name}"
+      on.click={await hand_over()}
+    >
+      "Hand over"
+    </button>
+  } else if clock.now < meal.first_safe_start() {
+    <small class="muted">
+      "It won't keep if it's started before {times.moment(clock, meal.first_safe_start())}."
+    </small>
+  } else {
+    <button
+      class.primary={is_due(meal, clock)}
+      aria-label="Start {name}"
+      on.click={await Server.kitchen.start(id, @decision.seen)}
+    >
+      <Icon name={icons.flame}/>
+      if is_due(meal, clock) { "Start cooking" } else { "Start early" }
+    </button>
+  }
+}
+
+view CancelDialog(name: Str, on.give_reason: Reason, on.close) {
+  fn send(reason: Reason) { await on.give_reason(reason) }
+
+  <dialog.Dialog aria-label="Cancel an order" on.close={on.close()}>
+    <form on.submit={await send(form)}>
+      <h2>"Cancel {name}?"</h2>
+      <Field label="Tell the driver why" name="reason" required autofocus/>
+      <footer>
+        <button type="button" on.click={on.close()}>"Keep it"</button>
+        <button class="danger">"Cancel it"</button>
+      </footer>
+    </form>
+  </dialog.Dialog>
+}

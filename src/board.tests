@@ -1,0 +1,119 @@
+// The cook's board, through the page.
+import test_tabs { BrowserTab, css }
+import server/scenarios { becomes_true, wait }
+import ../share/timing { between }
+import ./account { joined }
+import ./arrivals
+import ./kitchen { starting }
+import ./main { play }
+import ./menu { cook_with_menu, item_named }
+import ./orders { order_dish }
+
+fn lane(tab: BrowserTab, title: Str) -> List<Text> {
+  tab.texts(css("[aria-label='{title}'] .headline"))
+}
+
+test "a ticket counts down to its start, cooks, keeps, and is handed over"
+    with scenarios, test_tabs {
+  play(() => {
+    (cook, ann) = (cook_with_menu(), joined("ann"))
+    _ = order_dish(ann, "Beef stew", between("10:00", "11:00"))
+    _ = order_dish(ann, "Fries", between("09:10", "09:18"), "No salt")
+    tab = cook.open_tab("/kitchen")
+    expect lane(tab, "To start") == ["Start at 9:04 AM in 4 min", "Start at 9:20 AM in 20 min"]
+    expect tab.is_visible("“No salt”") and tab.is_visible("ann · $4.00")
+    expect tab.is_visible("It won't keep if it's started before 9:02 AM.")
+    expect not tab.is_visible("Start Fries for ann")
+
+    wait(250s)
+    expect tab.title() == "(1) Kitchen"
+      and tab.is_visible("It's 9:04 AM, with 1 dish due to start.")
+    tab.click("Start Fries for ann")
+    expect lane(tab, "On the stove") == ["Ready at 9:10 AM in 6 min"]
+    wait(7m)
+    expect lane(tab, "Ready") == ["Good until 9:20 AM 9 min left"]
+    tab.click("Hand over Fries for ann")
+    expect tab.texts(css(".ticket .dish-name")) == ["Beef stew"]
+  })
+}
+
+test "the cook sees a new window as it's given, and what it means" with scenarios, test_tabs {
+  play(() => {
+    (cook, ann, was) = (cook_with_menu(), joined("ann"), between("10:00", "10:10"))
+    cook.send(starting(order_dish(ann, "Beef stew", was)))
+    _ = order_dish(ann, "Fries", was)
+    tab = cook.open_tab("/kitchen")
+
+    ann.send(Server.arrivals.revise(was, between("12:00", "13:00")))
+    expect becomes_true(5s, () => lane(tab, "To start") == ["Start at 12:44 PM in 3 h 44 min"])
+    expect lane(tab, "On the stove") == ["Ready at 9:40 AM in 40 min"]
+    expect tab.is_visible("Changed from 10:00 AM – 10:10 AM")
+    expect tab.texts(css(".trouble"))
+      == ["The driver may arrive before it's ready.", "It won't keep until the latest arrival."]
+  })
+}
+
+test "a cook is stopped once if the dish was swapped under them" with scenarios, test_tabs {
+  play(() => {
+    (cook, ann) = (cook_with_menu(), joined("ann"))
+    stew = order_dish(ann, "Beef stew", between("10:00", "11:00"))
+    tab = cook.open_tab("/kitchen")
+    tab.set_network(:late_request(2s))
+    tab.click("Start Beef stew for ann")
+    ann.send(Server.orders.swap(stew.id, item_named(ann, "Three-bean chili")))
+    wait(5s)
+    expect tab.has_text(css("body"), "The driver has just swapped to another dish.")
+    tab.click("Start Three-bean chili for ann")
+    expect lane(tab, "On the stove") == ["Ready at 9:25 AM in 25 min"]
+  })
+}
+
+test "a cook checks in an early driver, and is asked before serving old food"
+    with scenarios, test_tabs {
+  play(() => {
+    cook = cook_with_menu()
+    _ = order_dish(joined("ann"), "Fries", between("12:00", "12:10"))
+    tab = cook.open_tab("/kitchen")
+    tab.click("More on Fries for ann")
+    tab.click("The driver is here")
+    expect lane(tab, "To start") == ["Start now"] and tab.is_visible("Here since 9:00 AM")
+
+    tab.click("Start Fries for ann")
+    wait(18m + 10s)
+    expect lane(tab, "Ready") == ["Past its best 2 min ago"]
+    tab.click("Hand over Fries for ann")
+    expect tab.is_visible("It has waited longer than it keeps.")
+  })
+}
+
+test "a cook cancels for a driver who never came, and pauses orders" with scenarios, test_tabs {
+  play(() => {
+    (cook, ann) = (cook_with_menu(), joined("ann"))
+    _ = order_dish(ann, "Fries", between("09:10", "09:15"))
+    wait(30m)
+    tab = cook.open_tab("/kitchen")
+    expect lane(tab, "To start") == ["Start at 9:04 AM 26 min ago"]
+    expect tab.is_visible("The driver is overdue.")
+    tab.click("More on Fries for ann")
+    tab.click("Cancel the order…")
+    tab.type("Tell the driver why", "We missed you.")
+    tab.click("Cancel it")
+    expect tab.is_visible("No orders are waiting.")
+
+    tab.click("Taking orders")
+    phone = ann.open_tab("/order")
+    phone.click("Beef stew")
+    expect phone.is_visible("The kitchen has paused new orders.")
+      and phone.is_disabled("Place order")
+  })
+}
+
+test "each person lands on the screen that they need" with scenarios, test_tabs {
+  play(() => {
+    (cook, ann) = (cook_with_menu(), joined("ann"))
+    expect cook.open_tab("/").address() == "/kitchen" and ann.open_tab("/").address() == "/order"
+    _ = order_dish(ann, "Fries", between("10:00", "10:10"))
+    expect ann.open_tab("/").address() == "/orders"
+    expect ann.open_tab("/kitchen").count(css(".ticket")) == 0
+  })
+}
