@@ -117,3 +117,19 @@ test "each person lands on the screen that they need" with scenarios, test_tabs 
     expect ann.open_tab("/kitchen").count(css(".ticket")) == 0
   })
 }
+
+test "the outlook draws the orders of the next four hours to scale" with scenarios, test_tabs {
+  play(() => {
+    (cook, ann) = (cook_with_menu(), joined("ann"))
+    _ = order_dish(ann, "Cheeseburger", between("10:00", "10:24"))
+    _ = order_dish(ann, "Beef stew", between("18:00", "19:00"))
+    wait(6m)
+    tab = cook.open_tab("/kitchen")
+    expect tab.texts(css(".hours span")) == ["9:00 AM", "10:00 AM", "11:00 AM", "12:00 PM"]
+    expect tab.texts(css(".who")) == ["Cheeseburger for ann"]
+    expect tab.attribute(css(".track .bar-cooking"), "style") == "left: 20%; width: 5%;"
+    expect tab.attribute(css(".track .bar-good"), "style") == "left: 25%; width: 12.5%;"
+    expect tab.attribute(css(".track .bar-window"), "style") == "left: 25%; width: 10%;"
+    expect tab.attribute(css(".track .now"), "style") == "left: 2.5%;"
+  })
+}

@@ -5,6 +5,7 @@ import ../../src/kitchen
 import ../../src/tickets { Ticket }
 import ./kitchen_ticket { KitchenTicket }
 import ./layout { Shell }
+import ./outlook { Outlook }
 import ./times
 
 view KitchenScreen() at "/kitchen" in Shell {
@@ -43,6 +44,7 @@ view KitchenScreen() at "/kitchen" in Shell {
       <Lane title="On the stove" empty="Nothing is cooking." tickets={@cooking} clock={@clock}/>
       <Lane title="Ready" empty="Nothing is waiting for a driver." tickets={@ready} clock={@clock}/>
     </div>
+    <Outlook board={@board} clock={@clock}/>
   </main>
 }
 

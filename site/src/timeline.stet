@@ -7,6 +7,16 @@ import ./times
 
 pub data Scale { from: Moment, to: Moment } where from < to
 
+// The shortest scale that shows all of a meal.
+pub fn Scale.around(meal: Meal, now: Moment) -> Scale {
+  Scale {
+    from: min(cooking_start(meal, now), meal.expected().earliest),
+    to: max(meal.good_until(now), meal.expected().latest),
+  }
+}
+
+pub fn Scale.overlaps(self, other: Scale) -> Bool { @from < other.to and other.from < @to }
+
 // How far along the scale a moment is. One that's off the scale is put at its end.
 pub fn Scale.percent(self, at: Moment) -> F64 {
   (100.0 * (at - @from).float_seconds() / (@to - @from).float_seconds()).clamp(0.0, 100.0)
@@ -46,12 +56,11 @@ view Bar(from: Moment, to: Moment, scale: Scale, ...div) {
 
 // A track that's just long enough for one meal, with its times written underneath.
 pub view MealTimeline(meal: Meal, clock: DinerClock) {
-  (start, expected) = (cooking_start(meal, clock.now), meal.expected())
+  start = cooking_start(meal, clock.now)
   good = ArrivalWindow { earliest: meal.finish_time(clock.now), latest: meal.good_until(clock.now) }
-  scale = Scale { from: min(start, expected.earliest), to: max(good.latest, expected.latest) }
 
   <div>
-    <Track meal={meal} scale={scale} now={clock.now}/>
+    <Track meal={meal} scale={Scale.around(meal, clock.now)} now={clock.now}/>
     <Legend
       cooking="Cooks from {times.moment(clock, start)}"
       good="Good {times.window(clock, good)}"

@@ -1,0 +1,30 @@
+// Every order that falls in the next four hours on one time axis, so that the cook can see a rush
+// coming.
+import ../../src/diner { DinerClock }
+import ../../src/tickets { Ticket }
+import ./timeline { Legend, Scale, Track }
+import ./times
+
+const hours = 4
+
+pub view Outlook(board: [Ticket], clock: DinerClock) {
+  live from = clock.now.round_down(30m)
+  live scale = Scale { from: @from, to: @from + 1h * hours }
+  live shown = board.filter(ticket => Scale.around(ticket.meal, clock.now).overlaps(@scale))
+
+  if not @shown.is_empty() {
+    <section class="outlook">
+      <h2>"The next few hours"</h2>
+      <div class="chart">
+        <div class="hours muted" aria-hidden="true">
+          for hour in 0..hours { <span>{times.hour(clock, @from + 1h * hour)}</span> }
+        </div>
+        for ticket in @shown {
+          <p class="who"><strong>{ticket.meal.dish.name}</strong> " for {ticket.driver}"</p>
+          <Track meal={ticket.meal} scale={@scale} now={clock.now}/>
+        }
+      </div>
+      <Legend cooking="Cooking" good="Good to serve" window="The driver's window"/>
+    </section>
+  }
+}
