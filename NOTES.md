@@ -56,3 +56,5 @@ About people:
   started at once, and can't be swapped. Undoing the check-in, or giving a new window, ends that.
 - A typed earliest arrival means the next time that the clock shows it, unless that was within the
   last hour, and it takes the latest along. A typed latest is the next such time after the earliest.
+- An order stays on the board until it's handed over or canceled, even if its driver never comes.
+- A driver sees their last ten orders that have ended, and the cooks see everyone's for a week.

@@ -12,6 +12,7 @@
 .brand { font-family: var(--font-heading) }
 .account-link { color: inherit; text-decoration: none }
 button.large { width: 100%; min-height: 3rem; font-size: 1.05rem; font-weight: 700 }
+.wraps { white-space: normal; overflow-wrap: anywhere }
 .pairs { display: grid; grid-template-columns: repeat(2, minmax(0, 1fr)); gap: 1rem; align-items: start }
 
 .road-sign {

@@ -1,6 +1,6 @@
 // What a cook does with orders.
 import calls { Seen }
-import server/backend { Staff, Tx, User }
+import server/backend { Now, Staff, Tx, User }
 import server/private_rows { Private }
 import ../share/dish { Dish }
 import ../share/order { Ending, Reason }
@@ -12,6 +12,11 @@ import ./tickets { Ticket }
 export query board(cook: Staff, db: State) -> List<Ticket> {
   ids = db.orders.all_by(it => it.open).keys().sorted()
   tickets.with_ids(db, User.of_staff(cook), ids).sorted_by(ticket => ticket.meal.start_time())
+}
+
+export query last_week(cook: Staff, db: State, now: Now) -> List<Ticket> {
+  ids = db.orders.all_by(it => it.ended).from(now - 24h * 7).keys().reversed()
+  tickets.with_ids(db, User.of_staff(cook), ids)
 }
 
 // `seen` is the dish that the cook is putting on, which the driver may just have swapped.

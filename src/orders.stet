@@ -14,6 +14,12 @@ export query open(user: User, db: State) -> List<Ticket> {
   tickets.with_ids(db, user, db.open_ids(user.id)).sorted_by(ticket => ticket.meal.window.earliest)
 }
 
+// The latest ten that have ended.
+export query past(user: User, db: State) -> List<Ticket> {
+  newest_first = db.orders.all_by(it => it.ended_by_driver).under(user.id).reversed()
+  tickets.with_ids(db, user, newest_first.limit(10).keys())
+}
+
 // Places one order for each item, or none if any of them is refused.
 export mutation place(
   user: User,

@@ -38,11 +38,18 @@ pub data Order {
 
 pub data OrderIndexes {
   open: store.Index<Text>,  // by driver
+  ended: store.Index<Moment>,
+  ended_by_driver: store.Index<(Text, Moment)>,
 }
 
 pub OrderIndexes is store.Indexes<Text, Private<Order>> {
   fn add_keys(edit self, _id: Text, row: Private<Order>) {
-    if row.read_for_index(@open).ending is none { @open.add(row.owner) }
+    if row.read_for_index(@ended).ending?.at is some(ended_at) {
+      @ended.add(ended_at)
+      @ended_by_driver.add((row.owner, ended_at))
+    } else {
+      @open.add(row.owner)
+    }
   }
 }
 

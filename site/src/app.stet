@@ -7,6 +7,7 @@ import ../../src/orders
 import ./layout { Layout, Shell }
 import ./account_screen
 import ./diner_screen
+import ./history_screen
 import ./kitchen_screen
 import ./menu_screen
 import ./my_orders_screen

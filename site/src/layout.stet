@@ -35,6 +35,7 @@ pub view Shell(children: view()) in Layout {
         if @is_cook {
           <NavLink screen="kitchen" icon={icons.chef_hat} label="Kitchen"/>
           <NavLink screen="menu" icon={icons.book_open} label="Menu"/>
+          <NavLink screen="history" icon={icons.receipt} label="History"/>
           <NavLink screen="diner" icon={icons.store} label="Diner"/>
         } else {
           <NavLink screen="order" icon={icons.utensils} label="Order"/>

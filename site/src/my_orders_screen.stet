@@ -10,6 +10,7 @@ import ../../src/tickets { Ticket }
 import ./dish_parts { DishTitle }
 import ./layout { Shell }
 import ./order_dialogs { ReviseDialog, SwapDialog }
+import ./past_orders { Cancellations, PastOrders }
 import ./timeline { MealTimeline }
 import ./times
 import ./verdict { StageBadge, Verdict }
@@ -17,6 +18,7 @@ import ./words
 
 view MyOrdersScreen() at "/orders" in Shell {
   live open = await Server.orders.open()
+  live past = await Server.orders.past()
   live clock = await Server.diner.clock()
 
   // Each stop goes by its first order, so that it stays the same stop when its window changes.
@@ -25,6 +27,7 @@ view MyOrdersScreen() at "/orders" in Shell {
   <title>"My orders"</title>
   <main class="flow narrow">
     <h1>"My orders"</h1>
+    <Cancellations past={@past} clock={@clock}/>
     if @open.is_empty() {
       <div class="empty">
         <p>"You have nothing on order."</p>
@@ -34,6 +37,7 @@ view MyOrdersScreen() at "/orders" in Shell {
     for first in @firsts {
       <Stop first={first} stop={at_stop(@open, first.meal.window)} clock={@clock}/>
     }
+    if not @past.is_empty() { <PastOrders past={@past} clock={@clock}/> }
   </main>
 }
 

@@ -20,7 +20,7 @@ pub fn day(clock: DinerClock, at: Moment) -> Text {
 
 // As in "6:30 PM" or "1:15 AM tomorrow".
 pub fn moment(clock: DinerClock, at: Moment) -> Text {
-  if is_same_day(clock, at, clock.now) { return hour(clock, at) }
+  if is_today(clock, at) { return hour(clock, at) }
   "{hour(clock, at)} {day(clock, at)}"
 }
 
@@ -54,6 +54,8 @@ pub fn next(clock: DinerClock, typed: time.TimeOfDay, from: Moment) -> Moment? {
   if that_day >= from { return that_day }
   locale.moment_at(try first_day.plus_days(1), typed, clock.zone)
 }
+
+pub fn is_today(clock: DinerClock, at: Moment) -> Bool { is_same_day(clock, at, clock.now) }
 
 fn is_same_day(clock: DinerClock, a: Moment, b: Moment) -> Bool { date(clock, a) == date(clock, b) }
 

@@ -1,6 +1,7 @@
-// How lengths of time and prices are written.
+// How lengths of time, prices and outcomes are written.
 import locale
 import ../../share/dish { Dollars }
+import ../../share/order { Outcome }
 
 // Gives whole minutes, as in "45 min", "3 h" or "2 h 30 min".
 pub fn length(duration: Duration) -> Text {
@@ -10,6 +11,14 @@ pub fn length(duration: Duration) -> Text {
 }
 
 pub fn price(amount: Dollars) -> Text { locale.money(amount, "USD") }
+
+pub fn outcome(ended: Outcome, driver: Str) -> Text {
+  match ended {
+    :handed_over => "Handed over"
+    :canceled_by_driver => "Canceled by {driver}"
+    :canceled_by_cook(reason) => "Canceled by the kitchen: {reason}"
+  }
+}
 
 expect length(59s) == "0 min"
 expect length(59m) == "59 min"

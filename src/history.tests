@@ -1,0 +1,61 @@
+// Orders that have ended, as the cook and their driver see them.
+import calls { Seen }
+import test_tabs { css }
+import server/scenarios { TestClient, wait }
+import ../share/timing { ArrivalWindow, at, between }
+import ./account { joined }
+import ./kitchen { starting }
+import ./main { play }
+import ./menu { cook_with_menu }
+import ./orders { order_dish }
+
+// Ann has stew on the first day. On the second she has chili, and two of her orders are canceled.
+fn serve_two_days(cook: TestClient, ann: TestClient) {
+  stew = order_dish(ann, "Beef stew", between("10:00", "11:00"))
+  cook.send(starting(stew))
+  cook.send(Server.kitchen.hand_over(stew.id))
+  wait(24h)
+
+  window = ArrivalWindow { earliest: at("10:00") + 24h, latest: at("10:10") + 24h }
+  chili = order_dish(ann, "Three-bean chili", window)
+  ann.send(Server.orders.cancel(Seen.of(order_dish(ann, "Fries", window))))
+  wait(1m)
+  cook.send(Server.kitchen.cancel(Seen.of(order_dish(ann, "Eggs and toast", window)), "No eggs."))
+  wait(1m)
+  cook.send(starting(chili))
+  cook.send(Server.kitchen.hand_over(chili.id))
+}
+
+test "the cook's history lists a week, and totals only today" with scenarios, test_tabs {
+  play(() => {
+    cook = cook_with_menu()
+    serve_two_days(cook, joined("ann"))
+    tab = cook.open_tab("/history")
+    expect tab.texts(css(".stats dd")) == ["1", "$9.75", "2"]
+    expect tab.texts(css("tbody tr")) == [
+      "Three-bean chili ann 9:02 AM Handed over $9.75",
+      "Eggs and toast ann 9:01 AM Canceled by the kitchen: No eggs. $7.25",
+      "Fries ann 9:00 AM Canceled by the driver $4.00",
+      "Beef stew ann 9:00 AM yesterday Handed over $11.50",
+    ]
+
+    tab.close()
+    wait(145h)
+    expect cook.send(Server.kitchen.last_week()).size == 3
+  })
+}
+
+test "a driver sees their past orders, and is alerted to a cancellation" with scenarios, test_tabs {
+  play(() => {
+    (cook, ann) = (cook_with_menu(), joined("ann"))
+    serve_two_days(cook, ann)
+    expect cook.send(Server.orders.past()).is_empty()
+
+    tab = ann.open_tab("/orders")
+    expect tab.texts(css(".past .dish-name"))
+      == ["Three-bean chili", "Eggs and toast", "Fries", "Beef stew"]
+    expect tab.texts(css("main .alert")) == ["The kitchen canceled your Eggs and toast: “No eggs.”"]
+    wait(2h)
+    expect tab.count(css("main .alert")) == 0 and tab.is_visible("Canceled by you")
+  })
+}
