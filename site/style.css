@@ -5,11 +5,16 @@
 :root {
   --font-size: 16px;
   --font-heading: Rockwell, "Roboto Slab", Georgia, "DejaVu Serif", serif;
+  --amber: #f7c65a;
+  --sign-green: #14603c;
+  --window-edge: light-dark(#2f62b5, #7fa9f0);
+  --window-fill: #4f86e033;
   --radius: 0.7rem;
   --spacing: 4.75px;  /* It's used with a thumb in a cab, and with wet hands in a kitchen. */
 }
 
-.brand { font-family: var(--font-heading) }
+.brand { min-width: 0; font-family: var(--font-heading) }
+.brand span { overflow: hidden; text-overflow: ellipsis; white-space: nowrap }
 .account-link { color: inherit; text-decoration: none }
 button.large { width: 100%; min-height: 3rem; font-size: 1.05rem; font-weight: 700 }
 .wraps { white-space: normal; overflow-wrap: anywhere }
@@ -20,11 +25,12 @@ button.large { width: 100%; min-height: 3rem; font-size: 1.05rem; font-weight: 7
   border-radius: var(--radius);
   outline: 2px solid #fff;
   outline-offset: -6px;
-  background: #14603c;
+  background: var(--sign-green);
   color: #fff;
 }
 
 .sign-in { width: 100%; max-width: 24rem; margin-inline: auto }
+.sign-in button { width: 100% }
 .signed-out { visibility: hidden }
 .sign-in-again { width: 26rem; border: 0; background: none; box-shadow: none }
 .sign-in-again[open] { display: grid; gap: 1rem }

@@ -1,4 +1,4 @@
-import test_tabs { css }
+import test_tabs { css, open_tab }
 import server/scenarios
 import ./account { joined, signed_in }
 import ./main { play }
@@ -11,6 +11,7 @@ test "a cook names the diner and sets its time zone" with scenarios, test_tabs {
     tab.click("America/New York")
     tab.click("Save")
     expect tab.texts(css(".brand")) == ["Rosie's"]
+    expect open_tab("/").texts(css("h1")) == ["Rosie's"]
     expect joined("ann").send(Server.diner.clock()).zone == "America/New_York"
   })
 }

@@ -26,8 +26,8 @@
 
 .headline strong { font-size: 1.15rem }
 .due > .headline { background: #b8321f; color: #fff }
-.stage-cooking > .headline { background: #f7c65a; color: #2b1d00 }
-.stage-ready > .headline { background: #14603c; color: #fff }
+.stage-cooking > .headline { background: var(--amber); color: #2b1d00 }
+.stage-ready > .headline { background: var(--sign-green); color: #fff }
 .stage-past_its_best > .headline { background: #4a4440; color: #fff }
 
 .whereabouts { display: flex; gap: 0.5rem }

@@ -7,9 +7,9 @@
 .track > div { position: absolute; inset-block: 0; min-width: 2px }
 .track > .bar-cooking, .track > .bar-good { inset-block: 0.6rem }
 
-.bar-cooking { border-radius: 4px 0 0 4px; background: repeating-linear-gradient(135deg, #e0930f 0 4px, #f7c65a 0 8px) }
+.bar-cooking { border-radius: 4px 0 0 4px; background: repeating-linear-gradient(135deg, #e0930f 0 4px, var(--amber) 0 8px) }
 .bar-good { border-radius: 0 4px 4px 0; background: light-dark(#2c8452, #4cb97c) }
-.bar-window { border: 2px solid light-dark(#2f62b5, #7fa9f0); border-radius: 6px; background: #4f86e033 }
+.bar-window { border: 2px solid var(--window-edge); border-radius: 6px; background: var(--window-fill) }
 .now { background: var(--primary) }
 
 .legend { display: flex; flex-wrap: wrap; gap: 0.1rem 1rem; margin-top: 0.4rem; font-size: 0.85rem }
