@@ -24,6 +24,7 @@ test "an admin invites someone as a cook, demotes them, and disables them"
   play(() => {
     (office, since) = (signed_in("admin").open_tab("/diner"), checkpoint())
     office.click("People")
+    office.click("Invite someone")
     office.type("Their name", "ann")
     office.type("Their email", "ann@example.com")
     office.type("Their role", "cook")
@@ -32,9 +33,11 @@ test "an admin invites someone as a cook, demotes them, and disables them"
 
     ann = signed_in("ann")
     expect ann.send(Server.people.list()).size == 2
-    office.click("Make ann@example.com driver")
+    office.click("Change ann@example.com")
+    office.click("Make driver")
     expect ann.send(Server.people.list()) fails e and e.kind is :forbidden
-    office.click("Disable ann@example.com")
+    office.click("Change ann@example.com")
+    office.click("Disable")
     expect ann.send(Server.people.list()) fails e and e.kind is :signed_out
   })
 }

@@ -15,10 +15,7 @@ view DinerScreen() at "/diner" in Shell {
 
   <title>"The diner"</title>
   <main class="flow narrow">
-    <header>
-      <h1>"The diner"</h1>
-      <a class="button" href="/people">"People"</a>
-    </header>
+    <h1>"The diner"</h1>
     <form
       class="card"
       edits={edit @draft}
@@ -36,7 +33,7 @@ view DinerScreen() at "/diner" in Shell {
           options={@matches}
           saved={@details.zone.map(zone_option)}
           on.search={@search = value}
-          placeholder="Type a city, such as Chicago"
+          placeholder="Type a city"
         />
       </label>
       <p class="muted">

@@ -36,6 +36,7 @@ pub view Shell(children: view()) in Layout {
           <NavLink screen="kitchen" icon={icons.chef_hat} label="Kitchen"/>
           <NavLink screen="menu" icon={icons.book_open} label="Menu"/>
           <NavLink screen="history" icon={icons.receipt} label="History"/>
+          <NavLink screen="people" icon={icons.users} label="People"/>
           <NavLink screen="diner" icon={icons.store} label="Diner"/>
         } else {
           <NavLink screen="order" icon={icons.utensils} label="Order"/>
