@@ -49,7 +49,8 @@ About people:
 - A driver has at most 8 open orders. A window can't have passed, and has to end within 48 hours.
 - A cook may start a dish late, and may hand one over early or past its best. A start can't be
   undone, so a dish that was started by mistake, or burnt, has to be canceled.
-- A cook who cancels an order gives a reason, which the driver sees.
+- A cook who cancels an order gives a reason. The driver sees that as an alert until their window
+  ends, and for at least an hour. Nothing is sent to a phone that doesn't have the app open.
 - A driver's open orders that have the same window are one stop. A new window or a check-in applies
   to all of them.
 - Once a driver has checked in, that moment takes the place of their window, so their dishes can be

@@ -59,3 +59,14 @@ test "a driver sees their past orders, and is alerted to a cancellation" with sc
     expect tab.count(css("main .alert")) == 0 and tab.is_visible("Canceled by you")
   })
 }
+
+test "an overdue driver with no order left is told why as they open the app"
+    with scenarios, test_tabs {
+  play(() => {
+    (cook, ann) = (cook_with_menu(), joined("ann"))
+    fries = order_dish(ann, "Fries", between("09:10", "09:15"))
+    wait(30m)
+    cook.send(Server.kitchen.cancel(Seen.of(fries), "We missed you."))
+    expect ann.open_tab("/").is_visible("The kitchen canceled your Fries: “We missed you.”")
+  })
+}

@@ -8,12 +8,14 @@ import ../../src/orders
 import ./dish_parts { DishTitle }
 import ./layout { Field, Shell }
 import ./offers
+import ./past_orders { Cancellations }
 import ./times
 import ./window_picker { WindowChoice, WindowPicker }
 import ./words
 
 view OrderScreen() at "/order" in Shell {
   live items = await Server.menu.list()
+  live past = await Server.orders.past()
   live clock = await Server.diner.clock()
   live is_taking_orders = await Server.diner.is_taking_orders()
   var choice = WindowChoice.lasting((@clock.now + 1h).round_up(15m), 1h)
@@ -31,6 +33,7 @@ view OrderScreen() at "/order" in Shell {
     if not @is_taking_orders {
       <p class="alert warning">"The kitchen has paused new orders."</p>
     }
+    <Cancellations past={@past} clock={@clock}/>
     <div class="ordering">
       <div class="card when"><WindowPicker choice={edit @choice} clock={@clock}/></div>
       <Dishes items={@items} window={@window} clock={@clock} picks={edit @picks}/>

@@ -5,10 +5,13 @@ import ./dish_parts { DishTitle }
 import ./times
 import ./words
 
-// A driver mustn't pull in for a supper that isn't coming, so this stays until their window ends.
+// A driver mustn't pull in for a supper that isn't coming, so this stays until their window ends,
+// and for at least an hour in case they're running late.
 pub view Cancellations(past: [Ticket], clock: DinerClock) {
-  for ticket in past if ticket.meal.window.latest >= clock.now {
-    if ticket.ending?.outcome is some(:canceled_by_cook(reason)) {
+  for ticket in past {
+    ending = ticket.ending else continue
+    is_news = clock.now <= max(ticket.meal.window.latest, ending.at + 1h)
+    if is_news and ending.outcome is :canceled_by_cook(reason) {
       <p class="alert danger wraps" role="alert">
         "The kitchen canceled your {ticket.meal.dish.name}: “{reason}”"
       </p>
