@@ -46,7 +46,8 @@ About people:
 - Every screen goes by the server's clock, and shows times in the diner's zone. Until a cook has
   chosen one, each device shows them in its own.
 - An order is for one dish. Ordering several at once places all of them or none.
-- A driver has at most 8 open orders. A window can't have passed, and has to end within 48 hours.
+- A driver has at most 8 open orders. A window can't have passed, has to end within 48 hours, and
+  can't be longer than that.
 - A cook may start a dish late, and may hand one over early or past its best. A start can't be
   undone, so a dish that was started by mistake, or burnt, has to be canceled.
 - A cook who cancels an order gives a reason. The driver sees that as an alert until their window

@@ -82,6 +82,9 @@ test "a window can't be moved into the past, or from a screen that's behind" wit
     _ = order_dish(ann, "Beef stew", was)
     expect ann.send(Server.arrivals.revise(was, between("08:00", "08:59"))) fails e
       and e.message == "That window has already passed."
+    endless = ArrivalWindow { earliest: Moment.epoch(), latest: at("11:00") }
+    expect ann.send(Server.arrivals.revise(was, endless)) fails e
+      and e.message == "Your window can't be longer than 48 hours."
     ann.send(Server.arrivals.revise(was, between("08:55", "09:30")))
     expect ann.send(Server.arrivals.revise(was, between("12:00", "13:00"))) fails e
       and e.message == "Your orders have changed. Look at them again first."

@@ -75,6 +75,11 @@ pub fn check_window(window: ArrivalWindow, now: Moment) {
   if window.latest > now + 1h * max_hours_ahead {
     fail calls.invalid("Your window has to end within {max_hours_ahead} hours.")
   }
+
+  // A revised window may have begun already, but the cook's board has to be able to show it.
+  if window.width() > 1h * max_hours_ahead {
+    fail calls.invalid("Your window can't be longer than {max_hours_ahead} hours.")
+  }
 }
 
 // `item` is what the driver's screen showed, which may be out of date or made up.
