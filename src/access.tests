@@ -1,8 +1,11 @@
+import calls { Seen }
 import server/access_test { Customer }
+import server/request_search
 import server/scenarios { TestClient, anonymous }
 import server/two_worlds
 import ../share/timing { between }
 import ./account { joined, signed_in }
+import ./kitchen { starting }
 import ./main { play }
 import ./menu { item_named }
 import ./orders { order_dish }
@@ -52,6 +55,12 @@ test "a driver can't tell what another has ordered, or when they'll arrive" with
   })
 }
 
+// This sends generated requests as each kind of person, moves the clock and restarts the server.
+test "no request breaks a rule or panics" (seed: request_search.Seed) with scenarios {
+  set_time_limit(20m)
+  request_search.run(play_with_menu, seed, set_up_users)
+}
+
 fn play_with_menu(scene: fn()) {
   play(() => {
     signed_in("admin").send(Server.menu.add_samples())
@@ -72,6 +81,7 @@ fn set_up_users(name: Str) -> Customer {
   expect signed_out.post("/_calls/sign_out", "").status() == 204
   ((clerk, _), (leaver, leaver_id)) =
     (invited("clerk-{name}", :cook), invited("left-{name}", :cook))
+  end_orders_each_way(user, admin)
   order_and_change(user, name)
   Customer {
     people: [user],
@@ -92,4 +102,14 @@ fn order_and_change(driver: TestClient, name: Str) {
   stew = order_dish(driver, "Beef stew", between("10:00", "10:05"), "{name}'s truck")
   driver.send(Server.orders.swap(stew.id, item_named(driver, "Three-bean chili")))
   driver.send(Server.arrivals.revise(stew.meal.window, stew.meal.window))
+}
+
+fn end_orders_each_way(driver: TestClient, cook: TestClient) {
+  window = between("10:00", "11:00")
+  stew = order_dish(driver, "Beef stew", window)
+  driver.send(Server.arrivals.set_arrived(stew.id, true))
+  cook.send(starting(stew))
+  cook.send(Server.kitchen.hand_over(stew.id))
+  driver.send(Server.orders.cancel(Seen.of(order_dish(driver, "Beef stew", window))))
+  cook.send(Server.kitchen.cancel(Seen.of(order_dish(driver, "Beef stew", window)), "No stew"))
 }

@@ -62,3 +62,18 @@ test "a driver can't use the kitchen, even for their own order" with scenarios {
     expect ann.send(Server.kitchen.cancel(Seen.of(stew), "No")) fails e and e.kind is :forbidden
   })
 }
+
+test "a start is recorded once, even if the server crashes or its disk fails" with scenarios {
+  play(() => {
+    cook = cook_with_menu()
+    stew = order_dish(joined("ann"), "Beef stew", between("10:00", "11:00"))
+    same_call = cook.with_header("idempotency-key", "start-the-stew")
+    _ = simulate(() => same_call.post_call(starting(stew)))
+    recorded = first_ticket(cook).meal.ready_at
+
+    wait(5m)
+    same_call.send(starting(stew))
+    finish = first_ticket(cook).meal.ready_at
+    expect finish is not none and (recorded is none or finish == recorded)
+  })
+}
