@@ -2,7 +2,7 @@
 import test_tabs { BrowserTab, css }
 import server/scenarios { becomes_true, wait }
 import ../share/timing { between }
-import ./account { joined }
+import ./account { joined, signed_in }
 import ./arrivals
 import ./kitchen { starting }
 import ./main { play }
@@ -131,5 +131,14 @@ test "the outlook draws the orders of the next four hours to scale" with scenari
     expect tab.attribute(css(".track .bar-good"), "style") == "left: 25%; width: 12.5%;"
     expect tab.attribute(css(".track .bar-window"), "style") == "left: 25%; width: 10%;"
     expect tab.attribute(css(".track .now"), "style") == "left: 2.5%;"
+  })
+}
+
+test "a new diner's board leads the cook to the menu" with scenarios, test_tabs {
+  play(() => {
+    tab = signed_in("admin").open_tab("/")
+    expect tab.is_visible("No orders are waiting.") and tab.is_visible("Go to the menu")
+    _ = cook_with_menu()
+    expect becomes_true(5s, () => not tab.is_visible("Go to the menu"))
   })
 }

@@ -2,6 +2,7 @@
 import ../../share/meal { Stage }
 import ../../src/diner { DinerClock }
 import ../../src/kitchen
+import ../../src/menu
 import ../../src/tickets { Ticket }
 import ./kitchen_ticket { KitchenTicket }
 import ./layout { Shell }
@@ -10,6 +11,7 @@ import ./times
 
 view KitchenScreen() at "/kitchen" in Shell {
   live board = await Server.kitchen.board()
+  live items = await Server.menu.list()
   live clock = await Server.diner.clock()
   live is_taking_orders = await Server.diner.is_taking_orders()
   live due = @board.count(ticket => kitchen_ticket.is_due(ticket.meal, @clock))
@@ -34,6 +36,11 @@ view KitchenScreen() at "/kitchen" in Shell {
       </hgroup>
       <TakingOrdersSwitch is_on={@is_taking_orders}/>
     </header>
+    if @items.all(item => item.is_sold_out) {
+      <p class="alert warning">
+        <span>"Drivers have nothing to order. " <a href="/menu">"Go to the menu"</a></span>
+      </p>
+    }
     <div class="lanes">
       <Lane
         title="To start"

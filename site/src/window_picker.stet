@@ -87,7 +87,8 @@ pub view WindowPicker(edit choice: WindowChoice, clock: DinerClock) {
       </button>
     </div>
     <small class="muted">
-      "Times are by the diner's clock, which says {times.hour(clock, clock.now)}."
+      whose = if clock.zone.is_empty() { "your own" } else { "the diner's" }
+      "Times are by {whose} clock, which says {times.hour(clock, clock.now)}."
     </small>
   </div>
 }
