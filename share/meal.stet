@@ -77,7 +77,10 @@ pub proof fn start_time_covers(dish: Dish, window: ArrivalWindow, now: Moment) {
 // However the window has changed, and however late the cook is, the plan never has the food go off
 // before the driver's latest arrival.
 pub proof fn never_planned_to_spoil(meal: Meal, now: Moment) {
-  require not meal.is_started()
+  require meal.ready_at is none
+
+  spec minutes = meal.dish.cook_minutes + meal.dish.keep_minutes
+  claim meal.start_time().micros() + minutes * 60_000_000 >= meal.expected().latest.micros()
   claim meal.good_until(now) >= meal.expected().latest
 }
 

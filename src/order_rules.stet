@@ -61,9 +61,9 @@ fn OrderChange.respects_roles(self, user_id: Str, is_cook: Bool) -> Bool {
   is_driver = @driver_id == user_id
   match changed.ending?.outcome {
     none => is_cook or (is_driver and not @starts_dish())
-    some(:handed_over) => is_cook and changed.meal.is_started()
+    some(:handed_over) => is_cook and changed.meal.ready_at is not none
     some(:canceled_by_cook(_)) => is_cook
-    some(:canceled_by_driver) => is_driver and not changed.meal.is_started()
+    some(:canceled_by_driver) => is_driver and changed.meal.ready_at is none
   }
 }
 
