@@ -16,7 +16,8 @@ Who may see and do what:
 - A **driver** sees the menu and their own orders, and never anyone else's. They order, revise
   their window, say that they've pulled in, and swap or cancel a dish that hasn't been started.
 - A **cook** also sees every order. They keep the menu and the diner's details, check drivers in,
-  and start, hand over or cancel orders. They can invite drivers and disable them.
+  and start, hand over or cancel orders. They can invite drivers and disable them, and may
+  order for themselves.
 - An **admin** is a cook who also gives out roles.
 
 About the food:
