@@ -47,7 +47,8 @@ test "the cook sees a new window as it's given, and what it means" with scenario
     ann.send(Server.arrivals.revise(was, between("12:00", "13:00")))
     expect becomes_true(5s, () => lane(tab, "To start") == ["Start at 12:44 PM in 3 h 44 min"])
     expect lane(tab, "On the stove") == ["Ready at 9:40 AM in 40 min"]
-    expect tab.is_visible("Changed from 10:00 AM – 10:10 AM")
+    expect tab.texts(css(".whereabouts"))[0]
+      == "12:00 PM – 1:00 PM Changed from 10:00 AM – 10:10 AM"
     expect tab.texts(css(".trouble"))
       == ["The driver may arrive before it's ready.", "It won't keep until the latest arrival."]
   })
@@ -140,5 +141,21 @@ test "a new diner's board leads the cook to the menu" with scenarios, test_tabs 
     expect tab.is_visible("No orders are waiting.") and tab.is_visible("Go to the menu")
     _ = cook_with_menu()
     expect becomes_true(5s, () => not tab.is_visible("Go to the menu"))
+  })
+}
+
+test "the stove goes by what's done first, and ready food by what spoils first"
+    with scenarios, test_tabs {
+  play(() => {
+    (cook, ann) = (cook_with_menu(), joined("ann"))
+    for name in ["Beef stew", "Three-bean chili"] {
+      cook.send(starting(order_dish(ann, name, between("10:00", "11:00"))))
+    }
+
+    tab = cook.open_tab("/kitchen")
+    expect lane(tab, "On the stove") == ["Ready at 9:25 AM in 25 min", "Ready at 9:40 AM in 40 min"]
+    wait(1h + 10s)
+    expect lane(tab, "Ready")
+      == ["Good until 11:55 AM 1 h 55 min left", "Good until 12:40 PM 2 h 40 min left"]
   })
 }

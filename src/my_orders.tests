@@ -7,6 +7,7 @@ import ./kitchen { first_ticket, starting }
 import ./main { play }
 import ./menu { cook_with_menu }
 import ./orders { order_dish }
+import ./arrivals
 
 fn verdicts(tab: BrowserTab) -> List<Text> { tab.texts(css(".order .verdict")) }
 
@@ -126,5 +127,32 @@ test "a driver who is choosing a swap as the cook starts is told so" with scenar
     wait(2s)
     tab.click("Swap to Three-bean chili")
     expect tab.has_text(css("body"), "The cook has started that dish, so it can't be swapped")
+  })
+}
+
+test "a driver at the diner is told when to come to the counter" with scenarios, test_tabs {
+  play(() => {
+    (cook, ann) = (cook_with_menu(), joined("ann"))
+    cook.send(starting(order_dish(ann, "Fries", between("09:07", "09:12"))))
+    tab = ann.open_tab("/orders")
+    tab.click("I'm here")
+    expect verdicts(tab) == ["It will be ready at 9:06 AM."]
+    wait(8m)
+    expect verdicts(tab) == ["It's ready. Come to the counter."]
+  })
+}
+
+test "a revision doesn't overwrite one from another device" with scenarios, test_tabs {
+  play(() => {
+    (cook, ann, was) = (cook_with_menu(), joined("ann"), between("10:00", "11:00"))
+    _ = order_dish(ann, "Beef stew", was)
+    tab = ann.open_tab("/orders")
+    tab.click("Change window")
+    ann.send(Server.arrivals.revise(was, between("12:00", "13:00")))
+    wait(2s)
+    tab.click("15 min later")
+    tab.click("Tell the cook")
+    expect tab.has_text(css("dialog"), "Your orders have changed. Look at them again first.")
+    expect first_ticket(cook).meal.window == between("12:00", "13:00")
   })
 }

@@ -15,6 +15,8 @@ fn offered(tab: BrowserTab) -> List<Text> { tab.texts(css(".offered .dish-name")
 test "a wide window offers stew, and a narrow one adds eggs and fries" with scenarios, test_tabs {
   play(() => {
     (_, tab) = (cook_with_menu(), joined("ann").open_tab("/order"))
+    expect tab.texts(css(".marks span"))
+      == ["9:00 AM", "10:00 AM", "11:00 AM", "12:00 PM", "1:00 PM"]
     tab.click("3 h")
     expect offered(tab) == ["Beef stew"] and tab.is_visible("1 dish for a window of 3 h")
     expect tab.is_disabled("Fries") and tab.is_visible("Needs a window of 10 min or less")
@@ -88,5 +90,29 @@ test "a window is typed by the diner's clock, and may cross midnight" with scena
     tab.click("Place order")
     in_utc = ArrivalWindow { earliest: at("05:30") + 24h, latest: at("07:00") + 24h }
     expect ann.send(Server.orders.open())[0].meal.window == in_utc
+  })
+}
+
+test "a dish that's sold out isn't offered" with scenarios, test_tabs {
+  play(() => {
+    cook = cook_with_menu()
+    cook.send(Server.menu.set_sold_out(item_named(cook, "Beef stew").id, true))
+    tab = joined("ann").open_tab("/order")
+    expect offered(tab) == ["Three-bean chili", "Chicken pot pie"]
+    expect tab.is_visible("Sold out") and tab.is_disabled("Beef stew")
+  })
+}
+
+test "a driver orders on a small phone, where nothing spills sideways" with scenarios, test_tabs {
+  play(() => {
+    (_, tab) = (cook_with_menu(), joined("ann").open_tab("/order"))
+    tab.resize(340, 640)
+    tab.click("Beef stew")
+    expect not tab.overflows_horizontally(css("html"))
+    tab.click("Review your order")
+    tab.click("Place order")
+    expect tab.is_visible("$11.50 to pay") and not tab.overflows_horizontally(css("html"))
+    tab.click("Change window")
+    expect not tab.overflows_horizontally(css("dialog"))
   })
 }
