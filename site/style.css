@@ -16,6 +16,11 @@
 .brand { min-width: 0; font-family: var(--font-heading) }
 .brand span { overflow: hidden; text-overflow: ellipsis; white-space: nowrap }
 .account-link { color: inherit; text-decoration: none }
+/* A cook's five links leave no room for names on a tablet that's upright. */
+@media (40rem < width < 60rem) {
+  .shell > header:has(nav a:nth-child(5)) :is(.brand span, .wide-only) { display: none }
+}
+
 button.large { width: 100%; min-height: 3rem; font-size: 1.05rem; font-weight: 700 }
 .wraps { white-space: normal; overflow-wrap: anywhere }
 .pairs { display: grid; grid-template-columns: repeat(2, minmax(0, 1fr)); gap: 1rem; align-items: start }

@@ -6,3 +6,4 @@
 }
 
 .lane { --gap: 0.75rem }
+.lane .empty { padding: 1.25rem; border: 1px dashed var(--border); border-radius: var(--radius) }

@@ -30,7 +30,9 @@ pub view Shell(children: view()) in Layout {
 
   <div class="shell">
     <header>
-      <a class="brand" href="/"><Icon name={icons.soup}/><span>{@details.name}</span></a>
+      <a class="brand" href="/" aria-label={@details.name}>
+        <Icon name={icons.soup}/><span>{@details.name}</span>
+      </a>
       <nav>
         if @is_cook {
           <NavLink screen="kitchen" icon={icons.chef_hat} label="Kitchen"/>

@@ -3,3 +3,7 @@
 .segmented { display: flex; width: 100% }
 .segmented button { flex: 1; padding-inline: 0 }
 .pairs button { padding-inline: 0; white-space: nowrap }
+
+@media (max-width: 24rem) {
+  button { gap: 0.15rem; font-size: 0.875rem }
+}
