@@ -1,15 +1,5 @@
 # Notes
 
-## Open questions
-- **What if a new window no longer suits a dish that hasn't been started?** A late truck is late
-  whatever we say, so the window is always saved. The driver is warned, and may swap the dish,
-  cancel it or keep it. One that's kept is timed so that the driver waits, and the food doesn't.
-- **May a driver cancel a dish that has been started?** We say no, since canceling and ordering
-  again would be a way to change it. The cook can cancel it.
-- **Does the diner close?** We take it to be open all night, with room on the stove for every
-  order. A cook can pause new orders, but there are no opening hours.
-- **How is it paid for?** At the counter, in dollars. The app only shows prices.
-
 ## Rules that must always hold
 Who may see and do what:
 - A **visitor** sees the diner's name, and can join as a driver or sign in.
@@ -46,9 +36,14 @@ About people:
 - Editing, selling out or removing a dish leaves the orders that were already placed as they are.
 - Every screen goes by the server's clock, and shows times in the diner's zone. Until a cook has
   chosen one, each device shows them in its own.
+- There are no opening hours, and no limit on how many dishes are on the stove.
+- Drivers pay at the counter, in dollars. The app only shows prices.
 - An order is for one dish. Ordering several at once places all of them or none.
 - A driver has at most 8 open orders. A window can't have passed, has to end within 48 hours, and
   can't be longer than that.
+- A new window is saved even if the dish doesn't suit it, and the driver is warned. If the dish
+  hasn't been started, they may swap it, cancel it or keep it. One that's kept is timed so that the
+  driver waits, and the food doesn't.
 - A cook may start a dish late, and may hand one over early or past its best. A start can't be
   undone, so a dish that was started by mistake, or burnt, has to be canceled.
 - A cook who cancels an order gives a reason. The driver sees that as an alert until their window
