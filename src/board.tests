@@ -9,7 +9,7 @@ import ./main { play }
 import ./menu { cook_with_menu, item_named }
 import ./orders { order_dish }
 
-fn lane(tab: BrowserTab, title: Str) -> List<Text> {
+pub fn lane(tab: BrowserTab, title: Str) -> List<Text> {
   tab.texts(css("[aria-label='{title}'] .headline"))
 }
 

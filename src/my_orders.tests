@@ -9,7 +9,7 @@ import ./menu { cook_with_menu }
 import ./orders { order_dish }
 import ./arrivals
 
-fn verdicts(tab: BrowserTab) -> List<Text> { tab.texts(css(".order .verdict")) }
+pub fn verdicts(tab: BrowserTab) -> List<Text> { tab.texts(css(".order .verdict")) }
 
 test "orders are grouped into stops, each with its window and total" with scenarios, test_tabs {
   play(() => {
@@ -75,7 +75,7 @@ test "a driver who checks in early is asked first, and can take it back" with sc
   })
 }
 
-fn previews(tab: BrowserTab) -> List<Text> { tab.texts(css(".preview .verdict")) }
+pub fn previews(tab: BrowserTab) -> List<Text> { tab.texts(css(".preview .verdict")) }
 
 test "a driver widens their window, is warned about the fries, and swaps them"
     with scenarios, test_tabs {

@@ -1,0 +1,93 @@
+// What a driver on the road and the cook are told about a dish that's done.
+import test_tabs { BrowserTab, css }
+import server/scenarios { TestClient, wait }
+import ../share/meal { Meal }
+import ../share/timing { ArrivalWindow, at, between }
+import ./account { joined }
+import ./board { lane }
+import ./kitchen { first_ticket, starting }
+import ./main { play }
+import ./menu { cook_with_menu }
+import ./my_orders { previews, verdicts }
+import ./orders { order_dish }
+
+const ready_and_keeps = "It's ready, and keeps for the rest of your window."
+
+fn wait_until(time_of_day: Str) { wait(at(time_of_day) - Clock.now()) }
+fn warnings(board: BrowserTab) -> List<Text> { board.texts(css(".trouble")) }
+
+// Ann orders a dish, and the cook starts it at `start`. Returns the cook and Ann.
+fn started(name: Str, window: ArrivalWindow, start: Str) -> (TestClient, TestClient) {
+  (cook, ann) = (cook_with_menu(), joined("ann"))
+  ticket = order_dish(ann, name, window)
+  wait_until(start)
+  cook.send(starting(ticket))
+  (cook, ann)
+}
+
+test "a late start is warned of while the dish cooks, and not once it's ready"
+    with scenarios, test_tabs {
+  set_time_limit(120s)
+  play(() => {
+    (cook, ann) = started("Beef stew", between("10:00", "12:00"), "09:22")
+    (phone, board) = (ann.open_tab("/orders"), cook.open_tab("/kitchen"))
+    wait_until("09:42:10")
+    expect verdicts(phone) == ["Won't be ready until 10:02 AM, so you may have to wait."]
+    expect warnings(board) == ["The driver may arrive before it's ready."]
+
+    wait_until("10:30:10")
+    expect phone.is_visible("Ready") and phone.texts(css(".verdict.success")) == [ready_and_keeps]
+    expect lane(board, "Ready") == ["Good until 1:02 PM 2 h 32 min left"]
+    expect warnings(board).is_empty()
+  })
+}
+
+test "a window that has passed is warned of, though the dish is ready" with scenarios, test_tabs {
+  play(() => {
+    (cook, ann) = started("Beef stew", between("10:00", "12:00"), "09:22")
+    wait_until("12:10")
+    expect verdicts(ann.open_tab("/orders"))
+      == ["Your window has passed. Change it, so that the cook knows when to expect you."]
+    expect warnings(cook.open_tab("/kitchen")) == ["The driver is overdue."]
+  })
+}
+
+test "a ready dish that won't keep for a new window is only warned of that"
+    with scenarios, test_tabs {
+  play(() => {
+    (cook, ann) = started("Beef stew", between("10:00", "12:00"), "09:22")
+    was = first_ticket(cook).meal
+    wait_until("10:30")
+    phone = ann.open_tab("/orders")
+    phone.click("Change window")
+    phone.type("Latest", "13:02")
+    expect previews(phone) == [ready_and_keeps]
+    phone.type("Latest", "14:00")
+    warning = "Only good until 1:02 PM, which is before your window ends."
+    expect previews(phone) == [warning]
+
+    phone.click("Tell the cook")
+    expect phone.texts(css(".verdict.danger")) == [warning]
+    expect warnings(cook.open_tab("/kitchen")) == ["It won't keep until the latest arrival."]
+    expect phone.is_visible("Good 10:02 AM – 1:02 PM")
+    expect first_ticket(cook).meal == Meal { ..was, window: between("10:00", "14:00") }
+  })
+}
+
+test "a ready dish suits a window that began before it was done, whenever it was started"
+    with scenarios, test_tabs {
+  start = each("09:10", "09:20", "09:22")
+  play(() => {
+    (cook, ann) = started("Beef stew", between("10:00", "12:00"), start)
+    wait_until("10:30")
+    phone = ann.open_tab("/orders")
+    expect verdicts(phone) == [ready_and_keeps]
+    phone.click("Change window")
+    phone.click("15 min earlier")
+    expect previews(phone) == [ready_and_keeps]
+
+    phone.click("Tell the cook")
+    expect phone.is_visible("9:45 AM – 11:45 AM") and verdicts(phone) == [ready_and_keeps]
+    expect warnings(cook.open_tab("/kitchen")).is_empty()
+  })
+}
