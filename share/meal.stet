@@ -92,3 +92,13 @@ pub proof fn suits_is_honest(meal: Meal, now: Moment, arrival: Moment) {
     -60_000_000 < arrival.micros() - ready.micros() <= meal.dish.keep_minutes * 60_000_000
   }
 }
+
+// A started dish is warned of as late just while someone could still be kept waiting for it, and so
+// never once it's shown as ready or past its best.
+pub proof fn late_is_honest(meal: Meal, now: Moment) {
+  spec warns_of_wait = meal.fit(now) is :late | :late_and_spoils
+  claim if meal.stage(now) is :ready | :past_its_best { not warns_of_wait }
+  claim if not meal.has_arrived() and meal.ready_at is some(ready) {
+    warns_of_wait == (now < ready and ready.micros() - meal.window.earliest.micros() >= 60_000_000)
+  }
+}
