@@ -31,6 +31,13 @@ About people:
 11. Only a cook can change the menu or the diner's details.
 12. No order is taken while the cook has paused orders.
 
+About what I'm told:
+
+13. I'm never told that I may have to wait for a dish that's shown as ready or past its best, and
+    the cook isn't told that either.
+14. If I'm told that my dish suits my window or keeps for the rest of it, it's good until my latest
+    arrival.
+
 ## Other rules
 - No two dishes share a name. A dish cooks for 1 to 720 minutes, and keeps for 1 to 720.
 - Editing, selling out or removing a dish leaves the orders that were already placed as they are.
@@ -46,6 +53,9 @@ About people:
   driver waits, and the food doesn't.
 - A cook may start a dish late, and may hand one over early or past its best. A start can't be
   undone, so a dish that was started by mistake, or burnt, has to be canceled.
+- Until its driver checks in or their window passes, a ready dish is judged only by whether it keeps
+  until the latest arrival, however late it was started. If it does, even exactly, the driver gets
+  good news and the cook no warning. If it doesn't, both are warned.
 - A cook who cancels an order gives a reason. The driver sees that as an alert until their window
   ends, and for at least an hour. Nothing is sent to a phone that doesn't have the app open.
 - A driver's open orders that have the same window are one stop. A new window or a check-in applies

@@ -45,8 +45,9 @@ pub fn Meal.good_until(self, now: Moment) -> Moment { @finish_time(now) + @dish.
 pub type Fit = suits | late | spoils | late_and_spoils
 
 pub fn Meal.fit(self, now: Moment) -> Fit {
-  // Times are shown to the minute, and a cook who starts within the right one isn't late.
-  is_late = @finish_time(now) - @expected().earliest >= 1m
+  // Nobody waits for a dish that's done, however late it was. Times are shown to the minute, and a
+  // cook who starts within the right one isn't late.
+  is_late = @stage(now) is :waiting | :cooking and @finish_time(now) - @expected().earliest >= 1m
   spoils = @good_until(now) < @expected().latest
   match (is_late, spoils) {
     (false, false) => :suits
@@ -84,12 +85,13 @@ pub proof fn never_planned_to_spoil(meal: Meal, now: Moment) {
   claim meal.good_until(now) >= meal.expected().latest
 }
 
-// A driver who is told that a started dish suits finds it good whenever in the window they come,
-// after a wait of under a minute.
+// A driver who is told that a started dish suits finds it good whenever in the window they come.
+// It's either done already, or they wait for under a minute.
 pub proof fn suits_is_honest(meal: Meal, now: Moment, arrival: Moment) {
   require not meal.has_arrived() and meal.window.earliest <= arrival <= meal.window.latest
   claim if meal.fit(now) is :suits and meal.ready_at is some(ready) {
-    -60_000_000 < arrival.micros() - ready.micros() <= meal.dish.keep_minutes * 60_000_000
+    arrival.micros() - ready.micros() <= meal.dish.keep_minutes * 60_000_000
+      and (ready <= now or ready.micros() - arrival.micros() < 60_000_000)
   }
 }
 

@@ -35,6 +35,15 @@ test "a started dish is judged by its recorded finishing time" {
   expect eggs_ready_at_noon(between("11:55", "12:30")).fit(now) is :late_and_spoils
 }
 
+test "a dish stops being late at the moment that it's ready" {
+  keeps = eggs_ready_at_noon(between("11:55", "12:15"))
+  expect keeps.fit(at("11:59:59")) is :late and keeps.fit(at("12:00")) is :suits
+  expect keeps.fit(at("12:15")) is :suits
+
+  spoils = eggs_ready_at_noon(between("11:55", "12:15:01"))
+  expect spoils.fit(at("11:59:59")) is :late_and_spoils and spoils.fit(at("12:00")) is :spoils
+}
+
 test "a started dish cooks, is ready, and then is past its best" {
   meal = eggs_ready_at_noon(between("12:00", "12:10"))
   expect meal.stage(at("11:59:59")) is :cooking

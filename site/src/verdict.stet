@@ -27,6 +27,8 @@ fn on_the_road(meal: Meal, clock: DinerClock) -> (Bool, Text) {
   until = times.moment(clock, meal.good_until(clock.now))
   keeps = meal.dish.keep_time()
   match meal.fit(clock.now) {
+    :suits if meal.stage(clock.now) is :ready =>
+      (true, "It's ready, and keeps for the rest of your window.")
     :suits => (true, "Suits your window.")
     :late if not meal.is_started() and meal.window.width() > keeps => (
       false,
