@@ -4,6 +4,7 @@ import server/scenarios { TestClient, wait }
 import ../share/meal { Meal }
 import ../share/timing { ArrivalWindow, at, between }
 import ./account { joined }
+import ./arrivals
 import ./board { lane }
 import ./kitchen { first_ticket, starting }
 import ./main { play }
@@ -12,6 +13,13 @@ import ./my_orders { previews, verdicts }
 import ./orders { order_dish }
 
 const ready_and_keeps = "It's ready, and keeps for the rest of your window."
+
+const window_has_passed =
+  "Your window has passed. Change it, so that the cook knows when to expect you."
+
+fn past_its_best_since(time: Str) -> Text {
+  "It has been past its best since {time}. Have a word with the cook."
+}
 
 fn wait_until(time_of_day: Str) { wait(at(time_of_day) - Clock.now()) }
 fn warnings(board: BrowserTab) -> List<Text> { board.texts(css(".trouble")) }
@@ -46,8 +54,7 @@ test "a window that has passed is warned of, though the dish is ready" with scen
   play(() => {
     (cook, ann) = started("Beef stew", between("10:00", "12:00"), "09:22")
     wait_until("12:10")
-    expect verdicts(ann.open_tab("/orders"))
-      == ["Your window has passed. Change it, so that the cook knows when to expect you."]
+    expect verdicts(ann.open_tab("/orders")) == [window_has_passed]
     expect warnings(cook.open_tab("/kitchen")) == ["The driver is overdue."]
   })
 }
@@ -89,5 +96,42 @@ test "a ready dish suits a window that began before it was done, whenever it was
     phone.click("Tell the cook")
     expect phone.is_visible("9:45 AM – 11:45 AM") and verdicts(phone) == [ready_and_keeps]
     expect warnings(cook.open_tab("/kitchen")).is_empty()
+  })
+}
+
+test "stew that's past its best is said to be, and the cook is only told once"
+    with scenarios, test_tabs {
+  play(() => {
+    was = between("10:00", "12:00")
+    (cook, ann) = started("Beef stew", was, "09:22")
+    wait_until("10:30")
+    ann.send(Server.arrivals.revise(was, between("10:00", "14:00")))
+    wait_until("13:20")
+    (phone, board) = (ann.open_tab("/orders"), cook.open_tab("/kitchen"))
+    expect phone.texts(css(".verdict.danger")) == [past_its_best_since("1:02 PM")]
+    expect lane(board, "Ready") == ["Past its best 18 min ago"] and warnings(board).is_empty()
+
+    phone.click("Change window")
+    phone.type("Latest", "13:20")
+    expect previews(phone) == [past_its_best_since("1:02 PM")]
+    phone.type("Latest", "13:19")
+    expect previews(phone) == [window_has_passed]
+
+    phone.click("Leave it")
+    phone.click("I'm here")
+    expect verdicts(phone) == ["It has waited longer than it keeps. Have a word with the cook."]
+  })
+}
+
+test "fries pass their best before a later window begins" with scenarios, test_tabs {
+  play(() => {
+    was = between("10:00", "10:10")
+    (_, ann) = started("Fries", was, "09:54")
+    ann.send(Server.arrivals.revise(was, between("10:30", "11:00")))
+    wait_until("10:05")
+    phone = ann.open_tab("/orders")
+    expect verdicts(phone) == ["Only good until 10:10 AM, which is before your window ends."]
+    wait_until("10:20:10")
+    expect verdicts(phone) == [past_its_best_since("10:10 AM")]
   })
 }
