@@ -104,3 +104,15 @@ pub proof fn late_is_honest(meal: Meal, now: Moment) {
     warns_of_wait == (now < ready and ready.micros() - meal.window.earliest.micros() >= 60_000_000)
   }
 }
+
+// A started dish is only spoken of as good while it is. It's then warned of as not keeping exactly
+// when it will pass its best before the latest arrival.
+pub proof fn keeping_is_honest(meal: Meal, now: Moment, ready: Moment) {
+  require not meal.has_arrived() and meal.ready_at == ready
+
+  spec until = ready.micros() + meal.dish.keep_minutes * 60_000_000
+  spec warns_of_spoiling = meal.fit(now) is :spoils | :late_and_spoils
+  claim (meal.stage(now) is :past_its_best) == (until < now.micros())
+  claim if meal.fit(now) is :suits | :late { now.micros() <= until }
+  claim warns_of_spoiling == (now.micros() <= until < meal.window.latest.micros())
+}

@@ -135,3 +135,44 @@ test "fries pass their best before a later window begins" with scenarios, test_t
     expect verdicts(phone) == [past_its_best_since("10:10 AM")]
   })
 }
+
+// The claims end at Meal.fit, so this checks the words that each screen makes of it.
+test "every screen tells the truth about a finished dish, in each minute to the window's end"
+    with scenarios, test_tabs {
+  set_time_limit(120s)
+  latest = each(18, 21)  // These numbers are all minutes past nine.
+  play(() => {
+    (cook, ann, was) = (cook_with_menu(), joined("ann"), between("09:08", "09:12"))
+    fries = List.filled_by(3, _ => order_dish(ann, "Fries", was))
+    starts = [1, 2, 3]  // early, on time and late
+    for i, start in starts {
+      wait_until("09:0{start}")
+      cook.send(starting(fries[i]))
+    }
+
+    ann.send(Server.arrivals.revise(was, between("09:08", "09:{latest}")))
+    (phone, board) = (ann.open_tab("/orders"), cook.open_tab("/kitchen"))
+    picker = ann.open_tab("/orders")
+    picker.click("Change window")
+
+    for now in 10..=latest {
+      var for_driver = List<Text>(), for_cook = List<Text>()
+      for start in starts {
+        until = start + 6 + 10
+        if until < now {
+          for_driver.push(past_its_best_since("9:{until} AM"))
+        } else if until < latest {
+          for_driver.push("Only good until 9:{until} AM, which is before your window ends.")
+          for_cook.push("It won't keep until the latest arrival.")
+        } else {
+          for_driver.push(ready_and_keeps)
+        }
+      }
+
+      wait_until("09:{now}:10")
+      expect verdicts(phone) == for_driver and previews(picker) == for_driver
+      expect phone.texts(css(".verdict.success")) == for_driver.filter(it => it == ready_and_keeps)
+      expect warnings(board) == for_cook
+    }
+  })
+}
