@@ -55,7 +55,8 @@ About what I'm told:
   undone, so a dish that was started by mistake, or burnt, has to be canceled.
 - Until its driver checks in or their window passes, a ready dish is judged only by whether it keeps
   until the latest arrival, however late it was started. If it does, even exactly, the driver gets
-  good news and the cook no warning. If it doesn't, both are warned.
+  good news and the cook no warning. If it doesn't, both are warned. Once it's past its best, the
+  driver is told since when, and the cook's ticket says so in its heading, with no other warning.
 - A cook who cancels an order gives a reason. The driver sees that as an alert until their window
   ends, and for at least an hour. Nothing is sent to a phone that doesn't have the app open.
 - A driver's open orders that have the same window are one stop. A new window or a check-in applies

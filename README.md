@@ -1,6 +1,6 @@
 # Supper for Uncertain Arrivals
 
-A web app for a roadside diner. A truck driver gives their earliest and latest arrival, and is offered the dishes that will be good for that whole window. They can revise it later, and see how each dish would fare before they do. The cook gets a live board with a start time for every order. NOTES.md has the rules, and the questions that the spec left open.
+A web app for a roadside diner. A truck driver gives their earliest and latest arrival, and is offered the dishes that will be good for that whole window. They can revise it later, and see how each dish would fare before they do. The cook gets a live board with a start time for every order. NOTES.md has the rules.
 
     ADMIN_EMAIL=you@example.com ADMIN_PASSWORD=a-long-password stet run --watch
 
@@ -19,12 +19,14 @@ To read the code, start with share/timing.stet and share/meal.stet, which work o
 It shows these of the functions that work out the times, for dates within 9,000 years of 1970:
 - Every dish that could still cover a window passes the timing test, and narrowing the window never fails one that passed.
 - An offered dish's start time hasn't passed, and has it ready at the earliest arrival and good until the latest. A waiting dish is never planned to spoil before the latest arrival, whatever the window becomes.
-- Until its driver checks in, a started dish that's judged to suit their window is good to the end of it, and is ready less than a minute after it begins.
+- Until its driver checks in, a started dish that's judged to suit their window is good to the end of it. It's either done already, or will be less than a minute after the window begins.
+- A dish that's ready or past its best is never judged to keep anyone waiting.
+- Until its driver checks in, a started dish is judged past its best exactly when it has waited longer than it keeps. Before that, it's judged not to keep exactly when it would pass its best before the latest arrival.
 
 Queries can only read an order through one function, which is proved to give it just to its driver or a cook. That doesn't hide who has orders, or when those ended.
 
 ## What's only tested
-That good requests are accepted and save what was asked for, that each list has the right orders, the limits on windows and open orders, the wording of refusals, races, lost replies, restarts, and accounts. So is all of the page, including time zones, totals and the timelines. Run `stet test --scripts`.
+That good requests are accepted and save what was asked for, that each list has the right orders, the limits on windows and open orders, the wording of refusals, races, lost replies, restarts, and accounts. So is all of the page, including the words that it puts to those judgments, time zones, totals and the timelines. Run `stet test --scripts`.
 
 ## Stet's parts
 The page uses the look, icons, avatar, data_table, dialog, menus, toasts, combobox and range_slider. It leaves sortable, since time and not dragging decides where a ticket goes; tabs, since a cook needs all three lanes in sight; and tooltips, since it's mostly used by touch. Dishes have emoji in place of icons, since color makes them easier to tell apart.

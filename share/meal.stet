@@ -42,12 +42,14 @@ pub fn Meal.finish_time(self, now: Moment) -> Moment {
 
 pub fn Meal.good_until(self, now: Moment) -> Moment { @finish_time(now) + @dish.keep_time() }
 
-pub type Fit = suits | late | spoils | late_and_spoils
+pub type Fit = suits | late | spoils | late_and_spoils | past_its_best
 
 pub fn Meal.fit(self, now: Moment) -> Fit {
+  if @stage(now) is :past_its_best { return :past_its_best }
+
   // Nobody waits for a dish that's done, however late it was. Times are shown to the minute, and a
   // cook who starts within the right one isn't late.
-  is_late = @stage(now) is :waiting | :cooking and @finish_time(now) - @expected().earliest >= 1m
+  is_late = @stage(now) is not :ready and @finish_time(now) - @expected().earliest >= 1m
   spoils = @good_until(now) < @expected().latest
   match (is_late, spoils) {
     (false, false) => :suits
@@ -113,6 +115,6 @@ pub proof fn keeping_is_honest(meal: Meal, now: Moment, ready: Moment) {
   spec until = ready.micros() + meal.dish.keep_minutes * 60_000_000
   spec warns_of_spoiling = meal.fit(now) is :spoils | :late_and_spoils
   claim (meal.stage(now) is :past_its_best) == (until < now.micros())
-  claim if meal.fit(now) is :suits | :late { now.micros() <= until }
+  claim (meal.fit(now) is :past_its_best) == (until < now.micros())
   claim warns_of_spoiling == (now.micros() <= until < meal.window.latest.micros())
 }

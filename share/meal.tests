@@ -44,6 +44,11 @@ test "a dish stops being late at the moment that it's ready" {
   expect spoils.fit(at("11:59:59")) is :late_and_spoils and spoils.fit(at("12:00")) is :spoils
 }
 
+test "a dish that won't keep is past its best once its last good moment has gone" {
+  meal = eggs_ready_at_noon(between(each("11:55", "12:20"), "12:30"))
+  expect meal.fit(at("12:15")) is :spoils and meal.fit(at("12:15:01")) is :past_its_best
+}
+
 test "a started dish cooks, is ready, and then is past its best" {
   meal = eggs_ready_at_noon(between("12:00", "12:10"))
   expect meal.stage(at("11:59:59")) is :cooking

@@ -73,6 +73,7 @@ fn warning(meal: Meal, clock: DinerClock) -> Str? {
     :suits => none
     :late => "The driver may arrive before it's ready."
     :spoils | :late_and_spoils => "It won't keep until the latest arrival."
+    :past_its_best => none  // The headline says so.
   }
 }
 

@@ -37,6 +37,7 @@ fn on_the_road(meal: Meal, clock: DinerClock) -> (Bool, Text) {
     :late => (false, "Won't be ready until {ready}, so you may have to wait.")
     :spoils => (false, "Only good until {until}, which is before your window ends.")
     :late_and_spoils => (false, "Won't be ready until {ready}, and is only good until {until}.")
+    :past_its_best => (false, "It has been past its best since {until}. Have a word with the cook.")
   }
 }
 
