@@ -60,7 +60,8 @@ About what I'm told:
 - A cook who cancels an order gives a reason. The driver sees that as an alert until their window
   ends, and for at least an hour. Nothing is sent to a phone that doesn't have the app open.
 - A driver's open orders that have the same window are one stop. A new window or a check-in applies
-  to all of them.
+  to all of them. An order that joins a stop after its check-in has to be checked in too, and then
+  takes the time of the first check-in.
 - Once a driver has checked in, that moment takes the place of their window, so their dishes can be
   started at once, and can't be swapped. Undoing the check-in, or giving a new window, ends that.
 - A typed earliest arrival means the next time that the clock shows it, unless that was within the

@@ -38,8 +38,14 @@ export mutation revise(
 // A cook can do this too, for a driver who walks in with their phone still in the cab.
 export mutation set_arrived(user: User, edit db: State, edit tx: Tx, id: Text, has_arrived: Bool) {
   (driver_id, named) = access.open_order(db, user, id)
-  arrived_at: Moment? = if has_arrived { named.meal.arrived_at else tx.now } else { none }
-  record_arrival(edit db, user, stop_ids(db, user, driver_id, named.meal.window), arrived_at)
+  ids = stop_ids(db, user, driver_id, named.meal.window)
+  arrived_at: Moment? = if has_arrived { earlier_check_in(db, user, ids) else tx.now } else { none }
+  record_arrival(edit db, user, ids, arrived_at)
+}
+
+// An order can join a stop whose driver has already pulled in.
+fn earlier_check_in(db: State, user: User, ids: [Text]) -> Moment? {
+  tickets.with_ids(db, user, ids).filter_map(ticket => ticket.meal.arrived_at).min()
 }
 
 fn record_arrival(edit db: State, user: User, ids: [Text], arrived_at: Moment?) {

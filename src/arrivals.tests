@@ -1,6 +1,6 @@
 import calls { Seen }
 import tasks
-import server/scenarios { wait }
+import server/scenarios { TestClient, wait }
 import ../share/timing { at, between }
 import ./account { joined }
 import ./kitchen { first_ticket, starting }
@@ -119,5 +119,45 @@ test "nobody else can revise, swap or withdraw a driver's order" with scenarios 
 
     expect bo.send(Server.arrivals.set_arrived(stew.id, true)) fails e and e.kind is :not_found
     expect first_ticket(cook) == stew
+  })
+}
+
+fn check_ins(driver: TestClient) -> List<Moment?> {
+  tickets_by_age = driver.send(Server.orders.open()).sorted_by(ticket => ticket.id[..])
+  tickets_by_age.map(ticket => ticket.meal.arrived_at?.round_down(1m))
+}
+
+test "a check-in records when it was made, for that stop alone, until it's undone" with scenarios {
+  play(() => {
+    (cook, ann, bo) = (cook_with_menu(), joined("ann"), joined("bo"))
+    window = between("12:00", "12:10")
+    (eggs, fries) = (order_dish(ann, "Eggs and toast", window), order_dish(ann, "Fries", window))
+    _ = order_dish(ann, "Beef stew", between("12:00", "13:00"))
+    _ = order_dish(bo, "Fries", window)
+
+    wait(2m)
+    ann.send(Server.arrivals.set_arrived(eggs.id, true))
+    wait(3m)
+    cook.send(Server.arrivals.set_arrived(fries.id, true))
+    expect check_ins(ann) == [at("09:02"), at("09:02"), none] and check_ins(bo) == [none]
+
+    cook.send(Server.arrivals.set_arrived(fries.id, false))
+    expect check_ins(ann) == [none, none, none]
+    ann.send(Server.arrivals.set_arrived(eggs.id, true))
+    expect check_ins(ann) == [at("09:05"), at("09:05"), none]
+  })
+}
+
+test "checking in an order that joined a stop later doesn't move the stop's time" with scenarios {
+  play(() => {
+    (cook, ann, window) = (cook_with_menu(), joined("ann"), between("12:00", "12:10"))
+    eggs = order_dish(ann, "Eggs and toast", window)
+    ann.send(Server.arrivals.set_arrived(eggs.id, true))
+    wait(5m)
+    fries = order_dish(ann, "Fries", window)
+    expect check_ins(ann) == [at("09:00"), none]
+
+    cook.send(Server.arrivals.set_arrived(each(eggs.id, fries.id), true))
+    expect check_ins(ann) == [at("09:00"), at("09:00")]
   })
 }
