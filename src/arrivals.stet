@@ -24,8 +24,22 @@ export mutation revise(
   }
 
   orders.check_window(window, tx.now)
+  record_window(edit db, user, ids, was, window)
+}
+
+fn record_window(
+  edit db: State,
+  user: User,
+  ids: [Text],
+  was: ArrivalWindow,
+  window: ArrivalWindow,
+) {
+  claim if succeeds { state.only_changes_arrivals(old db, db, user.id, user.role) }
+  claim if succeeds { state.ends_check_ins(old db, db) }
+
   for id in ids {
     invariant state.only_changes_arrivals(old db, db, user.id, user.role)
+    invariant state.ends_check_ins(old db, db)
 
     var saved = access.own_open_order(db, user, id)
     if window != was { saved.former_window = was }
@@ -45,22 +59,35 @@ export mutation set_arrived(user: User, edit db: State, edit tx: Tx, id: Text, h
 
 // An order can join a stop whose driver has already pulled in.
 fn earlier_check_in(db: State, user: User, ids: [Text]) -> Moment? {
+  claim if result is some(time) {
+    any id in ids { db.order(id)?.meal.arrived_at == time }
+  }
+
   tickets.with_ids(db, user, ids).filter_map(ticket => ticket.meal.arrived_at).min()
 }
 
 fn record_arrival(edit db: State, user: User, ids: [Text], arrived_at: Moment?) {
   claim if succeeds { state.only_changes_arrivals(old db, db, user.id, user.role) }
+  claim if succeeds { state.only_checks_in(old db, db, ids, arrived_at) }
 
   for id in ids {
     invariant state.only_changes_arrivals(old db, db, user.id, user.role)
+    invariant state.only_checks_in(old db, db, ids, arrived_at)
 
     var (driver_id, saved) = access.open_order(db, user, id)
+    if saved.meal.has_arrived() and arrived_at is not none { continue }
     saved.meal.arrived_at = arrived_at
     db.orders.put(id, Private(driver_id, saved))
   }
 }
 
 fn stop_ids(db: State, user: User, driver_id: Str, window: ArrivalWindow) -> List<Text> {
+  claim every id in result {
+    db.open_ids(driver_id).has(id)
+      and db.orders.row(id)?.owner == driver_id
+      and db.order(id)?.meal.window == window
+  }
+
   open = tickets.with_ids(db, user, db.open_ids(driver_id))
   open.filter(ticket => ticket.meal.window == window).map(ticket => ticket.id)
 }

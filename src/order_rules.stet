@@ -56,6 +56,27 @@ fn OrderChange.respects_keeping_time(self) -> Bool {
   not @starts_dish() or finish + changed.meal.dish.keep_time() >= changed.meal.expected().latest
 }
 
+// A check-in takes the window's place in the rules above, so a made-up one would get round them.
+fn OrderChange.respects_arrival_time(self, db: State, now: Moment) -> Bool {
+  changed = @after else return true
+  arrival = changed.meal.arrived_at else return true
+  if @before?.meal.arrived_at is some(recorded) { return arrival == recorded }
+  arrival == now or (@driver_id is some(id) and db.has_check_in(id, changed.meal.window, arrival))
+}
+
+// Whether one of the driver's open orders at this stop was checked in at `arrival`.
+fn State.has_check_in(self, driver_id: Str, stop: ArrivalWindow, arrival: Moment) -> Bool {
+  @open_ids(driver_id).any(id => {
+    other = @orders.get(id).map(contents)
+    other?.meal.window == stop and other?.meal.arrived_at == arrival
+  })
+}
+
+// A new order has a new window too.
+fn OrderChange.respects_new_window(self) -> Bool {
+  @before?.meal.window == @after?.meal.window or @after?.meal.arrived_at is none
+}
+
 fn OrderChange.respects_roles(self, user_id: Str, is_cook: Bool) -> Bool {
   changed = @after else return true
   is_driver = @driver_id == user_id
@@ -77,6 +98,7 @@ pub spec fn only_places_orders(before: State, after: State, tx: saved_state.Tx) 
         and change.driver_id == tx.user_id
         and change.after?.ending is none
         and not change.starts_dish()
+        and change.after?.meal.arrived_at is none
         and change.respects_offer(tx.now)
         and change.respects_menu(before))
   }
@@ -96,3 +118,25 @@ pub spec fn only_changes_arrivals(before: State, after: State, user_id: Str, rol
         and (change.driver_id == user_id or role >= Role.cook.rank()))
   }
 }
+
+// No window has changed. Only these orders have been checked in at `time`, or out if that's none.
+pub spec fn only_checks_in(before: State, after: State, ids: [Text], time: Moment?) -> Bool {
+  (every id: Text {
+    before.order(id)?.meal.window == after.order(id)?.meal.window
+  })
+    and (every id: Text {
+      (was, arrival) = (before.order(id)?.meal.arrived_at, after.order(id)?.meal.arrived_at)
+      arrival == was or (ids.has(id) and arrival == time and (was is none or time is none))
+    })
+}
+
+// No order that has changed is checked in.
+pub spec fn ends_check_ins(before: State, after: State) -> Bool {
+  every id: Text {
+    identical(before.orders.row(id), after.orders.row(id))
+      or after.order(id)?.meal.arrived_at is none
+  }
+}
+
+// An order as a claim sees it, whoever it belongs to.
+pub spec fn State.order(self, id: Str) -> Order? { @orders.row(id).map(contents) }

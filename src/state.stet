@@ -160,6 +160,20 @@ pub State is saved_state.Stored {
     kept_keeping = tx.keeps_rule("no dish is started too soon to keep", respects_keeping)
     proved require kept_keeping
 
+    respects_arrival = orders.all_changes(before.orders, (_, was, row) => {
+      OrderChange(was, row).respects_arrival_time(before, tx.now)
+    })
+
+    kept_arrival = tx.keeps_rule("a check-in has the time at which it was made", respects_arrival)
+    proved require kept_arrival
+
+    respects_window = orders.all_changes(before.orders, (_, was, row) => {
+      OrderChange(was, row).respects_new_window()
+    })
+
+    kept_window = tx.keeps_rule("a new window begins with no check-in", respects_window)
+    proved require kept_window
+
     respects_roles = orders.all_changes(before.orders, (_, was, row) => {
       OrderChange(was, row).respects_roles(tx.user_id, is_cook)
     })

@@ -112,10 +112,56 @@ test "a start records the true finishing time, and isn't too soon" {
   expect broken_by_order("cook", not_due, not_due.ready_at("11:40")).contains("too soon")
 }
 
+fn Order.arrived_at(self, arrival: Str) -> Order {
+  Order { ..self, meal: Meal { ..@meal, arrived_at: at(arrival) } }
+}
+
+test "a check-in records the true time, which can be taken back but not moved" {
+  waiting = stew_between("12:00", "13:00")
+  here = waiting.arrived_at("10:30")
+  user_id = each("ann", "cook")
+  expect broken_by_order(user_id, waiting, waiting.arrived_at("11:00")) == ""
+  expect broken_by_order(user_id, here, waiting) == ""
+  expect broken_by_order("cook", here, here.ready_at("11:40")) == ""
+
+  made_up = waiting.arrived_at(each("10:59:59", "11:00:01"))
+  expect broken_by_order(user_id, waiting, made_up).contains("a check-in has the time")
+  expect broken_by_order(user_id, here, here.arrived_at("11:00"))
+    .contains("a check-in has the time")
+}
+
+// The rule that's broken by dating a check-in of Ann's at 10:30, when there's this other order.
+fn broken_by_backdating(other_driver: Str, other: Order) -> Text {
+  var diner = open_diner()
+  diner.orders.insert("2", Private(other_driver, other))
+  waiting = stew_between("12:00", "13:00")
+  broken_by_order("ann", waiting, waiting.arrived_at("10:30"), diner)
+}
+
+test "an order only takes an earlier check-in from an open order at its own stop" {
+  here = stew_between("12:00", "13:00").arrived_at("10:30")
+  expect broken_by_backdating("ann", here) == ""
+
+  broken = [
+    broken_by_backdating("bo", here),
+    broken_by_backdating("ann", here.arrived_at("10:31")),
+    broken_by_backdating("ann", here.ended(:canceled_by_driver)),
+    broken_by_backdating("ann", stew_between("12:00", "12:30").arrived_at("10:30")),
+  ]
+  for rule in broken { expect rule.contains("a check-in has the time") }
+}
+
+test "a new window begins with no check-in" {
+  (here, later) =
+    (stew_between("12:00", "13:00").arrived_at("10:30"), stew_between("16:00", "17:00"))
+  expect broken_by_order("ann", here, later) == ""
+  expect broken_by_order("ann", here, later.arrived_at("10:30")).contains("no check-in")
+}
+
 test "each step of an order is taken by the right person" {
   waiting = stew_between("12:00", "13:00")
   started = waiting.ready_at("11:40")
-  arrived = Order { ..waiting, meal: Meal { ..waiting.meal, arrived_at: at("11:00") } }
+  arrived = waiting.arrived_at("11:00")
   expect broken_by_order(each("ann", "cook"), waiting, arrived) == ""
   expect broken_by_order("ann", waiting, waiting.ended(:canceled_by_driver)) == ""
   expect broken_by_order("cook", started, started.ended(:handed_over)) == ""

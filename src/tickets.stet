@@ -23,6 +23,10 @@ pub fn Ticket.new(db: State, id: Str, driver_id: Str, saved: Order) -> Ticket {
 
 // This leaves out any order that the user may not see.
 pub fn with_ids(db: State, user: User, ids: [Text]) -> List<Ticket> {
+  claim every ticket in result {
+    ids.has(ticket.id) and db.order(ticket.id)?.meal == ticket.meal
+  }
+
   ids.filter_map(id => with_id(db, user, id))
 }
 
