@@ -24,6 +24,19 @@ pub spec fn covers(dish: Dish, start: Moment, window: ArrivalWindow) -> Bool {
     and window.latest.micros() <= ready + dish.keep_minutes * 60_000_000
 }
 
+// A page only knows which minute it is.
+pub spec fn is_during(now: Moment, minute: Moment) -> Bool {
+  0 <= now.micros() - minute.micros() <= 60_000_000
+}
+
+// The page's claims and the server's meet here: the page offers just these dishes, and the server
+// takes them all.
+pub spec fn is_offered_throughout(dish: Dish, window: ArrivalWindow, minute: Moment) -> Bool {
+  every now: Moment {
+    if is_during(now, minute) { offer(dish, window, now) is :offered }
+  }
+}
+
 // A Moment's arithmetic stops at the ends of its range, so the proofs are about times that are
 // within 9,000 years of 1970.
 pub spec fn is_ordinary(time: Moment) -> Bool { -(1 << 58) <= time.micros() <= 1 << 58 }

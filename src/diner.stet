@@ -3,6 +3,7 @@ import calls { Edit }
 import tzdata
 import server/backend { Now, Staff, User }
 import ./state { State }
+import ../share/timing
 
 pub type DinerName = state.DinerName
 
@@ -31,6 +32,8 @@ export query zones(_cook: Staff) -> List<Text> { tzdata.names() }
 pub data DinerClock { now: Moment, zone: Text }
 
 export query clock(_user: User, db: State, now: Now) -> DinerClock {
+  claim succeeds and timing.is_during(now, result.now)
+
   DinerClock { now: now.round_down(1m), zone: db.diner.zone else "" }
 }
 

@@ -7,7 +7,7 @@ import ./account { joined }
 import ./arrivals
 import ./board { lane }
 import ./kitchen { first_ticket, starting }
-import ./main { play }
+import ./main { play, wait_until }
 import ./menu { cook_with_menu }
 import ./my_orders { previews, verdicts }
 import ./orders { order_dish }
@@ -21,7 +21,6 @@ fn past_its_best_since(time: Str) -> Text {
   "It has been past its best since {time}. Have a word with the cook."
 }
 
-fn wait_until(time_of_day: Str) { wait(at(time_of_day) - Clock.now()) }
 fn warnings(board: BrowserTab) -> List<Text> { board.texts(css(".trouble")) }
 
 // Ann orders a dish, and the cook starts it at `start`. Returns the cook and Ann.

@@ -1,5 +1,6 @@
 // Scenes run the real main on a simulated network, disk and clock.
 import server/scenarios
+import ../share/timing { at }
 import ./account { joined, signed_in }  // so that stet eval has them
 
 // Starts the server and runs a scene. Put any settings that the server needs here, as in "LIMIT=5".
@@ -14,3 +15,5 @@ pub fn play(scene: fn()) {
 
   scenarios.run(main, settings: settings, scene)
 }
+
+pub fn wait_until(time_of_day: Str) { scenarios.wait(at(time_of_day) - Clock.now()) }

@@ -15,8 +15,14 @@ fn MenuItem.new(id: Str, listing: Listing) -> MenuItem {
   MenuItem { id, dish: listing.dish, is_sold_out: listing.is_sold_out }
 }
 
+pub spec fn is_listed(db: State, item: MenuItem) -> Bool {
+  db.menu.row(item.id) == Listing { dish: item.dish, is_sold_out: item.is_sold_out }
+}
+
 // What keeps longest comes first, so that narrowing a window adds dishes at the end.
 export query list(_user: User, db: State) -> List<MenuItem> {
+  claim succeeds and every item in result { is_listed(db, item) }
+
   items = db.menu.all().map(row => MenuItem(row.key(), row.value()))
   items.sorted_by(item => -item.dish.keep_minutes)
 }

@@ -6,9 +6,9 @@ import ../share/dish { Dish }
 import ../share/timing { ArrivalWindow, at, between }
 import ./account { joined }
 import ./diner { Details }
-import ./main { play }
+import ./main { play, wait_until }
 import ./menu { cook_with_menu, item_named }
-import ./orders
+import ./orders { order_dish }
 
 fn offered(tab: BrowserTab) -> List<Text> { tab.texts(css(".offered .dish-name")) }
 
@@ -114,5 +114,52 @@ test "a driver orders on a small phone, where nothing spills sideways" with scen
     expect tab.is_visible("$11.50 to pay") and not tab.overflows_horizontally(css("html"))
     tab.click("Change window")
     expect not tab.overflows_horizontally(css("dialog"))
+  })
+}
+
+test "what the page offers in the last second of a minute is taken, in an order and in a swap"
+    with scenarios, test_tabs {
+  play(() => {
+    (_, ann) = (cook_with_menu(), joined("ann"))
+    tab = ann.open_tab("/order")
+    tab.click("10 min")
+    tab.type("Earliest", "09:09")
+    tab.click("Eggs and toast")
+    wait_until("09:00:59")
+    tab.click("Place order")
+
+    tab.click("Swap Eggs and toast")
+    wait_until("09:02:59")
+    tab.click("Swap to Fries")
+    expect ann.send(Server.orders.open()).map(ticket => ticket.meal.dish.name) == ["Fries"]
+  })
+}
+
+test "a dish leaves the swaps in the minute during which the server stops taking it"
+    with scenarios, test_tabs {
+  play(() => {
+    (_, ann) = (cook_with_menu(), joined("ann"))
+    eggs = order_dish(ann, "Eggs and toast", between("09:09", "09:19"))
+    tab = ann.open_tab("/orders")
+    tab.click("Swap Eggs and toast")
+    expect tab.texts(css("dialog .dish-name")) == ["Fries"]
+
+    wait_until("09:03:10")
+    expect tab.is_visible("No other dish can be ready in time and keep for that window.")
+    expect ann.send(Server.orders.swap(eggs.id, item_named(ann, "Fries"))) fails e
+      and e.message == "“Fries” can't be ready by your earliest arrival."
+  })
+}
+
+test "a ninth dish is offered, and the driver is told why it's refused" with scenarios, test_tabs {
+  play(() => {
+    (_, ann) = (cook_with_menu(), joined("ann"))
+    ann.send(
+      Server.orders.place(between("10:00", "10:05"), List.filled(8, item_named(ann, "Fries")), "")
+    )
+    tab = ann.open_tab("/order")
+    tab.click("Beef stew")
+    tab.click("Place order")
+    expect tab.has_text(css("#basket"), "You can have up to 8 dishes on order at once.")
   })
 }

@@ -20,6 +20,14 @@ export query past(user: User, db: State) -> List<Ticket> {
   tickets.with_ids(db, user, newest_first.limit(10).keys())
 }
 
+// Whether a page that's up to date offers this item. `menu.list` and `diner.clock` claim what it's
+// sent, and site/src/offers.stet what it makes of that.
+spec fn page_offers(db: State, item: MenuItem, window: ArrivalWindow, now: Moment) -> Bool {
+  menu.is_listed(db, item) and not item.is_sold_out and any minute: Moment {
+    timing.is_during(now, minute) and timing.is_offered_throughout(item.dish, window, minute)
+  }
+}
+
 // Places one order for each item, or none if any of them is refused.
 export mutation place(
   user: User,
@@ -29,6 +37,13 @@ export mutation place(
   items: List<MenuItem>,
   note: Note,
 ) {
+  spec is_within_limits = old db.diner.is_taking_orders
+    and 1 <= items.size <= 8 - (old db).open_ids(user.id).size
+    and window.latest <= (old tx).now + 48h
+  spec are_offered = every item in items { page_offers(old db, item, window, (old tx).now) }
+  claim if is_within_limits and are_offered { succeeds }
+  claim if succeeds { is_within_limits }
+
   if not db.diner.is_taking_orders { fail calls.invalid("The kitchen has paused new orders.") }
   if items.is_empty() { fail calls.invalid("Choose a dish first.") }
   if db.open_ids(user.id).size + items.size > max_open_orders {
@@ -46,6 +61,14 @@ export mutation place(
 }
 
 export mutation swap(user: User, edit db: State, edit tx: Tx, id: Text, item: MenuItem) {
+  claim if (old db).order(id) is some(was) {
+    is_waiting = was.ending is none and was.meal.ready_at is none
+    is_own = (old db).orders.row(id)?.owner == user.id
+    if is_waiting and is_own and page_offers(old db, item, was.meal.expected(), tx.now) { succeeds }
+  }
+
+  claim if succeeds { db.order(id)?.meal.dish == item.dish }
+
   var saved = waiting_order(db, user, id)
   check_offered(db, item, saved.meal.expected(), tx.now)
   saved.dish_id = item.id

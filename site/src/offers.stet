@@ -7,10 +7,14 @@ import ./words
 
 // Returns why this item isn't offered, or none if it is.
 pub fn obstacle(item: MenuItem, window: ArrivalWindow, clock: DinerClock) -> Text? {
+  claim (result is none)
+    == (not item.is_sold_out and timing.is_offered_throughout(item.dish, window, clock.now))
+
   if item.is_sold_out { return "Sold out" }
 
   // The page only knows the minute, and mustn't offer what the server would refuse by its end.
   now = clock.now + 1m
+  prove timing.is_during(now, clock.now)
   match timing.offer(item.dish, window, now) {
     :offered => none
     :will_not_keep => "Needs a window of {words.length(item.dish.keep_time())} or less"
