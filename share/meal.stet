@@ -67,6 +67,14 @@ pub fn Meal.stage(self, now: Moment) -> Stage {
   if now <= @good_until(now) { :ready } else { :past_its_best }
 }
 
+// These two say what's true of the food. They read only what's recorded, and call none of the
+// above.
+pub spec fn Meal.is_done(self, now: Moment) -> Bool { @ready_at is some(ready) and ready <= now }
+
+pub spec fn Meal.keeps_until(self, time: Moment) -> Bool {
+  @ready_at is some(ready) and time.micros() - ready.micros() <= @dish.keep_minutes * 60_000_000
+}
+
 // An offered dish has a start time that hasn't passed and that covers the window, and the driver is
 // told that it suits.
 pub proof fn start_time_covers(dish: Dish, window: ArrivalWindow, now: Moment) {
@@ -85,6 +93,41 @@ pub proof fn never_planned_to_spoil(meal: Meal, now: Moment) {
   spec minutes = meal.dish.cook_minutes + meal.dish.keep_minutes
   claim meal.start_time().micros() + minutes * 60_000_000 >= meal.expected().latest.micros()
   claim meal.good_until(now) >= meal.expected().latest
+}
+
+// Whatever the window has become, the start time covers it if any start would.
+pub proof fn start_time_is_best(meal: Meal, start: Moment, now: Moment) {
+  require meal.ready_at is none
+    and meal.arrived_at is none
+    and covers(meal.dish, start, meal.window)
+  claim covers(meal.dish, meal.start_time(), meal.window)
+  claim if now <= start { meal.fit(now) is :suits }
+}
+
+// A waiting dish is called late exactly when it can't both keep and be ready within the window's
+// first minute. The driver is then told the soonest time at which it can.
+pub proof fn waiting_is_honest(meal: Meal, now: Moment) {
+  require meal.ready_at is none and meal.arrived_at is none and is_ordinary(now)
+
+  spec cooked = now.micros() + meal.dish.cook_minutes * 60_000_000
+  spec keeps = meal.window.latest.micros() - meal.dish.keep_minutes * 60_000_000
+  spec wait = max(cooked, keeps) - meal.window.earliest.micros()
+  claim if wait >= 60_000_000 { meal.fit(now) is :late } else { meal.fit(now) is :suits }
+  claim meal.finish_time(now).micros() == meal.window.earliest.micros() + max(wait, 0)
+}
+
+// Wherever its driver is, a dish is shown as ready just while it's done and still good.
+pub proof fn stage_is_honest(meal: Meal, now: Moment) {
+  claim (meal.stage(now) is :waiting) == (meal.ready_at is none)
+  claim (meal.stage(now) is :ready) == (meal.is_done(now) and meal.keeps_until(now))
+  claim (meal.stage(now) is :past_its_best) == (meal.is_done(now) and not meal.keeps_until(now))
+}
+
+// Once the driver is here, a dish can be started at once, and no other can be swapped in.
+pub proof fn check_in_settles_it(meal: Meal, arrival: Moment, now: Moment, other: Dish) {
+  require meal.arrived_at == arrival and arrival <= now and is_ordinary(now)
+  claim meal.first_safe_start() <= meal.start_time() <= now
+  claim offer(other, meal.expected(), now) is not :offered
 }
 
 // A driver who is told that a started dish suits finds it good whenever in the window they come.
