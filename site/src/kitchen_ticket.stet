@@ -67,6 +67,15 @@ fn headline(meal: Meal, clock: DinerClock) -> (Text, Text) {
 }
 
 fn warning(meal: Meal, clock: DinerClock) -> Str? {
+  spec is_on_the_road = meal.arrived_at is none
+  spec is_expected = is_on_the_road and clock.now <= meal.window.latest
+  spec will_spoil = meal.keeps_until(clock.now) and not meal.keeps_until(meal.window.latest)
+
+  claim (result == "The driver is overdue.") == (is_on_the_road and not is_expected)
+  claim (result == "It won't keep until the latest arrival.") == (is_expected and will_spoil)
+  claim (result == "The driver may arrive before it's ready.")
+    == (is_expected and not meal.is_done(clock.now) and meal.fit(clock.now) is :late)
+
   if meal.has_arrived() { return none }
   if meal.window.latest < clock.now { return "The driver is overdue." }
   match meal.fit(clock.now) {

@@ -6,16 +6,39 @@ import ./times
 import ./words
 
 pub view Verdict(meal: Meal, clock: DinerClock) {
-  (is_fine, sentence) = if meal.has_arrived() {
-    at_the_diner(meal, clock)
-  } else {
-    on_the_road(meal, clock)
-  }
+  (is_fine, sentence) = news(meal, clock)
 
   <p class="verdict" class.success={is_fine} class.danger={not is_fine} role="status">
     <Icon name={if is_fine { icons.circle_check } else { icons.triangle_alert }}/>
     <span>{sentence}</span>
   </p>
+}
+
+spec fn warns_of_wait(sentence: Str) -> Bool {
+  sentence.starts_with("Won't be ready") or sentence.starts_with("Only keeps")
+}
+
+// Whether all is well, and the sentence that the driver reads.
+fn news(meal: Meal, clock: DinerClock) -> (Bool, Text) {
+  spec is_here = meal.arrived_at is not none
+  spec is_expected = not is_here and clock.now <= meal.window.latest
+  spec is_good = meal.is_done(clock.now) and meal.keeps_until(clock.now)
+  spec is_stale = meal.is_done(clock.now) and not meal.keeps_until(clock.now)
+  spec will_keep = meal.keeps_until(meal.window.latest)
+
+  claim (result.1 == "It's ready. Come to the counter.") == (is_here and is_good)
+  claim (result.1 == "It's ready, and keeps for the rest of your window.")
+    == (is_expected and is_good and will_keep)
+  claim (result.1 == "Suits your window.")
+    == (is_expected and not is_good and meal.fit(clock.now) is :suits)
+  claim warns_of_wait(result.1) == (is_expected and meal.fit(clock.now) is :late | :late_and_spoils)
+  claim result.0
+    == if is_here { not is_stale } else { is_expected and meal.fit(clock.now) is :suits }
+
+  // However dishes come to be judged, nobody is told to wait for one that's done.
+  claim if meal.is_done(clock.now) { not warns_of_wait(result.1) }
+
+  if meal.has_arrived() { at_the_diner(meal, clock) } else { on_the_road(meal, clock) }
 }
 
 fn on_the_road(meal: Meal, clock: DinerClock) -> (Bool, Text) {
