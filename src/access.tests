@@ -1,15 +1,16 @@
-import calls { Seen }
+import calls { Edit, Seen }
 import server/access_test { Customer }
 import server/request_search
 import server/scenarios { TestClient, anonymous }
 import server/two_worlds
+import ../share/dish { Dish }
 import ../share/timing { between }
 import ./account { joined, signed_in }
-import ./kitchen { starting }
+import ./kitchen { first_ticket, starting }
 import ./main { play }
 import ./menu { item_named }
 import ./orders { order_dish }
-import ./people { invited }
+import ./people { id_of, invited }
 import ./arrivals
 
 // This fails if a driver can see or change what's another's, or use what's only for cooks. It finds
@@ -58,7 +59,62 @@ test "a driver can't tell what another has ordered, or when they'll arrive" with
 // This sends generated requests as each kind of person, moves the clock and restarts the server.
 test "no request breaks a rule or panics" (seed: request_search.Seed) with scenarios {
   set_time_limit(20m)
-  request_search.run(play_with_menu, seed, set_up_users)
+  request_search.run(play_with_menu, seed, set_up_users, except: [
+    needs_mailed_code,
+    "POST /_calls/account/change_password",
+    "POST /_calls/kitchen/cancel",
+    "POST /_calls/menu/add_samples",
+    "POST /_calls/menu/remove",
+    "POST /_calls/menu/update",
+    "POST /_calls/people/set_role",
+    "POST /_calls/people/withdraw",
+  ])
+}
+
+// This begins with an empty menu, which the sample dishes need. Both searches call every route, and
+// each lists in `except` those that it leaves the other to get saved.
+test "no request to a new diner breaks a rule or panics" (seed: request_search.Seed)
+    with scenarios {
+  set_time_limit(20m)
+  request_search.run(
+    play,
+    seed,
+    set_up_office,
+    except: [
+      needs_mailed_code,
+      "POST /_calls/arrivals/revise",
+      "POST /_calls/kitchen/hand_over",
+      "POST /_calls/kitchen/start",
+      "POST /_calls/orders/cancel",
+      "POST /_calls/orders/swap",
+    ],
+    requests: 200,
+  )
+}
+
+// A search can't read mail.
+const needs_mailed_code = "POST /_calls/reset/set_password"
+
+// This leaves the menu empty again, with an order open for a dish that has been removed.
+fn set_up_office(name: Str) -> Customer {
+  (admin, (user, user_id)) = (signed_in("admin"), invited(name))
+  admin.send(Server.people.set_role(user_id, :cook))
+  admin.send(Server.people.set_role(user_id, :driver))
+  admin.send(Server.people.invite("guest-{name}", "guest-{name}@example.com", :driver))
+  admin.send(Server.people.withdraw(id_of(admin, "guest-{name}")))
+
+  special = Dish { ..timing.stew, name: "{name}'s stew" }
+  admin.send(Server.menu.add(special))
+  id = item_named(admin, special.name).id
+  _ = admin.send(Server.menu.update(id, Edit.of(special, Dish { ..special, price: 9.00 })))
+  for _ in 0..2 {
+    _ = order_dish(user, special.name, between("10:00", "11:00"))
+  }
+
+  admin.send(Server.kitchen.cancel(Seen.of(first_ticket(admin)), "No stew"))
+  admin.send(Server.menu.set_sold_out(id, true))
+  admin.send(Server.menu.remove(Seen.of(item_named(admin, special.name))))
+  Customer { people: [admin, user] }
 }
 
 fn play_with_menu(scene: fn()) {
@@ -112,4 +168,7 @@ fn end_orders_each_way(driver: TestClient, cook: TestClient) {
   cook.send(Server.kitchen.hand_over(stew.id))
   driver.send(Server.orders.cancel(Seen.of(order_dish(driver, "Beef stew", window))))
   cook.send(Server.kitchen.cancel(Seen.of(order_dish(driver, "Beef stew", window)), "No stew"))
+
+  // A cancellation can only be replayed on an open order that looks the same.
+  _ = order_dish(driver, "Beef stew", window)
 }
