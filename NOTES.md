@@ -68,3 +68,5 @@ About what I'm told:
   last hour, and it takes the latest along. A typed latest is the next such time after the earliest.
 - An order stays on the board until it's handed over or canceled, even if its driver never comes.
 - A driver sees their last ten orders that have ended, and the cooks see everyone's for a week.
+- Withdrawing an invitation ends its link and frees the address. Disabling someone ends their link
+  too, so if they hadn't accepted yet, they have to be enabled and then invited again.

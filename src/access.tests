@@ -92,7 +92,7 @@ test "no request to a new diner breaks a rule or panics" (seed: request_search.S
   )
 }
 
-// A search can't read mail.
+// A search can't read mail, so accounts_model.tests generates the calls of this one.
 const needs_mailed_code = "POST /_calls/reset/set_password"
 
 // This leaves the menu empty again, with an order open for a dish that has been removed.

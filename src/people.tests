@@ -1,6 +1,6 @@
 import test_tabs { open_tab }
 import server/scenarios { TestClient, anonymous, checkpoint }
-import ./account { mailed_code, signed_in }
+import ./account { joined, mailed_code, signed_in }
 import ./main { play }
 import ./people
 import ./reset
@@ -39,6 +39,35 @@ test "an admin invites someone as a cook, demotes them, and disables them"
     office.click("Change ann@example.com")
     office.click("Disable")
     expect ann.send(Server.people.list()) fails e and e.kind is :signed_out
+  })
+}
+
+test "a cook withdraws an invitation, which ends its link and frees the address"
+    with scenarios, test_tabs {
+  play(() => {
+    (cook, _) = invited("cook", :cook)
+    since = checkpoint()
+    cook.send(Server.people.invite("ann", "ann@example.com", :driver))
+    code = mailed_code("ann", since)
+
+    office = cook.open_tab("/people")
+    office.click("Change ann@example.com")
+    office.click("Withdraw the invitation")
+    expect not office.is_visible("ann@example.com")
+    expect scenarios.stored_rows("names").size == 2  // the admin's and the cook's
+    expect anonymous().send(Server.reset.set_password(code, "a-password")) fails e
+      and e.message == "This link has been used or has expired."
+    expect joined("ann").send(Server.account.my_name()) == "ann"
+  })
+}
+
+test "a cook can't withdraw or replace an invitation to a cook or an admin" with scenarios {
+  play(() => {
+    ((cook, _), admin) = (invited("cook", :cook), signed_in("admin"))
+    admin.send(Server.people.invite("ann", "ann@example.com", each(:cook, :admin)))
+    expect cook.send(Server.people.withdraw(id_of(cook, "ann"))) fails e and e.kind is :forbidden
+    expect cook.send(Server.people.invite("amy", "ann@example.com", :driver)) fails e
+      and e.kind is :forbidden
   })
 }
 
