@@ -118,7 +118,8 @@ test "stew that's past its best is said to be, and the cook is only told once"
 
     phone.click("Leave it")
     phone.click("I'm here")
-    expect verdicts(phone) == ["It has waited longer than it keeps. Have a word with the cook."]
+    expect phone.texts(css(".verdict.danger"))
+      == ["It has waited longer than it keeps. Have a word with the cook."]
   })
 }
 

@@ -5,7 +5,7 @@ import server/scenarios { TestClient, wait }
 import ../share/timing { ArrivalWindow, at, between }
 import ./account { joined }
 import ./kitchen { starting }
-import ./main { play }
+import ./main { play, wait_until }
 import ./menu { cook_with_menu }
 import ./orders { order_dish }
 
@@ -68,5 +68,20 @@ test "an overdue driver with no order left is told why as they open the app"
     wait(30m)
     cook.send(Server.kitchen.cancel(Seen.of(fries), "We missed you."))
     expect ann.open_tab("/").is_visible("The kitchen canceled your Fries: “We missed you.”")
+  })
+}
+
+test "a cancellation's alert lasts until the window ends, and for at least an hour"
+    with scenarios, test_tabs {
+  (latest, last_minute) = each(("09:50", "10:00"), ("11:30", "11:30"))
+  play(() => {
+    (cook, ann) = (cook_with_menu(), joined("ann"))
+    stew = order_dish(ann, "Beef stew", between("09:45", latest))
+    cook.send(Server.kitchen.cancel(Seen.of(stew), "No stew."))
+    wait_until(last_minute)
+    tab = ann.open_tab("/orders")
+    expect tab.count(css("main .alert")) == 1
+    wait(70s)
+    expect tab.count(css("main .alert")) == 0
   })
 }

@@ -4,7 +4,7 @@ import server/scenarios { becomes_true, wait }
 import ../share/timing { between }
 import ./account { joined }
 import ./kitchen { first_ticket, starting }
-import ./main { play }
+import ./main { play, wait_until }
 import ./menu { cook_with_menu }
 import ./orders { order_dish }
 import ./arrivals
@@ -154,5 +154,72 @@ test "a revision doesn't overwrite one from another device" with scenarios, test
     tab.click("Tell the cook")
     expect tab.has_text(css("dialog"), "Your orders have changed. Look at them again first.")
     expect first_ticket(cook).meal.window == between("12:00", "13:00")
+  })
+}
+
+test "windows that only begin together are separate stops" with scenarios, test_tabs {
+  play(() => {
+    (_, ann) = (cook_with_menu(), joined("ann"))
+    _ = order_dish(ann, "Fries", between("10:00", "10:10"))
+    _ = order_dish(ann, "Beef stew", between("10:00", "12:00"))
+    expect ann.open_tab("/orders").texts(css(".road-sign"))
+      == ["Arriving 10:00 AM – 10:10 AM $4.00 to pay", "Arriving 10:00 AM – 12:00 PM $11.50 to pay"]
+  })
+}
+
+test "a waiting dish is called late once a new window leaves too little time to cook it"
+    with scenarios, test_tabs {
+  play(() => {
+    (cook, ann, was) = (cook_with_menu(), joined("ann"), between("10:00", "10:10"))
+    _ = order_dish(ann, "Fries", was)
+    ann.send(Server.arrivals.revise(was, between("09:06", "09:16")))
+    (phone, board) = (ann.open_tab("/orders"), cook.open_tab("/kitchen"))
+    expect verdicts(phone) == ["Suits your window."] and board.count(css(".trouble")) == 0
+
+    wait_until("09:01:10")
+    expect phone.texts(css(".verdict.danger"))
+      == ["Won't be ready until 9:07 AM, so you may have to wait."]
+    expect board.texts(css(".trouble")) == ["The driver may arrive before it's ready."]
+  })
+}
+
+test "a check-in ends the swaps, and a preview shows what a new window would undo"
+    with scenarios, test_tabs {
+  play(() => {
+    (cook, ann) = (cook_with_menu(), joined("ann"))
+    stew = order_dish(ann, "Beef stew", between("10:00", "12:00"))
+    tab = ann.open_tab("/orders")
+    tab.click("Swap Beef stew")
+    expect tab.texts(css("dialog .dish-name")) == ["Three-bean chili"]
+
+    cook.send(Server.arrivals.set_arrived(stew.id, true))
+    expect becomes_true(5s, () => tab.count(css("dialog .dish-name")) == 0)
+    tab.click("Keep my dish")
+    expect tab.is_visible("Cancel Beef stew") and not tab.is_visible("Swap Beef stew")
+    tab.click("Change window")
+    expect previews(tab) == ["Suits your window."]
+  })
+}
+
+test "an order that joins a stop after its check-in can be checked in too"
+    with scenarios, test_tabs {
+  play(() => {
+    (_, ann, window) = (cook_with_menu(), joined("ann"), between("09:15", "09:20"))
+    ann.send(Server.arrivals.set_arrived(order_dish(ann, "Eggs and toast", window).id, true))
+    wait(2m)
+    _ = order_dish(ann, "Fries", window)
+    tab = ann.open_tab("/orders")
+    tab.click("I'm here")
+    expect tab.texts(css(".road-sign")) == ["You've pulled in 9:00 AM $11.25 to pay"]
+  })
+}
+
+test "the timeline stretches to a window that outlasts its dish" with scenarios, test_tabs {
+  play(() => {
+    (cook, ann, was) = (cook_with_menu(), joined("ann"), between("09:07", "09:12"))
+    cook.send(starting(order_dish(ann, "Fries", was)))
+    ann.send(Server.arrivals.revise(was, between("14:00", "19:00")))
+    tab = ann.open_tab("/orders")
+    expect tab.attribute(css(".track .bar-window"), "style") == "left: 50%; width: 50%;"
   })
 }

@@ -1,7 +1,7 @@
 // The screen where a driver orders. A scene starts at 9:00, and the window at 10:00 to 11:00.
-import calls { Edit }
+import calls { Edit, Seen }
 import test_tabs { BrowserTab, css }
-import server/scenarios { becomes_true, wait }
+import server/scenarios { TestClient, becomes_true, wait }
 import ../share/dish { Dish }
 import ../share/timing { ArrivalWindow, at, between }
 import ./account { joined }
@@ -75,11 +75,49 @@ test "a ticked dish that stops suiting, or changes, holds up the order" with sce
   })
 }
 
+test "a ticked dish that sells out, or leaves the menu, holds up the order"
+    with scenarios, test_tabs {
+  play(() => {
+    (cook, tab) = (cook_with_menu(), joined("ann").open_tab("/order"))
+    for target in ["Beef stew", "Three-bean chili"] { tab.click(target) }
+    cook.send(Server.menu.set_sold_out(item_named(cook, "Beef stew").id, true))
+    cook.send(Server.menu.remove(Seen.of(item_named(cook, "Three-bean chili"))))
+    wait(5s)
+    expect tab.texts(css(".pick .danger")) == ["Sold out", "No longer on the menu"]
+    expect tab.is_disabled("Place order")
+  })
+}
+
+test "a dish can be unticked, even once it doesn't suit" with scenarios, test_tabs {
+  play(() => {
+    (_, tab) = (cook_with_menu(), joined("ann").open_tab("/order"))
+    for target in ["10 min", "Beef stew", "Fries", "1 h", "Fries"] { tab.click(target) }
+    tab.click("Place order")
+    expect tab.texts(css(".order .dish-name")) == ["Beef stew"]
+  })
+}
+
+test "a typed time means tomorrow once it's over an hour past" with scenarios, test_tabs {
+  play(() => {
+    tab = joined("ann").open_tab("/order")
+    tab.type("Earliest", "08:00")
+    expect tab.is_visible("Arriving 8:00 AM – 9:00 AM")
+    tab.type("Earliest", "07:59")
+    expect tab.is_visible("Arriving 7:59 AM – 8:59 AM tomorrow")
+    tab.type("Latest", "07:59")
+    expect tab.is_visible("Arriving 7:59 AM tomorrow")
+  })
+}
+
+fn move_diner(cook: TestClient, zone: Str) {
+  was = cook.send(Server.diner.details())
+  _ = cook.send(Server.diner.update(Edit.of(was, Details { ..was, zone })))
+}
+
 test "a window is typed by the diner's clock, and may cross midnight" with scenarios, test_tabs {
   play(() => {
     (cook, ann) = (cook_with_menu(), joined("ann"))
-    was = cook.send(Server.diner.details())
-    _ = cook.send(Server.diner.update(Edit.of(was, Details { ..was, zone: "America/Chicago" })))
+    move_diner(cook, "America/Chicago")
 
     tab = ann.open_tab("/order")
     expect tab.is_visible("Times are by the diner's clock, which says 3:00 AM.")
@@ -90,6 +128,16 @@ test "a window is typed by the diner's clock, and may cross midnight" with scena
     tab.click("Place order")
     in_utc = ArrivalWindow { earliest: at("05:30") + 24h, latest: at("07:00") + 24h }
     expect ann.send(Server.orders.open())[0].meal.window == in_utc
+  })
+}
+
+test "a diner that's east of UTC reaches tomorrow first" with scenarios, test_tabs {
+  play(() => {
+    move_diner(cook_with_menu(), "Asia/Tokyo")
+    tab = joined("ann").open_tab("/order")
+    expect tab.value("Earliest") == "19:00"
+    tab.type("Latest", "00:30")
+    expect tab.is_visible("Arriving 7:00 PM – 12:30 AM tomorrow")
   })
 }
 
