@@ -5,9 +5,10 @@ import ../share/timing { between }
 import ./account { joined, signed_in }
 import ./arrivals
 import ./kitchen { starting }
-import ./main { play }
+import ./main { play, wait_until }
 import ./menu { cook_with_menu, item_named }
 import ./orders { order_dish }
+import ./diner
 
 pub fn lane(tab: BrowserTab, title: Str) -> List<Text> {
   tab.texts(css("[aria-label='{title}'] .headline"))
@@ -157,5 +158,88 @@ test "the stove goes by what's done first, and ready food by what spoils first"
     wait(1h + 10s)
     expect lane(tab, "Ready")
       == ["Good until 11:55 AM 1 h 55 min left", "Good until 12:40 PM 2 h 40 min left"]
+  })
+}
+
+test "ready food that spoils first comes first, though it was done last" with scenarios, test_tabs {
+  play(() => {
+    (cook, ann) = (cook_with_menu(), joined("ann"))
+    for name in ["Three-bean chili", "Chicken pot pie"] {
+      cook.send(starting(order_dish(ann, name, between("10:00", "10:10"))))
+    }
+
+    wait(1h)
+    expect cook.open_tab("/kitchen").texts(css(".ticket .dish-name"))
+      == ["Chicken pot pie", "Three-bean chili"]
+  })
+}
+
+test "a dish can be started in its first safe minute, and is then no longer due"
+    with scenarios, test_tabs {
+  play(() => {
+    cook = cook_with_menu()
+    _ = order_dish(joined("ann"), "Fries", between("09:08", "09:18"))
+    tab = cook.open_tab("/kitchen")
+    wait_until("09:01:50")
+    expect not tab.is_visible("Start Fries for ann")
+    wait_until("09:02:10")
+    expect tab.title() == "(1) Kitchen"
+    tab.click("Start Fries for ann")
+    expect tab.title() == "Kitchen" and tab.count(css(".trouble")) == 0
+  })
+}
+
+test "a dish that's still cooking is only handed over if the cook insists"
+    with scenarios, test_tabs {
+  play(() => {
+    cook = cook_with_menu()
+    cook.send(starting(order_dish(joined("ann"), "Beef stew", between("10:00", "11:00"))))
+    tab = cook.open_tab("/kitchen")
+    tab.click("Hand over Beef stew for ann")
+    expect tab.is_visible("It isn't due to be ready yet.")
+    tab.click("Cancel")
+    wait(2s)
+    expect cook.send(Server.kitchen.board()).size == 1
+
+    tab.click("Hand over Beef stew for ann")
+    tab.click("Hand it over")
+    expect cook.send(Server.kitchen.board()).is_empty()
+  })
+}
+
+test "a driver who is here isn't overdue, until the cook undoes the check-in"
+    with scenarios, test_tabs {
+  play(() => {
+    (cook, ann) = (cook_with_menu(), joined("ann"))
+    fries = order_dish(ann, "Fries", between("09:10", "09:15"))
+    ann.send(Server.arrivals.set_arrived(fries.id, true))
+    wait(30m)
+    tab = cook.open_tab("/kitchen")
+    expect tab.count(css(".trouble")) == 0
+    tab.click("More on Fries for ann")
+    tab.click("The driver isn't here")
+    expect tab.texts(css(".trouble")) == ["The driver is overdue."]
+  })
+}
+
+test "a cook ends a pause" with scenarios, test_tabs {
+  play(() => {
+    cook = cook_with_menu()
+    cook.send(Server.diner.set_taking_orders(false))
+    cook.open_tab("/kitchen").click("Taking orders")
+    expect cook.send(Server.diner.is_taking_orders())
+  })
+}
+
+test "the board says when everything has sold out, until a dish is back on sale"
+    with scenarios, test_tabs {
+  play(() => {
+    cook = cook_with_menu()
+    for item in cook.send(Server.menu.list()) { cook.send(Server.menu.set_sold_out(item.id, true)) }
+    tab = cook.open_tab("/kitchen")
+    tab.click("Go to the menu")
+    tab.click("Fries is sold out")
+    tab.click("Kitchen")
+    expect tab.is_visible("No orders are waiting.") and not tab.is_visible("Go to the menu")
   })
 }

@@ -1,4 +1,4 @@
-import test_tabs { open_tab }
+import test_tabs { css }
 import server/scenarios { TestClient, anonymous, checkpoint }
 import ./account { joined, mailed_code, signed_in }
 import ./main { play }
@@ -68,6 +68,22 @@ test "a cook can't withdraw or replace an invitation to a cook or an admin" with
     expect cook.send(Server.people.withdraw(id_of(cook, "ann"))) fails e and e.kind is :forbidden
     expect cook.send(Server.people.invite("amy", "ann@example.com", :driver)) fails e
       and e.kind is :forbidden
+  })
+}
+
+test "a cook disables a driver and enables them again, but has no roles to give"
+    with scenarios, test_tabs {
+  play(() => {
+    ((cook, _), _) = (invited("cook", :cook), joined("ann"))
+    signing_in = Server.account.sign_in("ann@example.com", "a-password")
+    office = cook.open_tab("/people")
+    office.click("Change ann@example.com")
+    expect office.texts(css("[role=menuitem]")) == ["Disable"]
+    office.click("Disable")
+    expect anonymous().send(signing_in) fails e and e.kind is :forbidden
+    office.click("Change ann@example.com")
+    office.click("Enable")
+    expect anonymous().post_call(signing_in).status() == 200
   })
 }
 
