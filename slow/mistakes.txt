@@ -1,0 +1,190 @@
+Mistakes for plant_mistakes.py. Each has a file in site/src and what would go wrong, then a piece
+of that file, and then what replaces it.
+
+offers.stet: a sold-out dish is offered
+- if item.is_sold_out { return
++ if item.is_sold_out and item.id.is_empty() { return
+
+offers.stet: a dish is offered by the start of the minute
+- now = clock.now + 1m
++ now = clock.now
+
+order_screen.stet: a dish that has left the menu can still be ordered
+- else return "No longer on the menu"
++ else return none
+
+order_screen.stet: a ticked dish that sells out can still be ordered
+-     offers.obstacle(item, window, clock)
++     offers.obstacle(pick, window, clock)
+
+order_screen.stet: one good dish lets the whole basket through
+- @picks.all(pick => problem
++ @picks.any(pick => problem
+
+order_screen.stet: a dish can't be unticked
+- if checked { @picks.push(item) }
++ @picks.push(item)
+
+order_screen.stet: a ticked dish can't be unticked once it doesn't suit
+- obstacle is not none and not is_picked
++ obstacle is not none
+
+order_screen.stet: an order can be sent during a pause
+- is_open={@is_taking_orders}
++ is_open={true}
+
+order_dialogs.stet: a revision overwrites one from another device
+- revise(@was,
++ revise(if @was == window { @was } else { window },
+
+order_dialogs.stet: the preview keeps a check-in that saving would end
+- , arrived_at: none }}
++  }}
+
+order_dialogs.stet: a swap is judged by the former window
+- live window = ticket.meal.expected()
++ live window = ticket.former_window else ticket.meal.expected()
+
+order_dialogs.stet: a swap is offered after a check-in
+- live window = ticket.meal.expected()
++ live window = ticket.meal.window
+
+order_dialogs.stet: a dish can be swapped for itself
+- item.dish != ticket.meal.dish and offers
++ offers
+
+my_orders_screen.stet: a stop looks checked in though one of its orders isn't
+- stop.all(ticket => ticket.meal.has_arrived())
++ stop.any(ticket => ticket.meal.has_arrived())
+
+my_orders_screen.stet: windows that only begin together are one stop
+- ticket.meal.window == window)
++ ticket.meal.window.earliest == window.earliest)
+
+my_orders_screen.stet: a driver who is on time is asked if they're really here
+- @window.earliest - 15m
++ @window.latest - 15m
+
+my_orders_screen.stet: a checked-in driver has a button to swap
+- if not ticket.meal.has_arrived() {
++ if not ticket.meal.is_started() {
+
+verdict.stet: a window has passed in its last minute
+- meal.window.latest < clock.now {
++ meal.window.latest <= clock.now {
+
+verdict.stet: a dish that keeps just long enough is blamed for not keeping
+- meal.window.width() > keeps
++ meal.window.width() >= keeps
+
+verdict.stet: a late dish is shown as good news
+- (false, "Won't be ready until {ready}, so
++ (true, "Won't be ready until {ready}, so
+
+verdict.stet: old food is shown as good news at the diner
+- (false, "It has waited longer
++ (true, "It has waited longer
+
+kitchen_screen.stet: the stove isn't in order of finishing
+- sorted_by(it => it.meal.finish_time(@clock.now))
++ sorted_by(it => it.meal.start_time())
+
+kitchen_screen.stet: ready food is in order of starting
+- sorted_by(it => it.meal.good_until(@clock.now))
++ sorted_by(it => it.meal.start_time())
+
+kitchen_screen.stet: ready food is in order of finishing
+- sorted_by(it => it.meal.good_until(@clock.now))
++ sorted_by(it => it.meal.finish_time(@clock.now))
+
+kitchen_screen.stet: the cook isn't told that everything is sold out
+- @items.all(item => item.is_sold_out)
++ @items.is_empty()
+
+kitchen_screen.stet: a pause can't be ended
+- set_taking_orders(checked)
++ set_taking_orders(false)
+
+kitchen_ticket.stet: a ticket shows the former window
+- {times.window(clock, ticket.meal.window)}
++ {times.window(clock, ticket.former_window else ticket.meal.window)}
+
+kitchen_ticket.stet: a started dish is still due
+- not meal.is_started() and meal.start_time() <= clock.now
++ meal.start_time() <= clock.now
+
+kitchen_ticket.stet: a dish is due as soon as it may be started
+- meal.start_time() <= clock.now
++ meal.first_safe_start() <= clock.now
+
+kitchen_ticket.stet: a dish can't be started in its first safe minute
+- clock.now < meal.first_safe_start()
++ clock.now <= meal.first_safe_start()
+
+kitchen_ticket.stet: the cook can't undo a check-in
+- set_arrived(ticket.id, not @meal.has_arrived())
++ set_arrived(ticket.id, true)
+
+kitchen_ticket.stet: a driver at the counter is called overdue
+- if meal.has_arrived() { return none }
++ if meal.has_arrived() and clock.now <= meal.window.latest { return none }
+
+kitchen_ticket.stet: a dish that's still cooking is handed over with no question
+- :cooking => "It isn't due to be ready yet."
++ :cooking => none
+
+kitchen_ticket.stet: a dish is handed over though the cook says no
+- accept: "Hand it over") { return }
++ accept: "Hand it over") { await sleep(1ms) }
+
+past_orders.stet: a cancellation's alert goes before the window ends
+- max(ticket.meal.window.latest, ending.at + 1h)
++ max(ticket.meal.window.earliest, ending.at + 1h)
+
+past_orders.stet: a cancellation's alert lasts under an hour
+- ending.at + 1h
++ ending.at + 30m
+
+history_screen.stet: canceled orders count as sales
+- @served.sum(
++ @today.sum(
+
+window_picker.stet: a time that has just passed means tomorrow
+- typed, clock.now - 1h)
++ typed, clock.now)
+
+window_picker.stet: a typed latest arrival is counted from the old one
+- typed, @window.earliest)
++ typed, @window.latest)
+
+times.stet: a latest arrival that equals the earliest means tomorrow
+- that_day >= from
++ that_day > from
+
+times.stet: days go by UTC
+- time.date(as_if_utc(clock, at))
++ time.date(min(at, as_if_utc(clock, at + 24h)))
+
+times.stet: the time fields go by UTC
+- time.time_of_day(as_if_utc(clock, at))
++ time.time_of_day(min(at, as_if_utc(clock, at + 24h)))
+
+timeline.stet: a timeline cuts off a window that outlasts the dish
+- to: max(meal.good_until(now), meal.expected().latest)
++ to: meal.good_until(now)
+
+menu_screen.stet: a sold-out dish can't be put back on sale
+- set_sold_out(item.id, checked)
++ set_sold_out(item.id, true)
+
+people_screen.stet: a disabled driver can't be enabled
+- not person.is_disabled)
++ true)
+
+people_screen.stet: withdrawing an invitation only disables it
+- Server.people.withdraw(person.id)
++ Server.people.set_disabled(person.id, true)
+
+people_screen.stet: a cook is offered roles to give
+- is_admin and it != person.role
++ (is_admin or it is :cook) and it != person.role
