@@ -161,3 +161,20 @@ test "checking in an order that joined a stop later doesn't move the stop's time
     expect check_ins(ann) == [at("09:00"), at("09:00")]
   })
 }
+
+test "a check-in, a new window and a start that race leave the stop in one piece" with scenarios {
+  play(() => {
+    (cook, ann) = (cook_with_menu(), joined("ann"))
+    (was, later) = (between("12:00", "12:10"), between("13:00", "13:10"))
+    (eggs, fries) = (order_dish(ann, "Eggs and toast", was), order_dish(ann, "Fries", was))
+    statuses = simulate(only: [], () => tasks.map_index(3, i => match i {
+      0 => cook.post_call(Server.arrivals.set_arrived(eggs.id, true)).status()
+      1 => ann.post_call(Server.arrivals.revise(was, later)).status()
+      else => cook.post_call(starting(fries)).status()
+    }))
+
+    meals = ann.send(Server.orders.open()).map(ticket => ticket.meal)
+    expect meals.all(meal => meal.window == later) and meals[0].arrived_at == meals[1].arrived_at
+    expect statuses == [200, 200, if meals[1].is_started() { 200 } else { 400 }]
+  })
+}

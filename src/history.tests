@@ -85,3 +85,19 @@ test "a cancellation's alert lasts until the window ends, and for at least an ho
     expect tab.count(css("main .alert")) == 0
   })
 }
+
+test "a driver's past orders are the ten that ended last" with scenarios {
+  play(() => {
+    (_, ann) = (cook_with_menu(), joined("ann"))
+    for number in 1..=11 {
+      ann.send(
+        Server.orders.cancel(
+          Seen.of(order_dish(ann, "Fries", between("10:00", "10:05"), "{number}"))
+        )
+      )
+    }
+
+    expect ann.send(Server.orders.past()).map(ticket => ticket.note).join(" ")
+      == "11 10 9 8 7 6 5 4 3 2"
+  })
+}

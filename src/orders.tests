@@ -3,6 +3,7 @@ import server/scenarios { TestClient, kill, start }
 import ../share/dish { Dish }
 import ../share/timing { at, between }
 import ./account { joined }
+import ./kitchen { first_ticket, starting }
 import ./main { play }
 import ./menu { cook_with_menu, item_named }
 import ./diner
@@ -80,5 +81,22 @@ test "an order is placed once, even if it's sent again after a restart" with sce
     start([])
     same_call.send(placing)
     expect ann.send(Server.orders.open()).size == 1
+  })
+}
+
+test "editing, selling out or removing a dish leaves its orders to be cooked as they were"
+    with scenarios {
+  play(() => {
+    (cook, ann) = (cook_with_menu(), joined("ann"))
+    placed = order_dish(ann, "Beef stew", between("10:00", "11:00"))
+    stew = item_named(cook, "Beef stew")
+    edited = Dish { ..stew.dish, price: 20.00, cook_minutes: 5, keep_minutes: 5 }
+    _ = cook.send(Server.menu.update(stew.id, calls.Edit.of(stew.dish, edited)))
+    cook.send(Server.menu.set_sold_out(stew.id, true))
+    cook.send(Server.menu.remove(Seen.of(item_named(cook, "Beef stew"))))
+    expect ann.send(Server.orders.open()) == [placed]
+
+    cook.send(starting(placed))
+    expect first_ticket(cook).meal.ready_at?.round_down(1m) == at("09:40")
   })
 }
