@@ -37,12 +37,20 @@ About what I'm told:
     the cook isn't told that either.
 14. If I'm told that my dish suits my window or keeps for the rest of it, it's good until my latest
     arrival.
+15. Once I've checked in, I'm only told that my dish is ready while it's done and still good.
+16. A dish that the page offers me isn't refused for its timing, if I choose it within that minute.
+
+About checking in:
+
+17. A check-in has the time at which my stop was checked in. It can be undone, but never moved, and
+    a new window ends it.
 
 ## Other rules
 - No two dishes share a name. A dish cooks for 1 to 720 minutes, and keeps for 1 to 720.
 - Editing, selling out or removing a dish leaves the orders that were already placed as they are.
 - Every screen goes by the server's clock, and shows times in the diner's zone. Until a cook has
-  chosen one, each device shows them in its own.
+  chosen one, each device shows them in its own. That clock moves by whole minutes, so what a screen
+  says can be up to a minute behind.
 - There are no opening hours, and no limit on how many dishes are on the stove.
 - Drivers pay at the counter, in dollars. The app only shows prices.
 - An order is for one dish. Ordering several at once places all of them or none.
@@ -58,7 +66,8 @@ About what I'm told:
   good news and the cook no warning. If it doesn't, both are warned. Once it's past its best, the
   driver is told since when, and the cook's ticket says so in its heading, with no other warning.
 - A cook who cancels an order gives a reason. The driver sees that as an alert until their window
-  ends, and for at least an hour. Nothing is sent to a phone that doesn't have the app open.
+  ends, and for at least an hour, unless ten more of their orders end first. Nothing is sent to a
+  phone that doesn't have the app open.
 - A driver's open orders that have the same window are one stop. A new window or a check-in applies
   to all of them. An order that joins a stop after its check-in has to be checked in too, and then
   takes the time of the first check-in.

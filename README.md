@@ -13,20 +13,43 @@ To read the code, start with share/timing.stet and share/meal.stet, which work o
 - A dish is only ordered, or swapped to, if it can be ready by the earliest arrival and keep until the latest. It has the menu's price and times, and isn't sold out.
 - Once a dish is started, neither it nor its finishing time changes. That time is the start plus the cooking time.
 - No dish is started too soon to keep until the latest arrival, as that stands at the time. A check-in counts as the arrival.
+- A check-in has the server's time when it was made, or that of an earlier check-in at the same stop. It can be undone but never moved, and a different window ends it. Nothing can show that the driver is really there.
 - Only a driver sets their dish, window and note. Only a cook starts a dish, hands it over, cancels a started one, or changes the menu or the diner. No driver can touch another's order.
 - An order that has ended never changes, none is deleted, and none is taken during a pause.
+
+Those are about changes, so they say nothing of what an older release saved.
 
 It shows these of the functions that work out the times, for dates within 9,000 years of 1970:
 - Every dish that could still cover a window passes the timing test, and narrowing the window never fails one that passed.
 - An offered dish's start time hasn't passed, and has it ready at the earliest arrival and good until the latest. A waiting dish is never planned to spoil before the latest arrival, whatever the window becomes.
+- Until its driver checks in, a waiting dish's start time covers their window if any start would. It's judged late exactly when it can't both keep and be ready within the window's first minute, and otherwise to suit.
+- Once its driver has checked in, a waiting dish's start time has come, and no other dish passes the timing test. That assumes that the server's clock isn't set back.
+- A dish counts as ready exactly while it's done and still good, wherever its driver is.
 - Until its driver checks in, a started dish that's judged to suit their window is good to the end of it. It's either done already, or will be less than a minute after the window begins.
 - A dish that's ready or past its best is never judged to keep anyone waiting.
 - Until its driver checks in, a started dish is judged past its best exactly when it has waited longer than it keeps. Before that, it's judged not to keep exactly when it would pass its best before the latest arrival.
 
+It shows these of the page. They go by its clock, which the server is proved to send at most a minute behind and never ahead. So a sentence can be a minute out of date, or more on a page that has lost its connection.
+- The page's test for offering a dish passes exactly when it isn't sold out, and passes the timing test all through that minute.
+- The server takes an order for such dishes if it arrives within that minute and the menu still lists them so. The exceptions are a pause, more than 8 open orders, and a window that ends over 48 hours away, which it always refuses. The page doesn't test for the last two, and shows the refusal.
+- It takes a swap to such a dish on the same terms, with no exceptions, if the order is the driver's own, open and not started. The order then has that dish.
+- A checked-in driver is told to come to the counter exactly while their dish is done and still good, and gets a warning exactly when it's past its best.
+- Until their window has passed, a driver on the road gets good news exactly when the dish is judged to suit, and is warned of a wait exactly when it's judged late. Neither they nor the cook are ever warned of a wait for a dish that's done.
+- The cook is told that a driver is overdue exactly when the window has passed with no check-in. While that driver is still expected, they're told that a dish won't keep exactly when it's started, isn't past its best yet, and will be before the latest arrival.
+
 Queries can only read an order through one function, which is proved to give it just to its driver or a cook. That doesn't hide who has orders, or when those ended.
 
+## What's checked at run time
+That only a cook sets someone else's name isn't proved, but is checked at every change, as the proved rules about saved data also are. A change that breaks one saves nothing.
+
 ## What's only tested
-That good requests are accepted and save what was asked for, that each list has the right orders, the limits on windows and open orders, the wording of refusals, races, lost replies, restarts, and accounts. So is all of the page, including the words that it puts to those judgments, time zones, totals and the timelines. Run `stet test --scripts`.
+Run `stet test --scripts`.
+- **On the server:** that the other good requests are accepted, that they and an order save what was asked for, that a check-in or a new window reaches the whole stop, that each list has the right rows, the limits on a revised window, the wording of refusals, races, lost replies, restarts, accounts, and that no reply gives away an email address.
+- **On the page:** that each screen gives the proved functions the right order, window and clock, and draws and sends what they answer. So is the rest of the page, including the other sentences, the times inside them, badges, time zones, totals and the timelines.
+
+Two request searches in src/access.tests call every route, and between them get every one that writes to save, apart from setting a password. That needs a mailed code, so src/accounts_model.tests generates it.
+
+`slow/plant_mistakes.py` plants each mistake in slow/mistakes.txt in a copy of the page, and fails if the tests miss one. It takes about five minutes, so the gate doesn't run it. Many of the tests were written to catch those mistakes, so a pass doesn't say how many others would get through.
 
 ## Stet's parts
 The page uses the look, icons, avatar, data_table, dialog, menus, toasts, combobox and range_slider. It leaves sortable, since time and not dragging decides where a ticket goes; tabs, since a cook needs all three lanes in sight; and tooltips, since it's mostly used by touch. Dishes have emoji in place of icons, since color makes them easier to tell apart.
