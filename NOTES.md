@@ -38,7 +38,8 @@ About what I'm told:
 14. If I'm told that my dish suits my window or keeps for the rest of it, it's good until my latest
     arrival.
 15. Once I've checked in, I'm only told that my dish is ready while it's done and still good.
-16. A dish that the page offers me isn't refused for its timing, if I choose it within that minute.
+16. A dish that the page offers me isn't refused for its timing, if my order or swap reaches the
+    server within that minute.
 
 About checking in:
 

@@ -136,7 +136,8 @@ test "fries pass their best before a later window begins" with scenarios, test_t
   })
 }
 
-// The claims end at choosing a sentence, so this checks what each screen draws, and the times in it.
+// The claims end at choosing a sentence, so this checks what each screen draws, and the times in
+// it.
 test "every screen tells the truth about a finished dish, in each minute to the window's end"
     with scenarios, test_tabs {
   set_time_limit(120s)
