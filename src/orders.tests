@@ -1,5 +1,5 @@
 import tasks
-import server/scenarios { TestClient, kill, start }
+import server/scenarios { TestClient, kill, start, wait }
 import ../share/dish { Dish }
 import ../share/timing { at, between }
 import ./account { joined }
@@ -98,5 +98,39 @@ test "editing, selling out or removing a dish leaves its orders to be cooked as 
 
     cook.send(starting(placed))
     expect first_ticket(cook).meal.ready_at?.round_down(1m) == at("09:40")
+  })
+}
+
+// Orders fries for an hour from now, and cancels them, this many times.
+fn order_and_cancel(driver: TestClient, times: Int) {
+  for _ in 0..times {
+    driver.send(Server.orders.cancel(Seen.of(order_dish(driver, "Fries", in_an_hour()))))
+  }
+}
+
+fn in_an_hour() -> ArrivalWindow {
+  ArrivalWindow { earliest: Clock.now() + 1h, latest: Clock.now() + 1h }
+}
+
+test "a driver who has canceled 50 orders in a day can still cancel, but has to wait to order"
+    with scenarios {
+  play(() => {
+    (cook, ann, bo) = (cook_with_menu(), joined("ann"), joined("bo"))
+    order_and_cancel(ann, 49)
+
+    // What the kitchen ends doesn't count.
+    cook.send(Server.kitchen.cancel(Seen.of(order_dish(ann, "Fries", in_an_hour())), "No fries"))
+    kept = order_dish(ann, "Fries", in_an_hour())
+    order_and_cancel(ann, 1)
+
+    refusal = "You've canceled too many orders in the last 24 hours. Try again later."
+    expect order_dish(ann, "Fries", in_an_hour()) fails e and e.message == refusal
+    ann.send(Server.orders.cancel(Seen.of(kept)))
+    order_and_cancel(bo, 1)
+
+    wait(24h - 1m)
+    expect order_dish(ann, "Fries", in_an_hour()) fails e and e.message == refusal
+    wait(2m)
+    expect order_dish(ann, "Fries", in_an_hour()).ending is none
   })
 }
