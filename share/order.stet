@@ -11,3 +11,6 @@ pub data Ending { outcome: Outcome, at: Moment }
 // Anyone can join, so these keep one account from filling the kitchen's board.
 pub const max_open_orders = 8
 pub const max_hours_ahead = 48
+
+// No order is ever deleted, so this keeps one account from filling the server.
+pub const max_cancellations_a_day = 50

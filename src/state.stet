@@ -8,7 +8,7 @@ import server/saved_state
 import server/store
 import ../share/dish { Dish }
 import ../share/meal { Meal }
-import ../share/order { Ending, Note }
+import ../share/order { Ending, Note, max_cancellations_a_day }
 import ../share/timing { ArrivalWindow }
 import ./roles { Role }
 
@@ -40,13 +40,15 @@ pub data OrderIndexes {
   open: store.Index<Text>,  // by driver
   ended: store.Index<Moment>,
   ended_by_driver: store.Index<(Text, Moment)>,
+  canceled_by_driver: store.Index<(Text, Moment)>,
 }
 
 pub OrderIndexes is store.Indexes<Text, Private<Order>> {
   fn add_keys(edit self, _id: Text, row: Private<Order>) {
-    if row.read_for_index(@ended).ending?.at is some(ended_at) {
-      @ended.add(ended_at)
-      @ended_by_driver.add((row.owner, ended_at))
+    if row.read_for_index(@ended).ending is some(ending) {
+      @ended.add(ending.at)
+      @ended_by_driver.add((row.owner, ending.at))
+      if ending.outcome is :canceled_by_driver { @canceled_by_driver.add((row.owner, ending.at)) }
     } else {
       @open.add(row.owner)
     }
@@ -67,6 +69,11 @@ pub State is store.Tables
 
 pub fn State.open_ids(self, driver_id: Str) -> List<Text> {
   @orders.all_with_key(it => it.open, driver_id).keys()
+}
+
+// How many of their own orders a driver has canceled in the 24 hours before `now`.
+pub fn State.recent_cancellations(self, driver_id: Str, now: Moment) -> Int {
+  @orders.all_by(it => it.canceled_by_driver).under(driver_id).from((driver_id, now - 24h)).count()
 }
 
 pub const database = saved_state.Database<State>.new()
@@ -130,6 +137,14 @@ pub State is saved_state.Stored {
 
     kept_pause = tx.keeps_rule("no order is taken during a pause", respects_pause)
     proved require kept_pause
+
+    // Canceling is the only way that a driver can make room for more orders without a cook.
+    respects_quota = orders.all_changes(before.orders, (_, was, _) => {
+      was is not none or before.recent_cancellations(tx.user_id, tx.now) < max_cancellations_a_day
+    })
+
+    kept_quota = tx.keeps_rule("no order is taken after too many cancellations", respects_quota)
+    proved require kept_quota
 
     respects_choices = orders.all_changes(before.orders, (_, was, row) => {
       OrderChange(was, row).respects_choices(tx.user_id)

@@ -178,6 +178,29 @@ test "each step of an order is taken by the right person" {
   for rule in broken { expect rule.contains("right person") }
 }
 
+// The rule that's broken by a new order of Ann's, when there are 49 that she has just canceled and
+// this other one.
+fn broken_after_cancellations(other_driver: Str, ending: Ending) -> Text {
+  waiting = stew_between("12:00", "13:00")
+  var diner = open_diner()
+  for i in 0..49 {
+    diner.orders.insert("canceled-{i}", Private("ann", waiting.ended(:canceled_by_driver)))
+  }
+
+  diner.orders.insert("other", Private(other_driver, Order { ..waiting, ending }))
+  broken_by_order("ann", none, waiting, diner)
+}
+
+test "no order is taken from a driver who has canceled 50 of their own in 24 hours" {
+  counted = Ending { outcome: :canceled_by_driver, at: at("11:00") - 24h }
+  expect broken_after_cancellations("ann", counted).contains("too many cancellations")
+  expect broken_after_cancellations(each("amy", "anna"), counted) == ""
+  expect broken_after_cancellations("ann", Ending { ..counted, at: counted.at - 1s }) == ""
+  for outcome in [order.Outcome.handed_over, :canceled_by_cook("No stew")] {
+    expect broken_after_cancellations("ann", Ending { ..counted, outcome }) == ""
+  }
+}
+
 test "an order that has ended never changes" {
   waiting = stew_between("12:00", "13:00")
   canceled = waiting.ended(:canceled_by_driver)
