@@ -29,7 +29,8 @@ About people:
 9. Nobody but me and the cooks can touch my order.
 10. An order that has been handed over or canceled never changes, and no order is ever deleted.
 11. Only a cook can change the menu or the diner's details.
-12. No order is taken while the cook has paused orders.
+12. No order is taken while the cook has paused orders, or from a driver who has canceled 50 of their
+    own in the last 24 hours.
 
 About what I'm told:
 

@@ -15,7 +15,7 @@ To read the code, start with share/timing.stet and share/meal.stet, which work o
 - No dish is started too soon to keep until the latest arrival, as that stands at the time. A check-in counts as the arrival.
 - A check-in has the server's time when it was made, or that of an earlier check-in at the same stop. It can be undone but never moved, and a different window ends it. Nothing can show that the driver is really there.
 - Only a driver sets their dish, window and note. Only a cook starts a dish, hands it over, cancels a started one, or changes the menu or the diner. No driver can touch another's order.
-- An order that has ended never changes, none is deleted, and none is taken during a pause.
+- An order that has ended never changes, none is deleted, and none is taken during a pause, or from a driver who has canceled 50 in 24 hours. Counting those is only tested.
 
 Those are about changes, so they say nothing of what an older release saved.
 
@@ -31,7 +31,7 @@ It shows these of the functions that work out the times, for dates within 9,000 
 
 It shows these of the page. They go by its clock, which the server is proved to send at most a minute behind and never ahead. So a sentence can be a minute out of date, or more on a page that has lost its connection.
 - The page's test for offering a dish passes exactly when it isn't sold out, and passes the timing test all through that minute.
-- The server takes an order for such dishes if it arrives within that minute and the menu still lists them so. The exceptions are a pause, more than 8 open orders, and a window that ends over 48 hours away, which it always refuses. The page doesn't test for the last two, and shows the refusal.
+- The server takes an order for such dishes if it arrives within that minute and the menu still lists them so. The exceptions are a pause, more than 8 open orders, 50 cancellations in 24 hours, and a window that ends over 48 hours away, which it always refuses. The page doesn't test for the last three, and shows the refusal.
 - It takes a swap to such a dish on the same terms, with no exceptions, if the order is the driver's own, open and not started. The order then has that dish.
 - A checked-in driver is told to come to the counter exactly while their dish is done and still good, and gets a warning exactly when it's past its best.
 - Until their window has passed, a driver on the road gets good news exactly when the dish is judged to suit, and is warned of a wait exactly when it's judged late. Neither they nor the cook are ever warned of a wait for a dish that's done.

@@ -3,7 +3,7 @@ import calls { Seen }
 import server/backend { Tx, User }
 import server/private_rows { Private }
 import ../share/meal { Meal }
-import ../share/order { Ending, Note, max_hours_ahead, max_open_orders }
+import ../share/order { Ending, Note, max_cancellations_a_day, max_hours_ahead, max_open_orders }
 import ../share/timing { ArrivalWindow }
 import ./access
 import ./menu { MenuItem }
@@ -40,6 +40,7 @@ export mutation place(
   spec is_within_limits = old db.diner.is_taking_orders
     and 1 <= items.size <= 8 - (old db).open_ids(user.id).size
     and window.latest <= (old tx).now + 48h
+    and (old db).recent_cancellations((old tx).user_id, (old tx).now) < 50
   spec are_offered = every item in items { page_offers(old db, item, window, (old tx).now) }
   claim if is_within_limits and are_offered { succeeds }
   claim if succeeds { is_within_limits }
@@ -48,6 +49,10 @@ export mutation place(
   if items.is_empty() { fail calls.invalid("Choose a dish first.") }
   if db.open_ids(user.id).size + items.size > max_open_orders {
     fail calls.invalid("You can have up to {max_open_orders} dishes on order at once.")
+  }
+
+  if db.recent_cancellations(tx.user_id, tx.now) >= max_cancellations_a_day {
+    fail calls.invalid("You've canceled too many orders in the last 24 hours. Try again later.")
   }
 
   check_window(window, tx.now)
