@@ -25,6 +25,11 @@ pub fn WindowChoice.window(self) -> ArrivalWindow {
   ArrivalWindow { earliest: @origin + 1m * @minutes.low, latest: @origin + 1m * @minutes.high }
 }
 
+// A browser rounds both thumbs to the step, so moving one would move a typed time at the other.
+fn WindowChoice.step(self) -> Int {
+  if @minutes.low % 5 == 0 and @minutes.high % 5 == 0 { 5 } else { 1 }
+}
+
 const usual_widths = [10m, 30m, 1h, 2h, 3h]
 
 pub view WindowPicker(edit choice: WindowChoice, clock: DinerClock) {
@@ -58,7 +63,7 @@ pub view WindowPicker(edit choice: WindowChoice, clock: DinerClock) {
         low_label="Start of window"
         high_label="End of window"
         max={@choice.span / 1m}
-        step={5}
+        step={@choice.step()}
         value={edit @choice.minutes}
       />
       <div class="marks muted" aria-hidden="true">
