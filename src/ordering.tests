@@ -109,7 +109,7 @@ test "a typed time means tomorrow once it's over an hour past" with scenarios, t
   })
 }
 
-fn move_diner(cook: TestClient, zone: Str) {
+pub fn move_diner(cook: TestClient, zone: Str) {
   was = cook.send(Server.diner.details())
   _ = cook.send(Server.diner.update(Edit.of(was, Details { ..was, zone })))
 }

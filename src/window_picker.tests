@@ -1,10 +1,12 @@
 // The controls for choosing a window, on the screen where a driver orders.
-import test_tabs { BrowserTab }
+import test_tabs { BrowserTab, css }
 import time
-import server/scenarios
+import server/scenarios { wait }
 import ../share/timing { ArrivalWindow, at }
 import ./account { joined }
 import ./main { play }
+import ./menu { cook_with_menu }
+import ./ordering { move_diner }
 
 fn typed_window(tab: BrowserTab) -> (Text, Text) { (tab.value("Earliest"), tab.value("Latest")) }
 
@@ -54,5 +56,34 @@ test "each control moves a window just as it says, whichever minutes were typed"
         latest: at("10:30") + 1m * last,
       })
     }
+  })
+}
+
+// Chicago's clocks go back from 2:00 to 1:00 on this night, at 7:00 UTC.
+fn order_as_clocks_go_back(utc: Str) -> BrowserTab {
+  wait((time.parse("2027-11-07T{utc}:00Z") else panic("that isn't a time")) - Clock.now())
+  move_diner(cook_with_menu(), "America/Chicago")
+  joined("ann").open_tab("/order")
+}
+
+test "a window can be typed across the moment that the clocks go back" with scenarios, test_tabs {
+  play(() => {
+    tab = order_as_clocks_go_back("06:00")
+    tab.type("Earliest", "01:45")
+    tab.type("Latest", "01:15")
+    expect tab.texts(css(".dishes h2")) == ["5 dishes for a window of 30 min"]
+  })
+}
+
+test "in the hour that's repeated, a typed earliest arrival is the nearer of the two"
+    with scenarios, test_tabs {
+  // It's 1:20 in each, and only a window that lies ahead is offered anything.
+  (utc, earliest, dishes) =
+    each(("07:20", "01:40", 3), ("06:20", "01:40", 3), ("06:20", "01:10", 0))
+  play(() => {
+    tab = order_as_clocks_go_back(utc)
+    tab.click("10 min")
+    tab.type("Earliest", earliest)
+    expect tab.texts(css(".dishes h2")) == ["{dishes} dishes for a window of 10 min"]
   })
 }
