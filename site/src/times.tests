@@ -1,0 +1,47 @@
+import messages { Intl, Zone }
+import ../../share/timing { at }
+
+// A zone that's on UTC until its clocks are moved by `shift`.
+data MovedClocks { change: Moment, shift: Duration }
+
+fn MovedClocks.offset(self, moment: Moment) -> Duration {
+  if moment < @change { 0s } else { @shift }
+}
+
+MovedClocks is Intl {
+  fn utc_offset_seconds(self, moment: Moment, _zone: Zone) -> Int? { @offset(moment) / 1s }
+
+  forward format, format_parts, translate, format_number, format_moment, format_relative_time
+  forward format_list, zone_name, first_weekday, decimal_mark, date_order, ranks
+  forward language_tag, language_prefix
+}
+
+// Watches the clock from `from` on. A time that it skips is when it would otherwise have come.
+fn MovedClocks.watch_for(self, typed: time.TimeOfDay, from: Moment) -> Moment {
+  var moment = from
+  loop {
+    is_skipped = from < @change <= moment < @change + @shift and time.time_of_day(moment) == typed
+    if is_skipped or time.time_of_day(moment + @offset(moment)) == typed { return moment }
+    moment += 15m
+  }
+}
+
+test "a typed time is the next that the clock shows, however and whenever the clocks are moved" {
+  clocks = MovedClocks {
+    change: at(each("00:00", "02:00", "23:00")),
+    shift: each(-1h, -30m, 0s, 30m, 1h),
+  }
+
+  with Intl = messages.English {} {
+    with Intl = clocks {
+      for quarters in -100..=12 {
+        from = clocks.change + 15m * quarters
+        for quarter in 0..96 {
+          typed = time.time_of_day(at("00:00") + 15m * quarter)
+          expect next(DinerClock { now: from, zone: "Moved" }, typed, from)
+            == clocks.watch_for(typed, from)
+        }
+      }
+    }
+  }
+}
