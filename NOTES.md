@@ -77,6 +77,8 @@ About checking in:
   started at once, and can't be swapped. Undoing the check-in, or giving a new window, ends that.
 - A typed earliest arrival means the next time that the clock shows it, unless that was within the
   last hour, and it takes the latest along. A typed latest is the next such time after the earliest.
+- When the clocks go back, an earliest arrival that has just passed and is about to come again means
+  the nearer of the two. A time that the clocks are about to skip means when it would have come.
 - An order stays on the board until it's handed over or canceled, even if its driver never comes.
 - A driver sees their last ten orders that have ended, and the cooks see everyone's for a week.
 - Withdrawing an invitation ends its link and frees the address. Disabling someone ends their link

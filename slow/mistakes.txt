@@ -149,13 +149,21 @@ history_screen.stet: canceled orders count as sales
 - @served.sum(
 + @today.sum(
 
-window_picker.stet: a time that has just passed means tomorrow
+times.stet: a time that has just passed means tomorrow
 - typed, clock.now - 1h)
 + typed, clock.now)
 
 window_picker.stet: a typed latest arrival is counted from the old one
 - typed, @window.earliest)
 + typed, @window.latest)
+
+window_picker.stet: sliding one end of a window rounds the other
+- step={@choice.step()}
++ step={max(5, @choice.step())}
+
+times.stet: a time can't be typed in the second pass of a repeated hour
+- again >= from and
++ again >= from + 24h and
 
 times.stet: a latest arrival that equals the earliest means tomorrow
 - that_day >= from

@@ -47,12 +47,25 @@ pub fn time_of_day(clock: DinerClock, at: Moment) -> time.TimeOfDay {
   time.time_of_day(as_if_utc(clock, at))
 }
 
-// The first moment, from `from` on, at which the diner's clock shows this time.
+// The first moment, from `from` on, at which the diner's clock shows this time. If the clock is
+// about to skip it, that's when it would have come.
 pub fn next(clock: DinerClock, typed: time.TimeOfDay, from: Moment) -> Moment? {
   first_day = date(clock, from)
   that_day = try locale.moment_at(first_day, typed, clock.zone)
-  if that_day >= from { return that_day }
+  if that_day >= from and typed >= time_of_day(clock, from) { return that_day }
+
+  // If the clock goes back, it shows some times twice, and `moment_at` gave the first.
+  again = that_day + offset(clock, that_day) - offset(clock, that_day + 24h)
+  if again >= from and time_of_day(clock, again) == typed { return again }
   locale.moment_at(try first_day.plus_days(1), typed, clock.zone)
+}
+
+// A time that passed within the last hour more likely means then than when it next comes, unless
+// that's nearer, as it can be when the clock goes back.
+pub fn around_now(clock: DinerClock, typed: time.TimeOfDay) -> Moment? {
+  recent = try next(clock, typed, clock.now - 1h)
+  coming = try next(clock, typed, clock.now)
+  if clock.now - recent < coming - clock.now { recent } else { coming }
 }
 
 pub fn is_today(clock: DinerClock, at: Moment) -> Bool { is_same_day(clock, at, clock.now) }
@@ -61,7 +74,7 @@ fn is_same_day(clock: DinerClock, a: Moment, b: Moment) -> Bool { date(clock, a)
 
 fn date(clock: DinerClock, at: Moment) -> time.Date { time.date(as_if_utc(clock, at)) }
 
+fn as_if_utc(clock: DinerClock, at: Moment) -> Moment { at + offset(clock, at) }
+
 // A browser that doesn't know the zone writes its times in UTC, so this falls back to that too.
-fn as_if_utc(clock: DinerClock, at: Moment) -> Moment {
-  at + (locale.utc_offset(at, clock.zone) else 0s)
-}
+fn offset(clock: DinerClock, at: Moment) -> Duration { locale.utc_offset(at, clock.zone) else 0s }

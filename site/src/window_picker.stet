@@ -37,9 +37,8 @@ pub view WindowPicker(edit choice: WindowChoice, clock: DinerClock) {
 
   fn move_to(earliest: Moment) { @choice = WindowChoice.lasting(earliest, @window.width()) }
 
-  // A time that has only just passed is more likely to mean today than tomorrow.
   fn set_earliest(typed: time.TimeOfDay) {
-    if times.next(clock, typed, clock.now - 1h) is some(earliest) { move_to(earliest) }
+    if times.around_now(clock, typed) is some(earliest) { move_to(earliest) }
   }
 
   fn set_latest(typed: time.TimeOfDay) {
