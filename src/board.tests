@@ -243,3 +243,19 @@ test "the board says when everything has sold out, until a dish is back on sale"
     expect tab.is_visible("No orders are waiting.") and not tab.is_visible("Go to the menu")
   })
 }
+
+test "the title counts what's due while the board is behind another tab" with scenarios, test_tabs {
+  play(() => {
+    (cook, ann) = (cook_with_menu(), joined("ann"))
+    tab = cook.open_tab("/kitchen")
+    tab.hide()
+    fries = order_dish(ann, "Fries", between("09:10", "09:18"))
+    wait_until("09:03:59")
+    expect tab.title() == "Kitchen"
+    wait_until("09:04:20")
+    expect tab.title() == "(1) Kitchen"
+
+    cook.send(starting(fries))
+    expect becomes_true(20s, () => tab.title() == "Kitchen")
+  })
+}
