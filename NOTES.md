@@ -53,6 +53,8 @@ About checking in:
 - Every screen goes by the server's clock, and shows times in the diner's zone. Until a cook has
   chosen one, each device shows them in its own. That clock moves by whole minutes, so what a screen
   says can be up to a minute behind.
+- The board's title counts the dishes that are due to start, even behind another tab. A browser may
+  slow that by a further minute, and a phone or a tablet may stop it.
 - There are no opening hours, and no limit on how many dishes are on the stove.
 - Drivers pay at the counter, in dollars. The app only shows prices.
 - An order is for one dish. Ordering several at once places all of them or none.

@@ -101,6 +101,10 @@ kitchen_screen.stet: the cook isn't told that everything is sold out
 - @items.all(item => item.is_sold_out)
 + @items.is_empty()
 
+kitchen_screen.stet: the title's count stops in a hidden tab
+- run while not tab.visible
++ run while tab.visible
+
 kitchen_screen.stet: a pause can't be ended
 - set_taking_orders(checked)
 + set_taking_orders(false)

@@ -1,4 +1,5 @@
 // The cook's board, with a ticket for every open order.
+import tab
 import ../../share/meal { Stage }
 import ../../src/diner { DinerClock }
 import ../../src/kitchen
@@ -22,6 +23,16 @@ view KitchenScreen() at "/kitchen" in Shell {
 
   live cooking = at_stages([:cooking]).sorted_by(it => it.meal.finish_time(@clock.now))
   live ready = at_stages([:ready, :past_its_best]).sorted_by(it => it.meal.good_until(@clock.now))
+
+  // The layout stops following changes in a hidden tab, which is when the title's count is needed.
+  task refresh_while_hidden {
+    run while not tab.visible
+
+    loop {
+      await sleep(15s)
+      Server.refresh()
+    }
+  }
 
   <title>
     {if @due > 0 { "({@due}) Kitchen" } else { "Kitchen" }}
