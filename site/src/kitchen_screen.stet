@@ -5,7 +5,7 @@ import ../../src/diner { DinerClock }
 import ../../src/kitchen
 import ../../src/menu
 import ../../src/tickets { Ticket }
-import ./kitchen_ticket { KitchenTicket }
+import ./kitchen_ticket { CancelDialog, KitchenTicket }
 import ./layout { Shell }
 import ./outlook { Outlook }
 import ./times
@@ -16,6 +16,7 @@ view KitchenScreen() at "/kitchen" in Shell {
   live clock = await Server.diner.clock()
   live is_taking_orders = await Server.diner.is_taking_orders()
   live due = @board.count(ticket => kitchen_ticket.is_due(ticket.meal, @clock))
+  var canceling_id: Text? = none
 
   fn at_stages(stages: [Stage]) -> List<Ticket> {
     @board.filter(ticket => stages.has(ticket.meal.stage(@clock.now)))
@@ -58,11 +59,33 @@ view KitchenScreen() at "/kitchen" in Shell {
         empty="No orders are waiting."
         tickets={at_stages([:waiting])}
         clock={@clock}
+        canceling_id={edit @canceling_id}
       />
-      <Lane title="On the stove" empty="Nothing is cooking." tickets={@cooking} clock={@clock}/>
-      <Lane title="Ready" empty="Nothing is waiting for a driver." tickets={@ready} clock={@clock}/>
+      <Lane
+        title="On the stove"
+        empty="Nothing is cooking."
+        tickets={@cooking}
+        clock={@clock}
+        canceling_id={edit @canceling_id}
+      />
+      <Lane
+        title="Ready"
+        empty="Nothing is waiting for a driver."
+        tickets={@ready}
+        clock={@clock}
+        canceling_id={edit @canceling_id}
+      />
     </div>
     <Outlook board={@board} clock={@clock}/>
+
+    // These are outside the lanes, since a ticket starts over when it moves to the next.
+    for ticket in @board {
+      <CancelDialog
+        ticket={ticket}
+        is_open={ticket.id == @canceling_id}
+        on.close={@canceling_id = none}
+      />
+    }
   </main>
 }
 
@@ -80,10 +103,12 @@ view TakingOrdersSwitch(is_on: Bool) {
   </label>
 }
 
-view Lane(title: Str, empty: Str, tickets: [Ticket], clock: DinerClock) {
+view Lane(title: Str, empty: Str, tickets: [Ticket], clock: DinerClock, edit canceling_id: Text?) {
   <div class="lane stack" role="region" aria-label={title}>
     <h2>"{title} " <span class="badge">"{tickets.size}"</span></h2>
     if tickets.is_empty() { <p class="empty">{empty}</p> }
-    for ticket in tickets { <KitchenTicket ticket={ticket} clock={clock}/> }
+    for ticket in tickets {
+      <KitchenTicket ticket={ticket} clock={clock} on.ask_to_cancel={@canceling_id = ticket.id}/>
+    }
   </div>
 }

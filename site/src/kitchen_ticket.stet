@@ -4,7 +4,6 @@ import icons { Icon }
 import widgets/dialog
 import widgets/menus
 import ../../share/meal { Meal }
-import ../../share/order { Reason }
 import ../../src/arrivals
 import ../../src/diner { DinerClock }
 import ../../src/kitchen
@@ -18,11 +17,11 @@ pub fn is_due(meal: Meal, clock: DinerClock) -> Bool {
   not meal.is_started() and meal.start_time() <= clock.now
 }
 
-pub view KitchenTicket(ticket: Ticket, clock: DinerClock) {
+fn name_of(ticket: Ticket) -> Text { "{ticket.meal.dish.name} for {ticket.driver}" }
+
+pub view KitchenTicket(ticket: Ticket, clock: DinerClock, on.ask_to_cancel) {
   live meal = ticket.meal
-  live name = "{@meal.dish.name} for {ticket.driver}"
-  live decision = calls.deciding_on(ticket)
-  var is_canceling = false
+  live name = name_of(ticket)
 
   <article class="ticket stage-{@meal.stage(clock.now).name}" class.due={is_due(@meal, clock)}>
     (when, countdown) = headline(@meal, clock)
@@ -36,7 +35,7 @@ pub view KitchenTicket(ticket: Ticket, clock: DinerClock) {
         >
           if @meal.has_arrived() { "The driver isn't here" } else { "The driver is here" }
         </menus.MenuItem>
-        <menus.MenuItem on.click={@is_canceling = true}>"Cancel the order…"</menus.MenuItem>
+        <menus.MenuItem on.click={on.ask_to_cancel()}>"Cancel the order…"</menus.MenuItem>
       </menus.Menu>
     </div>
     <Whereabouts ticket={ticket} clock={clock}/>
@@ -44,13 +43,6 @@ pub view KitchenTicket(ticket: Ticket, clock: DinerClock) {
     if warning(@meal, clock) is some(text) { <p class="trouble danger">{text}</p> }
     <NextStep id={ticket.id} meal={@meal} name={@name} clock={clock}/>
   </article>
-  if @is_canceling {
-    <CancelDialog
-      name={@name}
-      on.give_reason={await Server.kitchen.cancel(@decision.seen, value)}
-      on.close={@is_canceling = false}
-    />
-  }
 }
 
 // The time that matters next, and how far off it is.
@@ -144,17 +136,20 @@ view NextStep(id: Text, meal: Meal, name: Str, clock: DinerClock) {
   }
 }
 
-view CancelDialog(name: Str, on.give_reason: Reason, on.close) {
-  fn send(reason: Reason) { await on.give_reason(reason) }
+// This is drawn even while it's closed, so as to notice a change from just before it opened.
+pub view CancelDialog(ticket: Ticket, is_open: Bool, on.close) {
+  live decision = calls.deciding_on(ticket)
 
-  <dialog.Dialog aria-label="Cancel an order" on.close={on.close()}>
-    <form on.submit={await send(form)}>
-      <h2>"Cancel {name}?"</h2>
-      <Field label="Tell the driver why" name="reason" required autofocus/>
-      <footer>
-        <button type="button" on.click={on.close()}>"Keep it"</button>
-        <button class="danger">"Cancel it"</button>
-      </footer>
-    </form>
-  </dialog.Dialog>
+  if is_open {
+    <dialog.Dialog aria-label="Cancel an order" on.close={on.close()}>
+      <form on.submit={await Server.kitchen.cancel(@decision.seen, form)}>
+        <h2>"Cancel {name_of(ticket)}?"</h2>
+        <Field label="Tell the driver why" name="reason" required autofocus/>
+        <footer>
+          <button type="button" on.click={on.close()}>"Keep it"</button>
+          <button class="danger">"Cancel it"</button>
+        </footer>
+      </form>
+    </dialog.Dialog>
+  }
 }

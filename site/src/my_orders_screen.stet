@@ -24,6 +24,9 @@ view MyOrdersScreen() at "/orders" in Shell {
   // Each stop goes by its first order, so that it stays the same stop when its window changes.
   live firsts = @open.filter(ticket => at_stop(@open, ticket.meal.window).first()?.id == ticket.id)
 
+  // The orders whose window is being changed. That dialog stays until they've all ended.
+  var revised_ids: List<Text> = []
+
   <title>"My orders"</title>
   <main class="flow narrow">
     <h1>"My orders"</h1>
@@ -35,7 +38,22 @@ view MyOrdersScreen() at "/orders" in Shell {
       </div>
     }
     for first in @firsts {
-      <Stop first={first} stop={at_stop(@open, first.meal.window)} clock={@clock}/>
+      stop = at_stop(@open, first.meal.window)
+      <Stop
+        first={first}
+        stop={stop}
+        clock={@clock}
+        on.revise={@revised_ids = stop.map(it => it.id)}
+      />
+    }
+    if @open.first_where(ticket => @revised_ids.has(ticket.id)) is some(revised) {
+      window = revised.meal.window
+      <ReviseDialog
+        window={window}
+        stop={at_stop(@open, window)}
+        clock={@clock}
+        on.close={@revised_ids = []}
+      />
     }
     if not @past.is_empty() { <PastOrders past={@past} clock={@clock}/> }
   </main>
@@ -45,10 +63,9 @@ fn at_stop(open: [Ticket], window: ArrivalWindow) -> List<Ticket> {
   open.filter(ticket => ticket.meal.window == window)
 }
 
-view Stop(first: Ticket, stop: [Ticket], clock: DinerClock) {
+view Stop(first: Ticket, stop: [Ticket], clock: DinerClock, on.revise) {
   live window = first.meal.window
   live has_arrived = stop.all(ticket => ticket.meal.has_arrived())
-  var is_revising = false
 
   // A slip of the thumb could otherwise have supper cooked hours early.
   fn check_in() {
@@ -75,7 +92,7 @@ view Stop(first: Ticket, stop: [Ticket], clock: DinerClock) {
       <p>"{words.price(stop.sum(ticket => ticket.meal.dish.price))} to pay"</p>
     </header>
     <div class="pairs">
-      <button class="large primary" on.click={@is_revising = true}>"Change window"</button>
+      <button class="large primary" on.click={on.revise()}>"Change window"</button>
       if @has_arrived {
         <button class="large" on.click={await Server.arrivals.set_arrived(first.id, false)}>
           "I'm not here yet"
@@ -88,9 +105,6 @@ view Stop(first: Ticket, stop: [Ticket], clock: DinerClock) {
     </div>
     for ticket in stop { <OpenOrder ticket={ticket} clock={clock}/> }
   </article>
-  if @is_revising {
-    <ReviseDialog window={@window} stop={stop} clock={clock} on.close={@is_revising = false}/>
-  }
 }
 
 view OpenOrder(ticket: Ticket, clock: DinerClock) {
