@@ -1,7 +1,7 @@
 // The cook's board, through the page.
 import test_tabs { BrowserTab, css }
 import server/scenarios { becomes_true, wait }
-import ../share/timing { between }
+import ../share/timing { ArrivalWindow, at, between }
 import ./account { joined, signed_in }
 import ./arrivals
 import ./kitchen { starting }
@@ -257,5 +257,16 @@ test "the title counts what's due while the board is behind another tab" with sc
 
     cook.send(starting(fries))
     expect becomes_true(20s, () => tab.title() == "Kitchen")
+  })
+}
+
+test "a window that begins today doesn't read as one for tomorrow" with scenarios, test_tabs {
+  play(() => {
+    (cook, ann) = (cook_with_menu(), joined("ann"))
+    was = ArrivalWindow { earliest: at("10:00") + 24h, latest: at("11:00") + 24h }
+    _ = order_dish(ann, "Beef stew", was)
+    ann.send(Server.arrivals.revise(was, ArrivalWindow { ..was, earliest: at("10:00") }))
+    expect cook.open_tab("/kitchen").texts(css(".whereabouts"))
+      == ["10:00 AM today – 11:00 AM tomorrow Changed from 10:00 AM – 11:00 AM tomorrow"]
   })
 }
