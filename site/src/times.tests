@@ -45,3 +45,20 @@ test "a typed time is the next that the clock shows, however and whenever the cl
     }
   }
 }
+
+test "no two windows read the same" {
+  clock = DinerClock { now: at(each("00:00", "09:00", "23:59")), zone: "UTC" }
+  var meanings = Map<Text, ArrivalWindow>()
+  with Intl = messages.English {} {
+    for first in -12..=12 {
+      for last in first..=12 {
+        shown = ArrivalWindow {
+          earliest: at("00:00") + 6h * first,
+          latest: at("00:00") + 6h * last,
+        }
+
+        expect meanings.get_or_insert(window(clock, shown), shown) == shown
+      }
+    }
+  }
+}
