@@ -123,7 +123,7 @@ test "a window is typed by the diner's clock, and may cross midnight" with scena
     expect tab.is_visible("Times are by the diner's clock, which says 3:00 AM.")
     tab.type("Earliest", "23:30")
     tab.type("Latest", "01:00")
-    expect tab.is_visible("Arriving 11:30 PM – 1:00 AM tomorrow")
+    expect tab.is_visible("Arriving 11:30 PM today – 1:00 AM tomorrow")
     tab.click("Beef stew")
     tab.click("Place order")
     in_utc = ArrivalWindow { earliest: at("05:30") + 24h, latest: at("07:00") + 24h }
@@ -137,7 +137,7 @@ test "a diner that's east of UTC reaches tomorrow first" with scenarios, test_ta
     tab = joined("ann").open_tab("/order")
     expect tab.value("Earliest") == "19:00"
     tab.type("Latest", "00:30")
-    expect tab.is_visible("Arriving 7:00 PM – 12:30 AM tomorrow")
+    expect tab.is_visible("Arriving 7:00 PM today – 12:30 AM tomorrow")
   })
 }
 

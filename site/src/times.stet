@@ -24,13 +24,14 @@ pub fn moment(clock: DinerClock, at: Moment) -> Text {
   "{hour(clock, at)} {day(clock, at)}"
 }
 
+// A day that's named just at the end is the day of both times.
 pub fn window(clock: DinerClock, shown: ArrivalWindow) -> Text {
   ArrivalWindow { earliest, latest } = shown
   if earliest == latest { return moment(clock, latest) }
   from = if is_same_day(clock, earliest, latest) {
     hour(clock, earliest)
   } else {
-    moment(clock, earliest)
+    "{hour(clock, earliest)} {day(clock, earliest)}"
   }
 
   "{from} – {moment(clock, latest)}"
