@@ -211,3 +211,16 @@ test "a ninth dish is offered, and the driver is told why it's refused" with sce
     expect tab.has_text(css("#basket"), "You can have up to 8 dishes on order at once.")
   })
 }
+
+test "a cook finds their way to ordering for themselves, and back to that order"
+    with scenarios, test_tabs {
+  play(() => {
+    tab = cook_with_menu().open_tab("/")
+    for target in ["Your account", "Order for yourself", "Beef stew", "Place order", "Kitchen"] {
+      tab.click(target)
+    }
+
+    for target in ["Your account", "My orders"] { tab.click(target) }
+    expect tab.is_visible("$11.50 to pay")
+  })
+}
