@@ -120,6 +120,33 @@ test "each person lands on the screen that they need" with scenarios, test_tabs 
   })
 }
 
+test "links lead each person to all the screens that are for them, and no other"
+    with scenarios, test_tabs {
+  for_drivers: List<Text> = ["account", "order", "orders"]
+  for_cooks: List<Text> = for_drivers + ["diner", "history", "kitchen", "menu", "people"]
+  play(() => {
+    for (person, theirs) in [
+      (joined("ann"), copy for_drivers),
+      (cook_with_menu(), copy for_cooks),
+    ] {
+      tab = person.open_tab("/")
+      var found = List<Text>(), visited = 0
+      loop {
+        for screen in for_cooks {
+          if tab.count(css("a[href='/{screen}']")) > 0 and not found.has(screen) {
+            found.push(screen)
+          }
+        }
+
+        tab.visit("/{found.get(visited) else break}")
+        visited += 1
+      }
+
+      expect found.sorted() == theirs.sorted()
+    }
+  })
+}
+
 test "the outlook draws the orders of the next four hours to scale" with scenarios, test_tabs {
   play(() => {
     (cook, ann) = (cook_with_menu(), joined("ann"))
