@@ -7,7 +7,7 @@ Who may see and do what:
   their window, say that they've pulled in, and swap or cancel a dish that hasn't been started.
 - A **cook** also sees every order. They keep the menu and the diner's details, check drivers in,
   and start, hand over or cancel orders. They can invite drivers and disable them, and may
-  order for themselves.
+  order for themselves, from their account's screen.
 - An **admin** is a cook who also gives out roles.
 
 About the food:

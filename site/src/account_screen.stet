@@ -3,6 +3,7 @@ import ../../src/account
 import ./layout { Field, Shell }
 
 view AccountScreen() at "/account" in Shell {
+  live is_cook = await Server.account.is_cook()
   var is_changed = false
 
   <title>"Your account"</title>
@@ -11,6 +12,14 @@ view AccountScreen() at "/account" in Shell {
       <h1>"Your account"</h1>
       <button on.click={Server.sign_out("/")}>"Sign out"</button>
     </header>
+
+    // A cook's header has no room for these.
+    if @is_cook {
+      <div class="row">
+        <a class="button" href="/order">"Order for yourself"</a>
+        <a class="button" href="/orders">"My orders"</a>
+      </div>
+    }
     <form
       class="card"
       on.submit={
