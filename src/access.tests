@@ -44,7 +44,7 @@ test "only a cook can tell what a driver's email address is" with scenarios {
 test "a driver can't tell what another has ordered, or when they'll arrive" with scenarios {
   set_time_limit(5m)
   two_worlds.run(play_with_menu, worlds => {
-    (ann, bo) = (joined("ann"), joined("bo"))
+    (ann, (bo, _)) = (joined("ann"), invited("bo"))  // Accepting shows it how to set a password.
     (stew, fries) = (item_named(ann, "Beef stew"), item_named(ann, "Fries"))
     _ = worlds.secretly_either(
       owner: ann,

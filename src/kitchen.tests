@@ -5,6 +5,8 @@ import ./account { joined, signed_in }
 import ./main { play }
 import ./menu { cook_with_menu }
 import ./orders { order_dish }
+import ./people { invited }
+import ./arrivals
 
 pub fn starting(ticket: Ticket) -> calls.ExportCall<()> {
   Server.kitchen.start(ticket.id, Seen.of(ticket.meal.dish))
@@ -75,5 +77,33 @@ test "a start is recorded once, even if the server crashes or its disk fails" wi
     same_call.send(starting(stew))
     finish = first_ticket(cook).meal.ready_at
     expect finish is not none and (recorded is none or finish == recorded)
+  })
+}
+
+test "a cook who is disabled or demoted can do nothing with the orders that they saw"
+    with scenarios {
+  is_disabled = each(true, false)
+  play(() => {
+    (admin, (leaver, leaver_id)) = (signed_in("admin"), invited("left", :cook))
+    leaver.send(Server.menu.add_samples())
+    _ = order_dish(joined("ann"), "Beef stew", between("10:00", "11:00"))
+    stew = first_ticket(leaver)
+    admin.send(
+      if is_disabled {
+        Server.people.set_disabled(leaver_id, true)
+      } else {
+        Server.people.set_role(leaver_id, :driver)
+      }
+    )
+
+    statuses = [
+      leaver.post_call(Server.kitchen.board()).status(),
+      leaver.post_call(starting(stew)).status(),
+      leaver.post_call(Server.kitchen.hand_over(stew.id)).status(),
+      leaver.post_call(Server.kitchen.cancel(Seen.of(stew), "No")).status(),
+      leaver.post_call(Server.arrivals.set_arrived(stew.id, true)).status(),
+    ]
+    expect statuses == if is_disabled { [401; 5] } else { [403, 403, 403, 403, 404] }
+    expect first_ticket(admin) == stew
   })
 }
