@@ -1,5 +1,31 @@
 # Notes
 
+## Open questions for the owner
+Each says what happens today, and then the alternative.
+- **Should revising tomorrow's window keep it on tomorrow?** At 9:00, changing tomorrow's 7:30 to
+  8:30 moves the window to today, and the cook is told to start at once. Only the small "today"
+  beside the field shows it. The picker could ask for the day.
+- **Should a driver be able to check in hours early?** After one question they can, from anywhere.
+  The cook is then told to start now, and a start can't be undone. It could take a cook to do that.
+- **Is a minute's grace all right for food?** For up to a minute after a dish passes its best, it's
+  still called ready, and is handed over with no question. The page could go by the minute's end,
+  but a dish that only just keeps would then be warned of in its window's last minute.
+- **Should a phone with no signal stop giving news?** It says that it's out of date, but keeps
+  "It's ready" for as long as that lasts. It could hide such sentences.
+- **Is 50 cancellations a day the right limit?** It's only meant to stop a script. Nothing limits
+  how fast one account makes other calls, or how many accounts one person has.
+- **Should disabling a driver cancel their orders?** They stay on the board with no mark, and are
+  still due to be cooked, though that driver can't revise them.
+- **Should a pause stop swaps too?** It only stops new orders.
+- **Should tickets have numbers?** Two drivers may have the same name, and only their windows and
+  notes then tell them apart. A name can't be changed after joining.
+- **Should the page hold back an order that's over a limit?** It offers a ninth dish, or one for
+  over 48 hours away, and then shows the server's refusal.
+- **Should a cancellation's alert wait to be dismissed?** It goes early once ten more of that
+  driver's orders have ended, though they can't place that many without being shown it.
+- **Should enabling an invitee send a new link?** They're listed as invited again, but their link
+  stays dead until someone invites them afresh.
+
 ## Rules that must always hold
 Who may see and do what:
 - A **visitor** sees the diner's name, and can join as a driver or sign in.
@@ -80,7 +106,8 @@ About checking in:
 - A typed earliest arrival means the next time that the clock shows it, unless that was within the
   last hour, and it takes the latest along. A typed latest is the next such time after the earliest.
 - When the clocks go back, an earliest arrival that has just passed and is about to come again means
-  the nearer of the two. A time that the clocks are about to skip means when it would have come.
+  the nearer of the two, and both are written alike. A time that the clocks are about to skip means
+  when it would have come.
 - An order stays on the board until it's handed over or canceled, even if its driver never comes.
 - A driver sees their last ten orders that have ended, and the cooks see everyone's for a week.
 - Withdrawing an invitation ends its link and frees the address. Disabling someone ends their link

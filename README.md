@@ -17,7 +17,7 @@ To read the code, start with share/timing.stet and share/meal.stet, which work o
 - Only a driver sets their dish, window and note. Only a cook starts a dish, hands it over, cancels a started one, or changes the menu or the diner. No driver can touch another's order.
 - An order that has ended never changes, none is deleted, and none is taken during a pause, or from a driver who has canceled 50 in 24 hours. Counting those is only tested.
 
-Those are about changes, so they say nothing of what an older release saved.
+Those are about changes, so they say nothing of what an older release saved. They go by each caller's role, and that the right people get those roles is only tested.
 
 It shows these of the functions that work out the times, for dates within 9,000 years of 1970:
 - Every dish that could still cover a window passes the timing test, and narrowing the window never fails one that passed.
@@ -29,7 +29,7 @@ It shows these of the functions that work out the times, for dates within 9,000 
 - A dish that's ready or past its best is never judged to keep anyone waiting.
 - Until its driver checks in, a started dish is judged past its best exactly when it has waited longer than it keeps. Before that, it's judged not to keep exactly when it would pass its best before the latest arrival.
 
-It shows these of the page. They go by its clock, which the server is proved to send at most a minute behind and never ahead. So a sentence can be a minute out of date, or more on a page that has lost its connection.
+It shows these of the page. They go by its clock, which the server is proved to send at most a minute behind and never ahead. So a sentence can be a minute out of date, plus the time that an update takes: a few seconds, but longer in a hidden tab or with no connection.
 - The page's test for offering a dish passes exactly when it isn't sold out, and passes the timing test all through that minute.
 - The server takes an order for such dishes if it arrives within that minute and the menu still lists them so. The exceptions are a pause, more than 8 open orders, 50 cancellations in 24 hours, and a window that ends over 48 hours away, which it always refuses. The page doesn't test for the last three, and shows the refusal.
 - It takes a swap to such a dish on the same terms, with no exceptions, if the order is the driver's own, open and not started. The order then has that dish.
@@ -37,7 +37,7 @@ It shows these of the page. They go by its clock, which the server is proved to 
 - Until their window has passed, a driver on the road gets good news exactly when the dish is judged to suit, and is warned of a wait exactly when it's judged late. Neither they nor the cook are ever warned of a wait for a dish that's done.
 - The cook is told that a driver is overdue exactly when the window has passed with no check-in. While that driver is still expected, they're told that a dish won't keep exactly when it's started, isn't past its best yet, and will be before the latest arrival.
 
-Queries can only read an order through one function, which is proved to give it just to its driver or a cook. That doesn't hide who has orders, or when those ended.
+Queries can only read an order through one function, which is proved to give it just to its driver or a cook. The proof covers what an order says, and not who has orders or when those were ended or canceled. No query sends a driver that about anyone else.
 
 ## What's checked at run time
 That only a cook sets someone else's name isn't proved, but is checked at every change, as the proved rules about saved data also are. A change that breaks one saves nothing.
@@ -45,7 +45,7 @@ That only a cook sets someone else's name isn't proved, but is checked at every 
 ## What's only tested
 Run `stet test --scripts`.
 - **On the server:** that the other good requests are accepted, that they and an order save what was asked for, that a check-in or a new window reaches the whole stop, that each list has the right rows, the limits on a revised window, the wording of refusals, races, lost replies, restarts, accounts, and that no reply gives away an email address.
-- **On the page:** that each screen gives the proved functions the right order, window and clock, and draws and sends what they answer. So is the rest of the page, including the other sentences, the times inside them, badges, time zones, totals and the timelines.
+- **On the page:** that each screen gives the proved functions the right order, window and clock, and draws and sends what they answer. So is the rest of the page, including the other sentences, the times inside them, badges, the reading of typed times, time zones, totals and the timelines.
 
 Two request searches in src/access.tests call every route, and between them get every one that writes to save, apart from setting a password. That needs a mailed code, so src/accounts_model.tests generates it.
 
