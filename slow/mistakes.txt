@@ -169,9 +169,9 @@ times.stet: a time can't be typed in the second pass of a repeated hour
 - again >= from and
 + again >= from + 24h and
 
-times.stet: a latest arrival that equals the earliest means tomorrow
-- that_day >= from
-+ that_day > from
+window_picker.stet: a latest arrival that equals the earliest means tomorrow
+- typed, @window.earliest)
++ typed, @window.earliest + 1m)
 
 times.stet: days go by UTC
 - time.date(as_if_utc(clock, at))
