@@ -1,0 +1,61 @@
+// What a typed earliest arrival means to a driver who is revising their window.
+import test_tabs { BrowserTab, css }
+import server/scenarios { TestClient }
+import ../share/timing { ArrivalWindow, at, between }
+import ./account { joined }
+import ./board { lane }
+import ./main { play, wait_until }
+import ./menu { cook_with_menu }
+import ./orders { order_dish }
+
+fn tomorrow(earliest: Str, latest: Str) -> ArrivalWindow {
+  ArrivalWindow { earliest: at(earliest) + 24h, latest: at(latest) + 24h }
+}
+
+// Ann orders stew for `saved`, and begins to change that at `now`. Returns the cook and her tab.
+fn revising(saved: ArrivalWindow, now: Str? = none) -> (TestClient, BrowserTab) {
+  (cook, ann) = (cook_with_menu(), joined("ann"))
+  _ = order_dish(ann, "Beef stew", saved)
+  if now is some(time_of_day) { wait_until(time_of_day) }
+  tab = ann.open_tab("/orders")
+  tab.click("Change window")
+  (cook, tab)
+}
+
+// The picker's window, as in "08:30 today to 09:30 today".
+fn picked(tab: BrowserTab) -> Text {
+  days = tab.texts(css(".time-field .muted"))
+  "{tab.value("Earliest")} {days[0]} to {tab.value("Latest")} {days[1]}"
+}
+
+test "an hour's delay leaves tomorrow's window on tomorrow" with scenarios, test_tabs {
+  play(() => {
+    (cook, tab) = revising(tomorrow("07:30", "08:30"))
+    tab.type("Earliest", "08:30")
+    expect picked(tab) == "08:30 tomorrow to 09:30 tomorrow"
+    tab.click("Tell the cook")
+    expect lane(cook.open_tab("/kitchen"), "To start")
+      == ["Start at 7:50 AM tomorrow in 22 h 50 min"]
+  })
+}
+
+test "a window that has begun stays on today, unless all of it would have passed"
+    with scenarios, test_tabs {
+  play(() => {
+    (_, tab) = revising(between("10:00", "12:00"), now: "11:30")
+    tab.type("Earliest", "10:15")
+    expect picked(tab) == "10:15 today to 12:15 today"
+    tab.type("Earliest", "07:00")
+    expect picked(tab) == "07:00 tomorrow to 09:00 tomorrow"
+    tab.type("Earliest", "10:15")
+    expect picked(tab) == "10:15 today to 12:15 today"
+  })
+}
+
+test "a window can be brought forward across midnight" with scenarios, test_tabs {
+  play(() => {
+    (_, tab) = revising(tomorrow("00:15", "00:45"), now: "23:00")
+    tab.type("Earliest", "23:45")
+    expect picked(tab) == "23:45 today to 00:15 tomorrow"
+  })
+}
