@@ -7,6 +7,7 @@ import ./board { lane }
 import ./main { play, wait_until }
 import ./menu { cook_with_menu }
 import ./orders { order_dish }
+import ./window_picker { on_the_clock }
 
 fn tomorrow(earliest: Str, latest: Str) -> ArrivalWindow {
   ArrivalWindow { earliest: at(earliest) + 24h, latest: at(latest) + 24h }
@@ -57,5 +58,32 @@ test "a window can be brought forward across midnight" with scenarios, test_tabs
     (_, tab) = revising(tomorrow("00:15", "00:45"), now: "23:00")
     tab.type("Earliest", "23:45")
     expect picked(tab) == "23:45 today to 00:15 tomorrow"
+  })
+}
+
+// A window as `picked` gives it, on the day that a scene starts.
+fn as_picked(earliest: Moment, width: Duration) -> Text {
+  "{with_day(earliest)} to {with_day(earliest + width)}"
+}
+
+fn with_day(moment: Moment) -> Text {
+  days = ["yesterday", "today", "tomorrow", "Mar 3", "Mar 4"]
+  "{on_the_clock(moment)} {days[(moment - (at("00:00") - 24h)) / 24h]}"
+}
+
+test "a typed earliest moves a window by twelve hours at most, unless it would then have passed"
+    with scenarios, test_tabs {
+  set_time_limit(120s)
+  (saved, now) = (at("10:00") + each(0h, 13h, 22h, 44h), each("09:00", "11:30", "23:00"))
+  play(() => {
+    (_, tab) = revising(ArrivalWindow { earliest: saved, latest: saved + 2h }, now: now)
+
+    // Each time of day comes once in this range, which has the later end of a tie.
+    for half_hours in -23..=24 {
+      var meant = saved + 30m * half_hours
+      tab.type("Earliest", on_the_clock(meant))
+      while meant + 2h < Clock.now() { meant += 24h }
+      expect picked(tab) == as_picked(meant, 2h)
+    }
   })
 }

@@ -42,7 +42,7 @@ fn try_controls(tab: BrowserTab, window: ArrivalWindow) {
 }
 
 // As in "18:30".
-fn on_the_clock(moment: Moment) -> Text { "{time.time_of_day(moment)}".first_bytes(5) }
+pub fn on_the_clock(moment: Moment) -> Text { "{time.time_of_day(moment)}".first_bytes(5) }
 
 test "each control moves a window just as it says, whichever minutes were typed"
     with scenarios, test_tabs {
