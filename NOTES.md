@@ -2,9 +2,6 @@
 
 ## Open questions for the owner
 Each says what happens today, and then the alternative.
-- **Should revising tomorrow's window keep it on tomorrow?** At 9:00, changing tomorrow's 7:30 to
-  8:30 moves the window to today, and the cook is told to start at once. Only the small "today"
-  beside the field shows it. The picker could ask for the day.
 - **Should a driver be able to check in hours early?** After one question they can, from anywhere.
   The cook is then told to start now, and a start can't be undone. It could take a cook to do that.
 - **Is a minute's grace all right for food?** For up to a minute after a dish passes its best, it's
@@ -73,6 +70,11 @@ About checking in:
 17. A check-in has the time at which my stop was checked in. It can be undone, but never moved, and
     a new window ends it.
 
+About revising:
+
+18. When I revise, a typed earliest moves it by about twelve hours at most, unless the window would
+    have passed.
+
 ## Other rules
 - No two dishes share a name. A dish cooks for 1 to 720 minutes, and keeps for 1 to 720.
 - Editing, selling out or removing a dish leaves the orders that were already placed as they are.
@@ -103,11 +105,6 @@ About checking in:
   takes the time of the first check-in.
 - Once a driver has checked in, that moment takes the place of their window, so their dishes can be
   started at once, and can't be swapped. Undoing the check-in, or giving a new window, ends that.
-- A typed earliest arrival means the next time that the clock shows it, unless that was within the
-  last hour, and it takes the latest along. A typed latest is the next such time after the earliest.
-- When the clocks go back, an earliest arrival that has just passed and is about to come again means
-  the nearer of the two, and both are written alike. A time that the clocks are about to skip means
-  when it would have come.
 - An order stays on the board until it's handed over or canceled, even if its driver never comes.
 - A driver sees their last ten orders that have ended, and the cooks see everyone's for a week.
 - Withdrawing an invitation ends its link and frees the address. Disabling someone ends their link

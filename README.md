@@ -8,6 +8,12 @@ Open http://127.0.0.1:8081 and sign in. Add dishes or the sample menu under Menu
 
 To read the code, start with share/timing.stet and share/meal.stet, which work out the times. src/state.stet and src/order_rules.stet have the saved data and its rules, and site/ is the page.
 
+## Which day a typed time is on
+- **When ordering,** a typed earliest means the next time that the clock shows it, unless that was within the last hour.
+- **When revising,** it means the nearest such time to the saved earliest, and the later on a tie. If the whole window would then have passed, it means the first such time that avoids that. A window that ends in the current minute has passed.
+- A typed earliest takes the latest along. A typed latest is the next such time after the earliest.
+- When the clocks go back, both passes of the repeated hour are written alike. In a new order, an earliest that has just passed and is about to come again means the nearer of the two. A time that the clocks skip means when it would have come.
+
 ## What's proved
 `stet prove` shows these of every change that the server can save:
 - A dish is only ordered, or swapped to, if it can be ready by the earliest arrival and keep until the latest. It has the menu's price and times, and isn't sold out.

@@ -166,8 +166,24 @@ window_picker.stet: sliding one end of a window rounds the other
 + step={max(5, @choice.step())}
 
 times.stet: a time can't be typed in the second pass of a repeated hour
-- again >= from and
-+ again >= from + 24h and
+- again > first and
++ again > first + 24h and
+
+order_dialogs.stet: a revised earliest is read as if it were for a new order
+-  saved={@was}/>
++ />
+
+window_picker.stet: a revised earliest is read from the last one typed
+- was.earliest, @window.width())
++ max(was.earliest, @window.earliest), @window.width())
+
+times.stet: a tie goes to the earlier time
+- target - it), target - it))
++ target - it), it - target))
+
+times.stet: a revised window may end in the minute that has begun
+- clock.now + 1m - width
++ clock.now - width
 
 window_picker.stet: a latest arrival that equals the earliest means tomorrow
 - typed, @window.earliest)

@@ -29,7 +29,7 @@ pub view ReviseDialog(window: ArrivalWindow, stop: [Ticket], clock: DinerClock, 
     >
       <h2>"Change your window"</h2>
       <div class="columns">
-        <WindowPicker choice={edit @choice} clock={clock}/>
+        <WindowPicker choice={edit @choice} clock={clock} saved={@was}/>
         <div class="stack">
           for ticket in stop {
             <Preview

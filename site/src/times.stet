@@ -52,13 +52,19 @@ pub fn time_of_day(clock: DinerClock, at: Moment) -> time.TimeOfDay {
 // about to skip it, that's when it would have come.
 pub fn next(clock: DinerClock, typed: time.TimeOfDay, from: Moment) -> Moment? {
   first_day = date(clock, from)
-  that_day = try locale.moment_at(first_day, typed, clock.zone)
-  if that_day >= from and typed >= time_of_day(clock, from) { return that_day }
+  for pass in passes(clock, typed, first_day) {
+    was_skipped = time_of_day(clock, pass) != typed and typed < time_of_day(clock, from)
+    if pass >= from and not was_skipped { return pass }
+  }
 
-  // If the clock goes back, it shows some times twice, and `moment_at` gave the first.
-  again = that_day + offset(clock, that_day) - offset(clock, that_day + 24h)
-  if again >= from and time_of_day(clock, again) == typed { return again }
   locale.moment_at(try first_day.plus_days(1), typed, clock.zone)
+}
+
+// When the clock shows this time on that day. If it goes back, it shows some times twice.
+fn passes(clock: DinerClock, typed: time.TimeOfDay, on_day: time.Date) -> List<Moment> {
+  first = locale.moment_at(on_day, typed, clock.zone) else return []
+  again = first + offset(clock, first) - offset(clock, first + 24h)
+  if again > first and time_of_day(clock, again) == typed { [first, again] } else { [first] }
 }
 
 // A time that passed within the last hour more likely means then than when it next comes, unless
@@ -67,6 +73,25 @@ pub fn around_now(clock: DinerClock, typed: time.TimeOfDay) -> Moment? {
   recent = try next(clock, typed, clock.now - 1h)
   coming = try next(clock, typed, clock.now)
   if clock.now - recent < coming - clock.now { recent } else { coming }
+}
+
+// The nearest such time to a saved earliest arrival. If a window of this width would then have
+// passed before the minute is out, it's the first that avoids that.
+pub fn around_saved(
+  clock: DinerClock,
+  typed: time.TimeOfDay,
+  saved: Moment,
+  width: Duration,
+) -> Moment? {
+  days = [-1, 0, 1].filter_map(count => date(clock, saved).plus_days(count))
+  meant = try nearest(days.flat_map(it => passes(clock, typed, it)), saved)
+  soonest = clock.now + 1m - width
+  if meant >= soonest { meant } else { next(clock, typed, soonest) }
+}
+
+// A tie goes to the later.
+fn nearest(moments: [Moment], target: Moment) -> Moment? {
+  moments.min_by(it => (max(it - target, target - it), target - it))
 }
 
 pub fn is_today(clock: DinerClock, at: Moment) -> Bool { is_same_day(clock, at, clock.now) }

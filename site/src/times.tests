@@ -62,3 +62,38 @@ test "no two windows read the same" {
     }
   }
 }
+
+test "a revised earliest is the nearest that the clock shows, however the clocks are moved" {
+  clocks = MovedClocks {
+    change: at(each("00:00", "02:00", "23:00")),
+    shift: each(-1h, -30m, 0s, 30m, 1h),
+  }
+
+  with Intl = messages.English {} {
+    with Intl = clocks {
+      clock = DinerClock { now: clocks.change - 48h, zone: "Moved" }
+      for half_hours in -30..=30 {
+        saved = clocks.change + 30m * half_hours
+        for half_hour in 0..48 {
+          typed = time.time_of_day(at("00:00") + 30m * half_hour)
+          meant = around_saved(clock, typed, saved, 1h) else panic("the zone is known")
+          expect meant == clocks.search_around(typed, saved)
+          expect saved - 12h - 30m <= meant <= saved + 12h + 30m
+        }
+      }
+    }
+  }
+}
+
+// Looks further and further from `saved`, and ahead before behind.
+fn MovedClocks.search_around(self, typed: time.TimeOfDay, saved: Moment) -> Moment {
+  var distance = 0s
+  loop {
+    for moment in [saved + distance, saved - distance] {
+      is_skipped = @change <= moment < @change + @shift and time.time_of_day(moment) == typed
+      if is_skipped or time.time_of_day(moment + @offset(moment)) == typed { return moment }
+    }
+
+    distance += 30m
+  }
+}

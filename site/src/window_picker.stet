@@ -32,13 +32,19 @@ fn WindowChoice.step(self) -> Int {
 
 const usual_widths = [10m, 30m, 1h, 2h, 3h]
 
-pub view WindowPicker(edit choice: WindowChoice, clock: DinerClock) {
+// `saved` is the window that's being revised, if there is one.
+pub view WindowPicker(edit choice: WindowChoice, clock: DinerClock, saved: ArrivalWindow? = none) {
   live window = @choice.window()
 
   fn move_to(earliest: Moment) { @choice = WindowChoice.lasting(earliest, @window.width()) }
 
   fn set_earliest(typed: time.TimeOfDay) {
-    if times.around_now(clock, typed) is some(earliest) { move_to(earliest) }
+    meant = match saved {
+      some(was) => times.around_saved(clock, typed, was.earliest, @window.width())
+      none => times.around_now(clock, typed)
+    }
+
+    if meant is some(earliest) { move_to(earliest) }
   }
 
   fn set_latest(typed: time.TimeOfDay) {
