@@ -72,8 +72,8 @@ About checking in:
 
 About revising:
 
-18. When I revise, a typed earliest moves it by about twelve hours at most, unless the window would
-    have passed.
+18. When I revise, a typed earliest moves it by about twelve hours at most, unless I chose the day
+    or the window would have passed.
 
 ## Other rules
 - No two dishes share a name. A dish cooks for 1 to 720 minutes, and keeps for 1 to 720.

@@ -11,6 +11,7 @@ To read the code, start with share/timing.stet and share/meal.stet, which work o
 ## Which day a typed time is on
 - **When ordering,** a typed earliest means the next time that the clock shows it, unless that was within the last hour.
 - **When revising,** it means the nearest such time to the saved earliest, and the later on a tie. If the whole window would then have passed, it means the first such time that avoids that. A window that ends in the current minute has passed.
+- **On both screens,** a driver can choose the earliest's day: today, tomorrow or the day after. The window keeps its starting time of day and its width. After that, a typed earliest is always on the date that they chose, even if midnight has come since, or the slider has taken the window off it. The marked day is the one that the window begins on.
 - A typed earliest takes the latest along. A typed latest is the next such time after the earliest.
 - When the clocks go back, both passes of the repeated hour are written alike. In a new order, an earliest that has just passed and is about to come again means the nearer of the two. A time that the clocks skip means when it would have come.
 

@@ -177,6 +177,14 @@ window_picker.stet: a revised earliest is read from the last one typed
 - was.earliest, @window.width())
 + max(was.earliest, @window.earliest), @window.width())
 
+window_picker.stet: a chosen day is forgotten
+- @chosen_day = day
++ if day.year < 2000 { @chosen_day = day }
+
+window_picker.stet: a chosen day has just the first pass of a repeated hour
+- near: likeliest
++ near: likeliest - 24h
+
 times.stet: a tie goes to the earlier time
 - target - it), target - it))
 + target - it), it - target))

@@ -4,10 +4,11 @@ import server/scenarios { TestClient }
 import ../share/timing { ArrivalWindow, at, between }
 import ./account { joined }
 import ./board { lane }
+import ./kitchen { first_ticket }
 import ./main { play, wait_until }
 import ./menu { cook_with_menu }
 import ./orders { order_dish }
-import ./window_picker { on_the_clock }
+import ./window_picker { on_the_clock, picked }
 
 fn tomorrow(earliest: Str, latest: Str) -> ArrivalWindow {
   ArrivalWindow { earliest: at(earliest) + 24h, latest: at(latest) + 24h }
@@ -23,12 +24,6 @@ fn revising(saved: ArrivalWindow, now: Str? = none) -> (TestClient, BrowserTab) 
   (cook, tab)
 }
 
-// The picker's window, as in "08:30 today to 09:30 today".
-fn picked(tab: BrowserTab) -> Text {
-  days = tab.texts(css(".time-field .muted"))
-  "{tab.value("Earliest")} {days[0]} to {tab.value("Latest")} {days[1]}"
-}
-
 test "an hour's delay leaves tomorrow's window on tomorrow" with scenarios, test_tabs {
   play(() => {
     (cook, tab) = revising(tomorrow("07:30", "08:30"))
@@ -37,6 +32,17 @@ test "an hour's delay leaves tomorrow's window on tomorrow" with scenarios, test
     tab.click("Tell the cook")
     expect lane(cook.open_tab("/kitchen"), "To start")
       == ["Start at 7:50 AM tomorrow in 22 h 50 min"]
+  })
+}
+
+test "a driver who chooses today for tomorrow's window gets today" with scenarios, test_tabs {
+  play(() => {
+    (cook, tab) = revising(tomorrow("07:30", "08:30"))
+    tab.type("Earliest", "08:30")
+    tab.click("Today")
+    expect picked(tab) == "08:30 today to 09:30 today"
+    tab.click("Tell the cook")
+    expect first_ticket(cook).meal.window == between("08:30", "09:30")
   })
 }
 
@@ -84,6 +90,28 @@ test "a typed earliest moves a window by twelve hours at most, unless it would t
       tab.type("Earliest", on_the_clock(meant))
       while meant + 2h < Clock.now() { meant += 24h }
       expect picked(tab) == as_picked(meant, 2h)
+    }
+  })
+}
+
+test "on both screens, a chosen day keeps the window's time and width, and has every typed earliest"
+    with scenarios, test_tabs {
+  is_revising = each(true, false)
+  play(() => {
+    (_, tab) = revising(between("10:00", "11:00"))
+    if not is_revising { tab.visit("/order") }
+    tab.type("Latest", "10:47")
+    var of_day = 10h
+    for (name, days) in [("Today", 0), ("Day after", 2), ("Tomorrow", 1), ("Today", 0)] {
+      midnight = at("00:00") + 24h * days
+      tab.click(name)
+      expect picked(tab) == as_picked(midnight + of_day, 47m)
+      for typed in [0h, 6h, 12h, 24h - 1m] {
+        of_day = typed
+        tab.type("Earliest", on_the_clock(midnight + of_day))
+        expect picked(tab) == as_picked(midnight + of_day, 47m)
+        expect tab.texts(css("[aria-label^=Day] [aria-pressed=true]")) == [name]
+      }
     }
   })
 }

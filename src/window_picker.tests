@@ -4,11 +4,17 @@ import time
 import server/scenarios { wait }
 import ../share/timing { ArrivalWindow, at }
 import ./account { joined }
-import ./main { play }
+import ./main { play, wait_until }
 import ./menu { cook_with_menu }
 import ./ordering { move_diner }
 
 fn typed_window(tab: BrowserTab) -> (Text, Text) { (tab.value("Earliest"), tab.value("Latest")) }
+
+// The picker's window, as in "08:30 today to 09:30 today".
+pub fn picked(tab: BrowserTab) -> Text {
+  days = tab.texts(css(".time-field .muted"))
+  "{tab.value("Earliest")} {days[0]} to {tab.value("Latest")} {days[1]}"
+}
 
 test "sliding the earliest arrival leaves a latest one that was typed" with scenarios, test_tabs {
   play(() => {
@@ -85,5 +91,40 @@ test "in the hour that's repeated, a typed earliest arrival is the nearer of the
     tab.click("10 min")
     tab.type("Earliest", earliest)
     expect tab.texts(css(".dishes h2")) == ["{dishes} dishes for a window of 10 min"]
+  })
+}
+
+test "a chosen day is the diner's, and stays the same date when midnight comes"
+    with scenarios, test_tabs {
+  play(() => {
+    move_diner(cook_with_menu(), "Asia/Tokyo")
+    wait_until("14:59")  // It's 23:59 there.
+    tab = joined("ann").open_tab("/order")
+    tab.click("Tomorrow")
+    wait(70s)
+    tab.type("Earliest", "12:00")
+    expect picked(tab) == "12:00 today to 13:00 today"
+    tab.click("Tomorrow")
+    expect picked(tab) == "12:00 tomorrow to 13:00 tomorrow"
+  })
+}
+
+test "choosing a day keeps the time on the clock, though the clocks go back in between"
+    with scenarios, test_tabs {
+  play(() => {
+    tab = order_as_clocks_go_back("02:00")  // It's 21:00 on the evening before.
+    tab.click("Tomorrow")
+    expect picked(tab) == "22:00 tomorrow to 23:00 tomorrow"
+  })
+}
+
+test "on a chosen day, the repeated hour's second pass can still be typed"
+    with scenarios, test_tabs {
+  play(() => {
+    tab = order_as_clocks_go_back("07:20")
+    for target in ["10 min", "Today"] { tab.click(target) }
+    tab.type("Earliest", "01:40")
+    tab.click("Today")
+    expect tab.texts(css(".dishes h2")) == ["3 dishes for a window of 10 min"]
   })
 }

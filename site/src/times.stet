@@ -61,8 +61,8 @@ pub fn next(clock: DinerClock, typed: time.TimeOfDay, from: Moment) -> Moment? {
 }
 
 // When the clock shows this time on that day. If it goes back, it shows some times twice.
-fn passes(clock: DinerClock, typed: time.TimeOfDay, on_day: time.Date) -> List<Moment> {
-  first = locale.moment_at(on_day, typed, clock.zone) else return []
+fn passes(clock: DinerClock, typed: time.TimeOfDay, that_day: time.Date) -> List<Moment> {
+  first = locale.moment_at(that_day, typed, clock.zone) else return []
   again = first + offset(clock, first) - offset(clock, first + 24h)
   if again > first and time_of_day(clock, again) == typed { [first, again] } else { [first] }
 }
@@ -89,6 +89,16 @@ pub fn around_saved(
   if meant >= soonest { meant } else { next(clock, typed, soonest) }
 }
 
+// This time on that day. If the clock shows it twice, it's the pass that's nearer to `near`.
+pub fn on_day(
+  clock: DinerClock,
+  typed: time.TimeOfDay,
+  chosen: time.Date,
+  near: Moment,
+) -> Moment? {
+  nearest(passes(clock, typed, chosen), near)
+}
+
 // A tie goes to the later.
 fn nearest(moments: [Moment], target: Moment) -> Moment? {
   moments.min_by(it => (max(it - target, target - it), target - it))
@@ -98,7 +108,7 @@ pub fn is_today(clock: DinerClock, at: Moment) -> Bool { is_same_day(clock, at, 
 
 fn is_same_day(clock: DinerClock, a: Moment, b: Moment) -> Bool { date(clock, a) == date(clock, b) }
 
-fn date(clock: DinerClock, at: Moment) -> time.Date { time.date(as_if_utc(clock, at)) }
+pub fn date(clock: DinerClock, at: Moment) -> time.Date { time.date(as_if_utc(clock, at)) }
 
 fn as_if_utc(clock: DinerClock, at: Moment) -> Moment { at + offset(clock, at) }
 

@@ -1,4 +1,4 @@
-// The controls for choosing an arrival window: two times, a slider, and a few shortcuts.
+// The controls for choosing an arrival window: a day, two times, a slider, and a few shortcuts.
 import icons { Icon }
 import time
 import widgets/range_slider { Range }
@@ -30,21 +30,36 @@ fn WindowChoice.step(self) -> Int {
   if @minutes.low % 5 == 0 and @minutes.high % 5 == 0 { 5 } else { 1 }
 }
 
+const day_names: List<Text> = ["Today", "Tomorrow", "Day after"]
 const usual_widths = [10m, 30m, 1h, 2h, 3h]
 
 // `saved` is the window that's being revised, if there is one.
 pub view WindowPicker(edit choice: WindowChoice, clock: DinerClock, saved: ArrivalWindow? = none) {
   live window = @choice.window()
+  var chosen_day: time.Date? = none  // This is a date, so that it stays put at midnight.
 
   fn move_to(earliest: Moment) { @choice = WindowChoice.lasting(earliest, @window.width()) }
 
-  fn set_earliest(typed: time.TimeOfDay) {
-    meant = match saved {
-      some(was) => times.around_saved(clock, typed, was.earliest, @window.width())
-      none => times.around_now(clock, typed)
+  fn read_earliest(typed: time.TimeOfDay) -> Moment? {
+    likeliest = match saved {
+      some(was) => try times.around_saved(clock, typed, was.earliest, @window.width())
+      none => try times.around_now(clock, typed)
     }
 
-    if meant is some(earliest) { move_to(earliest) }
+    day = @chosen_day else return likeliest
+    times.on_day(clock, typed, day, near: likeliest)
+  }
+
+  fn set_earliest(typed: time.TimeOfDay) {
+    if read_earliest(typed) is some(earliest) { move_to(earliest) }
+  }
+
+  fn choose_day(day: time.Date) {
+    @chosen_day = day
+    of_day = times.time_of_day(clock, @window.earliest)
+    if times.on_day(clock, of_day, day, near: @window.earliest) is some(earliest) {
+      move_to(earliest)
+    }
   }
 
   fn set_latest(typed: time.TimeOfDay) {
@@ -53,6 +68,18 @@ pub view WindowPicker(edit choice: WindowChoice, clock: DinerClock, saved: Arriv
   }
 
   <div class="stack">
+    <div class="segmented" role="group" aria-label="Day of your earliest arrival">
+      for ahead, name in day_names key ahead {
+        day = times.date(clock, clock.now).plus_days(ahead) else continue
+        <button
+          type="button"
+          aria-pressed={times.date(clock, @window.earliest) == day}
+          on.click={choose_day(day)}
+        >
+          {name}
+        </button>
+      }
+    </div>
     <div class="pairs">
       <TimeField
         label="Earliest"
