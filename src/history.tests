@@ -4,7 +4,7 @@ import test_tabs { css }
 import server/scenarios { TestClient, wait }
 import ../share/timing { ArrivalWindow, at, between }
 import ./account { joined }
-import ./kitchen { starting }
+import ./kitchen { first_ticket, starting }
 import ./main { play, wait_until }
 import ./menu { cook_with_menu }
 import ./orders { order_dish }
@@ -83,6 +83,25 @@ test "a cancellation's alert lasts until the window ends, and for at least an ho
     expect tab.count(css("main .alert")) == 1
     wait(70s)
     expect tab.count(css("main .alert")) == 0
+  })
+}
+
+test "a dish that's canceled long after it was ready is dated then, and so is its alert"
+    with scenarios, test_tabs {
+  play(() => {
+    (cook, ann) = (cook_with_menu(), joined("ann"))
+    cook.send(starting(order_dish(ann, "Fries", between("09:07", "09:12"))))
+    wait_until("10:30")
+    cook.send(Server.kitchen.cancel(Seen.of(first_ticket(cook)), "We missed you."))
+
+    wait_until("11:29")
+    expect cook.open_tab("/history").texts(css("tbody tr"))
+      == ["Fries ann 10:30 AM Canceled by the kitchen: We missed you. $4.00"]
+    phone = ann.open_tab("/orders")
+    expect phone.texts(css(".past li > small")) == ["10:30 AM"]
+    expect phone.texts(css("main .alert")) == ["The kitchen canceled your Fries: “We missed you.”"]
+    wait_until("11:32")
+    expect phone.count(css("main .alert")) == 0
   })
 }
 
