@@ -50,7 +50,8 @@ About people:
 8. Only a cook can start a dish, hand it over, or cancel it once it's started. Nothing is handed
    over before it has been started.
 9. Nobody but me and the cooks can touch my order.
-10. An order that has been handed over or canceled never changes, and no order is ever deleted.
+10. An order that has been handed over or canceled never changes, and no order is ever deleted. Its
+    ending has the server's time when it ended.
 11. Only a cook can change the menu or the diner's details.
 12. No order is taken while the cook has paused orders, or from a driver who has canceled 50 of their
     own in the last 24 hours.

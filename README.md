@@ -22,6 +22,7 @@ To read the code, start with share/timing.stet and share/meal.stet, which work o
 - No dish is started too soon to keep until the latest arrival, as that stands at the time. A check-in counts as the arrival.
 - A check-in has the server's time when it was made, or that of an earlier check-in at the same stop. It can be undone but never moved, and a different window ends it. Nothing can show that the driver is really there.
 - Only a driver sets their dish, window and note. Only a cook starts a dish, hands it over, cancels a started one, or changes the menu or the diner. No driver can touch another's order.
+- An order's ending has the server's time when it ended, however it ended.
 - An order that has ended never changes, none is deleted, and none is taken during a pause, or from a driver who has canceled 50 in 24 hours. Counting those is only tested.
 
 Those are about changes, so they say nothing of what an older release saved. They go by each caller's role, and that the right people get those roles is only tested.

@@ -88,6 +88,12 @@ fn OrderChange.respects_roles(self, user_id: Str, is_cook: Bool) -> Bool {
   }
 }
 
+// An order that had already ended can't change at all, so any ending here is new.
+fn OrderChange.respects_ending_time(self, now: Moment) -> Bool {
+  ending = @after?.ending else return true
+  ending.at == now
+}
+
 // All that `orders.place` has done so far is add orders that are waiting for offered dishes. The
 // proofs need this to follow its loop.
 pub spec fn only_places_orders(before: State, after: State, tx: saved_state.Tx) -> Bool {

@@ -202,5 +202,12 @@ pub State is saved_state.Stored {
 
     kept_ending = tx.keeps_rule("an order that has ended never changes", respects_ending)
     proved require kept_ending
+
+    respects_end_time = orders.all_changes(before.orders, (_, was, row) => {
+      OrderChange(was, row).respects_ending_time(tx.now)
+    })
+
+    kept_end_time = tx.keeps_rule("an ending has the time at which it happened", respects_end_time)
+    proved require kept_end_time
   }
 }

@@ -206,3 +206,21 @@ test "an order that has ended never changes" {
   canceled = waiting.ended(:canceled_by_driver)
   expect broken_by_order(each("ann", "cook"), canceled, waiting).contains("has ended")
 }
+
+test "an ending has the time at which it happened, however the order ends" {
+  waiting = stew_between("12:00", "13:00")
+  started = waiting.ready_at("10:30")
+  endings: List<(Text, Order, order.Outcome)> = [
+    ("ann", copy waiting, :canceled_by_driver),
+    ("cook", copy waiting, :canceled_by_cook("No stew")),
+    ("cook", copy started, :canceled_by_cook("Burnt")),
+    ("cook", copy started, :handed_over),
+  ]
+  for (user_id, was, outcome) in endings {
+    expect broken_by_order(user_id, was, was.ended(outcome)) == ""
+    for made_up in ["10:30:00", "10:59:59", "11:00:01"] {
+      misdated = Order { ..was, ending: Ending { outcome, at: at(made_up) } }
+      expect broken_by_order(user_id, was, misdated).contains("an ending has the time")
+    }
+  }
+}
