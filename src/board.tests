@@ -297,3 +297,19 @@ test "a window that begins today doesn't read as one for tomorrow" with scenario
       == ["10:00 AM today – 11:00 AM tomorrow Changed from 10:00 AM – 11:00 AM tomorrow"]
   })
 }
+
+test "a ticket says when a driver who checked in hours early was expected"
+    with scenarios, test_tabs {
+  (earliest, latest, whereabouts) = each(
+    ("20:00", "20:05", "Here since 9:00 AM Was expected 8:00 PM – 8:05 PM"),
+    ("09:15", "09:20", "Here since 9:00 AM"),
+  )
+  play(() => {
+    (cook, ann) = (cook_with_menu(), joined("ann"))
+    fries = order_dish(ann, "Fries", between(earliest, latest))
+    ann.send(Server.arrivals.set_arrived(fries.id, true))
+    tab = cook.open_tab("/kitchen")
+    expect lane(tab, "To start") == ["Start now"]
+    expect tab.texts(css(".whereabouts")) == [whereabouts]
+  })
+}
