@@ -313,3 +313,29 @@ test "a ticket says when a driver who checked in hours early was expected"
     expect tab.texts(css(".whereabouts")) == [whereabouts]
   })
 }
+
+test "the window shows for just the check-ins over 15 minutes early, through every stage of a dish"
+    with scenarios, test_tabs {
+  (minutes_early, expected) = each(
+    (-30, ""),
+    (0, ""),
+    (15, ""),
+    (16, " Was expected 10:16 AM – 10:21 AM"),
+    (24 * 60, " Was expected 10:00 AM – 10:05 AM tomorrow"),
+  )
+  is_by_cook = each(true, false)
+  play(() => {
+    (cook, ann, earliest) = (cook_with_menu(), joined("ann"), at("10:00") + 1m * minutes_early)
+    fries = order_dish(ann, "Fries", ArrivalWindow { earliest, latest: earliest + 5m })
+    wait_until("10:00:30")
+    (if is_by_cook { copy cook } else { copy ann }).send(
+      Server.arrivals.set_arrived(fries.id, true)
+    )
+
+    tab = cook.open_tab("/kitchen")
+    for stage in ["waiting", "cooking", "ready", "past_its_best"] {
+      expect tab.texts(css(".stage-{stage} .whereabouts")) == ["Here since 10:00 AM{expected}"]
+      if stage == "waiting" { tab.click("Start Fries for ann") } else { wait(9m) }
+    }
+  })
+}
