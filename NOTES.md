@@ -2,8 +2,6 @@
 
 ## Open questions for the owner
 Each says what happens today, and then the alternative.
-- **Should a driver be able to check in hours early?** After one question they can, from anywhere.
-  The cook is then told to start now, and a start can't be undone. It could take a cook to do that.
 - **Is a minute's grace all right for food?** For up to a minute after a dish passes its best, it's
   still called ready, and is handed over with no question. The page could go by the minute's end,
   but a dish that only just keeps would then be warned of in its window's last minute.
@@ -106,6 +104,8 @@ About revising:
   takes the time of the first check-in.
 - Once a driver has checked in, that moment takes the place of their window, so their dishes can be
   started at once, and can't be swapped. Undoing the check-in, or giving a new window, ends that.
+- A driver may check in at any time, from anywhere. If that's more than 15 minutes before their
+  earliest, they're asked first, and the cook's ticket adds "Was expected" and the window.
 - An order stays on the board until it's handed over or canceled, even if its driver never comes.
 - A driver sees their last ten orders that have ended, and the cooks see everyone's for a week.
 - Withdrawing an invitation ends its link and frees the address. Disabling someone ends their link

@@ -7,6 +7,9 @@ pub data ArrivalWindow { earliest: Moment, latest: Moment }
 
 pub fn ArrivalWindow.width(self) -> Duration { @latest - @earliest }
 
+// Whether a check-in at this time is so early that it may be a mistake.
+pub fn ArrivalWindow.is_well_after(self, arrival: Moment) -> Bool { arrival < @earliest - 15m }
+
 pub type Offer = offered | will_not_keep | not_ready_in_time
 
 // Cooking can't begin before `now`.

@@ -35,3 +35,8 @@ test "a dish has to be ready by the earliest arrival, to the second" {
 test "nothing is offered for a window that has begun, or has passed" {
   expect offered_at_nine(between("08:55", each("08:59", "09:05"))).is_empty()
 }
+
+test "a check-in is early if it's more than 15 minutes before the window, to the second" {
+  expect between("09:15", "09:20").is_well_after(at("08:59:59"))
+  expect not between("09:15", "09:20").is_well_after(at("09:00:00"))
+}

@@ -62,8 +62,8 @@ my_orders_screen.stet: windows that only begin together are one stop
 + ticket.meal.window.earliest == window.earliest)
 
 my_orders_screen.stet: a driver who is on time is asked if they're really here
-- @window.earliest - 15m
-+ @window.latest - 15m
+- @window.is_well_after(clock.now)
++ @window.is_well_after(clock.now - @window.width())
 
 my_orders_screen.stet: a checked-in driver has a button to swap
 - if not ticket.meal.has_arrived() {
@@ -112,6 +112,10 @@ kitchen_screen.stet: a pause can't be ended
 kitchen_ticket.stet: a ticket shows the former window
 - {times.window(clock, ticket.meal.window)}
 + {times.window(clock, ticket.former_window else ticket.meal.window)}
+
+kitchen_ticket.stet: an early check-in stops showing as the window nears
+- is_well_after(arrival)
++ is_well_after(max(arrival, clock.now))
 
 kitchen_ticket.stet: a started dish is still due
 - not meal.is_started() and meal.start_time() <= clock.now

@@ -332,10 +332,11 @@ test "the window shows for just the check-ins over 15 minutes early, through eve
       Server.arrivals.set_arrived(fries.id, true)
     )
 
-    tab = cook.open_tab("/kitchen")
     for stage in ["waiting", "cooking", "ready", "past_its_best"] {
+      tab = cook.open_tab("/kitchen")
       expect tab.texts(css(".stage-{stage} .whereabouts")) == ["Here since 10:00 AM{expected}"]
-      if stage == "waiting" { tab.click("Start Fries for ann") } else { wait(9m) }
+      tab.close()
+      if stage == "waiting" { cook.send(starting(fries)) } else { wait(9m) }
     }
   })
 }

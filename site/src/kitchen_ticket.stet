@@ -82,7 +82,12 @@ view Whereabouts(ticket: Ticket, clock: DinerClock) {
   <p class="whereabouts">
     if ticket.meal.arrived_at is some(arrival) {
       <Icon name={icons.map_pin} class="success"/>
-      <strong class="success">"Here since {times.moment(clock, arrival)}"</strong>
+      <span>
+        <strong class="success">"Here since {times.moment(clock, arrival)}"</strong>
+        if ticket.meal.window.is_well_after(arrival) {
+          <small class="early">"Was expected {times.window(clock, ticket.meal.window)}"</small>
+        }
+      </span>
     } else {
       <Icon name={icons.truck}/>
       <span>

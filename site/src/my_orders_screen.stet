@@ -69,7 +69,7 @@ view Stop(first: Ticket, stop: [Ticket], clock: DinerClock, on.revise) {
 
   // A slip of the thumb could otherwise have supper cooked hours early.
   fn check_in() {
-    if clock.now < @window.earliest - 15m {
+    if @window.is_well_after(clock.now) {
       detail = "You're early, and the cook will start your order as soon as they can."
       if not await dialog.confirm("Are you at the diner?", detail, accept: "Yes, I'm here") {
         return
