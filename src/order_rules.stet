@@ -144,5 +144,20 @@ pub spec fn ends_check_ins(before: State, after: State) -> Bool {
   }
 }
 
+// Whether this is an open order of that driver's which hasn't been started.
+pub spec fn State.is_waiting_for(self, driver_id: Str, id: Str) -> Bool {
+  @orders.row(id)?.owner == driver_id
+    and @order(id)?.ending is none
+    and @order(id)?.meal.ready_at is none
+}
+
+// The kitchen has canceled this order for that reason, and nothing else about it has changed.
+pub spec fn is_canceled_for_disabling(before: State, after: State, id: Str, now: Moment) -> Bool {
+  ending = Ending { outcome: :canceled_by_cook("Account disabled"), at: now }
+  after.orders.row(id)?.owner == before.orders.row(id)?.owner
+    and before.order(id) is some(was)
+    and after.order(id) == Order { ..was, ending }
+}
+
 // An order as a claim sees it, whoever it belongs to.
 pub spec fn State.order(self, id: Str) -> Order? { @orders.row(id).map(contents) }

@@ -85,11 +85,26 @@ export mutation set_role(staff: Staff, edit _db: State, edit tx: Tx, id: Text, r
 // For someone who has left. They're signed out and can't sign in, and their rows stay.
 export mutation set_disabled(
   staff: Staff,
-  edit _db: State,
+  edit db: State,
   edit tx: Tx,
   id: Text,
   is_disabled: Bool,
 ) {
+  claim if succeeds and is_disabled {
+    every order_id: Text { not db.is_waiting_for(id, order_id) }
+  }
+
+  // Every other order is untouched, as they all are when someone is enabled.
+  claim if succeeds {
+    every order_id: Text {
+      if is_disabled and (old db).is_waiting_for(id, order_id) {
+        state.is_canceled_for_disabling(old db, db, order_id, (old tx).now)
+      } else {
+        identical(db.orders.row(order_id), (old db).orders.row(order_id))
+      }
+    }
+  }
+
   if is_disabled {
     members.disable(edit tx, id, members.as_staff(staff), database)
   } else {
