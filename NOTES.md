@@ -9,8 +9,6 @@ Each says what happens today, and then the alternative.
   "It's ready" for as long as that lasts. It could hide such sentences.
 - **Is 50 cancellations a day the right limit?** It's only meant to stop a script. Nothing limits
   how fast one account makes other calls, or how many accounts one person has.
-- **Should disabling a driver cancel their orders?** They stay on the board with no mark, and are
-  still due to be cooked, though that driver can't revise them.
 - **Should a pause stop swaps too?** It only stops new orders.
 - **Should tickets have numbers?** Two drivers may have the same name, and only their windows and
   notes then tell them apart. A name can't be changed after joining.
@@ -74,6 +72,11 @@ About revising:
 18. When I revise, a typed earliest moves it by about twelve hours at most, unless I chose the day
     or the window would have passed.
 
+About disabling:
+
+19. Disabling a driver leaves nothing of theirs waiting to be started, and doesn't touch their
+    started dishes or anyone else's orders.
+
 ## Other rules
 - No two dishes share a name. A dish cooks for 1 to 720 minutes, and keeps for 1 to 720.
 - Editing, selling out or removing a dish leaves the orders that were already placed as they are.
@@ -110,3 +113,8 @@ About revising:
 - A driver sees their last ten orders that have ended, and the cooks see everyone's for a week.
 - Withdrawing an invitation ends its link and frees the address. Disabling someone ends their link
   too, so if they hadn't accepted yet, they have to be enabled and then invited again.
+- Disabling someone cancels their open orders that haven't been started, as the kitchen's
+  cancellations with the reason "Account disabled". If there are any, the cook is asked first and
+  told how many. If that number changes before they answer, nothing is saved, and they're told so.
+- Any open ticket of a disabled person's is marked "Account disabled", including one that an older
+  release left waiting. Enabling them removes the mark, and brings no order back.

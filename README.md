@@ -27,6 +27,8 @@ To read the code, start with share/timing.stet and share/meal.stet, which work o
 
 Those are about changes, so they say nothing of what an older release saved. They go by each caller's role, and that the right people get those roles is only tested.
 
+Of disabling someone, it shows that nothing of theirs is left waiting to be started. Each order that was waiting is canceled by the kitchen at that moment, for "Account disabled", and no other order changes. Enabling someone changes no order. That they can't order once they're disabled is only tested, as are the cook's question and the mark on their tickets.
+
 It shows these of the functions that work out the times, for dates within 9,000 years of 1970:
 - Every dish that could still cover a window passes the timing test, and narrowing the window never fails one that passed.
 - An offered dish's start time hasn't passed, and has it ready at the earliest arrival and good until the latest. A waiting dish is never planned to spoil before the latest arrival, whatever the window becomes.

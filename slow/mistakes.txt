@@ -218,8 +218,20 @@ menu_screen.stet: a sold-out dish can't be put back on sale
 + set_sold_out(item.id, true)
 
 people_screen.stet: a disabled driver can't be enabled
-- not person.is_disabled)
+- set_disabled(person.id, false)
++ set_disabled(person.id, true)
+
+people_screen.stet: a driver's only order is canceled with no question
+- count == 0
++ count <= 1
+
+people_screen.stet: more orders are canceled than the cook was asked about
+- true, count)
 + true)
+
+kitchen_screen.stet: one disabled driver gets every ticket marked
+- disabled_ids.has(ticket.id)
++ not disabled_ids.is_empty()
 
 people_screen.stet: withdrawing an invitation only disables it
 - Server.people.withdraw(person.id)

@@ -127,7 +127,7 @@ fn play_with_menu(scene: fn()) {
 // List what a lower role may use after `except`, so that a route that's added later is refused too.
 const only_for_admins = """
   /_calls/people/* except /_calls/people/list /_calls/people/invite /_calls/people/withdraw
-  /_calls/people/set_disabled
+  /_calls/people/waiting_orders /_calls/people/set_disabled
   """
 
 // This is called for each of two users, on one server. If the test can't make an export work, it
@@ -149,7 +149,7 @@ fn set_up_users(name: Str) -> Customer {
       "/_calls/diner/* except /_calls/diner/details /_calls/diner/clock /_calls/diner/is_taking_orders",
     ],
     refused: [(signed_out, "/_calls/account/my_name"), (clerk, only_for_admins)],
-    leavers: [(leaver, admin.new_call(Server.people.set_disabled(leaver_id, true)))],
+    leavers: [(leaver, admin.new_call(Server.people.set_disabled(leaver_id, true, 0)))],
   }
 }
 

@@ -1,13 +1,14 @@
 // What disabling someone does to their orders.
 import calls { Seen }
+import tasks
 import test_tabs { BrowserTab, css }
 import server/scenarios { TestClient, becomes_true, wait }
 import ../share/timing { between }
-import ./account { joined }
+import ./account { joined, signed_in }
 import ./board { lane }
 import ./kitchen { starting }
 import ./main { play, wait_until }
-import ./menu { cook_with_menu }
+import ./menu { cook_with_menu, item_named }
 import ./orders { order_dish }
 import ./people { id_of }
 
@@ -85,5 +86,55 @@ test "a disabled driver's food isn't due to be cooked" with scenarios, test_tabs
     cook.send(Server.people.set_disabled(id_of(cook, "ann"), true))
     wait(2m)
     expect not cook.open_tab("/kitchen").is_visible("Start cooking")
+  })
+}
+
+test "a cook who was asked about fewer orders than there now are is asked again"
+    with scenarios, test_tabs {
+  play(() => {
+    (cook, ann) = (cook_with_menu(), joined("ann"))
+    _ = order_dish(ann, "Beef stew", between("10:00", "11:00"))
+    office = cook.open_tab("/people")
+    choose_for_ann(office, "Disable")
+    _ = order_dish(ann, "Fries", between("18:00", "18:05"))
+    office.click("Disable and cancel")
+    expect office.has_text(css("body"), "Their orders have just changed, so they weren't disabled.")
+    expect ann.send(Server.orders.open()).size == 2
+
+    wait(1s)
+    choose_for_ann(office, "Disable")
+    expect office.has_text(css("dialog"), "This will cancel 2 orders that haven't been started.")
+    office.click("Disable and cancel")
+    expect cook.send(Server.kitchen.board()).is_empty()
+  })
+}
+
+test "a cook who may not disable someone cancels nothing of theirs" with scenarios {
+  play(() => {
+    (cook, admin) = (cook_with_menu(), signed_in("admin"))
+    stew = order_dish(admin, "Beef stew", between("10:00", "11:00"))
+    expect cook.send(Server.people.set_disabled(id_of(cook, "admin"), true)) fails e
+      and e.kind is :forbidden
+    expect admin.send(Server.orders.open()) == [stew]
+  })
+}
+
+test "an order and a start that race with a disabling leave nothing waiting" with scenarios {
+  play(() => {
+    (cook, admin, ann) = (cook_with_menu(), signed_in("admin"), joined("ann"))
+    stew = order_dish(ann, "Beef stew", between("10:00", "11:00"))
+    placing = Server.orders.place(between("12:00", "12:05"), [item_named(ann, "Fries")], "")
+    disabling = Server.people.set_disabled(id_of(admin, "ann"), true)
+    simulate(only: [], () => {
+      statuses = tasks.map_index(3, i => match i {
+        0 => cook.post_call(starting(stew)).status()
+        1 => ann.post_call(placing).status()
+        else => admin.post_call(disabling).status()
+      })
+
+      left = cook.send(Server.kitchen.board())
+      expect statuses[2] == 200 and left.all(ticket => ticket.meal.is_started())
+      expect left.size == if statuses[0] == 200 { 1 } else { 0 }
+    })
   })
 }

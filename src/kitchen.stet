@@ -5,13 +5,22 @@ import server/private_rows { Private }
 import ../share/dish { Dish }
 import ../share/order { Ending, Reason }
 import ./access
-import ./state { State }
+import ./state { database, State }
 import ./tickets { Ticket }
 
 // Every open order, with the one to start first at the top.
 export query board(cook: Staff, db: State) -> List<Ticket> {
   ids = db.orders.all_by(it => it.open).keys().sorted()
   tickets.with_ids(db, User.of_staff(cook), ids).sorted_by(ticket => ticket.meal.start_time())
+}
+
+// The open orders whose drivers are disabled. This is apart from the board, since a query that
+// reads the accounts can't take `db`, and so doesn't follow each change at once.
+export query ids_of_disabled(_cook: Staff) -> List<Text> {
+  (db, accounts) = (database.state(), database.members())
+  db.orders.all_by(it => it.open).keys().filter(id => {
+    db.orders.get(id) is some(row) and accounts.get(row.owner)?.disabled == true
+  })
 }
 
 export query last_week(cook: Staff, db: State, now: Now) -> List<Ticket> {

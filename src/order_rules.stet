@@ -159,5 +159,21 @@ pub spec fn is_canceled_for_disabling(before: State, after: State, id: Str, now:
     and after.order(id) == Order { ..was, ending }
 }
 
+// Just these orders have changed, and each in that way.
+pub spec fn only_cancels_for_disabling(
+  before: State,
+  after: State,
+  ids: [Text],
+  now: Moment,
+) -> Bool {
+  every id: Text {
+    if ids.has(id) {
+      is_canceled_for_disabling(before, after, id, now)
+    } else {
+      identical(before.orders.row(id), after.orders.row(id))
+    }
+  }
+}
+
 // An order as a claim sees it, whoever it belongs to.
 pub spec fn State.order(self, id: Str) -> Order? { @orders.row(id).map(contents) }

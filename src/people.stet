@@ -4,10 +4,14 @@
 //
 // Nothing here sets a password or an address, since whoever can do that can sign in as anyone, and
 // read what's private to them. People choose their own passwords, by a link that's mailed to them.
+import calls
 import fields
-import server/backend { After, Staff, Tx }
+import server/backend { After, Staff, Tx, User }
 import server/members
 import server/password_reset
+import server/private_rows { Private }
+import ../share/order { Ending }
+import ./access
 import ./account
 import ./account { UserName }
 import ./account_mail
@@ -82,13 +86,20 @@ export mutation set_role(staff: Staff, edit _db: State, edit tx: Tx, id: Text, r
   members.set_role(edit tx, id, role.rank(), members.as_staff(staff), database)
 }
 
-// For someone who has left. They're signed out and can't sign in, and their rows stay.
+// How many orders would be canceled by disabling this person.
+export query waiting_orders(staff: Staff, db: State, id: Text) -> Int {
+  waiting_ids(db, User.of_staff(staff), id).size
+}
+
+// For someone who has left. They're signed out and can't sign in, and their orders that haven't
+// been started are canceled. `expected_orders` is how many of those the cook was told of.
 export mutation set_disabled(
   staff: Staff,
   edit db: State,
   edit tx: Tx,
   id: Text,
   is_disabled: Bool,
+  expected_orders: Int? = none,
 ) {
   claim if succeeds and is_disabled {
     every order_id: Text { not db.is_waiting_for(id, order_id) }
@@ -107,7 +118,44 @@ export mutation set_disabled(
 
   if is_disabled {
     members.disable(edit tx, id, members.as_staff(staff), database)
+    ids = waiting_ids(db, User.of_staff(staff), id)
+    if expected_orders is some(count) and count != ids.size {
+      fail calls.invalid("Their orders have just changed, so they weren't disabled. Try again.")
+    }
+
+    cancel_for_disabling(edit db, User.of_staff(staff), ids, tx.now)
   } else {
     members.enable(edit tx, id, members.as_staff(staff), database)
+  }
+}
+
+fn waiting_ids(db: State, cook: User, driver_id: Str) -> List<Text> {
+  claim if succeeds {
+    every id: Text { result.has(id) == db.is_waiting_for(driver_id, id) }
+  }
+
+  open = db.open_ids(driver_id)
+  var waiting = List<Text>()
+  for done, id in open {
+    invariant every other: Text {
+      waiting.has(other) == (open[..done].has(other) and db.order(other)?.meal.ready_at is none)
+    }
+
+    (_, saved) = access.open_order(db, cook, id)
+    if not saved.meal.is_started() { waiting.push(id) }
+  }
+
+  waiting
+}
+
+fn cancel_for_disabling(edit db: State, cook: User, ids: [Text], now: Moment) {
+  claim if succeeds { state.only_cancels_for_disabling(old db, db, ids, now) }
+
+  for done, id in ids {
+    invariant state.only_cancels_for_disabling(old db, db, ids[..done], now)
+
+    var (driver_id, saved) = access.open_order(db, cook, id)
+    saved.ending = Ending { outcome: :canceled_by_cook("Account disabled"), at: now }
+    db.orders.put(id, Private(driver_id, saved))
   }
 }

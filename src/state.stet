@@ -68,6 +68,10 @@ pub type State {
 pub State is store.Tables
 
 pub fn State.open_ids(self, driver_id: Str) -> List<Text> {
+  claim every id: Text {
+    result.has(id) == (@orders.row(id)?.owner == driver_id and @order(id)?.ending is none)
+  }
+
   @orders.all_with_key(it => it.open, driver_id).keys()
 }
 

@@ -12,6 +12,7 @@ import ./times
 
 view KitchenScreen() at "/kitchen" in Shell {
   live board = await Server.kitchen.board()
+  live disabled_ids = await Server.kitchen.ids_of_disabled()
   live items = await Server.menu.list()
   live clock = await Server.diner.clock()
   live is_taking_orders = await Server.diner.is_taking_orders()
@@ -58,6 +59,7 @@ view KitchenScreen() at "/kitchen" in Shell {
         title="To start"
         empty="No orders are waiting."
         tickets={at_stages([:waiting])}
+        disabled_ids={@disabled_ids}
         clock={@clock}
         canceling_id={edit @canceling_id}
       />
@@ -65,6 +67,7 @@ view KitchenScreen() at "/kitchen" in Shell {
         title="On the stove"
         empty="Nothing is cooking."
         tickets={@cooking}
+        disabled_ids={@disabled_ids}
         clock={@clock}
         canceling_id={edit @canceling_id}
       />
@@ -72,6 +75,7 @@ view KitchenScreen() at "/kitchen" in Shell {
         title="Ready"
         empty="Nothing is waiting for a driver."
         tickets={@ready}
+        disabled_ids={@disabled_ids}
         clock={@clock}
         canceling_id={edit @canceling_id}
       />
@@ -103,12 +107,24 @@ view TakingOrdersSwitch(is_on: Bool) {
   </label>
 }
 
-view Lane(title: Str, empty: Str, tickets: [Ticket], clock: DinerClock, edit canceling_id: Text?) {
+view Lane(
+  title: Str,
+  empty: Str,
+  tickets: [Ticket],
+  disabled_ids: [Text],
+  clock: DinerClock,
+  edit canceling_id: Text?,
+) {
   <div class="lane stack" role="region" aria-label={title}>
     <h2>"{title} " <span class="badge">"{tickets.size}"</span></h2>
     if tickets.is_empty() { <p class="empty">{empty}</p> }
     for ticket in tickets {
-      <KitchenTicket ticket={ticket} clock={clock} on.ask_to_cancel={@canceling_id = ticket.id}/>
+      <KitchenTicket
+        ticket={ticket}
+        is_disabled={disabled_ids.has(ticket.id)}
+        clock={clock}
+        on.ask_to_cancel={@canceling_id = ticket.id}
+      />
     }
   </div>
 }

@@ -19,7 +19,7 @@ pub fn is_due(meal: Meal, clock: DinerClock) -> Bool {
 
 fn name_of(ticket: Ticket) -> Text { "{ticket.meal.dish.name} for {ticket.driver}" }
 
-pub view KitchenTicket(ticket: Ticket, clock: DinerClock, on.ask_to_cancel) {
+pub view KitchenTicket(ticket: Ticket, is_disabled: Bool, clock: DinerClock, on.ask_to_cancel) {
   live meal = ticket.meal
   live name = name_of(ticket)
 
@@ -38,6 +38,7 @@ pub view KitchenTicket(ticket: Ticket, clock: DinerClock, on.ask_to_cancel) {
         <menus.MenuItem on.click={on.ask_to_cancel()}>"Cancel the order…"</menus.MenuItem>
       </menus.Menu>
     </div>
+    if is_disabled { <p><span class="badge danger">"Account disabled"</span></p> }
     <Whereabouts ticket={ticket} clock={clock}/>
     if not ticket.note.is_blank() { <p class="note">"“{ticket.note}”"</p> }
     if warning(@meal, clock) is some(text) { <p class="trouble danger">{text}</p> }

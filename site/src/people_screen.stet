@@ -50,6 +50,21 @@ view Standing(person: Person) {
 }
 
 view PersonActions(person: Person, is_admin: Bool) {
+  fn disable() {
+    count = await Server.people.waiting_orders(person.id)
+    orders = count.with_noun("order that hasn't", "orders that haven't")
+    if count == 0
+        or await dialog.confirm(
+          "Disable {person.name}?",
+          "This will cancel {orders} been started.",
+          accept: "Disable and cancel",
+          decline: "Keep them",
+          is_destructive: true,
+        ) {
+      await Server.people.set_disabled(person.id, true, count)
+    }
+  }
+
   <menus.Menu class="ghost icon" aria-label="Change {person.email}">
     view label() { <Icon name={icons.ellipsis}/> }
     for role in Role.all.filter(it => is_admin and it != person.role) key role {
@@ -57,9 +72,13 @@ view PersonActions(person: Person, is_admin: Bool) {
         "Make {role.name}"
       </menus.MenuItem>
     }
-    <menus.MenuItem on.click={await Server.people.set_disabled(person.id, not person.is_disabled)}>
-      if person.is_disabled { "Enable" } else { "Disable" }
-    </menus.MenuItem>
+    if person.is_disabled {
+      <menus.MenuItem on.click={await Server.people.set_disabled(person.id, false)}>
+        "Enable"
+      </menus.MenuItem>
+    } else {
+      <menus.MenuItem on.click={await disable()}>"Disable"</menus.MenuItem>
+    }
     if person.is_invited {
       <menus.MenuItem on.click={await Server.people.withdraw(person.id)}>
         "Withdraw the invitation"
