@@ -139,6 +139,9 @@ fn set_up_users(name: Str) -> Customer {
     (invited("clerk-{name}", :cook), invited("left-{name}", :cook))
   end_orders_each_way(user, admin)
   order_and_change(user, name)
+
+  // This changes nothing, but gives the test a call to copy that has `expected_orders`.
+  admin.send(Server.people.set_disabled(leaver_id, false, 0))
   Customer {
     people: [user],
     staff: [copy admin, copy clerk],  // They may see every user's data.
@@ -149,7 +152,7 @@ fn set_up_users(name: Str) -> Customer {
       "/_calls/diner/* except /_calls/diner/details /_calls/diner/clock /_calls/diner/is_taking_orders",
     ],
     refused: [(signed_out, "/_calls/account/my_name"), (clerk, only_for_admins)],
-    leavers: [(leaver, admin.new_call(Server.people.set_disabled(leaver_id, true, 0)))],
+    leavers: [(leaver, admin.new_call(Server.people.set_disabled(leaver_id, true)))],
   }
 }
 
