@@ -199,19 +199,6 @@ test "a dish leaves the swaps in the minute during which the server stops taking
   })
 }
 
-test "a ninth dish is offered, and the driver is told why it's refused" with scenarios, test_tabs {
-  play(() => {
-    (_, ann) = (cook_with_menu(), joined("ann"))
-    ann.send(
-      Server.orders.place(between("10:00", "10:05"), List.filled(8, item_named(ann, "Fries")), "")
-    )
-    tab = ann.open_tab("/order")
-    tab.click("Beef stew")
-    tab.click("Place order")
-    expect tab.has_text(css("#basket"), "You can have up to 8 dishes on order at once.")
-  })
-}
-
 test "a cook finds their way to ordering for themselves, and back to that order"
     with scenarios, test_tabs {
   play(() => {

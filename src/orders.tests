@@ -102,7 +102,7 @@ test "editing, selling out or removing a dish leaves its orders to be cooked as 
 }
 
 // Orders fries for an hour from now, and cancels them, this many times.
-fn order_and_cancel(driver: TestClient, times: Int) {
+pub fn order_and_cancel(driver: TestClient, times: Int) {
   for _ in 0..times {
     driver.send(Server.orders.cancel(Seen.of(order_dish(driver, "Fries", in_an_hour()))))
   }

@@ -15,7 +15,7 @@ fn tomorrow(earliest: Str, latest: Str) -> ArrivalWindow {
 }
 
 // Ann orders stew for `saved`, and begins to change that at `now`. Returns the cook and her tab.
-fn revising(saved: ArrivalWindow, now: Str? = none) -> (TestClient, BrowserTab) {
+pub fn revising(saved: ArrivalWindow, now: Str? = none) -> (TestClient, BrowserTab) {
   (cook, ann) = (cook_with_menu(), joined("ann"))
   _ = order_dish(ann, "Beef stew", saved)
   if now is some(time_of_day) { wait_until(time_of_day) }
