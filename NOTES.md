@@ -12,8 +12,6 @@ Each says what happens today, and then the alternative.
 - **Should a pause stop swaps too?** It only stops new orders.
 - **Should tickets have numbers?** Two drivers may have the same name, and only their windows and
   notes then tell them apart. A name can't be changed after joining.
-- **Should the page hold back an order that's over a limit?** It offers a ninth dish, or one for
-  over 48 hours away, and then shows the server's refusal.
 - **Should a cancellation's alert wait to be dismissed?** It goes early once ten more of that
   driver's orders have ended, though they can't place that many without being shown it.
 - **Should enabling an invitee send a new link?** They're listed as invited again, but their link
@@ -90,6 +88,8 @@ About disabling:
 - An order is for one dish. Ordering several at once places all of them or none.
 - A driver has at most 8 open orders. A window can't have passed, has to end within 48 hours, and
   can't be longer than that.
+- The page says beforehand why an order or a new window is over one of those limits or the 50
+  cancellations, and disables "Place order" or "Tell the cook".
 - A new window is saved even if the dish doesn't suit it, and the driver is warned. If the dish
   hasn't been started, they may swap it, cancel it or keep it. One that's kept is timed so that the
   driver waits, and the food doesn't.

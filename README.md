@@ -41,7 +41,8 @@ It shows these of the functions that work out the times, for dates within 9,000 
 
 It shows these of the page. They go by its clock, which the server is proved to send at most a minute behind and never ahead. So a sentence can be a minute out of date, plus the time that an update takes: a few seconds, but longer in a hidden tab or with no connection.
 - The page's test for offering a dish passes exactly when it isn't sold out, and passes the timing test all through that minute.
-- The server takes an order for such dishes if it arrives within that minute and the menu still lists them so. The exceptions are a pause, more than 8 open orders, 50 cancellations in 24 hours, and a window that ends over 48 hours away, which it always refuses. The page doesn't test for the last three, and shows the refusal.
+- The server takes an order for such dishes if it arrives within that minute and the menu still lists them so. The exceptions are a pause, more than 8 open orders, 50 cancellations in 24 hours, and a window that ends over 48 hours away, which it always refuses.
+- The page's test of a window passes exactly when the server's would all through that minute. Its test of a driver's usage passes exactly when they'd have at most 8 open orders, and have canceled fewer than 50.
 - It takes a swap to such a dish on the same terms, with no exceptions, if the order is the driver's own, open and not started. The order then has that dish.
 - A checked-in driver is told to come to the counter exactly while their dish is done and still good, and gets a warning exactly when it's past its best.
 - Until their window has passed, a driver on the road gets good news exactly when the dish is judged to suit, and is warned of a wait exactly when it's judged late. Neither they nor the cook are ever warned of a wait for a dish that's done.
@@ -54,7 +55,7 @@ That only a cook sets someone else's name isn't proved, but is checked at every 
 
 ## What's only tested
 Run `stet test --scripts`.
-- **On the server:** that the other good requests are accepted, that they and an order save what was asked for, that a check-in or a new window reaches the whole stop, that each list has the right rows, the limits on a revised window, the wording of refusals, races, lost replies, restarts, accounts, and that no reply gives away an email address.
+- **On the server:** that the other good requests are accepted, that they and an order save what was asked for, that a check-in or a new window reaches the whole stop, that each list has the right rows, that a revision applies the test of its window, the usage that the page is sent, the wording of refusals, races, lost replies, restarts, accounts, and that no reply gives away an email address.
 - **On the page:** that each screen gives the proved functions the right order, window and clock, and draws and sends what they answer. So is the rest of the page, including the other sentences, the times inside them, badges, the reading of typed times, time zones, totals and the timelines.
 
 Two request searches in src/access.tests call every route, and between them get every one that writes to save, apart from setting a password. That needs a mailed code, so src/accounts_model.tests generates it.

@@ -33,6 +33,18 @@ order_screen.stet: an order can be sent during a pause
 - is_open={@is_taking_orders}
 + is_open={true}
 
+order_screen.stet: only one of the ticked dishes counts toward the limit
+- usage.refusal(@picks.size)
++ usage.refusal(1)
+
+order_screen.stet: a driver with no room left isn't told until they tick a dish
+- @usage.refusal(1)
++ @usage.refusal(0)
+
+order_dialogs.stet: the saved window is judged in place of the new one
+- window_obstacle(@choice.window(),
++ window_obstacle(@was,
+
 order_dialogs.stet: a revision overwrites one from another device
 - revise(@was,
 + revise(if @was == window { @was } else { window },

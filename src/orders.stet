@@ -1,9 +1,9 @@
 // What a driver does with their own orders.
 import calls { Seen }
-import server/backend { Tx, User }
+import server/backend { Now, Tx, User }
 import server/private_rows { Private }
 import ../share/meal { Meal }
-import ../share/order { Ending, Note, max_cancellations_a_day, max_hours_ahead, max_open_orders }
+import ../share/order { Ending, Note, Usage }
 import ../share/timing { ArrivalWindow }
 import ./access
 import ./menu { MenuItem }
@@ -18,6 +18,15 @@ export query open(user: User, db: State) -> List<Ticket> {
 export query past(user: User, db: State) -> List<Ticket> {
   newest_first = db.orders.all_by(it => it.ended_by_driver).under(user.id).reversed()
   tickets.with_ids(db, user, newest_first.limit(10).keys())
+}
+
+export query usage(user: User, db: State, now: Now) -> Usage { usage_of(db, user.id, now) }
+
+fn usage_of(db: State, driver_id: Str, now: Moment) -> Usage {
+  Usage {
+    open_orders: db.open_ids(driver_id).size,
+    recent_cancellations: db.recent_cancellations(driver_id, now),
+  }
 }
 
 // Whether a page that's up to date offers this item. `menu.list` and `diner.clock` claim what it's
@@ -38,7 +47,7 @@ export mutation place(
   note: Note,
 ) {
   spec is_within_limits = old db.diner.is_taking_orders
-    and 1 <= items.size <= 8 - (old db).open_ids(user.id).size
+    and 1 <= items.size <= 8 - (old db).open_ids((old tx).user_id).size
     and window.latest <= (old tx).now + 48h
     and (old db).recent_cancellations((old tx).user_id, (old tx).now) < 50
   spec are_offered = every item in items { page_offers(old db, item, window, (old tx).now) }
@@ -47,12 +56,8 @@ export mutation place(
 
   if not db.diner.is_taking_orders { fail calls.invalid("The kitchen has paused new orders.") }
   if items.is_empty() { fail calls.invalid("Choose a dish first.") }
-  if db.open_ids(user.id).size + items.size > max_open_orders {
-    fail calls.invalid("You can have up to {max_open_orders} dishes on order at once.")
-  }
-
-  if db.recent_cancellations(tx.user_id, tx.now) >= max_cancellations_a_day {
-    fail calls.invalid("You've canceled too many orders in the last 24 hours. Try again later.")
+  if usage_of(db, tx.user_id, tx.now).refusal(items.size) is some(reason) {
+    fail calls.invalid(reason)
   }
 
   check_window(window, tx.now)
@@ -99,15 +104,9 @@ fn waiting_order(db: State, user: User, id: Str) -> Order {
 }
 
 pub fn check_window(window: ArrivalWindow, now: Moment) {
-  if window.latest < now { fail calls.invalid("That window has already passed.") }
-  if window.latest > now + 1h * max_hours_ahead {
-    fail calls.invalid("Your window has to end within {max_hours_ahead} hours.")
-  }
+  claim succeeds == order.is_allowed(window, now)
 
-  // A revised window may have begun already, but the cook's board has to be able to show it.
-  if window.width() > 1h * max_hours_ahead {
-    fail calls.invalid("Your window can't be longer than {max_hours_ahead} hours.")
-  }
+  if order.window_refusal(window, now) is some(reason) { fail calls.invalid(reason) }
 }
 
 // `item` is what the driver's screen showed, which may be out of date or made up.

@@ -1,4 +1,5 @@
-// Which dishes a driver may choose for a window, and why not the rest.
+// Which windows a driver may give, which dishes they may choose for one, and why not the rest.
+import ../../share/order
 import ../../share/timing { ArrivalWindow }
 import ../../src/diner { DinerClock }
 import ../../src/menu { MenuItem }
@@ -20,4 +21,15 @@ pub fn obstacle(item: MenuItem, window: ArrivalWindow, clock: DinerClock) -> Tex
     :will_not_keep => "Needs a window of {words.length(item.dish.keep_time())} or less"
     :not_ready_in_time => "Can't be ready until {times.moment(clock, now + item.dish.cook_time())}"
   }
+}
+
+// Returns why the server would refuse this window before the minute is out, or none.
+pub fn window_obstacle(window: ArrivalWindow, clock: DinerClock) -> Text? {
+  claim (result is none) == every now: Moment {
+    if timing.is_during(now, clock.now) { order.is_allowed(window, now) }
+  }
+
+  prove timing.is_during(clock.now, clock.now) and timing.is_during(clock.now + 1m, clock.now)
+  if order.window_refusal(window, clock.now) is some(reason) { return reason }
+  order.window_refusal(window, clock.now + 1m)
 }

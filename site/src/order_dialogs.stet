@@ -19,6 +19,7 @@ import ./words
 pub view ReviseDialog(window: ArrivalWindow, stop: [Ticket], clock: DinerClock, on.close) {
   var was = window  // This stays put, so that a revision from another device isn't overwritten.
   var choice = WindowChoice(window)
+  live refusal = offers.window_obstacle(@choice.window(), clock)
 
   <dialog.Dialog class="roomy" aria-label="Change your window" on.close={on.close()}>
     <form
@@ -39,9 +40,10 @@ pub view ReviseDialog(window: ArrivalWindow, stop: [Ticket], clock: DinerClock, 
           }
         </div>
       </div>
+      if @refusal is some(reason) { <p class="alert warning" role="alert">{reason}</p> }
       <footer>
         <button type="button" on.click={on.close()}>"Leave it"</button>
-        <button class="primary">"Tell the cook"</button>
+        <button class="primary" disabled={@refusal is not none}>"Tell the cook"</button>
       </footer>
     </form>
   </dialog.Dialog>

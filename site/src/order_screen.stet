@@ -1,6 +1,6 @@
 // Where a driver gives their window, sees what it's offered, and orders.
 import router
-import ../../share/order { Note }
+import ../../share/order { Note, Usage }
 import ../../share/timing { ArrivalWindow }
 import ../../src/diner { DinerClock }
 import ../../src/menu { MenuItem }
@@ -16,6 +16,7 @@ import ./words
 view OrderScreen() at "/order" in Shell {
   live items = await Server.menu.list()
   live past = await Server.orders.past()
+  live usage = await Server.orders.usage()
   live clock = await Server.diner.clock()
   live is_taking_orders = await Server.diner.is_taking_orders()
   var choice = WindowChoice.lasting((@clock.now + 1h).round_up(15m), 1h)
@@ -33,6 +34,7 @@ view OrderScreen() at "/order" in Shell {
     if not @is_taking_orders {
       <p class="alert warning">"The kitchen has paused new orders."</p>
     }
+    if @usage.refusal(1) is some(reason) { <p class="alert warning">{reason}</p> }
     <Cancellations past={@past} clock={@clock}/>
     <div class="ordering">
       <div class="card when"><WindowPicker choice={edit @choice} clock={@clock}/></div>
@@ -42,6 +44,7 @@ view OrderScreen() at "/order" in Shell {
         items={@items}
         window={@window}
         clock={@clock}
+        usage={@usage}
         is_open={@is_taking_orders}
       />
     </div>
@@ -93,8 +96,15 @@ view Basket(
   items: [MenuItem],
   window: ArrivalWindow,
   clock: DinerClock,
+  usage: Usage,
   is_open: Bool,
 ) {
+  live refusal = if usage.refusal(@picks.size) is some(reason) {
+    some(reason)
+  } else {
+    offers.window_obstacle(window, clock)
+  }
+
   live is_ready = not @picks.is_empty() and @picks.all(pick => problem(pick) is none)
 
   fn problem(pick: MenuItem) -> Text? {
@@ -105,6 +115,7 @@ view Basket(
 
   fn place(note: Note) {
     await Server.orders.place(window, @picks, note)
+    @picks = []  // They're open orders now, and would count twice until the next screen comes.
     router.push("/orders")
   }
 
@@ -132,7 +143,10 @@ view Basket(
       </div>
     }
     <Field label="Note for the cook" name="note" placeholder="Blue Kenworth, no onions"/>
-    <button class="primary large" disabled={not @is_ready or not is_open}>"Place order"</button>
+    if @refusal is some(reason) { <p class="alert warning" role="alert">{reason}</p> }
+    <button class="primary large" disabled={not @is_ready or not is_open or @refusal is not none}>
+      "Place order"
+    </button>
     if not @picks.is_empty() {
       <p class="total">"Pay {words.price(@picks.sum(pick => pick.dish.price))} at the counter."</p>
     }
