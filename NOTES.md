@@ -5,8 +5,6 @@ Each says what happens today, and then the alternative.
 - **Is a minute's grace all right for food?** For up to a minute after a dish passes its best, it's
   still called ready, and is handed over with no question. The page could go by the minute's end,
   but a dish that only just keeps would then be warned of in its window's last minute.
-- **Should a phone with no signal stop giving news?** It says that it's out of date, but keeps
-  "It's ready" for as long as that lasts. It could hide such sentences.
 - **Is 50 cancellations a day the right limit?** It's only meant to stop a script. Nothing limits
   how fast one account makes other calls, or how many accounts one person has.
 - **Should a pause stop swaps too?** It only stops new orders.
@@ -81,6 +79,10 @@ About disabling:
 - Every screen goes by the server's clock, and shows times in the diner's zone. Until a cook has
   chosen one, each device shows them in its own. That clock moves by whole minutes, so what a screen
   says can be up to a minute behind.
+- Within two minutes of losing the server, each dish's sentence and badge give way to "No
+  connection. Last updated at 9:07 AM.", and the cook's board says the same above its tickets. That
+  can't be dismissed, and ends when the screen is up to date. It may show for a moment when a hidden
+  tab comes back.
 - The board's title counts the dishes that are due to start, even behind another tab. A browser may
   slow that by a further minute, and a phone or a tablet may stop it.
 - There are no opening hours, and no limit on how many dishes are on the stove.

@@ -39,7 +39,7 @@ It shows these of the functions that work out the times, for dates within 9,000 
 - A dish that's ready or past its best is never judged to keep anyone waiting.
 - Until its driver checks in, a started dish is judged past its best exactly when it has waited longer than it keeps. Before that, it's judged not to keep exactly when it would pass its best before the latest arrival.
 
-It shows these of the page. They go by its clock, which the server is proved to send at most a minute behind and never ahead. So a sentence can be a minute out of date, plus the time that an update takes: a few seconds, but longer in a hidden tab or with no connection.
+It shows these of the page. They go by its clock, which the server is proved to send at most a minute behind and never ahead. So a sentence can be a minute out of date, plus the time that an update takes: a few seconds, but longer in a hidden tab or with no connection. Once that clock has stood still for 90 seconds, a driver is shown "No connection" in place of these sentences, which is only tested.
 - The page's test for offering a dish passes exactly when it isn't sold out, and passes the timing test all through that minute.
 - The server takes an order for such dishes if it arrives within that minute and the menu still lists them so. The exceptions are a pause, more than 8 open orders, 50 cancellations in 24 hours, and a window that ends over 48 hours away, which it always refuses.
 - The page's test of a window passes exactly when the server's would all through that minute. Its test of a driver's usage passes exactly when they'd have at most 8 open orders, and have canceled fewer than 50.
@@ -56,7 +56,7 @@ That only a cook sets someone else's name isn't proved, but is checked at every 
 ## What's only tested
 Run `stet test --scripts`.
 - **On the server:** that the other good requests are accepted, that they and an order save what was asked for, that a check-in or a new window reaches the whole stop, that each list has the right rows, that a revision applies the test of its window, the usage that the page is sent, the wording of refusals, races, lost replies, restarts, accounts, and that no reply gives away an email address.
-- **On the page:** that each screen gives the proved functions the right order, window and clock, and draws and sends what they answer. So is the rest of the page, including the other sentences, the times inside them, badges, the reading of typed times, time zones, totals and the timelines.
+- **On the page:** that each screen gives the proved functions the right order, window and clock, and draws and sends what they answer. So is the rest of the page, including the other sentences, the times inside them, badges, the reading of typed times, time zones, totals, the timelines and noticing a lost connection. No test locks a phone, for which the page also times the silence by the device's clock.
 
 Two request searches in src/access.tests call every route, and between them get every one that writes to save, apart from setting a password. That needs a mailed code, so src/accounts_model.tests generates it.
 

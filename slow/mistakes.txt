@@ -97,6 +97,18 @@ verdict.stet: old food is shown as good news at the diner
 - (false, "It has waited longer
 + (true, "It has waited longer
 
+verdict.stet: a badge stays when the server is lost
+- if connection.is_lost { return }
++ if connection.is_lost and meal.has_arrived() { return }
+
+connection.stet: a lost server is noticed after over two minutes
+- patience = 90s
++ patience = 130s
+
+connection.stet: a quiet minute is taken for a lost server
+- patience = 90s
++ patience = 55s
+
 kitchen_screen.stet: the stove isn't in order of finishing
 - sorted_by(it => it.meal.finish_time(@clock.now))
 + sorted_by(it => it.meal.start_time())

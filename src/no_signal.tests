@@ -55,6 +55,7 @@ test "however the server is lost, no dish is judged after two minutes, until the
     _ = order_dish(ann, "Three-bean chili", between("12:00", "13:00"))
     wait_until("09:06:50")
     phone = ann.open_tab("/orders")
+    if outage is :link_and_back { phone.click("Order") }
     wait_until(lost_at)
 
     if outage is :server_down { kill() } else { phone.set_network(:offline) }
@@ -62,12 +63,7 @@ test "however the server is lost, no dish is judged after two minutes, until the
     wait(119s)
     if outage is :behind_another_tab { phone.show() }
     if phone.is_visible("Dismiss") { phone.click("Dismiss") }
-    if outage is :link_and_back {
-      phone.click("Order")
-      wait(10s)
-      if phone.address() != "/orders" { phone.back() }
-    }
-
+    if outage is :link_and_back { phone.back() }
     phone.click(css("article:first-of-type button", text: "Change window"))
     expect judgments(phone) == List.filled(4, since("9:07 AM"))
 

@@ -5,6 +5,7 @@ import ../../src/diner { DinerClock }
 import ../../src/kitchen
 import ../../src/menu
 import ../../src/tickets { Ticket }
+import ./connection
 import ./kitchen_ticket { CancelDialog, KitchenTicket }
 import ./layout { Shell }
 import ./outlook { Outlook }
@@ -49,6 +50,9 @@ view KitchenScreen() at "/kitchen" in Shell {
       </hgroup>
       <TakingOrdersSwitch is_on={@is_taking_orders}/>
     </header>
+    if connection.is_lost {
+      <p class="alert danger" role="alert">{connection.notice(@clock)}</p>
+    }
     if @items.all(item => item.is_sold_out) {
       <p class="alert warning">
         <span>"Drivers have nothing to order. " <a href="/menu">"Go to the menu"</a></span>

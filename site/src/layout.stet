@@ -6,6 +6,7 @@ import widgets/dialog
 import widgets/toasts
 import ../../src/account
 import ../../src/diner
+import ./connection
 import ./sign_in { SignInAgain }
 
 // Goes around every screen.
@@ -25,8 +26,16 @@ pub view Shell(children: view()) in Layout {
   live name = await Server.account.my_name()
   live details = await Server.diner.details()
   live is_cook = await Server.account.is_cook()
+  live clock = await Server.diner.clock()
 
   task live { await Server.follow_changes() }
+
+  // This is here and not in each screen, since Back redraws a screen from its old results.
+  task watch_connection {
+    restart on @clock.now
+
+    connection.hear(@clock)
+  }
 
   <div class="shell">
     <header>

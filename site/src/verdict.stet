@@ -2,11 +2,16 @@
 import icons { Icon }
 import ../../share/meal { Meal }
 import ../../src/diner { DinerClock }
+import ./connection
 import ./times
 import ./words
 
 pub view Verdict(meal: Meal, clock: DinerClock) {
-  (is_fine, sentence) = news(meal, clock)
+  (is_fine, sentence) = if connection.is_lost {
+    (false, connection.notice(clock))
+  } else {
+    news(meal, clock)
+  }
 
   <p class="verdict" class.success={is_fine} class.danger={not is_fine} role="status">
     <Icon name={if is_fine { icons.circle_check } else { icons.triangle_alert }}/>
@@ -75,6 +80,7 @@ fn at_the_diner(meal: Meal, clock: DinerClock) -> (Bool, Text) {
 }
 
 pub view StageBadge(meal: Meal, clock: DinerClock) {
+  if connection.is_lost { return }
   match meal.stage(clock.now) {
     :waiting => <span class="badge">"Not started"</span>
     :cooking => <span class="badge warning">"Cooking"</span>
