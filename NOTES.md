@@ -1,20 +1,5 @@
 # Notes
 
-## Open questions for the owner
-Each says what happens today, and then the alternative.
-- **Is a minute's grace all right for food?** For up to a minute after a dish passes its best, it's
-  still called ready, and is handed over with no question. The page could go by the minute's end,
-  but a dish that only just keeps would then be warned of in its window's last minute.
-- **Is 50 cancellations a day the right limit?** It's only meant to stop a script. Nothing limits
-  how fast one account makes other calls, or how many accounts one person has.
-- **Should a pause stop swaps too?** It only stops new orders.
-- **Should tickets have numbers?** Two drivers may have the same name, and only their windows and
-  notes then tell them apart. A name can't be changed after joining.
-- **Should a cancellation's alert wait to be dismissed?** It goes early once ten more of that
-  driver's orders have ended, though they can't place that many without being shown it.
-- **Should enabling an invitee send a new link?** They're listed as invited again, but their link
-  stays dead until someone invites them afresh.
-
 ## Rules that must always hold
 Who may see and do what:
 - A **visitor** sees the diner's name, and can join as a driver or sign in.
@@ -78,7 +63,8 @@ About disabling:
 - Editing, selling out or removing a dish leaves the orders that were already placed as they are.
 - Every screen goes by the server's clock, and shows times in the diner's zone. Until a cook has
   chosen one, each device shows them in its own. That clock moves by whole minutes, so what a screen
-  says can be up to a minute behind.
+  says can be up to a minute behind. For that long, a dish that has passed its best is still called
+  ready, and is handed over with no question.
 - Within two minutes of losing the server, each dish's sentence and badge give way to "No
   connection. Last updated at 9:07 AM.", and the cook's board says the same above its tickets. That
   can't be dismissed, and ends when the screen is up to date. It may show for a moment when a hidden
@@ -86,6 +72,10 @@ About disabling:
 - The board's title counts the dishes that are due to start, even behind another tab. A browser may
   slow that by a further minute, and a phone or a tablet may stop it.
 - There are no opening hours, and no limit on how many dishes are on the stove.
+- A pause only stops new orders, and not swaps.
+- Apart from the limits on orders, nothing limits how fast an account makes calls, or how many
+  accounts one person has.
+- Tickets have no numbers, and two drivers may have the same name, which they can't change.
 - Drivers pay at the counter, in dollars. The app only shows prices.
 - An order is for one dish. Ordering several at once places all of them or none.
 - A driver has at most 8 open orders. A window can't have passed, has to end within 48 hours, and
