@@ -27,6 +27,7 @@ pub fn revising(saved: ArrivalWindow, now: Str? = none) -> (TestClient, BrowserT
 test "an hour's delay leaves tomorrow's window on tomorrow" with scenarios, test_tabs {
   play(() => {
     (cook, tab) = revising(tomorrow("07:30", "08:30"))
+    expect tab.is_focused("Earliest")
     tab.type("Earliest", "08:30")
     expect picked(tab) == "08:30 tomorrow to 09:30 tomorrow"
     tab.click("Tell the cook")

@@ -1,4 +1,4 @@
-// The controls for choosing an arrival window: a day, two times, a slider, and a few shortcuts.
+// The controls for choosing an arrival window: two times, a day, a slider, and a few shortcuts.
 import icons { Icon }
 import time
 import widgets/range_slider { Range }
@@ -68,6 +68,15 @@ pub view WindowPicker(edit choice: WindowChoice, clock: DinerClock, saved: Arriv
   }
 
   <div class="stack">
+    <div class="pairs">
+      <TimeField
+        label="Earliest"
+        at={@window.earliest}
+        clock={clock}
+        on.enter={set_earliest(value)}
+      />
+      <TimeField label="Latest" at={@window.latest} clock={clock} on.enter={set_latest(value)}/>
+    </div>
     <div class="segmented" role="group" aria-label="Day of your earliest arrival">
       for ahead, name in day_names key ahead {
         day = times.date(clock, clock.now).plus_days(ahead) else continue
@@ -79,15 +88,6 @@ pub view WindowPicker(edit choice: WindowChoice, clock: DinerClock, saved: Arriv
           {name}
         </button>
       }
-    </div>
-    <div class="pairs">
-      <TimeField
-        label="Earliest"
-        at={@window.earliest}
-        clock={clock}
-        on.enter={set_earliest(value)}
-      />
-      <TimeField label="Latest" at={@window.latest} clock={clock} on.enter={set_latest(value)}/>
     </div>
     <div>
       <range_slider.Slider
