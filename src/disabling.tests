@@ -37,7 +37,7 @@ test "disabling a driver cancels her waiting chili, and marks her started stew u
     (office, before) = (cook.open_tab("/people"), cook.send(Server.kitchen.board()))
     choose_for_ann(office, "Disable")
     expect office.has_text(css("dialog"), "This will cancel 1 order that hasn't been started.")
-    office.click("Keep them")
+    office.click("Don't disable")
     expect cook.send(Server.kitchen.board()) == before and ann.send(Server.orders.open()).size == 2
 
     choose_for_ann(office, "Disable")

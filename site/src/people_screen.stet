@@ -58,7 +58,7 @@ view PersonActions(person: Person, is_admin: Bool) {
           "Disable {person.name}?",
           "This will cancel {orders} been started.",
           accept: "Disable and cancel",
-          decline: "Keep them",
+          decline: "Don't disable",
           is_destructive: true,
         ) {
       await Server.people.set_disabled(person.id, true, count)
