@@ -65,6 +65,16 @@ test "a window holds up the order while it has passed, or ends over 48 hours awa
   })
 }
 
+test "a phone says beside the window that it's too far away" with scenarios, test_tabs {
+  play(() => {
+    tab = joined("ann").open_tab("/order")
+    tab.resize(390, 800)
+    expect tab.count(css(".when .alert")) == 0
+    tab.click("Day after")
+    expect tab.texts(css(".when .alert")) == [too_far]
+  })
+}
+
 test "a window that passes while it's being revised can't be sent" with scenarios, test_tabs {
   play(() => {
     (_, tab) = revising(between("10:00", "11:00"), now: "10:59:50")

@@ -37,7 +37,14 @@ view OrderScreen() at "/order" in Shell {
     if @usage.refusal(1) is some(reason) { <p class="alert warning">{reason}</p> }
     <Cancellations past={@past} clock={@clock}/>
     <div class="ordering">
-      <div class="card when"><WindowPicker choice={edit @choice} clock={@clock}/></div>
+      <div class="card stack when">
+        <WindowPicker choice={edit @choice} clock={@clock}/>
+
+        // The basket says this too, but on a phone that comes after all the dishes.
+        if offers.window_obstacle(@window, @clock) is some(reason) {
+          <p class="alert warning narrow-only">{reason}</p>
+        }
+      </div>
       <Dishes items={@items} window={@window} clock={@clock} picks={edit @picks}/>
       <Basket
         picks={edit @picks}
