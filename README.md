@@ -42,8 +42,8 @@ It shows these of the functions that work out the times, for dates within 9,000 
 It shows these of the page. They go by its clock, which the server is proved to send at most a minute behind and never ahead. So a sentence can be a minute out of date, plus the time that an update takes: a few seconds, but longer in a hidden tab or with no connection. Once that clock has stood still for 90 seconds, a driver is shown "No connection" in place of these sentences, which is only tested.
 - The page's test for offering a dish passes exactly when it isn't sold out, and passes the timing test all through that minute.
 - The server takes an order for such dishes if it arrives within that minute and the menu still lists them so. The exceptions are a pause, more than 8 open orders, 50 cancellations in 24 hours, and a window that ends over 48 hours away, which it always refuses.
-- The page's test of a window passes exactly when the server's would all through that minute. Its test of a driver's usage passes exactly when they'd have at most 8 open orders, and have canceled fewer than 50.
 - It takes a swap to such a dish on the same terms, with no exceptions, if the order is the driver's own, open and not started. The order then has that dish.
+- The page's test of a window passes exactly when the server's would all through that minute. Its test of the limits on a driver passes exactly when they'd have at most 8 open orders, and have canceled fewer than 50.
 - A checked-in driver is told to come to the counter exactly while their dish is done and still good, and gets a warning exactly when it's past its best.
 - Until their window has passed, a driver on the road gets good news exactly when the dish is judged to suit, and is warned of a wait exactly when it's judged late. Neither they nor the cook are ever warned of a wait for a dish that's done.
 - The cook is told that a driver is overdue exactly when the window has passed with no check-in. While that driver is still expected, they're told that a dish won't keep exactly when it's started, isn't past its best yet, and will be before the latest arrival.
@@ -55,12 +55,12 @@ That only a cook sets someone else's name isn't proved, but is checked at every 
 
 ## What's only tested
 Run `stet test --scripts`.
-- **On the server:** that the other good requests are accepted, that they and an order save what was asked for, that a check-in or a new window reaches the whole stop, that each list has the right rows, that a revision applies the test of its window, the usage that the page is sent, the wording of refusals, races, lost replies, restarts, accounts, and that no reply gives away an email address.
+- **On the server:** that the other good requests are accepted, that they and an order save what was asked for, that a check-in or a new window reaches the whole stop, that each list has the right rows, that a revision applies the test of its window, the counts of open and canceled orders that the page is sent, the wording of refusals, races, lost replies, restarts, accounts, and that no reply gives away an email address.
 - **On the page:** that each screen gives the proved functions the right order, window and clock, and draws and sends what they answer. So is the rest of the page, including the other sentences, the times inside them, badges, the reading of typed times, time zones, totals, the timelines and noticing a lost connection. No test locks a phone, for which the page also times the silence by the device's clock.
 
 Two request searches in src/access.tests call every route, and between them get every one that writes to save, apart from setting a password. That needs a mailed code, so src/accounts_model.tests generates it.
 
-`slow/plant_mistakes.py` plants each mistake in slow/mistakes.txt in a copy of the page, and fails if the tests miss one. It takes about five minutes, so the gate doesn't run it. Many of the tests were written to catch those mistakes, so a pass doesn't say how many others would get through.
+`slow/plant_mistakes.py` plants each mistake in slow/mistakes.txt in a copy of the page, and fails if the tests miss one. It takes over ten minutes, so the gate doesn't run it. Many of the tests were written to catch those mistakes, so a pass doesn't say how many others would get through.
 
 ## Stet's parts
 The page uses the look, icons, avatar, data_table, dialog, menus, toasts, combobox and range_slider. It leaves sortable, since time and not dragging decides where a ticket goes; tabs, since a cook needs all three lanes in sight; and tooltips, since it's mostly used by touch. Dishes have emoji in place of icons, since color makes them easier to tell apart.

@@ -134,8 +134,8 @@ kitchen_screen.stet: a pause can't be ended
 + set_taking_orders(false)
 
 kitchen_ticket.stet: a ticket shows the former window
-- {times.window(clock, ticket.meal.window)}
-+ {times.window(clock, ticket.former_window else ticket.meal.window)}
+-   {times.window(clock, ticket.meal.window)}
++   {times.window(clock, ticket.former_window else ticket.meal.window)}
 
 kitchen_ticket.stet: an early check-in stops showing as the window nears
 - is_well_after(arrival)
