@@ -1,10 +1,16 @@
 # Notes
 
+## Open questions
+- Is it all right that a driver could guess at a dish from the room that's left? They're sent only
+  how much room there is in each minute, but a lone 40-minute dip suggests stew. Whose it is stays
+  hidden.
+
 ## Rules that must always hold
 Who may see and do what:
 - A **visitor** sees the diner's name, and can join as a driver or sign in.
-- A **driver** sees the menu and their own orders, and never anyone else's. They order, revise
-  their window, say that they've pulled in, and swap or cancel a dish that hasn't been started.
+- A **driver** sees the menu and their own orders, and never anyone else's. They may learn how much
+  room the stove has, but never whose dishes fill it, or what they are. They order, revise their
+  window, say that they've pulled in, and swap or cancel a dish that hasn't been started.
 - A **cook** also sees every order. They keep the menu and the diner's details, check drivers in,
   and start, hand over or cancel orders. They can invite drivers and disable them, and may
   order for themselves, from their account's screen.
@@ -15,7 +21,7 @@ About the food:
    until my latest.
 2. Once the cook has started my dish, nothing changes the dish or its recorded finishing time.
 3. Every order that's waiting has a start time. If the dish suits my window, starting then has it
-   ready at my earliest arrival and still good at my latest.
+   ready by my earliest arrival and still good at my latest.
 4. My dish is never started so early that it would be past its best before my latest arrival.
 5. The finishing time that's recorded is when the cook started, plus the dish's cooking time.
 6. I get a dish as the menu listed it when I chose it, with that price and those times, and never
@@ -41,7 +47,7 @@ About what I'm told:
     arrival.
 15. Once I've checked in, I'm only told that my dish is ready while it's done and still good.
 16. A dish that the page offers me isn't refused for its timing, if my order or swap reaches the
-    server within that minute.
+    server within that minute. It may be refused if the stove has just filled.
 
 About checking in:
 
@@ -58,6 +64,15 @@ About disabling:
 19. Disabling a driver leaves nothing of theirs waiting to be started, and doesn't touch their
     started dishes or anyone else's orders.
 
+About the stove:
+
+20. No order, swap, new window, check-in or undone check-in books a dish into a minute in which the
+    stove is already full.
+21. Nothing that another driver does moves my booked start.
+22. When I order or swap, my booked start has the dish ready by my earliest arrival and good until
+    my latest.
+23. A check-in never delays my dish.
+
 ## Other rules
 - No two dishes share a name. A dish cooks for 1 to 720 minutes, and keeps for 1 to 720.
 - Editing, selling out or removing a dish leaves the orders that were already placed as they are.
@@ -71,7 +86,7 @@ About disabling:
   tab comes back.
 - The board's title counts the dishes that are due to start, even behind another tab. A browser may
   slow that by a further minute, and a phone or a tablet may stop it.
-- There are no opening hours, and no limit on how many dishes are on the stove.
+- There are no opening hours.
 - A pause only stops new orders, and not swaps.
 - Apart from the limits on orders, nothing limits how fast an account makes calls, or how many
   accounts one person has.
@@ -97,8 +112,9 @@ About disabling:
 - A driver's open orders that have the same window are one stop. A new window or a check-in applies
   to all of them. An order that joins a stop after its check-in has to be checked in too, and then
   takes the time of the first check-in.
-- Once a driver has checked in, that moment takes the place of their window, so their dishes can be
-  started at once, and can't be swapped. Undoing the check-in, or giving a new window, ends that.
+- Once a driver has checked in, that moment takes the place of their window, so the cook may start
+  their dishes at once, and they can't be swapped. Undoing the check-in, or giving a new window, ends
+  that.
 - A driver may check in at any time, from anywhere. If that's more than 15 minutes before their
   earliest, they're asked first, and the cook's ticket adds "Was expected" and the window.
 - An order stays on the board until it's handed over or canceled, even if its driver never comes.
@@ -110,3 +126,31 @@ About disabling:
   told how many. If that number changes before they answer, nothing is saved, and they're told so.
 - Any open ticket of a disabled person's is marked "Account disabled", including one that an older
   release left waiting. Enabling them removes the mark, and brings no order back.
+
+About the stove:
+- A cook can limit the dishes on the stove at once, to between 1 and 50. While that's blank, as it
+  is at first, there's always room. Changing it moves no start and cancels nothing.
+- Room is reckoned in whole minutes, and the current minute hasn't passed. An open order takes one
+  place from the minute of its start, booked or actual, for its cooking time. A waiting dish whose
+  start has passed counts as starting in the current minute. An order that ends frees its place,
+  and moves nobody else.
+- A dish's usual start has it ready at the earliest arrival, or as soon after as lets it keep until
+  the latest. It's booked for that if there's room for all of its cooking. Otherwise it gets the
+  latest earlier start with room that hasn't passed and still keeps.
+- Dishes that are booked together go one by one, the shortest keeping first, and then by name,
+  whether or not that has capitals.
+- An order or a swap with no such start is refused, and isn't offered. In a swap, the dish's own
+  place doesn't count. If the stove is the only obstacle, the page names the first later window of
+  the same width with room, or just says "The stove is full." if that wouldn't be allowed. It also
+  says when the ticked dishes don't fit together, and disables "Place order".
+- A new window is saved however full the stove is. The stop's waiting dishes give up their places
+  and are booked again, and one with no such start gets the first later start with room. The driver
+  sees that before saving. Undoing a check-in does the same, unless there was none to undo.
+- A check-in brings each waiting dish forward in turn to the first start with room, while the
+  stop's other dishes hold their places. Until that start has come, the ticket gives its time in
+  place of "Start now", and the driver is told when the dish should be ready.
+- A cook who starts a dish before its booked minute is asked first if there's no room apart from
+  its own place. That goes by the stove as it is when the press reaches the server.
+- With a limit, "On the stove" counts its tickets like "2 of 4", and "The next few hours" shows when
+  the stove is full. The board names the first minute, from this one on, that has too many dishes.
+  A ticket stays in that lane to the second, so the count can be over for a minute with no warning.
