@@ -1,17 +1,24 @@
-// The diner's name and clock, and whether it's taking orders.
+// The diner's name, its clock, the limit on its stove, and whether it's taking orders.
 import calls { Edit }
 import tzdata
 import server/backend { Now, Staff, User }
 import ./state { State }
+import ../share/stove { StoveLimit }
 import ../share/timing
 
 pub type DinerName = state.DinerName
 
-pub data Details { name: DinerName, zone: Text? }
+pub data Details { name: DinerName, zone: Text?, stove_limit: StoveLimit? = none }
 
-export query details(_user: User?, db: State) -> Details by anyone { saved_details(db) }
+// A visitor isn't told about the stove.
+export query details(user: User?, db: State) -> Details by anyone {
+  saved = saved_details(db)
+  if user is none { Details { ..saved, stove_limit: none } } else { saved }
+}
 
-fn saved_details(db: State) -> Details { Details { name: db.diner.name, zone: db.diner.zone } }
+fn saved_details(db: State) -> Details {
+  Details { name: db.diner.name, zone: db.diner.zone, stove_limit: db.diner.stove_limit }
+}
 
 export mutation update(_cook: Staff, edit db: State, change: Edit<Details>) -> Details {
   edited = change.over(saved_details(db))
@@ -21,6 +28,7 @@ export mutation update(_cook: Staff, edit db: State, change: Edit<Details>) -> D
 
   db.diner.name = edited.name
   db.diner.zone = edited.zone
+  db.diner.stove_limit = edited.stove_limit
   edited
 }
 

@@ -1,5 +1,5 @@
 import test_tabs { css, open_tab }
-import server/scenarios
+import server/scenarios { TestClient, anonymous }
 import ./account { joined, signed_in }
 import ./main { play }
 
@@ -24,5 +24,56 @@ test "a driver can't change the diner, and nobody can make up a zone" with scena
     expect ann.send(moving) fails e and e.kind is :forbidden
     expect ann.send(Server.diner.set_taking_orders(false)) fails e and e.kind is :forbidden
     expect admin.send(moving) fails e and e.message == "Choose a time zone from the list."
+  })
+}
+
+pub fn limit_stove(cook: TestClient, stove_limit: StoveLimit?) {
+  was = cook.send(Server.diner.details())
+  _ = cook.send(Server.diner.update(Edit.of(was, Details { ..was, stove_limit })))
+}
+
+test "the stove's limit begins blank, takes a whole number from 1 to 50, and can be cleared"
+    with scenarios, test_tabs {
+  play(() => {
+    (admin, field) = (signed_in("admin"), "Dishes on the stove at once")
+    tab = admin.open_tab("/diner")
+    expect tab.value(field) == "" and admin.send(Server.diner.details()).stove_limit is none
+    for limit in [1, 50] {
+      tab.type(field, "{limit}")
+      tab.click("Save")
+      expect admin.send(Server.diner.details()).stove_limit == limit
+    }
+
+    for typed in ["0", "51", "2.5"] {
+      tab.type(field, typed)
+      tab.click("Save")
+      expect tab.has_text(css("form"), "Enter a whole number")
+      expect admin.send(Server.diner.details()).stove_limit == 50
+    }
+
+    tab.type(field, "")
+    tab.click("Save")
+    expect admin.send(Server.diner.details()).stove_limit is none
+  })
+}
+
+test "a driver can't limit the stove, and a visitor isn't told its limit" with scenarios {
+  play(() => {
+    (ann, admin) = (joined("ann"), signed_in("admin"))
+    limit_stove(admin, 2)
+    expect limit_stove(ann, each(some(3), none)) fails e and e.kind is :forbidden
+    expect admin.send(Server.diner.details()).stove_limit == 2
+    expect anonymous().send(Server.diner.details()).stove_limit is none
+  })
+}
+
+test "the server refuses a limit that the form wouldn't send" with scenarios {
+  (limit, status) = each(("0", 400), ("51", 400), ("2.5", 400), ("2", 200))
+  play(() => {
+    admin = signed_in("admin")
+    was = admin.send(Server.diner.details())
+    call = Server.diner.update(Edit.of(was, Details { ..was, stove_limit: 17 }))
+    expect admin.post(call.path, call.body.replace("17", limit)).status() == status
+    expect (admin.send(Server.diner.details()) == was) == (status == 400)
   })
 }

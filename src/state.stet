@@ -9,6 +9,7 @@ import server/store
 import ../share/dish { Dish }
 import ../share/meal { Meal }
 import ../share/order { Ending, Note, max_cancellations_a_day }
+import ../share/stove { StoveLimit }
 import ../share/timing { ArrivalWindow }
 import ./roles { Role }
 
@@ -23,6 +24,7 @@ pub data Diner {
   name: DinerName = "The Supper Stop",
   zone: Text? = none,
   is_taking_orders: Bool = true,
+  stove_limit: StoveLimit? = none,  // With none, there's always room.
 }
 
 pub data Listing { dish: Dish, is_sold_out: Bool = false }

@@ -1,4 +1,4 @@
-// Where a cook names the diner and sets its clock.
+// Where a cook names the diner, sets its clock, and limits its stove.
 import editing { Draft }
 import text_search
 import widgets/combobox { Option }
@@ -38,6 +38,10 @@ view DinerScreen() at "/diner" in Shell {
       </label>
       <p class="muted">
         "Everyone sees times by the diner's clock, even a driver who is still a zone away. With no zone, each device uses its own."
+      </p>
+      <Field label="Dishes on the stove at once" inputmode="numeric" value={edit @draft.stove_limit}/>
+      <p class="muted">
+        "Drivers are only offered what there's room to cook. Leave it blank if there's always room. Changing it moves no order."
       </p>
       <footer><button class="primary">"Save"</button></footer>
     </form>
