@@ -7,6 +7,7 @@ pub data Meal {
   window: ArrivalWindow,
   arrived_at: Moment? = none,  // when the driver pulled in
   ready_at: Moment? = none,    // the finishing time, which is recorded when the cook starts
+  booked_start: Moment? = none,  // The stove had no room at the usual start, so it has this one.
 }
 
 pub fn Meal.is_started(self) -> Bool { @ready_at is not none }
@@ -29,11 +30,17 @@ pub fn Meal.first_safe_start(self) -> Moment {
   @expected().latest - @dish.keep_time() - @dish.cook_time()
 }
 
-// This aims for the earliest arrival, which is as fresh as the dish can be with nobody waiting. If
-// the window has grown wider than the dish keeps, it's the driver who waits, and not the food.
+// The usual start aims for the earliest arrival, which is as fresh as the dish can be with nobody
+// waiting. If the window has grown wider than the dish keeps, it's the driver who waits, and not the
+// food.
 pub fn Meal.start_time(self) -> Moment {
-  max(@expected().earliest - @dish.cook_time(), @first_safe_start())
+  max(@booked_start else (@expected().earliest - @dish.cook_time()), @first_safe_start())
 }
+
+pub fn Meal.with_usual_start(self) -> Meal { Meal { ..self, booked_start: none } }
+
+// Whether the stove only had room for it after its usual start.
+pub fn Meal.is_delayed(self) -> Bool { @start_time() > @with_usual_start().start_time() }
 
 // The recorded finishing time, or else the one that the cook is now heading for.
 pub fn Meal.finish_time(self, now: Moment) -> Moment {
