@@ -1,6 +1,7 @@
 // How much room the stove has, and which start each dish is booked for. The page and the server
 // both ask this file. It reckons in whole minutes, which are numbered from the start of 1970.
 import ./meal { Meal }
+import ./timing { ArrivalWindow }
 
 pub type StoveLimit = Int where 1 <= it <= 50, "Enter a whole number from 1 to 50."
 
@@ -107,4 +108,55 @@ pub fn Stove.book(self, meal: Meal) -> Meal {
   first_safe = meal.first_safe_start().micros().ceil_div(60_000_000)
   lowest = min(usual, max(first_safe, @this_minute))
   @starting_in(meal, @latest_start(lowest, usual, length) else @first_start(usual, length))
+}
+
+// The stove once these meals of the driver's own have given up their places.
+pub fn Stove.without(self, meals: [Meal]) -> Stove {
+  var stove = copy self
+  for meal in meals {
+    if stove.own.find(place_of(meal, @this_minute)) is some(index) { _ = stove.own.remove(index) }
+  }
+
+  stove
+}
+
+// The positions of the meals that are waiting, with the shortest keeping first, and then by name.
+fn booking_order(meals: [Meal]) -> List<Int> {
+  waiting = List.filled_by(meals.size, i => i).filter(i => not meals[i].is_started())
+  waiting.sorted_by(i => (meals[i].dish.keep_minutes, meals[i].dish.name.lower_ascii()))
+}
+
+// Books meals that have no places yet, one by one. They come back in the order that they were
+// given.
+pub fn Stove.book_together(self, meals: [Meal]) -> List<Meal> {
+  var stove = copy self, booked = meals.map(meal => meal.with_usual_start())
+  for i in booking_order(meals) {
+    booked[i] = stove.book(meals[i])
+    stove.own.push(place_of(booked[i], @this_minute))
+  }
+
+  booked
+}
+
+// A stop's meals as they'd be with this window and no check-in. Those that are waiting give up
+// their places, and are booked again.
+pub fn Stove.revised(self, stop: [Meal], window: ArrivalWindow) -> List<Meal> {
+  moved = stop.map(meal => Meal { ..meal, window, arrived_at: none })
+  @without(stop.filter(meal => not meal.is_started())).book_together(moved)
+}
+
+// A stop's meals once it's checked in. Each that's waiting comes forward to the first start with
+// room. The rest hold their places meanwhile, or one might have to be delayed.
+pub fn Stove.checked_in(self, stop: [Meal], arrival: Moment) -> List<Meal> {
+  var stove = copy self
+  var here =
+    stop.map(meal => Meal { ..meal.with_usual_start(), arrived_at: meal.arrived_at else arrival })
+  for i in booking_order(stop) {
+    stove = stove.without([stop[i]])
+    soonest = stove.first_start(@this_minute, stop[i].dish.cook_minutes)
+    here[i] = @starting_in(here[i], min(soonest, place_of(stop[i], @this_minute).from))
+    stove.own.push(place_of(here[i], @this_minute))
+  }
+
+  here
 }

@@ -43,3 +43,23 @@ test "an earlier start may be in this minute, but not before" {
   expect stove_with(1, [("09:40", "10:00")]).book(meal).start_time() == at("09:00")
   expect stove_with(1, [("09:39", "10:00")]).book(meal).start_time() == at("10:00")
 }
+
+fn starts(meals: [Meal]) -> List<Moment> { meals.map(meal => meal.start_time()) }
+
+test "dishes that keep alike are booked by name, whatever its capitals" {
+  window = between("11:00", "12:00")
+  meals = ["Stew", "apple stew"].map(name => Meal { dish: Dish { ..stew, name }, window })
+  expect starts(stove_with(1, []).book_together(meals)) == [at("09:40"), at("10:20")]
+}
+
+test "a check-in doesn't take a place that another dish at the stop is holding" {
+  window = between("09:50", "09:55")
+  stop: List<Meal> = [
+    Meal { dish: fries, window },
+    Meal { dish: stew, window, booked_start: at("09:04") },
+  ]
+  stove = Stove { ..stove_with(1, []), own: stop.map(meal => place_of(meal, minute_at("09:00"))) }
+  here = stove.checked_in(stop, at("09:00:30"))
+  expect here.map(meal => place_of(meal, stove.this_minute).from)
+    == [minute_at("09:44"), minute_at("09:00")]
+}
