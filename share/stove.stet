@@ -1,5 +1,6 @@
 // How much room the stove has, and which start each dish is booked for. The page and the server
 // both ask this file. It reckons in whole minutes, which are numbered from the start of 1970.
+import ./dish { Dish }
 import ./meal { Meal }
 import ./timing { ArrivalWindow }
 
@@ -118,6 +119,11 @@ pub fn Stove.without(self, meals: [Meal]) -> Stove {
   }
 
   stove
+}
+
+// A waiting meal as it would be with another dish. Its own place doesn't count.
+pub fn Stove.swapped(self, meal: Meal, dish: Dish) -> Meal {
+  @without([meal]).book(Meal { ..meal, dish })
 }
 
 // The positions of the meals that are waiting, with the shortest keeping first, and then by name.

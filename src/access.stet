@@ -1,8 +1,9 @@
 // Who may see an order. Orders are private rows, and main.stet claims that only `read_order` can
-// show one to an export.
+// show one to an export, apart from its place on the stove.
 import calls
 import server/backend { User }
 import server/private_rows { Private }
+import ../share/stove { Place }
 import ./roles { Role }
 import ./state { Order, State }
 
@@ -12,6 +13,12 @@ pub fn read_order(user: User, stored: Private<Order>) -> Order? {
 
   owner = if user.role >= Role.cook.rank() { stored.owner } else { user.id }
   stored.read(private_rows.read_as(owner))
+}
+
+// When anyone's order is on the stove. That would give its dish away, so it's only for adding up.
+pub fn read_place(stored: Private<Order>, this_minute: Int) -> Place {
+  saved = stored.read(private_rows.read_as(stored.owner)) else panic("its owner can read it")
+  stove.place_of(saved.meal, this_minute)
 }
 
 // Returns an order that the user is about to change, after its driver's id.

@@ -4,14 +4,17 @@ import server/request_search
 import server/scenarios { TestClient, anonymous }
 import server/two_worlds
 import ../share/dish { Dish }
-import ../share/timing { between }
+import ../share/stove
+import ../share/timing { at, between }
 import ./account { joined, signed_in }
+import ./diner { limit_stove }
 import ./kitchen { first_ticket, starting }
 import ./main { play }
 import ./menu { item_named }
 import ./orders { order_dish }
 import ./people { id_of, invited }
 import ./arrivals
+import ./room
 
 // This fails if a driver can see or change what's another's, or use what's only for cooks. It finds
 // each export by itself.
@@ -52,6 +55,26 @@ test "a driver can't tell what another has ordered, or when they'll arrive" with
       () => ann.post_call(Server.orders.place(between("12:00", "14:00"), [stew], "Blue rig")),
       () => ann.post_call(Server.orders.place(between("10:00", "10:05"), [fries], "Gray rig")),
     )
+    order_and_change(bo, "bo")
+  })
+}
+
+// Two orders of chili and one of fries take as long as a stew and two of eggs.
+test "a driver can tell how much room the stove has, but not what fills it" with scenarios {
+  set_time_limit(5m)
+  two_worlds.run(play_with_menu, worlds => {
+    limit_stove(signed_in("admin"), 1)
+    (ann, (bo, _), window) = (joined("ann"), invited("bo"), between("12:00", "12:00"))
+    first = ["Three-bean chili", "Three-bean chili", "Fries"].map(it => item_named(ann, it))
+    second = ["Beef stew", "Eggs and toast", "Eggs and toast"].map(it => item_named(ann, it))
+    _ = worlds.secretly_either(
+      owner: ann,
+      outsiders: [bo, anonymous()],
+      () => ann.post_call(Server.orders.place(window, first, "")),
+      () => ann.post_call(Server.orders.place(window, second, "")),
+    )
+    expect bo.send(Server.room.on_stove()).others.map(it => (stove.start_of(it.from), it.dishes))
+      == [(at("11:04"), 1), (at("12:00"), 0)]
     order_and_change(bo, "bo")
   })
 }

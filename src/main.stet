@@ -14,11 +14,13 @@ import server/private_rows
 import server/saved_state
 import ./access
 import ./people
+import ./room
 import ./routes
 import ./state { database }
 
-// Only these two can look inside a saved order.
-claim never uses private_rows.read_as except [access.read_order, state.State.rules]
+// Only these can look inside a saved order, and places are only read to work out the stove's room.
+claim never uses private_rows.read_as except [access.read_order, access.read_place, state.State.rules]
+claim never uses access.read_place except [room.for_driver]
 
 fn main() {
   system.private_file_modes()  // so that this machine's other users can't read what it saves

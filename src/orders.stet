@@ -7,6 +7,7 @@ import ../share/order { Ending, Note, Usage }
 import ../share/timing { ArrivalWindow }
 import ./access
 import ./menu { MenuItem }
+import ./room
 import ./state { Order, State }
 import ./tickets { Ticket }
 
@@ -61,11 +62,14 @@ export mutation place(
   }
 
   check_window(window, tx.now)
-  for item in items {
+  for item in items { check_offered(db, item, window, tx.now) }
+  meals = items.map(item => Meal { dish: item.dish, window })
+  booked = room.for_driver(db, tx.user_id, tx.now).book_together(meals)
+  for i, item in items {
     invariant state.only_places_orders(old db, db, tx)
 
-    check_offered(db, item, window, tx.now)
-    placed = Order { dish_id: item.id, meal: Meal { dish: item.dish, window }, note }
+    if booked[i].is_delayed() { fail refusal(item, no_room) }
+    placed = Order { dish_id: item.id, meal: booked[i], note }
     db.orders.insert(tx.new_id(), Private(tx.user_id, placed))
   }
 }
@@ -82,7 +86,8 @@ export mutation swap(user: User, edit db: State, edit tx: Tx, id: Text, item: Me
   var saved = waiting_order(db, user, id)
   check_offered(db, item, saved.meal.expected(), tx.now)
   saved.dish_id = item.id
-  saved.meal.dish = item.dish
+  saved.meal = room.for_driver(db, user.id, tx.now).swapped(saved.meal, item.dish)
+  if saved.meal.is_delayed() { fail refusal(item, no_room) }
   db.orders.put(id, Private(user.id, saved))
 }
 
@@ -120,6 +125,8 @@ fn check_offered(db: State, item: MenuItem, window: ArrivalWindow, now: Moment) 
     :not_ready_in_time => fail refusal(item, "can't be ready by your earliest arrival")
   }
 }
+
+const no_room = "doesn't fit on the stove for that window"
 
 fn refusal(item: MenuItem, problem: Str) -> calls.CallError {
   calls.invalid("“{item.dish.name}” {problem}.")

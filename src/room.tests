@@ -1,0 +1,119 @@
+// Booking the stove, through the server's routes. A scene starts at 9:00.
+import calls { Seen }
+import tasks
+import server/scenarios { TestClient, kill, start }
+import ../share/timing { at, between }
+import ./account { joined }
+import ./diner { limit_stove }
+import ./main { play, wait_until }
+import ./menu { cook_with_menu, item_named }
+import ./orders { order_dish }
+import ./kitchen
+
+// Returns a cook, whose diner has the sample menu and this limit.
+pub fn cook_with_limit(limit: stove.StoveLimit) -> TestClient {
+  cook = cook_with_menu()
+  limit_stove(cook, limit)
+  cook
+}
+
+// The start of every open order, in the order that they were placed.
+pub fn starts(cook: TestClient) -> List<Moment> {
+  cook.send(Server.kitchen.board()).sorted_by(it => it.id[..]).map(it => it.meal.start_time())
+}
+
+fn no_room(name: Str) -> Text { "“{name}” doesn't fit on the stove for that window." }
+
+test "a third stew is booked earlier, and stays so after a restart" with scenarios {
+  play(() => {
+    cook = cook_with_limit(2)
+    for name in ["ann", "bob", "cy"] {
+      _ = order_dish(joined(name), "Beef stew", between("11:00", "12:00"))
+    }
+
+    expect starts(cook) == [at("10:20"), at("10:20"), at("09:40")]
+    kill()
+    start([])
+    expect starts(cook) == [at("10:20"), at("10:20"), at("09:40")]
+  })
+}
+
+test "a dish is refused unless an earlier start has room and keeps" with scenarios {
+  play(() => {
+    (cook, bob, window) = (cook_with_limit(1), joined("bob"), between("10:00", "10:10"))
+    _ = order_dish(joined("ann"), "Fries", window)
+    for name in ["Fries", "Eggs and toast"] {
+      expect order_dish(bob, name, window) fails e and e.message == no_room(name)
+    }
+
+    _ = order_dish(bob, "Cheeseburger", window)
+    expect starts(cook) == [at("09:54"), at("09:42")]
+  })
+}
+
+test "of two drivers who order at once for a place that was freed, just one is taken"
+    with scenarios {
+  play(() => {
+    (cook, ann, window) = (cook_with_limit(1), joined("ann"), between("10:00", "10:10"))
+    drivers = [joined("bob"), joined("cy")]
+    ann.send(Server.orders.cancel(Seen.of(order_dish(ann, "Fries", window))))
+    placing = Server.orders.place(window, [item_named(ann, "Fries")], "")
+    replies = simulate(only: [], () => tasks.map_index(2, i => drivers[i].post_call(placing)))
+    expect replies.count(reply => reply.status() == 200) == 1
+    expect replies.count(reply => reply.contains(no_room("Fries"))) == 1
+    expect starts(cook) == [at("09:54")]
+  })
+}
+
+test "dishes are booked with the shortest keeping first, and all are placed or none"
+    with scenarios {
+  play(() => {
+    (cook, ann, window) = (cook_with_limit(1), joined("ann"), between("10:00", "10:10"))
+    [eggs, burger, fries] = ["Eggs and toast", "Cheeseburger", "Fries"].map(
+      it => item_named(ann, it)
+    ) else panic("there are three")
+    expect ann.send(Server.orders.place(window, [fries, eggs], "")) fails e
+      and e.message == no_room("Eggs and toast")
+    expect starts(cook).is_empty()
+    ann.send(Server.orders.place(window, [burger, fries], ""))
+    expect starts(cook) == [at("09:42"), at("09:54")]
+  })
+}
+
+test "a swap needs room, but may use the dish's own place" with scenarios {
+  play(() => {
+    (cook, ann) = (cook_with_limit(1), joined("ann"))
+    _ = order_dish(joined("bob"), "Three-bean chili", between("10:00", "11:00"))
+    pie = order_dish(ann, "Chicken pot pie", between("10:35", "11:35"))
+    expect ann.send(Server.orders.swap(pie.id, item_named(ann, "Beef stew"))) fails e
+      and e.message == no_room("Beef stew")
+    expect ann.send(Server.orders.open()) == [pie] and starts(cook) == [at("09:35"), at("10:00")]
+    ann.send(Server.orders.swap(pie.id, item_named(ann, "Three-bean chili")))
+    expect starts(cook) == [at("09:35"), at("10:10")]
+  })
+}
+
+test "a dish that's overdue counts as starting in this minute" with scenarios {
+  play(() => {
+    (cook, bob) = (cook_with_limit(1), joined("bob"))
+    _ = order_dish(joined("ann"), "Beef stew", between("09:45", "10:30"))
+    wait_until("09:30")
+    expect order_dish(bob, "Fries", between("10:00", "10:10")) fails e
+      and e.message == no_room("Fries")
+    _ = order_dish(bob, "Fries", between("10:20", "10:30"))
+    expect starts(cook) == [at("09:05"), at("10:14")]
+  })
+}
+
+test "setting or clearing the limit moves nothing, and only bears on later orders" with scenarios {
+  play(() => {
+    (cook, ann, window) = (cook_with_menu(), joined("ann"), between("11:00", "12:00"))
+    for _ in 0..3 { _ = order_dish(ann, "Beef stew", window) }
+    limit_stove(cook, 2)
+    _ = order_dish(joined("bob"), "Beef stew", window)
+    expect starts(cook) == [at("10:20"), at("10:20"), at("10:20"), at("09:40")]
+    limit_stove(cook, none)
+    _ = order_dish(ann, "Beef stew", window)
+    expect starts(cook) == [at("10:20"), at("10:20"), at("10:20"), at("09:40"), at("10:20")]
+  })
+}
