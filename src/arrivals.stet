@@ -4,13 +4,16 @@
 import calls
 import server/backend { Tx, User }
 import server/private_rows { Private }
+import ../share/meal { Meal }
 import ../share/timing { ArrivalWindow }
 import ./access
 import ./orders
+import ./room
 import ./state { State }
 import ./tickets
 
-// The new window is saved even if a dish doesn't suit it, since the cook needs the truth.
+// The new window is saved even if a dish doesn't suit it or the stove is full, since the cook needs
+// the truth.
 export mutation revise(
   user: User,
   edit db: State,
@@ -24,7 +27,8 @@ export mutation revise(
   }
 
   orders.check_window(window, tx.now)
-  record_window(edit db, user, ids, was, window)
+  booked = room.for_driver(db, user.id, tx.now).revised(meals_of(db, user, ids), window)
+  record_window(edit db, user, ids, was, window, booked)
 }
 
 fn record_window(
@@ -33,11 +37,12 @@ fn record_window(
   ids: [Text],
   was: ArrivalWindow,
   window: ArrivalWindow,
+  booked: [Meal],
 ) {
   claim if succeeds { state.only_changes_arrivals(old db, db, user.id, user.role) }
   claim if succeeds { state.ends_check_ins(old db, db) }
 
-  for id in ids {
+  for i, id in ids {
     invariant state.only_changes_arrivals(old db, db, user.id, user.role)
     invariant state.ends_check_ins(old db, db)
 
@@ -45,6 +50,7 @@ fn record_window(
     if window != was { saved.former_window = was }
     saved.meal.window = window
     saved.meal.arrived_at = none
+    saved.meal.booked_start = booked[i].booked_start
     db.orders.put(id, Private(user.id, saved))
   }
 }
@@ -53,8 +59,13 @@ fn record_window(
 export mutation set_arrived(user: User, edit db: State, edit tx: Tx, id: Text, has_arrived: Bool) {
   (driver_id, named) = access.open_order(db, user, id)
   ids = stop_ids(db, user, driver_id, named.meal.window)
-  arrived_at: Moment? = if has_arrived { earlier_check_in(db, user, ids) else tx.now } else { none }
-  record_arrival(edit db, user, ids, arrived_at)
+  (stop, stove) = (meals_of(db, user, ids), room.for_driver(db, driver_id, tx.now))
+  if has_arrived {
+    arrival = earlier_check_in(db, user, ids) else tx.now
+    record_arrival(edit db, user, ids, arrival, stove.checked_in(stop, arrival))
+  } else if stop.any(meal => meal.has_arrived()) {
+    record_arrival(edit db, user, ids, none, stove.revised(stop, named.meal.window))
+  }
 }
 
 // An order can join a stop whose driver has already pulled in.
@@ -66,19 +77,23 @@ fn earlier_check_in(db: State, user: User, ids: [Text]) -> Moment? {
   tickets.with_ids(db, user, ids).filter_map(ticket => ticket.meal.arrived_at).min()
 }
 
-fn record_arrival(edit db: State, user: User, ids: [Text], arrived_at: Moment?) {
+fn record_arrival(edit db: State, user: User, ids: [Text], arrived_at: Moment?, booked: [Meal]) {
   claim if succeeds { state.only_changes_arrivals(old db, db, user.id, user.role) }
   claim if succeeds { state.only_checks_in(old db, db, ids, arrived_at) }
 
-  for id in ids {
+  for i, id in ids {
     invariant state.only_changes_arrivals(old db, db, user.id, user.role)
     invariant state.only_checks_in(old db, db, ids, arrived_at)
 
     var (driver_id, saved) = access.open_order(db, user, id)
-    if saved.meal.has_arrived() and arrived_at is not none { continue }
-    saved.meal.arrived_at = arrived_at
+    if not saved.meal.has_arrived() or arrived_at is none { saved.meal.arrived_at = arrived_at }
+    saved.meal.booked_start = booked[i].booked_start
     db.orders.put(id, Private(driver_id, saved))
   }
+}
+
+fn meals_of(db: State, user: User, ids: [Text]) -> List<Meal> {
+  tickets.with_ids(db, user, ids).map(ticket => ticket.meal)
 }
 
 fn stop_ids(db: State, user: User, driver_id: Str, window: ArrivalWindow) -> List<Text> {

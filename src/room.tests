@@ -5,10 +5,11 @@ import server/scenarios { TestClient, kill, start }
 import ../share/timing { at, between }
 import ./account { joined }
 import ./diner { limit_stove }
+import ./kitchen { starting }
 import ./main { play, wait_until }
 import ./menu { cook_with_menu, item_named }
 import ./orders { order_dish }
-import ./kitchen
+import ./arrivals
 
 // Returns a cook, whose diner has the sample menu and this limit.
 pub fn cook_with_limit(limit: stove.StoveLimit) -> TestClient {
@@ -115,5 +116,82 @@ test "setting or clearing the limit moves nothing, and only bears on later order
     limit_stove(cook, none)
     _ = order_dish(ann, "Beef stew", window)
     expect starts(cook) == [at("10:20"), at("10:20"), at("10:20"), at("09:40"), at("10:20")]
+  })
+}
+
+test "a new window with no room is saved, and its dish gets the first later start" with scenarios {
+  play(() => {
+    (cook, ann, bob) = (cook_with_limit(1), joined("ann"), joined("bob"))
+    hers = order_dish(ann, "Fries", between("10:00", "10:10"))
+    his = order_dish(bob, "Fries", between("11:00", "11:10"))
+    bob.send(Server.arrivals.revise(his.meal.window, hers.meal.window))
+    expect starts(cook) == [at("09:54"), at("10:00")]
+    ann.send(Server.orders.cancel(Seen.of(hers)))
+    expect starts(cook) == [at("10:00")]
+
+    // There's no check-in to undo, so this books nothing again.
+    cook.send(Server.arrivals.set_arrived(his.id, false))
+    expect starts(cook) == [at("10:00")]
+  })
+}
+
+test "a new window frees the stop's waiting places, but not a started dish's or another stop's"
+    with scenarios {
+  play(() => {
+    (cook, ann, was) = (cook_with_limit(1), joined("ann"), between("09:40", "09:50"))
+    _ = order_dish(ann, "Eggs and toast", between("09:50", "09:55"))
+    _ = order_dish(ann, "Fries", was)
+    cook.send(starting(order_dish(ann, "Three-bean chili", was)))
+    _ = order_dish(ann, "Cheeseburger", between("10:10", "10:20"))
+    ann.send(Server.arrivals.revise(was, between("09:20", "09:30")))
+    ann.send(Server.arrivals.revise(between("10:10", "10:20"), between("10:05", "10:15")))
+    [eggs, fries, _, burger] = starts(cook) else panic("there are four")
+    expect (eggs, fries, burger) == (at("09:42"), at("09:25"), at("09:53"))
+  })
+}
+
+test "a check-in brings a dish forward as far as there's room, until it's undone" with scenarios {
+  is_by_cook = each(true, false)
+  play(() => {
+    (cook, bob) = (cook_with_limit(1), joined("bob"))
+    stew = order_dish(joined("ann"), "Beef stew", between("09:45", "10:30"))
+    wait_until("09:05:30")
+    cook.send(starting(stew))
+    fries = order_dish(bob, "Fries", between("12:00", "12:05"))
+    wait_until("09:10")
+    person = if is_by_cook { copy cook } else { copy bob }
+    person.send(Server.arrivals.set_arrived(fries.id, true))
+    expect starts(cook)[1] == at("09:45")
+    person.send(Server.arrivals.set_arrived(fries.id, false))
+    expect starts(cook)[1] == at("11:54")
+  })
+}
+
+test "a check-in leaves a dish its start, though the stove is over its limit then" with scenarios {
+  play(() => {
+    (cook, ann, window) = (cook_with_menu(), joined("ann"), between("10:00", "11:00"))
+    _ = order_dish(joined("bob"), "Beef stew", window)
+    stew = order_dish(ann, "Beef stew", window)
+    limit_stove(cook, 1)
+    ann.send(Server.arrivals.set_arrived(stew.id, true))
+    expect starts(cook) == [at("09:20"), at("09:20")]
+  })
+}
+
+test "an order, a new window and a check-in that race never share a place" with scenarios {
+  play(() => {
+    (cook, ann, bob, cy) = (cook_with_limit(1), joined("ann"), joined("bob"), joined("cy"))
+    (soon, later) = (between("09:07", "09:10"), between("12:00", "12:00"))
+    placing = Server.orders.place(soon, [item_named(ann, "Fries")], "")
+    (_, his) = (order_dish(bob, "Fries", later), order_dish(cy, "Fries", later))
+    statuses = simulate(only: [], () => tasks.map_index(3, i => match i {
+      0 => ann.post_call(placing).status()
+      1 => bob.post_call(Server.arrivals.revise(later, soon)).status()
+      else => cy.post_call(Server.arrivals.set_arrived(his.id, true)).status()
+    }))
+
+    begun = starts(cook).map(it => max(it, at("09:00"))).sorted()
+    expect statuses == [if begun.size == 3 { 200 } else { 400 }, 200, 200]
+    for i in 1..begun.size { expect begun[i] - begun[i - 1] >= 6m }
   })
 }
