@@ -82,7 +82,7 @@ test "a driver can tell how much room the stove has, but not what fills it" with
 // This sends generated requests as each kind of person, moves the clock and restarts the server.
 test "no request breaks a rule or panics" (seed: request_search.Seed) with scenarios {
   set_time_limit(20m)
-  request_search.run(play_with_menu, seed, set_up_users, except: [
+  request_search.run(play_with_limit, seed, set_up_users, except: [
     needs_mailed_code,
     "POST /_calls/account/change_password",
     "POST /_calls/kitchen/cancel",
@@ -143,6 +143,15 @@ fn set_up_office(name: Str) -> Customer {
 fn play_with_menu(scene: fn()) {
   play(() => {
     signed_in("admin").send(Server.menu.add_samples())
+    scene()
+  })
+}
+
+// The set-up leaves four orders open, which just fit, so a few more requests fill the stove.
+fn play_with_limit(scene: fn()) {
+  play_with_menu(() => {
+    // The second call changes nothing, so the search can copy it.
+    for _ in 0..2 { limit_stove(signed_in("admin"), 4) }
     scene()
   })
 }

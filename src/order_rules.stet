@@ -23,6 +23,37 @@ fn OrderChange.respects_offer(self, now: Moment) -> Bool {
   not @chooses_dish() or timing.offer(changed.meal.dish, changed.meal.expected(), now) is :offered
 }
 
+fn OrderChange.respects_both_ends(self) -> Bool {
+  meal = @after?.meal else return true
+  ready = meal.start_time() + meal.dish.cook_time()
+  not @chooses_dish()
+    or (ready <= meal.expected().earliest
+      and meal.expected().latest <= ready + meal.dish.keep_time())
+}
+
+// This counts the saved orders afresh, and shares nothing with the code that books them.
+fn OrderChange.respects_stove(self, after: State, now: Moment) -> Bool {
+  limit = after.diner.stove_limit else return true
+  changed = @after else return true
+  (from, to) = time_on_stove(changed, now)
+  is_waiting = changed.ending is none and not changed.meal.is_started()
+  if not is_waiting or @before.map(was => time_on_stove(was, now)) == (from, to) { return true }
+
+  open = after.orders.all_by(it => it.open).map(row => time_on_stove(contents(row.value()), now))
+  nearby = open.filter(((start, finish)) => start < to and from < finish)
+  for passed in 0..changed.meal.dish.cook_minutes {
+    minute = from + 1m * passed
+    if nearby.count(((start, finish)) => start <= minute < finish) > limit { return false }
+  }
+
+  true
+}
+
+fn time_on_stove(saved: Order, now: Moment) -> (Moment, Moment) {
+  finish = saved.meal.finish_time(now).round_down(1m)
+  (finish - saved.meal.dish.cook_time(), finish)
+}
+
 fn OrderChange.respects_menu(self, db: State) -> Bool {
   changed = @after else return true
   on_sale = Listing { dish: changed.meal.dish, is_sold_out: false }
@@ -106,6 +137,7 @@ pub spec fn only_places_orders(before: State, after: State, tx: saved_state.Tx) 
         and not change.starts_dish()
         and change.after?.meal.arrived_at is none
         and change.respects_offer(tx.now)
+        and change.respects_both_ends()
         and change.respects_menu(before))
   }
 }

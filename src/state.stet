@@ -130,6 +130,19 @@ pub State is saved_state.Stored {
     kept_offer = tx.keeps_rule("a chosen dish can be ready in time, and will keep", respects_offer)
     proved require kept_offer
 
+    respects_ends = orders.all_changes(before.orders, (_, was, row) => {
+      OrderChange(was, row).respects_both_ends()
+    })
+
+    kept_ends = tx.keeps_rule("a chosen dish's booked start covers its window", respects_ends)
+    proved require kept_ends
+
+    respects_stove = orders.all_changes(before.orders, (_, was, row) => {
+      OrderChange(was, row).respects_stove(after, tx.now)
+    })
+
+    tx.guard_rule("no dish is booked into a minute when the stove is full", respects_stove)
+
     respects_listing = orders.all_changes(before.orders, (_, was, row) => {
       OrderChange(was, row).respects_menu(before)
     })

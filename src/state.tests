@@ -224,3 +224,56 @@ test "an ending has the time at which it happened, however the order ends" {
     }
   }
 }
+
+fn Order.booked_for(self, start: Str) -> Order {
+  Order { ..self, meal: Meal { ..@meal, booked_start: at(start) } }
+}
+
+test "a chosen dish isn't booked to be ready after the earliest arrival" {
+  placed = stew_between("13:00", "13:10")
+  expect broken_by_order("ann", none, placed.booked_for(each("11:00", "12:20"))) == ""
+  expect broken_by_order("ann", none, placed.booked_for("12:21")).contains("covers its window")
+  expect broken_by_order("ann", placed, placed.with_eggs().booked_for("12:53")).contains("covers")
+}
+
+test "no other driver moves a booked start" {
+  placed = stew_between("13:00", "13:10")
+  expect broken_by_order("bo", placed, placed.booked_for("12:00")).contains("right person")
+}
+
+// The stove holds one dish, and Bo has this order.
+fn small_diner(other: Order) -> State {
+  var diner = open_diner()
+  diner.diner.stove_limit = 1
+  diner.orders.insert("2", Private("bo", other))
+  diner
+}
+
+test "no order, swap, new window or check-in books a dish into a minute that's full" {
+  diner = small_diner(stew_between("13:00", "13:00"))  // It cooks from 12:20.
+  (after_it, later) = (stew_between("13:40", "13:40"), stew_between("16:00", "16:00"))
+  expect broken_by_order("ann", none, each(after_it, stew_between("12:20", "12:20")), diner) == ""
+
+  broken = [
+    broken_by_order("ann", none, stew_between("13:39", "13:39"), diner),
+    broken_by_order("ann", none, stew_between("12:21", "12:21"), diner),
+    broken_by_order(
+      "ann",
+      stew_between("13:08", "13:08").with_eggs(),
+      stew_between("13:08", "13:08"),
+      diner,
+    ),
+    broken_by_order("ann", later, stew_between("13:00", "13:00"), diner),
+    broken_by_order("cook", later, later.arrived_at("11:00").booked_for("12:59"), diner),
+  ]
+  for rule in broken { expect rule.contains("the stove is full") }
+}
+
+test "an overdue dish fills the stove, but a cook may start another, and one may stay where it is" {
+  overdue = stew_between("10:00", "10:00")
+  (diner, soon) = (small_diner(overdue), stew_between("12:00", "12:00"))
+  expect broken_by_order("ann", none, soon, diner).contains("the stove is full")
+  expect broken_by_order("ann", none, soon, small_diner(overdue.ended(:canceled_by_driver))) == ""
+  expect broken_by_order("cook", soon, soon.ready_at("11:40"), diner) == ""
+  expect broken_by_order("ann", soon, soon.arrived_at("11:00").booked_for("11:20"), diner) == ""
+}
