@@ -10,7 +10,7 @@ import ./main { play, wait_until }
 import ./menu { cook_with_menu, item_named }
 import ./orders { order_dish }
 
-fn offered(tab: BrowserTab) -> List<Text> { tab.texts(css(".offered .dish-name")) }
+pub fn offered(tab: BrowserTab) -> List<Text> { tab.texts(css(".offered .dish-name")) }
 
 test "a wide window offers stew, and a narrow one adds eggs and fries" with scenarios, test_tabs {
   play(() => {

@@ -2,10 +2,12 @@
 import calls
 import icons { Icon }
 import widgets/dialog
+import ../../share/stove { Stove }
 import ../../share/timing { ArrivalWindow }
 import ../../src/arrivals
 import ../../src/diner { DinerClock }
 import ../../src/orders
+import ../../src/room
 import ../../src/tickets { Ticket }
 import ./dish_parts { DishTitle }
 import ./layout { Shell }
@@ -19,6 +21,7 @@ import ./words
 view MyOrdersScreen() at "/orders" in Shell {
   live open = await Server.orders.open()
   live past = await Server.orders.past()
+  live stove = await Server.room.on_stove()
   live clock = await Server.diner.clock()
 
   // Each stop goes by its first order, so that it stays the same stop when its window changes.
@@ -43,6 +46,7 @@ view MyOrdersScreen() at "/orders" in Shell {
         first={first}
         stop={stop}
         clock={@clock}
+        stove={@stove}
         on.revise={@revised_ids = stop.map(it => it.id)}
       />
     }
@@ -63,7 +67,7 @@ fn at_stop(open: [Ticket], window: ArrivalWindow) -> List<Ticket> {
   open.filter(ticket => ticket.meal.window == window)
 }
 
-view Stop(first: Ticket, stop: [Ticket], clock: DinerClock, on.revise) {
+view Stop(first: Ticket, stop: [Ticket], clock: DinerClock, stove: Stove, on.revise) {
   live window = first.meal.window
   live has_arrived = stop.all(ticket => ticket.meal.has_arrived())
 
@@ -103,11 +107,11 @@ view Stop(first: Ticket, stop: [Ticket], clock: DinerClock, on.revise) {
         </button>
       }
     </div>
-    for ticket in stop { <OpenOrder ticket={ticket} clock={clock}/> }
+    for ticket in stop { <OpenOrder ticket={ticket} clock={clock} stove={stove}/> }
   </article>
 }
 
-view OpenOrder(ticket: Ticket, clock: DinerClock) {
+view OpenOrder(ticket: Ticket, clock: DinerClock, stove: Stove) {
   live dish = ticket.meal.dish
   live decision = calls.deciding_on(ticket)
   var is_swapping = false
@@ -146,6 +150,6 @@ view OpenOrder(ticket: Ticket, clock: DinerClock) {
     }
   </div>
   if @is_swapping {
-    <SwapDialog ticket={ticket} clock={clock} on.close={@is_swapping = false}/>
+    <SwapDialog ticket={ticket} clock={clock} stove={stove} on.close={@is_swapping = false}/>
   }
 }

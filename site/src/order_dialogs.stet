@@ -1,6 +1,7 @@
 // The dialogs in which a driver revises their window, or swaps a dish.
 import widgets/dialog
 import ../../share/meal { Meal }
+import ../../share/stove { Stove }
 import ../../share/timing { ArrivalWindow }
 import ../../src/arrivals
 import ../../src/diner { DinerClock }
@@ -63,13 +64,16 @@ view Preview(meal: Meal, clock: DinerClock) {
   </div>
 }
 
-pub view SwapDialog(ticket: Ticket, clock: DinerClock, on.close) {
+pub view SwapDialog(ticket: Ticket, clock: DinerClock, stove: Stove, on.close) {
   live items = Server.menu.list()
   live window = ticket.meal.expected()
+  live freed = stove.without([ticket.meal])
 
-  fn is_choice(item: MenuItem) -> Bool {
-    item.dish != ticket.meal.dish and offers.obstacle(item, @window, clock) is none
+  fn suits(item: MenuItem) -> Bool {
+    item.dish != ticket.meal.dish and offers.dish_obstacle(item, @window, clock) is none
   }
+
+  fn obstacle(item: MenuItem) -> Text? { offers.obstacle(item, @window, clock, @freed) }
 
   <dialog.Dialog aria-label="Swap your dish" on.close={on.close()}>
     <hgroup>
@@ -77,11 +81,11 @@ pub view SwapDialog(ticket: Ticket, clock: DinerClock, on.close) {
       <p>"For {times.window(clock, @window)}"</p>
     </hgroup>
     if @items is some(items) {
-      if not items.any(item => is_choice(item)) {
+      if not items.any(item => suits(item)) {
         <p class="empty">"No other dish can be ready in time and keep for that window."</p>
       }
       <ul class="list">
-        for item in items if is_choice(item) {
+        for item in items if suits(item) and obstacle(item) is none {
           <li>
             <DishTitle dish={item.dish} detail={words.price(item.dish.price)}/>
             <button
@@ -96,6 +100,10 @@ pub view SwapDialog(ticket: Ticket, clock: DinerClock, on.close) {
           </li>
         }
       </ul>
+      for item in items if suits(item) {
+        reason = obstacle(item) else continue
+        <p class="no-room muted"><strong>"{item.dish.name}:"</strong> " " <span>{reason}</span></p>
+      }
     }
     <footer><button on.click={on.close()}>"Keep my dish"</button></footer>
   </dialog.Dialog>

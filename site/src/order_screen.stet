@@ -1,10 +1,12 @@
 // Where a driver gives their window, sees what it's offered, and orders.
 import router
 import ../../share/order { Note, Usage }
+import ../../share/stove { Stove }
 import ../../share/timing { ArrivalWindow }
 import ../../src/diner { DinerClock }
 import ../../src/menu { MenuItem }
 import ../../src/orders
+import ../../src/room
 import ./dish_parts { DishTitle }
 import ./layout { Field, Shell }
 import ./offers
@@ -17,6 +19,7 @@ view OrderScreen() at "/order" in Shell {
   live items = await Server.menu.list()
   live past = await Server.orders.past()
   live usage = await Server.orders.usage()
+  live stove = await Server.room.on_stove()
   live clock = await Server.diner.clock()
   live is_taking_orders = await Server.diner.is_taking_orders()
   var choice = WindowChoice.lasting((@clock.now + 1h).round_up(15m), 1h)
@@ -45,12 +48,13 @@ view OrderScreen() at "/order" in Shell {
           <p class="alert warning narrow-only">{reason}</p>
         }
       </div>
-      <Dishes items={@items} window={@window} clock={@clock} picks={edit @picks}/>
+      <Dishes items={@items} window={@window} clock={@clock} stove={@stove} picks={edit @picks}/>
       <Basket
         picks={edit @picks}
         items={@items}
         window={@window}
         clock={@clock}
+        stove={@stove}
         usage={@usage}
         is_open={@is_taking_orders}
       />
@@ -62,9 +66,10 @@ view Dishes(
   items: [MenuItem],
   window: ArrivalWindow,
   clock: DinerClock,
+  stove: Stove,
   edit picks: List<MenuItem>,
 ) {
-  live offered = items.count(item => offers.obstacle(item, window, clock) is none)
+  live offered = items.count(item => offers.obstacle(item, window, clock, stove) is none)
 
   <div class="dishes stack">
     <h2 aria-live="polite">
@@ -72,7 +77,7 @@ view Dishes(
     </h2>
     if items.is_empty() { <p class="empty">"There's nothing on the menu yet."</p> }
     for item in items {
-      obstacle = offers.obstacle(item, window, clock)
+      obstacle = offers.obstacle(item, window, clock, stove)
       is_picked = @picks.any(pick => pick.id == item.id)
       <label class="tile" class.offered={obstacle is none}>
         <DishTitle dish={item.dish} detail={obstacle else item.dish.description}/>
@@ -103,21 +108,24 @@ view Basket(
   items: [MenuItem],
   window: ArrivalWindow,
   clock: DinerClock,
+  stove: Stove,
   usage: Usage,
   is_open: Bool,
 ) {
-  live refusal = if usage.refusal(@picks.size) is some(reason) {
-    some(reason)
-  } else {
-    offers.window_obstacle(window, clock)
-  }
-
   live is_ready = not @picks.is_empty() and @picks.all(pick => problem(pick) is none)
+  live refusal = objection()
+
+  fn objection() -> Text? {
+    if usage.refusal(@picks.size) is some(reason) { return reason }
+    if offers.window_obstacle(window, clock) is some(reason) { return reason }
+    if not @is_ready or offers.fit_together(@picks, window, stove) { return none }
+    "These dishes don't fit together on the stove. Untick one, or change your window."
+  }
 
   fn problem(pick: MenuItem) -> Text? {
     item = items.first_where(it => it.id == pick.id) else return "No longer on the menu"
     if item.dish != pick.dish { return "The cook has changed this, so choose it again" }
-    offers.obstacle(item, window, clock)
+    offers.obstacle(item, window, clock, stove)
   }
 
   fn place(note: Note) {
