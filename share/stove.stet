@@ -166,3 +166,12 @@ pub fn Stove.checked_in(self, stop: [Meal], arrival: Moment) -> List<Meal> {
 
   here
 }
+
+// Whether starting a waiting meal now would be ahead of its booking, with no room but its own place.
+pub fn Stove.would_overfill(self, meal: Meal) -> Bool {
+  is_early = @this_minute < place_of(meal, @this_minute).from
+  is_early and @without([meal]).first_full(@this_minute, meal.dish.cook_minutes) is not none
+}
+
+// The code of the refusal that has the page ask the cook about that.
+pub const overfill_code = "would_overfill"

@@ -4,7 +4,10 @@ import test_tabs { BrowserTab, css }
 import server/scenarios { TestClient, becomes_true }
 import ../share/timing { ArrivalWindow, at, between }
 import ./account { joined }
+import ./board { lane }
+import ./kitchen { starting }
 import ./main { play, wait_until }
+import ./my_orders { previews, verdicts }
 import ./ordering { offered }
 import ./orders { order_dish }
 import ./room { cook_with_limit, starts }
@@ -88,10 +91,11 @@ test "the offers follow an overdue dish as the minutes pass" with scenarios, tes
   play(() => {
     _ = cook_with_limit(1)
     _ = order_dish(joined("ann"), "Beef stew", between("09:45", "10:30"))
+    wait_until("09:14:40")
     tab = ordering_from(joined("bob"), "10:00")
     expect offered(tab).last() == "Fries"
-    wait_until("09:30:10")
-    expect obstacles(tab).last() == room_from("10:16 AM")
+    wait_until("09:15:10")
+    expect obstacles(tab).last() == room_from("10:01 AM")
   })
 }
 
@@ -119,5 +123,67 @@ test "a swap is only offered with room, for which the dish's own place doesn't c
     expect tab.texts(css(".no-room")) == ["Beef stew: {room_from("10:40 AM")}"]
     tab.click("Swap to Three-bean chili")
     expect starts(cook) == [at("09:35"), at("10:10")]
+  })
+}
+
+test "a driver sees before saving that a new window will keep them waiting"
+    with scenarios, test_tabs {
+  play(() => {
+    (cook, bob) = (cook_with_limit(1), joined("bob"))
+    _ = order_dish(bob, "Fries", between("11:00", "11:10"))
+    tab = bob.open_tab("/orders")
+    tab.click("Change window")
+    expect previews(tab) == ["Suits your window."]  // Its own place isn't in its way.
+    tab.type("Earliest", "10:00")
+    expect previews(tab) == ["Suits your window."]
+
+    _ = order_dish(joined("ann"), "Fries", between("10:00", "10:10"))
+    warning = "Won't be ready until 10:06 AM, so you may have to wait."
+    expect becomes_true(5s, () => previews(tab) == [warning])
+    tab.click("Tell the cook")
+    expect verdicts(tab) == [warning] and starts(cook) == [at("10:00"), at("09:54")]
+    expect cook.open_tab("/kitchen").texts(css(".trouble"))
+      == ["The driver may arrive before it's ready."]
+  })
+}
+
+test "a preview books the stop's dishes around each other, and around the driver's other stops"
+    with scenarios, test_tabs {
+  play(() => {
+    (_, ann) = (cook_with_limit(1), joined("ann"))
+    for name in ["Fries", "Cheeseburger"] { _ = order_dish(ann, name, between("10:00", "10:10")) }
+    _ = order_dish(ann, "Eggs and toast", between("10:54", "10:55"))
+    tab = ann.open_tab("/orders")
+    tab.click(css(".stop:first-of-type button", text: "Change window"))
+    tab.type("Earliest", "11:00")
+    expected: List<Text> = ["Cooks from 10:54 AM", "Cooks from 10:34 AM"]
+    expect tab.texts(css(".preview .legend span:first-child")) == expected
+    tab.click("Tell the cook")
+    expect tab.texts(css(".order .legend span:first-child"))[1..] == expected
+  })
+}
+
+test "a driver who checks in at a full stove is told when, until the dish's start has come"
+    with scenarios, test_tabs {
+  play(() => {
+    (cook, bob) = (cook_with_limit(1), joined("bob"))
+    stew = order_dish(joined("ann"), "Beef stew", between("09:45", "10:30"))
+    _ = order_dish(bob, "Fries", between("12:00", "12:05"))
+    wait_until("09:05:30")
+    cook.send(starting(stew))
+    wait_until("09:10")
+    phone = bob.open_tab("/orders")
+    for target in ["I'm here", "Yes, I'm here"] { phone.click(target) }
+    board = cook.open_tab("/kitchen")
+    expect lane(board, "To start") == ["Start at 9:45 AM in 35 min"] and board.title() == "Kitchen"
+    expect verdicts(phone) == ["The cook knows that you're here. It should be ready at 9:51 AM."]
+
+    for tab in [phone, board] { tab.hide() }  // A hidden tab does less while the time passes.
+    wait_until("09:44:50")
+    for tab in [phone, board] { tab.show() }
+    expect becomes_true(5s, () => lane(board, "To start") == ["Start at 9:45 AM in 1 min"])
+    wait_until("09:45:10")
+    expect lane(board, "To start") == ["Start now"] and board.title() == "(1) Kitchen"
+    expect verdicts(phone) == ["The cook knows that you're here. It takes 6 min."]
   })
 }

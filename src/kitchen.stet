@@ -4,7 +4,9 @@ import server/backend { Now, Staff, Tx, User }
 import server/private_rows { Private }
 import ../share/dish { Dish }
 import ../share/order { Ending, Reason }
+import ../share/stove { overfill_code }
 import ./access
+import ./room
 import ./state { database, State }
 import ./tickets { Ticket }
 
@@ -28,13 +30,18 @@ export query last_week(cook: Staff, db: State, now: Now) -> List<Ticket> {
   tickets.with_ids(db, User.of_staff(cook), ids)
 }
 
-// `seen` is the dish that the cook is putting on, which the driver may just have swapped.
-export mutation start(cook: Staff, edit db: State, edit tx: Tx, id: Text, seen: Seen<Dish>) {
+// `seen` is the dish that the cook is putting on, which the driver may just have swapped. It's the
+// server that says whether to ask about the stove, since another cook may just have filled it.
+export mutation start(cook: Staff, edit db: State, edit tx: Tx, id: Text, seen: Seen<Dish>, may_overfill: Bool = true) {
   var (driver_id, saved) = access.open_order(db, User.of_staff(cook), id)
   if saved.meal.is_started() { fail calls.invalid("That dish has already been started.") }
   seen.check_unchanged(saved.meal.dish, "The driver has just swapped to another dish.")
   if tx.now < saved.meal.first_safe_start() {
     fail calls.invalid("It's too soon. That dish wouldn't keep until the driver's latest arrival.")
+  }
+
+  if not may_overfill and room.for_driver(db, driver_id, tx.now).would_overfill(saved.meal) {
+    fail calls.invalid("The stove has no room for it yet, so it would go over the limit.").with_code(overfill_code)
   }
 
   saved.meal.ready_at = tx.now + saved.meal.dish.cook_time()

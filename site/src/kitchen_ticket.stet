@@ -4,6 +4,7 @@ import icons { Icon }
 import widgets/dialog
 import widgets/menus
 import ../../share/meal { Meal }
+import ../../share/stove { overfill_code }
 import ../../src/arrivals
 import ../../src/diner { DinerClock }
 import ../../src/kitchen
@@ -51,7 +52,7 @@ fn headline(meal: Meal, clock: DinerClock) -> (Text, Text) {
   now = clock.now
   (start, finish, until) = (meal.start_time(), meal.finish_time(now), meal.good_until(now))
   match meal.stage(now) {
-    :waiting if meal.has_arrived() => ("Start now", "")
+    :waiting if meal.has_arrived() and start <= now => ("Start now", "")
     :waiting => ("Start at {times.moment(clock, start)}", times.from_now(clock, start))
     :cooking => ("Ready at {times.moment(clock, finish)}", times.from_now(clock, finish))
     :ready => ("Good until {times.moment(clock, until)}", "{words.length(until - now)} left")
@@ -104,6 +105,15 @@ view Whereabouts(ticket: Ticket, clock: DinerClock) {
 view NextStep(id: Text, meal: Meal, name: Str, clock: DinerClock) {
   live decision = calls.deciding_on(meal.dish)
 
+  fn start() {
+    await Server.kitchen.start(id, @decision.seen, may_overfill: false) catch e {
+      if e.code != overfill_code { fail e }
+      if await dialog.confirm("Start {name} early?", e.message, accept: "Start it anyway") {
+        await Server.kitchen.start(id, @decision.seen, may_overfill: true)
+      }
+    }
+  }
+
   fn hand_over() {
     doubt: Str? = match meal.stage(clock.now) {
       :cooking => "It isn't due to be ready yet."
@@ -134,7 +144,7 @@ view NextStep(id: Text, meal: Meal, name: Str, clock: DinerClock) {
     <button
       class.primary={is_due(meal, clock)}
       aria-label="Start {name}"
-      on.click={await Server.kitchen.start(id, @decision.seen)}
+      on.click={await start()}
     >
       <Icon name={icons.flame}/>
       if is_due(meal, clock) { "Start cooking" } else { "Start early" }

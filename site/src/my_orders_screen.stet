@@ -56,6 +56,7 @@ view MyOrdersScreen() at "/orders" in Shell {
         window={window}
         stop={at_stop(@open, window)}
         clock={@clock}
+        stove={@stove}
         on.close={@revised_ids = []}
       />
     }

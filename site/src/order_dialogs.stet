@@ -17,10 +17,11 @@ import ./window_picker { WindowChoice, WindowPicker }
 import ./words
 
 // Shows how each dish would fare in the new window, before that's saved.
-pub view ReviseDialog(window: ArrivalWindow, stop: [Ticket], clock: DinerClock, on.close) {
+pub view ReviseDialog(window: ArrivalWindow, stop: [Ticket], clock: DinerClock, stove: Stove, on.close) {
   var was = window  // This stays put, so that a revision from another device isn't overwritten.
   var choice = WindowChoice(window)
   live refusal = offers.window_obstacle(@choice.window(), clock)
+  live revised = stove.revised(stop.map(ticket => ticket.meal), @choice.window())
 
   <dialog.Dialog class="roomy" aria-label="Change your window" on.close={on.close()}>
     <form
@@ -33,12 +34,7 @@ pub view ReviseDialog(window: ArrivalWindow, stop: [Ticket], clock: DinerClock, 
       <div class="columns">
         <WindowPicker choice={edit @choice} clock={clock} saved={@was}/>
         <div class="stack">
-          for ticket in stop {
-            <Preview
-              meal={Meal { ..ticket.meal, window: @choice.window(), arrived_at: none }}
-              clock={clock}
-            />
-          }
+          for i, meal in @revised key i { <Preview meal={meal} clock={clock}/> }
         </div>
       </div>
       if @refusal is some(reason) { <p class="alert warning" role="alert">{reason}</p> }

@@ -70,10 +70,13 @@ fn on_the_road(meal: Meal, clock: DinerClock) -> (Bool, Text) {
 }
 
 fn at_the_diner(meal: Meal, clock: DinerClock) -> (Bool, Text) {
+  ready = times.moment(clock, meal.finish_time(clock.now))
   match meal.stage(clock.now) {
+    :waiting if clock.now < meal.start_time() =>
+      (true, "The cook knows that you're here. It should be ready at {ready}.")
     :waiting =>
       (true, "The cook knows that you're here. It takes {words.length(meal.dish.cook_time())}.")
-    :cooking => (true, "It will be ready at {times.moment(clock, meal.finish_time(clock.now))}.")
+    :cooking => (true, "It will be ready at {ready}.")
     :ready => (true, "It's ready. Come to the counter.")
     :past_its_best => (false, "It has waited longer than it keeps. Have a word with the cook.")
   }

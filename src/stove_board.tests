@@ -1,0 +1,108 @@
+// What the cook sees of a stove that has a limit. A scene starts at 9:00.
+import calls { Seen }
+import tasks
+import test_tabs { css }
+import server/scenarios { TestClient, wait }
+import ../share/timing { between }
+import ./account { joined, signed_in }
+import ./arrivals
+import ./board { lane }
+import ./diner { limit_stove }
+import ./kitchen { starting }
+import ./main { play, wait_until }
+import ./menu { cook_with_menu, item_named }
+import ./orders { order_dish }
+import ./room { cook_with_limit }
+
+const question = "The stove has no room for it yet, so it would go over the limit."
+
+// It's 9:10, Ann's stew is on until 9:45, and Bob has checked in for fries. Returns the cook.
+fn bob_waits_for_room() -> TestClient {
+  (cook, bob) = (cook_with_limit(1), joined("bob"))
+  stew = order_dish(joined("ann"), "Beef stew", between("09:45", "10:30"))
+  fries = order_dish(bob, "Fries", between("12:00", "12:05"))
+  wait_until("09:05:30")
+  cook.send(starting(stew))
+  wait_until("09:10")
+  bob.send(Server.arrivals.set_arrived(fries.id, true))
+  cook
+}
+
+test "a cook is asked before starting a dish early on a full stove" with scenarios, test_tabs {
+  play(() => {
+    tab = bob_waits_for_room().open_tab("/kitchen")
+    tab.click("Start Fries for bob")
+    expect tab.is_visible(question)
+    tab.click("Cancel")
+    wait(2s)
+    expect lane(tab, "To start") == ["Start at 9:45 AM in 35 min"] and not tab.is_visible(question)
+
+    tab.click("Start Fries for bob")
+    tab.click("Start it anyway")
+    expect lane(tab, "On the stove") == ["Ready at 9:16 AM in 6 min", "Ready at 9:45 AM in 35 min"]
+  })
+}
+
+test "a dish is started early with no question if just its own place is in the way"
+    with scenarios, test_tabs {
+  started_at = each("09:54", "09:58")
+  play(() => {
+    (cook, ann, bob) = (cook_with_limit(1), joined("ann"), joined("bob"))
+    hers = order_dish(ann, "Fries", between("10:00", "10:10"))
+    his = order_dish(bob, "Fries", between("11:00", "11:10"))
+    bob.send(Server.arrivals.revise(his.meal.window, hers.meal.window))
+    ann.send(Server.orders.cancel(Seen.of(hers)))
+    wait_until(started_at)
+    tab = cook.open_tab("/kitchen")
+    tab.click("Start Fries for bob")
+    expect lane(tab, "On the stove").size == 1
+  })
+}
+
+test "a dish that's due or overdue is started with no question, even over the limit"
+    with scenarios, test_tabs {
+  started_at = each("09:05", "09:30")
+  play(() => {
+    cook = cook_with_menu()
+    for name in ["ann", "bob"] {
+      _ = order_dish(joined(name), "Beef stew", between("09:45", "10:30"))
+    }
+
+    limit_stove(cook, 1)
+    wait_until(started_at)
+    tab = cook.open_tab("/kitchen")
+    for name in ["ann", "bob"] { tab.click("Start Beef stew for {name}") }
+    expect lane(tab, "On the stove").size == 2
+  })
+}
+
+test "the cook is asked about a place that's booked later, and doesn't start a dish swapped meanwhile"
+    with scenarios, test_tabs {
+  play(() => {
+    (cook, ann) = (cook_with_limit(1), joined("ann"))
+    _ = order_dish(joined("bob"), "Fries", between("09:45", "09:50"))
+    stew = order_dish(ann, "Beef stew", between("11:00", "11:00"))
+    tab = cook.open_tab("/kitchen")
+    tab.click("Start Beef stew for ann")
+    expect tab.is_visible(question)
+    ann.send(Server.orders.swap(stew.id, item_named(ann, "Three-bean chili")))
+    wait(2s)
+    tab.click("Start it anyway")
+    wait(2s)
+    expect lane(tab, "On the stove").is_empty()
+  })
+}
+
+test "of two cooks who start dishes early at once with room for one, the second is asked"
+    with scenarios {
+  play(() => {
+    (cooks, ann) = ([cook_with_limit(1), signed_in("admin")], joined("ann"))
+    stews = ["11:00", "12:00"].map(time => order_dish(ann, "Beef stew", between(time, time)))
+    replies = simulate(only: [], () => tasks.map_index(2, i => {
+      cooks[i].post_call(Server.kitchen.start(stews[i].id, Seen.of(stews[i].meal.dish), false))
+    }))
+
+    expect replies.count(reply => reply.status() == 200) == 1
+    expect replies.count(reply => reply.contains(question)) == 1
+  })
+}
