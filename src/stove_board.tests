@@ -1,8 +1,8 @@
 // What the cook sees of a stove that has a limit. A scene starts at 9:00.
 import calls { Seen }
 import tasks
-import test_tabs { css }
-import server/scenarios { TestClient, wait }
+import test_tabs { BrowserTab, css }
+import server/scenarios { TestClient, becomes_true, wait }
 import ../share/timing { between }
 import ./account { joined, signed_in }
 import ./arrivals
@@ -15,6 +15,9 @@ import ./orders { order_dish }
 import ./room { cook_with_limit }
 
 const question = "The stove has no room for it yet, so it would go over the limit."
+
+fn count(tab: BrowserTab) -> List<Text> { tab.texts(css("[aria-label='On the stove'] h2 .badge")) }
+fn alerts(tab: BrowserTab) -> List<Text> { tab.texts(css("main > .alert")) }
 
 // It's 9:10, Ann's stew is on until 9:45, and Bob has checked in for fries. Returns the cook.
 fn bob_waits_for_room() -> TestClient {
@@ -31,6 +34,7 @@ fn bob_waits_for_room() -> TestClient {
 test "a cook is asked before starting a dish early on a full stove" with scenarios, test_tabs {
   play(() => {
     tab = bob_waits_for_room().open_tab("/kitchen")
+    expect count(tab) == ["1 of 1"] and alerts(tab).is_empty()
     tab.click("Start Fries for bob")
     expect tab.is_visible(question)
     tab.click("Cancel")
@@ -40,6 +44,12 @@ test "a cook is asked before starting a dish early on a full stove" with scenari
     tab.click("Start Fries for bob")
     tab.click("Start it anyway")
     expect lane(tab, "On the stove") == ["Ready at 9:16 AM in 6 min", "Ready at 9:45 AM in 35 min"]
+    expect count(tab) == ["2 of 1"] and alerts(tab) == ["Over the limit from 9:10 AM"]
+
+    wait_until("09:15:10")
+    expect alerts(tab) == ["Over the limit from 9:15 AM"]
+    wait_until("09:16:10")
+    expect alerts(tab).is_empty()
   })
 }
 
@@ -104,5 +114,42 @@ test "of two cooks who start dishes early at once with room for one, the second 
 
     expect replies.count(reply => reply.status() == 200) == 1
     expect replies.count(reply => reply.contains(question)) == 1
+  })
+}
+
+test "the board says nothing of the stove until it has a limit, and then when that's first passed"
+    with scenarios, test_tabs {
+  play(() => {
+    (cook, ann) = (cook_with_menu(), joined("ann"))
+    for _ in 0..3 {
+      for time in ["11:00", "20:00"] { _ = order_dish(ann, "Beef stew", between(time, time)) }
+    }
+
+    tab = cook.open_tab("/kitchen")
+    expect count(tab) == ["0"] and alerts(tab).is_empty() and tab.count(css(".bar-full")) == 0
+    limit_stove(cook, 2)
+    expect becomes_true(5s, () => alerts(tab) == ["Over the limit from 10:20 AM"])
+    expect count(tab) == ["0 of 2"]
+    limit_stove(cook, 3)
+    expect becomes_true(5s, () => alerts(tab).is_empty())
+  })
+}
+
+test "the outlook shows when the stove is full, and has a key to its red line"
+    with scenarios, test_tabs {
+  play(() => {
+    (cook, ann) = (cook_with_limit(2), joined("ann"))
+    for time in ["10:00", "10:00", "10:12", "10:12", "11:00", "12:00", "12:06", "18:00"] {
+      _ = order_dish(ann, "Cheeseburger", between(time, time))
+    }
+
+    _ = order_dish(joined("bob"), "Cheeseburger", between("18:00", "18:00"))
+    tab = cook.open_tab("/kitchen")
+    expect tab.texts(css(".full-times"))
+      == ["The stove is full 9:48 AM – 10:12 AM, 11:54 AM – 12:00 PM."]
+    expect tab.attribute(css(".bar-full:first-child"), "style") == "left: 20%; width: 10%;"
+    expect tab.attribute(css(".bar-full:nth-child(2)"), "style") == "left: 72.5%; width: 2.5%;"
+    expect tab.texts(css(".legend span:last-child")) == ["Now"]
+    expect ann.open_tab("/orders").texts(css(".legend span", text: "Now")).size == 8
   })
 }

@@ -6,6 +6,7 @@ import ../../src/kitchen
 import ../../src/menu
 import ../../src/tickets { Ticket }
 import ./connection
+import ./crowding
 import ./kitchen_ticket { CancelDialog, KitchenTicket }
 import ./layout { Shell }
 import ./outlook { Outlook }
@@ -17,6 +18,8 @@ view KitchenScreen() at "/kitchen" in Shell {
   live items = await Server.menu.list()
   live clock = await Server.diner.clock()
   live is_taking_orders = await Server.diner.is_taking_orders()
+  live details = await Server.diner.details()
+  live overflow = crowding.first_overflow(@details.stove_limit, @board, @clock)
   live due = @board.count(ticket => kitchen_ticket.is_due(ticket.meal, @clock))
   var canceling_id: Text? = none
 
@@ -53,6 +56,9 @@ view KitchenScreen() at "/kitchen" in Shell {
     if connection.is_lost {
       <p class="alert danger" role="alert">{connection.notice(@clock)}</p>
     }
+    if @overflow is some(minute) {
+      <p class="alert warning" role="status">"Over the limit from {times.moment(@clock, minute)}"</p>
+    }
     if @items.all(item => item.is_sold_out) {
       <p class="alert warning">
         <span>"Drivers have nothing to order. " <a href="/menu">"Go to the menu"</a></span>
@@ -71,6 +77,7 @@ view KitchenScreen() at "/kitchen" in Shell {
         title="On the stove"
         empty="Nothing is cooking."
         tickets={@cooking}
+        limit={@details.stove_limit}
         disabled_ids={@disabled_ids}
         clock={@clock}
         canceling_id={edit @canceling_id}
@@ -84,7 +91,7 @@ view KitchenScreen() at "/kitchen" in Shell {
         canceling_id={edit @canceling_id}
       />
     </div>
-    <Outlook board={@board} clock={@clock}/>
+    <Outlook board={@board} limit={@details.stove_limit} clock={@clock}/>
 
     // These are outside the lanes, since a ticket starts over when it moves to the next.
     for ticket in @board {
@@ -118,9 +125,12 @@ view Lane(
   disabled_ids: [Text],
   clock: DinerClock,
   edit canceling_id: Text?,
+  limit: Int? = none,
 ) {
+  count = if limit is some(most) { "{tickets.size} of {most}" } else { "{tickets.size}" }
+
   <div class="lane stack" role="region" aria-label={title}>
-    <h2>"{title} " <span class="badge">"{tickets.size}"</span></h2>
+    <h2>"{title} " <span class="badge">{count}</span></h2>
     if tickets.is_empty() { <p class="empty">{empty}</p> }
     for ticket in tickets {
       <KitchenTicket

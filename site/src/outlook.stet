@@ -1,24 +1,33 @@
 // Every order that falls in the next four hours on one time axis, so that the cook can see a rush
 // coming.
+import ../../share/stove { StoveLimit }
+import ../../share/timing { ArrivalWindow }
 import ../../src/diner { DinerClock }
 import ../../src/tickets { Ticket }
-import ./timeline { Legend, Scale, Track }
+import ./crowding
+import ./timeline { FullTrack, Legend, Scale, Track }
 import ./times
 
 const hours = 4
 
-pub view Outlook(board: [Ticket], clock: DinerClock) {
+pub view Outlook(board: [Ticket], limit: StoveLimit?, clock: DinerClock) {
   live from = clock.now.round_down(30m)
   live scale = Scale { from: @from, to: @from + 1h * hours }
   live shown = board.filter(ticket => Scale.around(ticket.meal, clock.now).overlaps(@scale))
+  live full = (limit.map(it => crowding.at_least(it, board, clock)) else []).filter(it => it.overlaps(@scale))
 
   if not @shown.is_empty() {
     <section class="outlook">
       <h2>"The next few hours"</h2>
+      if not @full.is_empty() { <p class="full-times">{in_words(@full, clock)}</p> }
       <div class="chart">
         <div class="hours muted" aria-hidden="true">
           for hour in 0..hours { <span>{times.hour(clock, @from + 1h * hour)}</span> }
         </div>
+        if not @full.is_empty() {
+          <p class="who"><strong>"Stove full"</strong></p>
+          <FullTrack full={@full} scale={@scale} now={clock.now}/>
+        }
         for ticket in @shown {
           <p class="who"><strong>{ticket.meal.dish.name}</strong> " for {ticket.driver}"</p>
           <Track meal={ticket.meal} scale={@scale} now={clock.now}/>
@@ -27,4 +36,9 @@ pub view Outlook(board: [Ticket], clock: DinerClock) {
       <Legend cooking="Cooking" good="Good to serve" window="The driver's window"/>
     </section>
   }
+}
+
+fn in_words(full: [Scale], clock: DinerClock) -> Text {
+  spans = full.map(it => times.window(clock, ArrivalWindow { earliest: it.from, latest: it.to }))
+  "The stove is full {spans.join(", ")}."
 }

@@ -41,10 +41,24 @@ pub view Track(meal: Meal, scale: Scale, now: Moment) {
       scale={scale}
     />
     <Bar class="bar-good" from={meal.finish_time(now)} to={meal.good_until(now)} scale={scale}/>
-    if scale.from <= now <= scale.to {
-      <div class="now" style.left="{scale.percent(now).round_to(1)}%"></div>
-    }
+    <NowLine scale={scale} now={now}/>
   </div>
+}
+
+// Marks the stretches in which the stove is full.
+pub view FullTrack(full: [Scale], scale: Scale, now: Moment) {
+  <div class="track" aria-hidden="true">
+    for i, stretch in full key i {
+      <Bar class="bar-full" from={stretch.from} to={stretch.to} scale={scale}/>
+    }
+    <NowLine scale={scale} now={now}/>
+  </div>
+}
+
+view NowLine(scale: Scale, now: Moment) {
+  if scale.from <= now <= scale.to {
+    <div class="now" style.left="{scale.percent(now).round_to(1)}%"></div>
+  }
 }
 
 view Bar(from: Moment, to: Moment, scale: Scale, ...div) {
@@ -74,5 +88,6 @@ pub view Legend(cooking: Str, good: Str, window: Str) {
     <span><i class="bar-cooking"></i>{cooking}</span>
     <span><i class="bar-good"></i>{good}</span>
     <span><i class="bar-window"></i>{window}</span>
+    <span><i class="now"></i>"Now"</span>
   </p>
 }
