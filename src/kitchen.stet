@@ -32,7 +32,14 @@ export query last_week(cook: Staff, db: State, now: Now) -> List<Ticket> {
 
 // `seen` is the dish that the cook is putting on, which the driver may just have swapped. It's the
 // server that says whether to ask about the stove, since another cook may just have filled it.
-export mutation start(cook: Staff, edit db: State, edit tx: Tx, id: Text, seen: Seen<Dish>, may_overfill: Bool = true) {
+export mutation start(
+  cook: Staff,
+  edit db: State,
+  edit tx: Tx,
+  id: Text,
+  seen: Seen<Dish>,
+  may_overfill: Bool = true,
+) {
   var (driver_id, saved) = access.open_order(db, User.of_staff(cook), id)
   if saved.meal.is_started() { fail calls.invalid("That dish has already been started.") }
   seen.check_unchanged(saved.meal.dish, "The driver has just swapped to another dish.")
@@ -41,7 +48,8 @@ export mutation start(cook: Staff, edit db: State, edit tx: Tx, id: Text, seen: 
   }
 
   if not may_overfill and room.for_driver(db, driver_id, tx.now).would_overfill(saved.meal) {
-    fail calls.invalid("The stove has no room for it yet, so it would go over the limit.").with_code(overfill_code)
+    fail calls.invalid("The stove has no room for it yet, so it would go over the limit.")
+      .with_code(overfill_code)
   }
 
   saved.meal.ready_at = tx.now + saved.meal.dish.cook_time()

@@ -19,7 +19,12 @@ import ./routes
 import ./state { database }
 
 // Only these can look inside a saved order, and places are only read to work out the stove's room.
-claim never uses private_rows.read_as except [access.read_order, access.read_place, state.State.rules]
+claim never uses private_rows.read_as except [
+  access.read_order,
+  access.read_place,
+  state.State.rules,
+]
+
 claim never uses access.read_place except [room.for_driver]
 
 fn main() {

@@ -14,7 +14,10 @@ pub fn at_least(dishes: Int, board: [Ticket], clock: DinerClock) -> List<Scale> 
     if level.dishes < dishes { continue }
 
     // The last level is always 0, so this one has an end.
-    stretches.push(Scale { from: stove.start_of(level.from), to: stove.start_of(levels[i + 1].from) })
+    stretches.push(Scale {
+      from: stove.start_of(level.from),
+      to: stove.start_of(levels[i + 1].from),
+    })
   }
 
   stretches

@@ -39,7 +39,11 @@ view DinerScreen() at "/diner" in Shell {
       <p class="muted">
         "Everyone sees times by the diner's clock, even a driver who is still a zone away. With no zone, each device uses its own."
       </p>
-      <Field label="Dishes on the stove at once" inputmode="numeric" value={edit @draft.stove_limit}/>
+      <Field
+        label="Dishes on the stove at once"
+        inputmode="numeric"
+        value={edit @draft.stove_limit}
+      />
       <p class="muted">
         "Drivers are only offered what there's room to cook. Leave it blank if there's always room. Changing it moves no order."
       </p>

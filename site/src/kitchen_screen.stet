@@ -57,7 +57,9 @@ view KitchenScreen() at "/kitchen" in Shell {
       <p class="alert danger" role="alert">{connection.notice(@clock)}</p>
     }
     if @overflow is some(minute) {
-      <p class="alert warning" role="status">"Over the limit from {times.moment(@clock, minute)}"</p>
+      <p class="alert warning" role="status">
+        "Over the limit from {times.moment(@clock, minute)}"
+      </p>
     }
     if @items.all(item => item.is_sold_out) {
       <p class="alert warning">

@@ -141,11 +141,7 @@ view NextStep(id: Text, meal: Meal, name: Str, clock: DinerClock) {
       "It won't keep if it's started before {times.moment(clock, meal.first_safe_start())}."
     </small>
   } else {
-    <button
-      class.primary={is_due(meal, clock)}
-      aria-label="Start {name}"
-      on.click={await start()}
-    >
+    <button class.primary={is_due(meal, clock)} aria-label="Start {name}" on.click={await start()}>
       <Icon name={icons.flame}/>
       if is_due(meal, clock) { "Start cooking" } else { "Start early" }
     </button>

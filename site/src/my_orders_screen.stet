@@ -108,7 +108,9 @@ view Stop(first: Ticket, stop: [Ticket], clock: DinerClock, stove: Stove, on.rev
         </button>
       }
     </div>
-    for ticket in stop { <OpenOrder ticket={ticket} clock={clock} stove={stove}/> }
+    for ticket in stop {
+      <OpenOrder ticket={ticket} clock={clock} stove={stove}/>
+    }
   </article>
 }
 

@@ -17,7 +17,13 @@ import ./window_picker { WindowChoice, WindowPicker }
 import ./words
 
 // Shows how each dish would fare in the new window, before that's saved.
-pub view ReviseDialog(window: ArrivalWindow, stop: [Ticket], clock: DinerClock, stove: Stove, on.close) {
+pub view ReviseDialog(
+  window: ArrivalWindow,
+  stop: [Ticket],
+  clock: DinerClock,
+  stove: Stove,
+  on.close,
+) {
   var was = window  // This stays put, so that a revision from another device isn't overwritten.
   var choice = WindowChoice(window)
   live refusal = offers.window_obstacle(@choice.window(), clock)

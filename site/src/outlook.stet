@@ -14,7 +14,8 @@ pub view Outlook(board: [Ticket], limit: StoveLimit?, clock: DinerClock) {
   live from = clock.now.round_down(30m)
   live scale = Scale { from: @from, to: @from + 1h * hours }
   live shown = board.filter(ticket => Scale.around(ticket.meal, clock.now).overlaps(@scale))
-  live full = (limit.map(it => crowding.at_least(it, board, clock)) else []).filter(it => it.overlaps(@scale))
+  live full =
+    (limit.map(it => crowding.at_least(it, board, clock)) else []).filter(it => it.overlaps(@scale))
 
   if not @shown.is_empty() {
     <section class="outlook">
