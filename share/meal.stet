@@ -5,8 +5,8 @@ import ./timing { ArrivalWindow, covers, is_ordinary, offer }
 pub data Meal {
   dish: Dish,
   window: ArrivalWindow,
-  arrived_at: Moment? = none,  // when the driver pulled in
-  ready_at: Moment? = none,    // the finishing time, which is recorded when the cook starts
+  arrived_at: Moment? = none,    // when the driver pulled in
+  ready_at: Moment? = none,      // the finishing time, which is recorded when the cook starts
   booked_start: Moment? = none,  // The stove had no room at the usual start, so it has this one.
 }
 
@@ -31,8 +31,8 @@ pub fn Meal.first_safe_start(self) -> Moment {
 }
 
 // The usual start aims for the earliest arrival, which is as fresh as the dish can be with nobody
-// waiting. If the window has grown wider than the dish keeps, it's the driver who waits, and not the
-// food.
+// waiting. If the window has grown wider than the dish keeps, it's the driver who waits, and not
+// the food.
 pub fn Meal.start_time(self) -> Moment {
   max(@booked_start else (@expected().earliest - @dish.cook_time()), @first_safe_start())
 }
@@ -102,25 +102,33 @@ pub proof fn never_planned_to_spoil(meal: Meal, now: Moment) {
   claim meal.good_until(now) >= meal.expected().latest
 }
 
-// Whatever the window has become, the start time covers it if any start would.
+// Whatever the window has become, the start time covers it if any start would, unless the stove has
+// delayed it.
 pub proof fn start_time_is_best(meal: Meal, start: Moment, now: Moment) {
   require meal.ready_at is none
     and meal.arrived_at is none
+    and not meal.is_delayed()
     and covers(meal.dish, start, meal.window)
   claim covers(meal.dish, meal.start_time(), meal.window)
   claim if now <= start { meal.fit(now) is :suits }
 }
 
-// A waiting dish is called late exactly when it can't both keep and be ready within the window's
-// first minute. The driver is then told the soonest time at which it can.
+// A waiting dish is called late exactly when it can't keep to its booking, keep until the latest
+// arrival, and be ready within the window's first minute. The driver is told when it will be ready.
 pub proof fn waiting_is_honest(meal: Meal, now: Moment) {
   require meal.ready_at is none and meal.arrived_at is none and is_ordinary(now)
+  require if meal.booked_start is some(start) { is_ordinary(start) }
+
+  spec aim = match meal.booked_start {
+    some(start) => start.micros() + meal.dish.cook_minutes * 60_000_000
+    none => meal.window.earliest.micros()
+  }
 
   spec cooked = now.micros() + meal.dish.cook_minutes * 60_000_000
   spec keeps = meal.window.latest.micros() - meal.dish.keep_minutes * 60_000_000
-  spec wait = max(cooked, keeps) - meal.window.earliest.micros()
+  spec wait = max(aim, max(cooked, keeps)) - meal.window.earliest.micros()
   claim if wait >= 60_000_000 { meal.fit(now) is :late } else { meal.fit(now) is :suits }
-  claim meal.finish_time(now).micros() == meal.window.earliest.micros() + max(wait, 0)
+  claim meal.finish_time(now).micros() == meal.window.earliest.micros() + wait
 }
 
 // Wherever its driver is, a dish is shown as ready just while it's done and still good.
@@ -130,10 +138,12 @@ pub proof fn stage_is_honest(meal: Meal, now: Moment) {
   claim (meal.stage(now) is :past_its_best) == (meal.is_done(now) and not meal.keeps_until(now))
 }
 
-// Once the driver is here, a dish can be started at once, and no other can be swapped in.
+// Once the driver is here, a dish can be started at once, and no other can be swapped in. Its start
+// has come, unless it's waiting for room on the stove.
 pub proof fn check_in_settles_it(meal: Meal, arrival: Moment, now: Moment, other: Dish) {
   require meal.arrived_at == arrival and arrival <= now and is_ordinary(now)
-  claim meal.first_safe_start() <= meal.start_time() <= now
+  claim meal.first_safe_start() <= min(meal.start_time(), now)
+  claim if meal.booked_start is none { meal.start_time() <= now }
   claim offer(other, meal.expected(), now) is not :offered
 }
 

@@ -3,7 +3,7 @@
 import calls
 import server/backend { User }
 import server/private_rows { Private }
-import ../share/stove { Place }
+import ../share/stove { Minute, Place }
 import ./roles { Role }
 import ./state { Order, State }
 
@@ -16,7 +16,7 @@ pub fn read_order(user: User, stored: Private<Order>) -> Order? {
 }
 
 // When anyone's order is on the stove. That would give its dish away, so it's only for adding up.
-pub fn read_place(stored: Private<Order>, this_minute: Int) -> Place {
+pub fn read_place(stored: Private<Order>, this_minute: Minute) -> Place {
   saved = stored.read(private_rows.read_as(stored.owner)) else panic("its owner can read it")
   stove.place_of(saved.meal, this_minute)
 }

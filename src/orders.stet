@@ -52,7 +52,10 @@ export mutation place(
     and window.latest <= (old tx).now + 48h
     and (old db).recent_cancellations((old tx).user_id, (old tx).now) < 50
   spec are_offered = every item in items { page_offers(old db, item, window, (old tx).now) }
-  claim if is_within_limits and are_offered { succeeds }
+  spec has_room = (old db).diner.stove_limit is none
+    or not booked_meals(old db, (old tx).user_id, (old tx).now, items, window)
+      .any(it => it.is_delayed())
+  claim if is_within_limits and are_offered and has_room { succeeds }
   claim if succeeds { is_within_limits }
 
   if not db.diner.is_taking_orders { fail calls.invalid("The kitchen has paused new orders.") }
@@ -62,23 +65,45 @@ export mutation place(
   }
 
   check_window(window, tx.now)
-  for item in items { check_offered(db, item, window, tx.now) }
-  meals = items.map(item => Meal { dish: item.dish, window })
-  booked = room.for_driver(db, tx.user_id, tx.now).book_together(meals)
+  booked = booked_meals(db, tx.user_id, tx.now, items, window)
   for i, item in items {
     invariant state.only_places_orders(old db, db, tx)
 
+    check_offered(db, item, window, tx.now)
     if booked[i].is_delayed() { fail refusal(item, no_room) }
     placed = Order { dish_id: item.id, meal: booked[i], note }
     db.orders.insert(tx.new_id(), Private(tx.user_id, placed))
   }
 }
 
+fn booked_meals(
+  db: State,
+  driver_id: Str,
+  now: Moment,
+  items: [MenuItem],
+  window: ArrivalWindow,
+) -> List<Meal> {
+  claim result.size == items.size
+  claim if db.diner.stove_limit is none {
+    every meal in result { not meal.is_delayed() }
+  }
+
+  claim every i in 0..items.size {
+    result[i] == Meal { dish: items[i].dish, window, booked_start: result[i].booked_start }
+  }
+
+  meals = items.map(item => Meal { dish: item.dish, window })
+  room.for_driver(db, driver_id, now).book_together(meals)
+}
+
 export mutation swap(user: User, edit db: State, edit tx: Tx, id: Text, item: MenuItem) {
   claim if (old db).order(id) is some(was) {
     is_waiting = was.ending is none and was.meal.ready_at is none
     is_own = (old db).orders.row(id)?.owner == user.id
-    if is_waiting and is_own and page_offers(old db, item, was.meal.expected(), tx.now) { succeeds }
+    has_room = (old db).diner.stove_limit is none
+      or not room.for_driver(old db, user.id, tx.now).swapped(was.meal, item.dish).is_delayed()
+    is_offered = page_offers(old db, item, was.meal.expected(), tx.now)
+    if is_waiting and is_own and is_offered and has_room { succeeds }
   }
 
   claim if succeeds { db.order(id)?.meal.dish == item.dish }

@@ -11,6 +11,11 @@ import ./words
 
 // Returns why this item isn't offered, or none if it is.
 pub fn obstacle(item: MenuItem, window: ArrivalWindow, clock: DinerClock, stove: Stove) -> Text? {
+  claim (result is none)
+    == (not item.is_sold_out
+      and timing.is_offered_throughout(item.dish, window, clock.now)
+      and not stove.book(Meal { dish: item.dish, window }).is_delayed())
+
   if dish_obstacle(item, window, clock) is some(reason) { return reason }
   stove_obstacle(item.dish, window, clock, stove)
 }
