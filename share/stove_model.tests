@@ -133,3 +133,31 @@ test "a new window and a check-in give each dish the model's start" (
   expect booked.map(meal => place_of(meal, this_minute).from - this_minute)
     == own.map(i => kitchen.pots[i].first_minute(0))
 }
+
+test "a delayed dish would finish just as the first later window with room begins" (
+  drawn: List<Drawn>,
+  wanted: Drawn,
+  width: Length,
+  limit: Few,
+) {
+  dish = wanted.pot().dish
+  earliest = dish.cook_minutes + max(wanted.start, 0)
+  pot = Pot { dish, earliest, latest: earliest + min(width, dish.keep_minutes) }
+  this_minute = minute_of(at("09:00"))
+  places = drawn.map(it => place_of(it.pot().meal(), this_minute))
+  booked =
+    Stove { limit, this_minute, others: levels_of(places, this_minute, limit) }.book(pot.meal())
+
+  var later = pot
+  loop {
+    var kitchen = Kitchen { limit, now: 0, pots: [later] + drawn.map(it => it.pot()) }
+    kitchen.book([0])
+    if kitchen.pots[0].start <= later.usual() { break }
+    later = Pot { ..later, earliest: later.earliest + 1, latest: later.latest + 1 }
+  }
+
+  expect booked.is_delayed() == (later != pot)
+  if booked.is_delayed() {
+    expect booked.finish_time(at("09:00")) == after_nine(later.earliest)
+  }
+}
