@@ -20,8 +20,8 @@ About the food:
 1. I can only order a dish, or swap to one, if it can be ready by my earliest arrival and keeps
    until my latest.
 2. Once the cook has started my dish, nothing changes the dish or its recorded finishing time.
-3. Every order that's waiting has a start time. If the dish suits my window, starting then has it
-   ready by my earliest arrival and still good at my latest.
+3. Every order that's waiting has a start time. If the dish suits my window and the stove had room,
+   starting then has it ready by my earliest arrival and still good at my latest.
 4. My dish is never started so early that it would be past its best before my latest arrival.
 5. The finishing time that's recorded is when the cook started, plus the dish's cooking time.
 6. I get a dish as the menu listed it when I chose it, with that price and those times, and never
