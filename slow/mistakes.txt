@@ -14,8 +14,8 @@ order_screen.stet: a dish that has left the menu can still be ordered
 + else return none
 
 order_screen.stet: a ticked dish that sells out can still be ordered
--     offers.obstacle(item, window, clock)
-+     offers.obstacle(pick, window, clock)
+-     offers.obstacle(item, window, clock, stove)
++     offers.obstacle(pick, window, clock, stove)
 
 order_screen.stet: one good dish lets the whole basket through
 - @picks.all(pick => problem
@@ -50,8 +50,8 @@ order_dialogs.stet: a revision overwrites one from another device
 + revise(if @was == window { @was } else { window },
 
 order_dialogs.stet: the preview keeps a check-in that saving would end
-- , arrived_at: none }}
-+  }}
+- <Preview meal={meal}
++ <Preview meal={Meal { ..meal, arrived_at: stop[i].meal.arrived_at }}
 
 order_dialogs.stet: a swap is judged by the former window
 - live window = ticket.meal.expected()
@@ -264,3 +264,51 @@ people_screen.stet: withdrawing an invitation only disables it
 people_screen.stet: a cook is offered roles to give
 - is_admin and it != person.role
 + (is_admin or it is :cook) and it != person.role
+
+offers.stet: a later window is named though it's too far away
+- window_obstacle(later, clock)
++ window_obstacle(ArrivalWindow { ..window, latest: min(window.latest, later.latest) }, clock)
+
+offers.stet: the later window begins when its dish would start
+- booked.finish_time(clock.now)
++ booked.start_time()
+
+offers.stet: dishes fit together if one of them does
+- not booked.any(
++ not booked.all(
+
+order_dialogs.stet: a dish's own place stands in the way of a swap
+- stove.without([ticket.meal])
++ stove.without([])
+
+order_dialogs.stet: a swap with no room is offered
+- suits(item) and obstacle(item) is none
++ suits(item)
+
+order_dialogs.stet: the preview takes no notice of the stove
+- stove.revised(
++ Stove { ..stove, limit: none }.revised(
+
+verdict.stet: a checked-in driver is promised a time once their start has come
+- clock.now < meal.start_time()
++ clock.now <= meal.start_time()
+
+kitchen_ticket.stet: a checked-in dish says to start before there's room
+- meal.has_arrived() and start <= now
++ meal.has_arrived()
+
+kitchen_ticket.stet: the cook isn't asked about a full stove
+- may_overfill: false
++ may_overfill: true
+
+crowding.stet: a stove that's just full is called over its limit
+- (try limit) + 1
++ (try limit) + 0
+
+crowding.stet: the last overflow is named in place of the first
+- .first()?.from
++ .last()?.from
+
+outlook.stet: a full stove is listed though it's beyond the chart
+- it.overlaps(@scale))
++ it.to > @scale.from)
