@@ -8,7 +8,7 @@ import ../share/stove
 import ../share/timing { at, between }
 import ./account { joined, signed_in }
 import ./diner { limit_stove }
-import ./kitchen { first_ticket, starting }
+import ./kitchen { first_ticket }
 import ./main { play }
 import ./menu { item_named }
 import ./orders { order_dish }
@@ -199,7 +199,7 @@ fn end_orders_each_way(driver: TestClient, cook: TestClient) {
   window = between("10:00", "11:00")
   stew = order_dish(driver, "Beef stew", window)
   driver.send(Server.arrivals.set_arrived(stew.id, true))
-  cook.send(starting(stew))
+  cook.send(Server.kitchen.start(stew.id, Seen.of(stew.meal.dish), may_overfill: false))
   cook.send(Server.kitchen.hand_over(stew.id))
   driver.send(Server.orders.cancel(Seen.of(order_dish(driver, "Beef stew", window))))
   cook.send(Server.kitchen.cancel(Seen.of(order_dish(driver, "Beef stew", window)), "No stew"))
