@@ -1,16 +1,16 @@
 # Notes
 
 ## Open questions
-- Is it all right that a driver could guess at a dish from the room that's left? They're sent only
-  how much room there is in each minute, but a lone 40-minute dip suggests stew. Whose it is stays
-  hidden.
+- What should handing over a whole stop do if one of its dishes hasn't been started? Rule 8 forbids
+  handing that dish over, so for now none of them are. The list says which dish it is, and the cook
+  can start it, cancel it, or hand over the others one by one.
 
 ## Rules that must always hold
 Who may see and do what:
 - A **visitor** sees the diner's name, and can join as a driver or sign in.
 - A **driver** sees the menu and their own orders, and never anyone else's. They may learn how much
-  room the stove has, but never whose dishes fill it, or what they are. They order, revise their
-  window, say that they've pulled in, and swap or cancel a dish that hasn't been started.
+  room the stove has, and guess a dish from that, but never whose dishes fill it. They order, revise
+  their window, say that they've pulled in, and swap or cancel a dish that hasn't been started.
 - A **cook** also sees every order. They keep the menu and the diner's details, check drivers in,
   and start, hand over or cancel orders. They can invite drivers and disable them, and may
   order for themselves, from their account's screen.
@@ -72,6 +72,11 @@ About the stove:
 22. When I order or swap, my booked start has the dish ready by my earliest arrival and good until
     my latest.
 23. A check-in never delays my dish.
+
+About handing over a whole stop, as its cook:
+
+24. One press never ends an order that wasn't in the list that I confirmed.
+25. The total that I confirm is the sum of the prices of the dishes that the press hands over.
 
 ## Other rules
 - No two dishes share a name. A dish cooks for 1 to 720 minutes, and keeps for 1 to 720.
@@ -154,3 +159,17 @@ About the stove:
 - With a limit, "On the stove" counts its tickets like "2 of 4", and "The next few hours" shows when
   the stove is full. The board names the first minute, from this one on, that has too many dishes.
   A ticket stays in that lane to the second, so the count can be over for a minute with no warning.
+
+About handing over a whole stop:
+- When a stop has two or more orders, each of its tickets says "3 dishes, $25.00 in all", at the
+  prices that they were ordered at, and its menu offers "Hand over the whole stop…".
+- That names the driver, and lists the dishes in the order that they were placed, with their prices
+  and the total. A dish that's still cooking or past its best has the warning that it would get if
+  it were handed over alone. "Hand them over" ends them all at one moment, with no further question.
+- A dish that hasn't been started is listed too, and says so. Until it has been, "Hand them over" is
+  disabled, and the server refuses the whole stop.
+- The list's dishes and total stay as they were when it was opened, and only its warnings keep up.
+  If an order has since joined the stop, left it or been swapped, nothing is saved, however often
+  the cook presses, and they're told "That stop has changed. Look at it again first."
+- A check-in, a new window or a start isn't such a change, unless the new window joins two stops.
+  Nor is one that has been undone, such as a swap and a swap back, since the list is then right.
