@@ -8,6 +8,7 @@ import ../share/stove { overfill_code }
 import ./access
 import ./room
 import ./state { database, State }
+import ./stops { Stop }
 import ./tickets { Ticket }
 
 // Every open order, with the one to start first at the top.
@@ -23,6 +24,11 @@ export query ids_of_disabled(_cook: Staff) -> List<Text> {
   db.orders.all_by(it => it.open).keys().filter(id => {
     db.orders.get(id) is some(row) and accounts.get(row.owner)?.disabled == true
   })
+}
+
+// This is apart from the board, since a cancellation is refused if its ticket has changed at all.
+export query whole_stops(cook: Staff, db: State) -> List<Stop> {
+  stops.with_several(db, User.of_staff(cook))
 }
 
 export query last_week(cook: Staff, db: State, now: Now) -> List<Ticket> {

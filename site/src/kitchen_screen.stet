@@ -4,6 +4,7 @@ import ../../share/meal { Stage }
 import ../../src/diner { DinerClock }
 import ../../src/kitchen
 import ../../src/menu
+import ../../src/stops { Stop }
 import ../../src/tickets { Ticket }
 import ./connection
 import ./crowding
@@ -14,6 +15,7 @@ import ./times
 
 view KitchenScreen() at "/kitchen" in Shell {
   live board = await Server.kitchen.board()
+  live whole_stops = await Server.kitchen.whole_stops()
   live disabled_ids = await Server.kitchen.ids_of_disabled()
   live items = await Server.menu.list()
   live clock = await Server.diner.clock()
@@ -21,6 +23,7 @@ view KitchenScreen() at "/kitchen" in Shell {
   live details = await Server.diner.details()
   live overflow = crowding.first_overflow(@details.stove_limit, @board, @clock)
   live due = @board.count(ticket => kitchen_ticket.is_due(ticket.meal, @clock))
+  live stop_of = by_order_id(@whole_stops)
   var canceling_id: Text? = none
 
   fn at_stages(stages: [Stage]) -> List<Ticket> {
@@ -71,6 +74,7 @@ view KitchenScreen() at "/kitchen" in Shell {
         title="To start"
         empty="No orders are waiting."
         tickets={at_stages([:waiting])}
+        stop_of={@stop_of}
         disabled_ids={@disabled_ids}
         clock={@clock}
         canceling_id={edit @canceling_id}
@@ -80,6 +84,7 @@ view KitchenScreen() at "/kitchen" in Shell {
         empty="Nothing is cooking."
         tickets={@cooking}
         limit={@details.stove_limit}
+        stop_of={@stop_of}
         disabled_ids={@disabled_ids}
         clock={@clock}
         canceling_id={edit @canceling_id}
@@ -88,6 +93,7 @@ view KitchenScreen() at "/kitchen" in Shell {
         title="Ready"
         empty="Nothing is waiting for a driver."
         tickets={@ready}
+        stop_of={@stop_of}
         disabled_ids={@disabled_ids}
         clock={@clock}
         canceling_id={edit @canceling_id}
@@ -104,6 +110,15 @@ view KitchenScreen() at "/kitchen" in Shell {
       />
     }
   </main>
+}
+
+fn by_order_id(whole_stops: [Stop]) -> Map<Text, Stop> {
+  var stop_of = Map<Text, Stop>()
+  for stop in whole_stops {
+    for listed in stop.orders { stop_of[listed.id] = stop }
+  }
+
+  stop_of
 }
 
 view TakingOrdersSwitch(is_on: Bool) {
@@ -124,6 +139,7 @@ view Lane(
   title: Str,
   empty: Str,
   tickets: [Ticket],
+  stop_of: Map<Text, Stop>,
   disabled_ids: [Text],
   clock: DinerClock,
   edit canceling_id: Text?,
@@ -137,6 +153,7 @@ view Lane(
     for ticket in tickets {
       <KitchenTicket
         ticket={ticket}
+        stop={stop_of.get(ticket.id)}
         is_disabled={disabled_ids.has(ticket.id)}
         clock={clock}
         on.ask_to_cancel={@canceling_id = ticket.id}

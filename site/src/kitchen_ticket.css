@@ -34,4 +34,4 @@
 .whereabouts :global(svg) { flex: none; margin-top: 0.2rem }
 .whereabouts small { display: block }
 .note { font-style: italic }
-.trouble, .early { font-weight: 600 }
+.trouble, .early, .stop-total { font-weight: 600 }

@@ -8,6 +8,7 @@ import ../../share/stove { overfill_code }
 import ../../src/arrivals
 import ../../src/diner { DinerClock }
 import ../../src/kitchen
+import ../../src/stops { Stop }
 import ../../src/tickets { Ticket }
 import ./dish_parts { DishTitle }
 import ./layout { Field }
@@ -20,7 +21,8 @@ pub fn is_due(meal: Meal, clock: DinerClock) -> Bool {
 
 fn name_of(ticket: Ticket) -> Text { "{ticket.meal.dish.name} for {ticket.driver}" }
 
-pub view KitchenTicket(ticket: Ticket, is_disabled: Bool, clock: DinerClock, on.ask_to_cancel) {
+// `stop` is none if this is the only order at its stop.
+pub view KitchenTicket(ticket: Ticket, stop: Stop?, is_disabled: Bool, clock: DinerClock, on.ask_to_cancel) {
   live meal = ticket.meal
   live name = name_of(ticket)
 
@@ -39,6 +41,9 @@ pub view KitchenTicket(ticket: Ticket, is_disabled: Bool, clock: DinerClock, on.
         <menus.MenuItem on.click={on.ask_to_cancel()}>"Cancel the order…"</menus.MenuItem>
       </menus.Menu>
     </div>
+    if stop is some(whole) {
+      <p class="stop-total">"{whole.orders.size} dishes, {words.price(whole.total)} in all"</p>
+    }
     if is_disabled { <p><span class="badge danger">"Account disabled"</span></p> }
     <Whereabouts ticket={ticket} clock={clock}/>
     if not ticket.note.is_blank() { <p class="note">"“{ticket.note}”"</p> }

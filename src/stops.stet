@@ -1,0 +1,36 @@
+// A stop, as a cook sees it at the counter. It has no times, so that a check-in, a new window or a
+// start leaves it the same.
+import server/backend { User }
+import ../share/dish { Dish, Dollars }
+import ../share/timing { ArrivalWindow }
+import ./access
+import ./account
+import ./state { State }
+import ./tickets
+
+pub data Stop { driver: Text, orders: List<StopOrder>, total: Dollars }
+pub data StopOrder { key id: Text, dish: Dish }
+
+// Ids sort by when their orders were placed.
+fn Stop.new(db: State, cook: User, driver_id: Str, ids: [Text]) -> Stop {
+  orders = tickets.with_ids(db, cook, ids.sorted())
+    .map(ticket => StopOrder { id: ticket.id, dish: ticket.meal.dish })
+  total = orders.sum(it => it.dish.price)
+  Stop { driver: account.name_of(db, driver_id), orders, total }
+}
+
+// Every stop that has two or more orders. This goes by ids, since two drivers may share a name.
+pub fn with_several(db: State, cook: User) -> List<Stop> {
+  var ids_at = Map<(Text, ArrivalWindow), List<Text>>()
+  for id in db.orders.all_by(it => it.open).keys() {
+    (driver_id, saved) = access.open_order(db, cook, id)
+    ids_at.get_or_insert((driver_id, saved.meal.window), []).push(id)
+  }
+
+  var several = List<Stop>()
+  for (driver_id, _), ids in ids_at {
+    if ids.size > 1 { several.push(Stop(db, cook, driver_id, ids)) }
+  }
+
+  several
+}
