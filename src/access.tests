@@ -8,7 +8,7 @@ import ../share/stove
 import ../share/timing { at, between }
 import ./account { joined, signed_in }
 import ./diner { limit_stove }
-import ./kitchen { first_ticket }
+import ./kitchen { first_ticket, starting }
 import ./main { play }
 import ./menu { item_named }
 import ./orders { order_dish }
@@ -107,6 +107,7 @@ test "no request to a new diner breaks a rule or panics" (seed: request_search.S
       needs_mailed_code,
       "POST /_calls/arrivals/revise",
       "POST /_calls/kitchen/hand_over",
+      "POST /_calls/kitchen/hand_over_stop",
       "POST /_calls/kitchen/start",
       "POST /_calls/orders/cancel",
       "POST /_calls/orders/swap",
@@ -147,7 +148,7 @@ fn play_with_menu(scene: fn()) {
   })
 }
 
-// The set-up leaves four orders open, which just fit, so a few more requests fill the stove.
+// The set-up leaves open orders that only just fit, so a few more requests fill the stove.
 fn play_with_limit(scene: fn()) {
   play_with_menu(() => {
     // The second call changes nothing, so the search can copy it.
@@ -171,6 +172,11 @@ fn set_up_users(name: Str) -> Customer {
     (invited("clerk-{name}", :cook), invited("left-{name}", :cook))
   end_orders_each_way(user, admin)
   order_and_change(user, name)
+
+  // This stop is left for the tests to hand over.
+  for _ in 0..2 {
+    admin.send(starting(order_dish(user, "Fries", between("09:08", "09:10"))))
+  }
 
   // This changes nothing, but gives the test a call to copy that has `expected_orders`.
   admin.send(Server.people.set_disabled(leaver_id, false, 0))

@@ -96,7 +96,7 @@ fn meals_of(db: State, user: User, ids: [Text]) -> List<Meal> {
   tickets.with_ids(db, user, ids).map(ticket => ticket.meal)
 }
 
-fn stop_ids(db: State, user: User, driver_id: Str, window: ArrivalWindow) -> List<Text> {
+pub fn stop_ids(db: State, user: User, driver_id: Str, window: ArrivalWindow) -> List<Text> {
   claim every id in result {
     db.open_ids(driver_id).has(id)
       and db.orders.row(id)?.owner == driver_id

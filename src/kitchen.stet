@@ -70,6 +70,27 @@ export mutation hand_over(cook: Staff, edit db: State, edit tx: Tx, id: Text) {
   db.orders.put(id, Private(driver_id, saved))
 }
 
+// `seen` is the list that the cook confirmed. Its stop is found by its first order, which a new
+// window takes along.
+export mutation hand_over_stop(cook: Staff, edit db: State, edit tx: Tx, seen: Seen<Stop>) {
+  first = seen.value.orders.first() else fail calls.invalid("That list has no dishes.")
+  stop = stops.around(db, User.of_staff(cook), first.id)
+  seen.check_unchanged(stop, "That stop has changed. Look at it again first.")
+  hand_over_all(edit db, User.of_staff(cook), stop.orders.map(it => it.id), tx.now)
+}
+
+fn hand_over_all(edit db: State, cook: User, ids: [Text], now: Moment) {
+  for id in ids {
+    var (driver_id, saved) = access.open_order(db, cook, id)
+    if not saved.meal.is_started() {
+      fail calls.invalid("“{saved.meal.dish.name}” hasn't been started yet.")
+    }
+
+    saved.ending = Ending { outcome: :handed_over, at: now }
+    db.orders.put(id, Private(driver_id, saved))
+  }
+}
+
 export mutation cancel(
   cook: Staff,
   edit db: State,

@@ -86,8 +86,9 @@ test "a cook who is disabled or demoted can do nothing with the orders that they
   play(() => {
     (admin, (leaver, leaver_id)) = (signed_in("admin"), invited("left", :cook))
     leaver.send(Server.menu.add_samples())
-    _ = order_dish(joined("ann"), "Beef stew", between("10:00", "11:00"))
-    stew = first_ticket(leaver)
+    ann = joined("ann")
+    for _ in 0..2 { _ = order_dish(ann, "Beef stew", between("10:00", "11:00")) }
+    (stew, stop) = (first_ticket(leaver), stops.first_stop(leaver))
     admin.send(
       if is_disabled {
         Server.people.set_disabled(leaver_id, true)
@@ -100,10 +101,12 @@ test "a cook who is disabled or demoted can do nothing with the orders that they
       leaver.post_call(Server.kitchen.board()).status(),
       leaver.post_call(starting(stew)).status(),
       leaver.post_call(Server.kitchen.hand_over(stew.id)).status(),
+      leaver.post_call(Server.kitchen.whole_stops()).status(),
+      leaver.post_call(stops.handing_over(stop)).status(),
       leaver.post_call(Server.kitchen.cancel(Seen.of(stew), "No")).status(),
       leaver.post_call(Server.arrivals.set_arrived(stew.id, true)).status(),
     ]
-    expect statuses == if is_disabled { [401; 5] } else { [403, 403, 403, 403, 404] }
+    expect statuses == if is_disabled { [401; 7] } else { [403, 403, 403, 403, 403, 403, 404] }
     expect first_ticket(admin) == stew
   })
 }

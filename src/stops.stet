@@ -1,10 +1,12 @@
 // A stop, as a cook sees it at the counter. It has no times, so that a check-in, a new window or a
 // start leaves it the same.
+import calls
 import server/backend { User }
 import ../share/dish { Dish, Dollars }
 import ../share/timing { ArrivalWindow }
 import ./access
 import ./account
+import ./arrivals
 import ./state { State }
 import ./tickets
 
@@ -17,6 +19,13 @@ fn Stop.new(db: State, cook: User, driver_id: Str, ids: [Text]) -> Stop {
     .map(ticket => StopOrder { id: ticket.id, dish: ticket.meal.dish })
   total = orders.sum(it => it.dish.price)
   Stop { driver: account.name_of(db, driver_id), orders, total }
+}
+
+// The stop at an order's present window. That's without the order itself, if it has ended.
+pub fn around(db: State, cook: User, id: Str) -> Stop {
+  stored = db.orders.get(id) else fail calls.not_found("There's no such order.")
+  saved = access.read_order(cook, stored) else fail calls.not_found("There's no such order.")
+  Stop(db, cook, stored.owner, arrivals.stop_ids(db, cook, stored.owner, saved.meal.window))
 }
 
 // Every stop that has two or more orders. This goes by ids, since two drivers may share a name.

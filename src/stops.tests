@@ -1,9 +1,11 @@
-import server/scenarios { Reply, TestClient, anonymous, as_user, checkpoint }
-import ../share/timing { between }
-import ./account { joined, mailed_code }
+import calls { Seen }
+import tasks
+import server/scenarios { Reply, TestClient, anonymous, as_user, checkpoint, kill, start }
+import ../share/timing { at, between }
+import ./account { joined, mailed_code, signed_in }
 import ./kitchen { starting }
 import ./main { play, wait_until }
-import ./menu { cook_with_menu }
+import ./menu { cook_with_menu, item_named }
 import ./orders { order_dish }
 import ./tickets { Ticket }
 
@@ -37,6 +39,14 @@ pub fn Supper.order_chili(self) -> Ticket {
   order_dish(@ann, "Three-bean chili", between("11:00", "12:00"))
 }
 
+pub fn first_stop(cook: TestClient) -> Stop { copy cook.send(Server.kitchen.whole_stops())[0] }
+
+pub fn handing_over(stop: Stop) -> calls.ExportCall<()> {
+  Server.kitchen.hand_over_stop(Seen.of(stop))
+}
+
+pub const has_changed = "That stop has changed. Look at it again first."
+
 // Another driver, who is also named Ann.
 pub fn namesake() -> TestClient {
   since = checkpoint()
@@ -64,5 +74,115 @@ test "a stop is one driver's orders for exactly one window, in the order that th
       == ["Ann: Eggs and toast, Cheeseburger", "Ann: Fries, Beef stew, Fries"]
     expect found.map(stop => stop.total) == [16.75, 19.50]
     expect ann.send(Server.kitchen.whole_stops()) fails e and e.kind is :forbidden
+  })
+}
+
+test "a stop's dishes are handed over at one moment, and stay so after a restart" with scenarios {
+  play(() => {
+    supper = cooked_supper()
+    wait_until("10:02")
+    supper.cook.send(handing_over(first_stop(supper.cook)))
+    kill()
+    start([])
+    endings = supper.cook.send(Server.kitchen.last_week()).filter_map(ticket => ticket.ending)
+    expect endings.size == 3 and endings.all(ending => ending == endings[0])
+    expect endings[0].outcome is :handed_over and endings[0].at.round_down(1m) == at("10:02")
+    expect supper.ann.send(Server.orders.open()).is_empty()
+  })
+}
+
+test "of two cooks who confirm a list at once, one is taken, and its driver never is"
+    with scenarios {
+  play(() => {
+    supper = cooked_supper()
+    (cooks, call) = ([supper.cook, signed_in("admin")], handing_over(first_stop(supper.cook)))
+    wait_until("10:02")
+    expect supper.ann.send(call) fails e and e.kind is :forbidden
+    replies = tasks.map_index(2, i => cooks[i].post_call(call))
+    expect replies.count(reply => reply.status() == 200) == 1
+    expect replies.count(reply => reply.contains(has_changed)) == 1
+    expect supper.cook.send(Server.kitchen.last_week()).size == 3
+  })
+}
+
+test "an order that's placed as its stop is handed over stays open" with scenarios {
+  cooks_delay = each(0ms, 1ms, 50ms)
+  play(() => {
+    (cook, ann, window) = (cook_with_menu(), joined("Ann"), between("10:00", "10:10"))
+    for _ in 0..2 { cook.send(starting(order_dish(ann, "Beef stew", window))) }
+    both = [
+      handing_over(first_stop(cook)),
+      Server.orders.place(window, [item_named(ann, "Fries")], ""),
+    ]
+    people = [copy cook, copy ann]
+    replies = tasks.map_index(2, i => {
+      if i == 0 { scenarios.wait(cooks_delay) }
+      people[i].post_call(both[i])
+    })
+
+    open = ann.send(Server.orders.open()).map(ticket => ticket.meal.dish.name).sorted()
+    if replies[0].status() == 200 {
+      expect open == ["Fries"]
+    } else {
+      expect replies[0].contains(has_changed) and open == ["Beef stew", "Beef stew", "Fries"]
+    }
+  })
+}
+
+test "nothing is handed over while one of the stop's dishes hasn't been started" with scenarios {
+  play(() => {
+    Supper { cook, stew, burger, fries, .. } = order_supper()
+    call = handing_over(first_stop(cook))
+    wait_until("09:54")
+    for ticket in [stew, burger] { cook.send(starting(ticket)) }
+    expect cook.send(call) fails e and e.message == "“Fries” hasn't been started yet."
+    expect cook.send(Server.kitchen.board()).size == 3
+
+    cook.send(starting(fries))
+    cook.send(call)
+    expect cook.send(Server.kitchen.board()).is_empty()
+  })
+}
+
+test "a list that's made up is refused" with scenarios {
+  play(() => {
+    supper = order_supper()
+    other = order_dish(namesake(), "Beef stew", between("10:00", "10:10"))
+    supper.start_cooking([("09:20:30", other)])
+    real = first_stop(supper.cook)
+    (stew, rest) = (copy real.orders[0], real.orders[1..])
+    for made_up in [
+      Stop { ..real, total: 24.00 },
+      Stop { ..real, orders: rest, total: 13.50 },
+      Stop { ..real, orders: real.orders + [stew], total: 36.50 },
+      Stop { ..real, orders: rest + [StopOrder { ..stew, id: other.id }] },
+      Stop {
+        ..real,
+        orders: [StopOrder { ..stew, dish: Dish { ..stew.dish, price: 1.50 } }] + rest,
+        total: 15.00,
+      },
+    ] {
+      expect supper.cook.send(handing_over(made_up)) fails e and e.message == has_changed
+    }
+
+    expect supper.cook.send(handing_over(Stop { ..real, orders: [], total: 0.00 })) fails e
+      and e.message == "That list has no dishes."
+    unknown = Stop { ..real, orders: [StopOrder { ..stew, id: "nothing" }] }
+    expect supper.cook.send(handing_over(unknown)) fails e and e.kind is :not_found
+    expect supper.cook.send(Server.kitchen.board()).size == 4
+  })
+}
+
+test "all of a stop is handed over or none, even if the server crashes or its disk fails"
+    with scenarios {
+  play(() => {
+    cook = cooked_supper().cook
+    (same_call, call) =
+      (cook.with_header("idempotency-key", "hand-them-over"), handing_over(first_stop(cook)))
+    _ = simulate(() => same_call.post_call(call))
+    expect cook.send(Server.kitchen.board()).size is 0 | 3
+
+    same_call.send(call)
+    expect cook.send(Server.kitchen.last_week()).size == 3
   })
 }
