@@ -4,6 +4,9 @@
 - What should handing over a whole stop do if one of its dishes hasn't been started? Rule 8 forbids
   handing that dish over, so for now none of them are. The list says which dish it is, and the cook
   can start it, cancel it, or hand over the others one by one.
+- Is the $13.50 in case 6 of "Hand over a whole stop at once" a slip? With the fries canceled, the
+  stew and the cheeseburger come to $21.00, and the list says so, as rule 25 needs. $13.50 is what's
+  left if the stew is canceled.
 
 ## Rules that must always hold
 Who may see and do what:

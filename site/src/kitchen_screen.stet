@@ -11,6 +11,7 @@ import ./crowding
 import ./kitchen_ticket { CancelDialog, KitchenTicket }
 import ./layout { Shell }
 import ./outlook { Outlook }
+import ./stop_dialog { StopDialog }
 import ./times
 
 view KitchenScreen() at "/kitchen" in Shell {
@@ -25,6 +26,7 @@ view KitchenScreen() at "/kitchen" in Shell {
   live due = @board.count(ticket => kitchen_ticket.is_due(ticket.meal, @clock))
   live stop_of = by_order_id(@whole_stops)
   var canceling_id: Text? = none
+  var listed_stop: Stop? = none
 
   fn at_stages(stages: [Stage]) -> List<Ticket> {
     @board.filter(ticket => stages.has(ticket.meal.stage(@clock.now)))
@@ -78,6 +80,7 @@ view KitchenScreen() at "/kitchen" in Shell {
         disabled_ids={@disabled_ids}
         clock={@clock}
         canceling_id={edit @canceling_id}
+        listed_stop={edit @listed_stop}
       />
       <Lane
         title="On the stove"
@@ -88,6 +91,7 @@ view KitchenScreen() at "/kitchen" in Shell {
         disabled_ids={@disabled_ids}
         clock={@clock}
         canceling_id={edit @canceling_id}
+        listed_stop={edit @listed_stop}
       />
       <Lane
         title="Ready"
@@ -97,6 +101,7 @@ view KitchenScreen() at "/kitchen" in Shell {
         disabled_ids={@disabled_ids}
         clock={@clock}
         canceling_id={edit @canceling_id}
+        listed_stop={edit @listed_stop}
       />
     </div>
     <Outlook board={@board} limit={@details.stove_limit} clock={@clock}/>
@@ -108,6 +113,9 @@ view KitchenScreen() at "/kitchen" in Shell {
         is_open={ticket.id == @canceling_id}
         on.close={@canceling_id = none}
       />
+    }
+    if @listed_stop is some(stop) {
+      <StopDialog stop={stop} board={@board} clock={@clock} on.close={@listed_stop = none}/>
     }
   </main>
 }
@@ -143,6 +151,7 @@ view Lane(
   disabled_ids: [Text],
   clock: DinerClock,
   edit canceling_id: Text?,
+  edit listed_stop: Stop?,
   limit: Int? = none,
 ) {
   count = if limit is some(most) { "{tickets.size} of {most}" } else { "{tickets.size}" }
@@ -157,6 +166,7 @@ view Lane(
         is_disabled={disabled_ids.has(ticket.id)}
         clock={clock}
         on.ask_to_cancel={@canceling_id = ticket.id}
+        on.list_stop={@listed_stop = value}
       />
     }
   </div>

@@ -22,7 +22,14 @@ pub fn is_due(meal: Meal, clock: DinerClock) -> Bool {
 fn name_of(ticket: Ticket) -> Text { "{ticket.meal.dish.name} for {ticket.driver}" }
 
 // `stop` is none if this is the only order at its stop.
-pub view KitchenTicket(ticket: Ticket, stop: Stop?, is_disabled: Bool, clock: DinerClock, on.ask_to_cancel) {
+pub view KitchenTicket(
+  ticket: Ticket,
+  stop: Stop?,
+  is_disabled: Bool,
+  clock: DinerClock,
+  on.ask_to_cancel,
+  on.list_stop: Stop,
+) {
   live meal = ticket.meal
   live name = name_of(ticket)
 
@@ -38,6 +45,9 @@ pub view KitchenTicket(ticket: Ticket, stop: Stop?, is_disabled: Bool, clock: Di
         >
           if @meal.has_arrived() { "The driver isn't here" } else { "The driver is here" }
         </menus.MenuItem>
+        if stop is some(whole) {
+          <menus.MenuItem on.click={on.list_stop(whole)}>"Hand over the whole stop…"</menus.MenuItem>
+        }
         <menus.MenuItem on.click={on.ask_to_cancel()}>"Cancel the order…"</menus.MenuItem>
       </menus.Menu>
     </div>
@@ -85,6 +95,15 @@ fn warning(meal: Meal, clock: DinerClock) -> Str? {
   }
 }
 
+// What a cook is told before they hand over a started dish.
+pub fn doubt(meal: Meal, clock: DinerClock) -> Text? {
+  match meal.stage(clock.now) {
+    :cooking => "It isn't due to be ready yet."
+    :past_its_best => "It has waited longer than it keeps."
+    else => none
+  }
+}
+
 view Whereabouts(ticket: Ticket, clock: DinerClock) {
   <p class="whereabouts">
     if ticket.meal.arrived_at is some(arrival) {
@@ -120,13 +139,7 @@ view NextStep(id: Text, meal: Meal, name: Str, clock: DinerClock) {
   }
 
   fn hand_over() {
-    doubt: Str? = match meal.stage(clock.now) {
-      :cooking => "It isn't due to be ready yet."
-      :past_its_best => "It has waited longer than it keeps."
-      else => none
-    }
-
-    if doubt is some(detail) {
+    if doubt(meal, clock) is some(detail) {
       if not await dialog.confirm("Hand over {name}?", detail, accept: "Hand it over") { return }
     }
 
