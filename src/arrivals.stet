@@ -8,6 +8,7 @@ import ../share/meal { Meal }
 import ../share/timing { ArrivalWindow }
 import ./access
 import ./orders
+import ./roles { Role }
 import ./room
 import ./state { State }
 import ./tickets
@@ -101,6 +102,12 @@ pub fn stop_ids(db: State, user: User, driver_id: Str, window: ArrivalWindow) ->
     db.open_ids(driver_id).has(id)
       and db.orders.row(id)?.owner == driver_id
       and db.order(id)?.meal.window == window
+  }
+
+  claim if user.id == driver_id or user.role >= Role.cook.rank() {
+    every id in db.open_ids(driver_id) {
+      if db.order(id)?.meal.window == window { result.has(id) }
+    }
   }
 
   open = tickets.with_ids(db, user, db.open_ids(driver_id))

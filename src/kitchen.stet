@@ -73,6 +73,27 @@ export mutation hand_over(cook: Staff, edit db: State, edit tx: Tx, id: Text) {
 // `seen` is the list that the cook confirmed. Its stop is found by its first order, which a new
 // window takes along.
 export mutation hand_over_stop(cook: Staff, edit db: State, edit tx: Tx, seen: Seen<Stop>) {
+  spec listed = seen.value.orders
+  claim if succeeds {
+    state.only_hands_over(old db, db, listed.map(it => it.id), (old tx).now)
+  }
+
+  // Each order is listed once, with the dish that's handed over, and the total is of their prices.
+  claim if succeeds {
+    (every i in 0..listed.size {
+      every j in 0..i { listed[j].id != listed[i].id }
+    })
+      and (every it in listed { db.order(it.id)?.meal.dish == it.dish })
+      and seen.value.total == listed.sum(it => it.dish.price)
+  }
+
+  // The list is all of one stop, and nothing else.
+  claim if succeeds {
+    every id: Text {
+      listed.any(it => it.id == id) == (old db).is_at_stop_of(listed[0].id, id)
+    }
+  }
+
   first = seen.value.orders.first() else fail calls.invalid("That list has no dishes.")
   stop = stops.around(db, User.of_staff(cook), first.id)
   seen.check_unchanged(stop, "That stop has changed. Look at it again first.")
@@ -80,7 +101,19 @@ export mutation hand_over_stop(cook: Staff, edit db: State, edit tx: Tx, seen: S
 }
 
 fn hand_over_all(edit db: State, cook: User, ids: [Text], now: Moment) {
-  for id in ids {
+  claim if succeeds { state.only_hands_over(old db, db, ids, now) }
+  claim if succeeds {
+    every i in 0..ids.size {
+      every j in 0..i { ids[j] != ids[i] }
+    }
+  }
+
+  for done, id in ids {
+    invariant state.only_hands_over(old db, db, ids[..done], now)
+    invariant every i in 0..done {
+      every j in 0..i { ids[j] != ids[i] }
+    }
+
     var (driver_id, saved) = access.open_order(db, cook, id)
     if not saved.meal.is_started() {
       fail calls.invalid("“{saved.meal.dish.name}” hasn't been started yet.")

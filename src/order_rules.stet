@@ -207,5 +207,28 @@ pub spec fn only_cancels_for_disabling(
   }
 }
 
+// Just these orders have changed. Each was open and started, and has only been handed over.
+pub spec fn only_hands_over(before: State, after: State, ids: [Text], now: Moment) -> Bool {
+  every id: Text {
+    if ids.has(id) {
+      after.orders.row(id)?.owner == before.orders.row(id)?.owner
+        and before.order(id) is some(was)
+        and was.ending is none
+        and was.meal.ready_at is not none
+        and after.order(id) == Order { ..was, ending: Ending { outcome: :handed_over, at: now } }
+    } else {
+      identical(before.orders.row(id), after.orders.row(id))
+    }
+  }
+}
+
+// Whether this is an open order with the same driver and window as the other.
+pub spec fn State.is_at_stop_of(self, other_id: Str, id: Str) -> Bool {
+  @order(id)?.ending is none
+    and @orders.row(id) is not none
+    and @orders.row(id)?.owner == @orders.row(other_id)?.owner
+    and @order(id)?.meal.window == @order(other_id)?.meal.window
+}
+
 // An order as a claim sees it, whoever it belongs to.
 pub spec fn State.order(self, id: Str) -> Order? { @orders.row(id).map(contents) }

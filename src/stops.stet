@@ -15,6 +15,13 @@ pub data StopOrder { key id: Text, dish: Dish }
 
 // Ids sort by when their orders were placed.
 fn Stop.new(db: State, cook: User, driver_id: Str, ids: [Text]) -> Stop {
+  claim every it in result.orders { ids.has(it.id) }
+  claim every id in ids {
+    if db.orders.row(id) is some(row) and access.read_order(cook, row) is not none {
+      result.orders.any(it => it.id == id)
+    }
+  }
+
   orders = tickets.with_ids(db, cook, ids.sorted())
     .map(ticket => StopOrder { id: ticket.id, dish: ticket.meal.dish })
   total = orders.sum(it => it.dish.price)
@@ -23,6 +30,16 @@ fn Stop.new(db: State, cook: User, driver_id: Str, ids: [Text]) -> Stop {
 
 // The stop at an order's present window. That's without the order itself, if it has ended.
 pub fn around(db: State, cook: User, id: Str) -> Stop {
+  claim if succeeds {
+    every it in result.orders { db.is_at_stop_of(id, it.id) }
+  }
+
+  claim if succeeds {
+    every other: Text {
+      if db.is_at_stop_of(id, other) { result.orders.any(it => it.id == other) }
+    }
+  }
+
   stored = db.orders.get(id) else fail calls.not_found("There's no such order.")
   saved = access.read_order(cook, stored) else fail calls.not_found("There's no such order.")
   Stop(db, cook, stored.owner, arrivals.stop_ids(db, cook, stored.owner, saved.meal.window))

@@ -27,6 +27,12 @@ pub fn with_ids(db: State, user: User, ids: [Text]) -> List<Ticket> {
     ids.has(ticket.id) and db.order(ticket.id)?.meal == ticket.meal
   }
 
+  claim every id in ids {
+    if db.orders.row(id) is some(row) and access.read_order(user, row) is not none {
+      result.any(ticket => ticket.id == id)
+    }
+  }
+
   ids.filter_map(id => with_id(db, user, id))
 }
 

@@ -6,7 +6,6 @@ import ../share/dish { Dish }
 import ../share/timing { between }
 import ./account { signed_in }
 import ./arrivals
-import ./diner
 import ./kitchen { starting }
 import ./main { play, wait_until }
 import ./menu { item_named }

@@ -24,7 +24,7 @@ fn name_of(ticket: Ticket) -> Text { "{ticket.meal.dish.name} for {ticket.driver
 // `stop` is none if this is the only order at its stop.
 pub view KitchenTicket(
   ticket: Ticket,
-  stop: Stop?,
+  stop: read Stop?,
   is_disabled: Bool,
   clock: DinerClock,
   on.ask_to_cancel,
@@ -46,7 +46,9 @@ pub view KitchenTicket(
           if @meal.has_arrived() { "The driver isn't here" } else { "The driver is here" }
         </menus.MenuItem>
         if stop is some(whole) {
-          <menus.MenuItem on.click={on.list_stop(whole)}>"Hand over the whole stop…"</menus.MenuItem>
+          <menus.MenuItem on.click={on.list_stop(whole)}>
+            "Hand over the whole stop…"
+          </menus.MenuItem>
         }
         <menus.MenuItem on.click={on.ask_to_cancel()}>"Cancel the order…"</menus.MenuItem>
       </menus.Menu>

@@ -18,6 +18,7 @@ pub view StopDialog(stop: Stop, board: [Ticket], clock: DinerClock, on.close) {
   <dialog.Dialog aria-label="Hand over a whole stop" on.close={on.close()}>
     <form
       on.submit={
+        // allow(unchecked-edit): No refresh changes `stop`, which is a copy from when it was opened.
         await Server.kitchen.hand_over_stop(Seen.of(stop))
         on.close()
       }
@@ -31,7 +32,9 @@ pub view StopDialog(stop: Stop, board: [Ticket], clock: DinerClock, on.close) {
             <span class="number">{words.price(listed.dish.price)}</span>
           </li>
         }
-        <li class="total"><div>"Total"</div><span class="number">{words.price(stop.total)}</span></li>
+        <li class="total">
+          <div>"Total"</div><span class="number">{words.price(stop.total)}</span>
+        </li>
       </ul>
       if @is_waiting {
         <p class="alert warning" role="status">"Every dish has to be started first."</p>
