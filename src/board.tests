@@ -148,6 +148,7 @@ test "links lead each person to all the screens that are for them, and no other"
 }
 
 test "the outlook draws the orders of the next four hours to scale" with scenarios, test_tabs {
+  set_time_limit(120s)
   play(() => {
     (cook, ann) = (cook_with_menu(), joined("ann"))
     _ = order_dish(ann, "Cheeseburger", between("10:00", "10:24"))

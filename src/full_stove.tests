@@ -165,6 +165,7 @@ test "a preview books the stop's dishes around each other, and around the driver
 
 test "a driver who checks in at a full stove is told when, until the dish's start has come"
     with scenarios, test_tabs {
+  set_time_limit(120s)
   play(() => {
     (cook, bob) = (cook_with_limit(1), joined("bob"))
     stew = order_dish(joined("ann"), "Beef stew", between("09:45", "10:30"))

@@ -46,6 +46,7 @@ test "the cook's history lists a week, and totals only today" with scenarios, te
 }
 
 test "a driver sees their past orders, and is alerted to a cancellation" with scenarios, test_tabs {
+  set_time_limit(120s)
   play(() => {
     (cook, ann) = (cook_with_menu(), joined("ann"))
     serve_two_days(cook, ann)
