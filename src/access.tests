@@ -15,6 +15,7 @@ import ./orders { order_dish }
 import ./people { id_of, invited }
 import ./arrivals
 import ./room
+import ./stops { handing_over }
 
 // This fails if a driver can see or change what's another's, or use what's only for cooks. It finds
 // each export by itself.
@@ -82,7 +83,7 @@ test "a driver can tell how much room the stove has, but not what fills it" with
 // This sends generated requests as each kind of person, moves the clock and restarts the server.
 test "no request breaks a rule or panics" (seed: request_search.Seed) with scenarios {
   set_time_limit(20m)
-  request_search.run(play_with_limit, seed, set_up_users, except: [
+  request_search.run(play_with_limit, seed, set_up_with_hand_over, except: [
     needs_mailed_code,
     "POST /_calls/account/change_password",
     "POST /_calls/kitchen/cancel",
@@ -172,11 +173,7 @@ fn set_up_users(name: Str) -> Customer {
     (invited("clerk-{name}", :cook), invited("left-{name}", :cook))
   end_orders_each_way(user, admin)
   order_and_change(user, name)
-
-  // This stop is left for the tests to hand over.
-  for _ in 0..2 {
-    admin.send(starting(order_dish(user, "Fries", between("09:08", "09:10"))))
-  }
+  start_a_stop(user, admin)
 
   // This changes nothing, but gives the test a call to copy that has `expected_orders`.
   admin.send(Server.people.set_disabled(leaver_id, false, 0))
@@ -212,4 +209,26 @@ fn end_orders_each_way(driver: TestClient, cook: TestClient) {
 
   // A cancellation can only be replayed on an open order that looks the same.
   _ = order_dish(driver, "Beef stew", window)
+}
+
+// This stop is left for the tests to hand over.
+fn start_a_stop(driver: TestClient, cook: TestClient) {
+  for _ in 0..2 {
+    cook.send(starting(order_dish(driver, "Fries", between("09:08", "09:10"))))
+  }
+}
+
+// A search can't make up a stop's list, so this gives it one to copy. That's left out of the test
+// that keeps users apart, which would then find no id that works for the cook who leaves.
+fn set_up_with_hand_over(name: Str) -> Customer {
+  customer = set_up_users(name)
+  (driver, cook) = (customer.people[0], customer.staff[0])
+  for listed in cook.send(Server.kitchen.whole_stops()) {
+    if listed.driver == name and listed.orders[0].dish.name == "Fries" {
+      cook.send(handing_over(listed))
+    }
+  }
+
+  start_a_stop(driver, cook)
+  customer
 }
