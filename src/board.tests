@@ -148,7 +148,6 @@ test "links lead each person to all the screens that are for them, and no other"
 }
 
 test "the outlook draws the orders of the next four hours to scale" with scenarios, test_tabs {
-  set_time_limit(120s)
   play(() => {
     (cook, ann) = (cook_with_menu(), joined("ann"))
     _ = order_dish(ann, "Cheeseburger", between("10:00", "10:24"))
@@ -175,6 +174,7 @@ test "a new diner's board leads the cook to the menu" with scenarios, test_tabs 
 
 test "the stove goes by what's done first, and ready food by what spoils first"
     with scenarios, test_tabs {
+  set_time_limit(120s)
   play(() => {
     (cook, ann) = (cook_with_menu(), joined("ann"))
     for name in ["Beef stew", "Three-bean chili"] {
