@@ -1,6 +1,6 @@
 # Supper for Uncertain Arrivals
 
-A web app for a roadside diner. A truck driver gives their earliest and latest arrival, and is offered the dishes that will be good for that whole window. They can revise it later, and see how each dish would fare before they do. The cook gets a live board with a start time for every order, and can limit how many dishes are booked on the stove at once. NOTES.md has the rules.
+A web app for a roadside diner. A truck driver gives their earliest and latest arrival, and is offered the dishes that will be good for that whole window. They can revise it later, and see how each dish would fare before they do. The cook gets a live board with a start time for every order, can hand over all of a driver's stop with one press, and can limit how many dishes are booked on the stove at once. NOTES.md has the rules.
 
     ADMIN_EMAIL=you@example.com ADMIN_PASSWORD=a-long-password stet run --watch
 
@@ -28,6 +28,13 @@ To read the code, start with share/timing.stet and share/meal.stet, which work o
 Those are about changes, so they say nothing of what an older release saved. They go by each caller's role, and that the right people get those roles is only tested.
 
 Of disabling someone, it shows that nothing of theirs is left waiting to be started. Each order that was waiting is canceled by the kitchen at that moment, for "Account disabled", and no other order changes. Enabling someone changes no order. That they can't order once they're disabled is only tested, as are the cook's question and the mark on their tickets.
+
+Of handing over a whole stop, it shows these whenever the server takes the list that a cook confirmed:
+- Each listed order was open and started, and is handed over at that one moment. No other order changes.
+- Each is listed once, with the dish that it has, and the list's total is the sum of those dishes' prices.
+- The list has all of one driver's open orders for one window, and no others.
+
+That a list which is still right is taken is only tested, as is that the page shows the list that it sends.
 
 It shows these of the functions that work out the times, for dates within 9,000 years of 1970:
 - Every dish that could still cover a window passes the timing test, and narrowing the window never fails one that passed.
@@ -63,10 +70,10 @@ Two rules aren't proved of every route, but are checked at every change, as the 
 
 ## What's only tested
 Run `stet test --scripts`.
-- **On the server:** that the other good requests are accepted, that they and an order save what was asked for, that a check-in or a new window reaches the whole stop, that each list has the right rows, that a revision applies the test of its window, that each route saves the starts that were booked, when the cook is asked about a full stove, the counts of open and canceled orders that the page is sent, the wording of refusals, races, lost replies, restarts, accounts, and that no reply gives away an email address.
-- **On the page:** that each screen gives the proved functions the right order, window and clock, and draws and sends what they answer. So is the rest of the page, including the other sentences, the times inside them, badges, the reading of typed times, time zones, totals, the timelines, whether ticked dishes fit together, the later window that a full stove suggests, what the board says of the stove, and noticing a lost connection. No test locks a phone, for which the page also times the silence by the device's clock.
+- **On the server:** that the other good requests are accepted, that they and an order save what was asked for, that a check-in or a new window reaches the whole stop, that each list has the right rows, the stops and totals that the board is sent, that a revision applies the test of its window, that each route saves the starts that were booked, when the cook is asked about a full stove, the counts of open and canceled orders that the page is sent, the wording of refusals, races, lost replies, restarts, accounts, and that no reply gives away an email address.
+- **On the page:** that each screen gives the proved functions the right order, window and clock, and draws and sends what they answer. So is the rest of the page, including the other sentences, the times inside them, badges, the reading of typed times, time zones, totals, the timelines, whether ticked dishes fit together, the later window that a full stove suggests, what the board says of the stove, the warnings in a stop's list, and noticing a lost connection. No test locks a phone, for which the page also times the silence by the device's clock.
 
-share/stove_model.tests is a slow, plain model of the stove. The booking functions are compared with it on generated stoves, and src/room_model.tests compares the server with it over generated steps.
+share/stove_model.tests is a slow, plain model of the stove. The booking functions are compared with it on generated stoves, and src/room_model.tests compares the server with it over generated steps. src/stops_model.tests changes orders while a stop's list is open, and works out from the board what should come of each press.
 
 Two request searches in src/access.tests call every route, and between them get every one that writes to save, apart from setting a password. That needs a mailed code, so src/accounts_model.tests generates it.
 
