@@ -312,3 +312,35 @@ crowding.stet: the last overflow is named in place of the first
 outlook.stet: a full stove is listed though it's beyond the chart
 - it.overlaps(@scale))
 + it.to > @scale.from)
+
+kitchen_screen.stet: only a stop's first ticket has its total
+- for listed in stop.orders {
++ for listed in stop.orders[..1] {
+
+kitchen_screen.stet: an open list of a stop follows the stop's changes
+- <StopDialog stop={stop}
++ <StopDialog stop={@stop_of.get(stop.orders[1].id) else stop}
+
+kitchen_ticket.stet: a ticket gives its own price as its stop's total
+- words.price(whole.total)
++ words.price(@meal.dish.price)
+
+stop_dialog.stet: each dish is listed at the stop's total
+- words.price(listed.dish.price)
++ words.price(stop.total)
+
+stop_dialog.stet: a stop's dishes all get the same warning
+- ticket.id == listed.id and ticket.meal.dish == listed.dish
++ not ticket.id.is_empty() and not listed.id.is_empty()
+
+stop_dialog.stet: a dish that was swapped out of a stop is still waited for
+- ticket.id == listed.id and ticket.meal.dish == listed.dish
++ ticket.id == listed.id
+
+stop_dialog.stet: a stop with a waiting dish can be confirmed
+- stop.orders.any(
++ stop.orders.all(
+
+stop_dialog.stet: a stop that has lost an order can't be confirmed, so the cook isn't told
+- ?.is_started() == false
++ ?.is_started() != true
