@@ -16,52 +16,78 @@ To read the code, start with share/timing.stet and share/meal.stet, which work o
 - When the clocks go back, both passes of the repeated hour are written alike. In a new order, an earliest that has just passed and is about to come again means the nearer of the two. A time that the clocks skip means when it would have come.
 
 ## What's proved
-`stet prove` shows these of every change that the server can save:
-- A dish is only ordered, or swapped to, if it can be ready by the earliest arrival and keep until the latest. Its booked start does both. It has the menu's price and times, and isn't sold out.
+`stet prove` shows what follows. A dish *passes the timing test* if it can be ready by the earliest arrival and keep until the latest. Its *usual start* is the one that it gets if the stove has room. It's *waiting* until the cook starts it. A *stop* is one driver's open orders for one window.
+
+### Every change that the server saves
+- A dish is only ordered, or swapped to, if it passes the timing test. Its booked start has it ready by the earliest arrival and good until the latest. It has the menu's price and times, and isn't sold out.
 - Once a dish is started, neither it nor its finishing time changes. That time is the start plus the cooking time.
 - No dish is started too soon to keep until the latest arrival, as that stands at the time. A check-in counts as the arrival.
 - A check-in has the server's time when it was made, or that of an earlier check-in at the same stop. It can be undone but never moved, and a different window ends it. Nothing can show that the driver is really there.
-- Only a driver sets their dish, window and note. Only a cook starts a dish, hands it over, cancels a started one, or changes the menu or the diner. No driver can touch another's order, which includes its booked start.
-- An order's ending has the server's time when it ended, however it ended.
-- An order that has ended never changes, none is deleted, and none is taken during a pause, or from a driver who has canceled 50 in 24 hours. Counting those is only tested.
+- Only a driver sets their dish, window and note. No driver can touch another's order, or move its booked start.
+- Only a cook starts a dish, hands it over, cancels a started one, or changes the menu or the diner.
+- An order that ends is given the server's time, and never changes again. No order is deleted.
+- No order is taken during a pause, or from a driver who has canceled 50 in 24 hours. Counting those is only tested.
 
-Those are about changes, so they say nothing of what an older release saved. They go by each caller's role, and that the right people get those roles is only tested.
+These say nothing of what an older release saved. They go by each caller's role, and that the right people get those roles is only tested.
 
-Of disabling someone, it shows that nothing of theirs is left waiting to be started. Each order that was waiting is canceled by the kitchen at that moment, for "Account disabled", and no other order changes. Enabling someone changes no order. That they can't order once they're disabled is only tested, as are the cook's question and the mark on their tickets.
+### Disabling someone
+- Each of their waiting orders is canceled by the kitchen at that moment, for "Account disabled". No other order changes.
+- Enabling someone changes no order.
 
-Of handing over a whole stop, it shows these whenever the server takes the list that a cook confirmed:
+That they can't order once they're disabled is only tested, as are the cook's question and the mark on their tickets.
+
+### Handing over a whole stop
+Whenever the server takes the list that a cook confirmed:
 - Each listed order was open and started, and is handed over at that one moment. No other order changes.
 - Each is listed once, with the dish that it has, and the list's total is the sum of those dishes' prices.
-- The list has all of one driver's open orders for one window, and no others.
+- The list is all of one stop, and nothing else.
 
 That a list which is still right is taken is only tested, as is that the page shows the list that it sends.
 
-It shows these of the functions that work out the times, for dates within 9,000 years of 1970:
-- Every dish that could still cover a window passes the timing test, and narrowing the window never fails one that passed.
-- An offered dish's usual start hasn't passed, and has it ready at the earliest arrival and good until the latest. A waiting dish is never planned to spoil before the latest arrival, whatever the window becomes.
-- Until its driver checks in, a waiting dish's start time covers their window if any start would, unless it was booked later for want of room. It's judged late exactly when it can't follow its booking, keep, and be ready within the window's first minute, and otherwise to suit.
-- Once its driver has checked in, a waiting dish may be started, its usual start has come, and no other dish passes the timing test. That assumes that the server's clock isn't set back.
-- A dish counts as ready exactly while it's done and still good, wherever its driver is.
-- Until its driver checks in, a started dish that's judged to suit their window is good to the end of it. It's either done already, or will be less than a minute after the window begins.
-- A dish that's ready or past its best is never judged to keep anyone waiting.
-- Until its driver checks in, a started dish is judged past its best exactly when it has waited longer than it keeps. Before that, it's judged not to keep exactly when it would pass its best before the latest arrival.
+### Working out the times
+These hold for dates within 9,000 years of 1970.
+- Every dish that could still be cooked to suit a window passes the timing test. Narrowing the window never fails one that passed.
+- If a dish passes, its usual start is still to come, or is now. That start has it ready at the earliest arrival and good until the latest.
+- A waiting dish is never planned to spoil before the latest arrival, whatever the window becomes.
+- A dish counts as ready exactly while it's done and still good. Once it's done, it's never called late.
+- Once its driver has checked in, it's never too soon to start a waiting dish, its usual start has come, and no dish can be swapped in. That assumes that the server's clock isn't set back.
 
-It shows these of the functions that book the stove. They go by the places that they're given, and gathering those from the open orders is only tested.
-- The count of other drivers' dishes in each minute, from this one on, is the number of their places that include it, up to the limit.
-- A dish that's booked for an order, a swap or a new window has room for all of its cooking, and dishes that are booked together never take a minute over the limit.
-- A dish gets its usual start if that has room, or else the latest earlier one with room that hasn't passed and still keeps, or else the first later one. With no limit, it gets its usual start. Which dish goes first, and giving up a dish's own place, are only tested.
-- A check-in never delays a dish, unless the server's clock is set back. That it finds the first start with room is only tested.
+Until its driver checks in:
+- A waiting dish's start has it ready and good for the whole window if any start would, unless it was booked later for want of room.
+- A waiting dish is called late exactly when it will be ready a minute or more after the earliest arrival. Otherwise it's said to suit.
+- A started dish that's said to suit is good to the end of the window. It's done already, or will be less than a minute after the window begins.
+- A started dish is called past its best exactly when it has waited longer than it keeps. Before that, it's said not to keep exactly when it will pass its best before the latest arrival.
 
-It shows these of the page. They go by its clock, which the server is proved to send at most a minute behind and never ahead. So a sentence can be a minute out of date, plus the time that an update takes: a few seconds, but longer in a hidden tab or with no connection. Once that clock has stood still for 90 seconds, a driver is shown "No connection" in place of these sentences, which is only tested.
-- The page's test for offering a dish passes exactly when it isn't sold out, passes the timing test all through that minute, and would be booked no later than its usual start on the stove that the page was sent.
-- The server takes an order for such dishes if it arrives within that minute and the menu still lists them so, provided that the stove has no limit or they can then all be booked in time. The exceptions are a pause, more than 8 open orders, 50 cancellations in 24 hours, and a window that ends over 48 hours away, which it always refuses.
-- It takes a swap to such a dish on the same terms, with no exceptions, if the order is the driver's own, open and not started. The order then has that dish.
-- The page's test of a window passes exactly when the server's would all through that minute. Its test of the limits on a driver passes exactly when they'd have at most 8 open orders, and have canceled fewer than 50.
-- A checked-in driver is told to come to the counter exactly while their dish is done and still good, and gets a warning exactly when it's past its best.
-- Until their window has passed, a driver on the road gets good news exactly when the dish is judged to suit, and is warned of a wait exactly when it's judged late. Neither they nor the cook are ever warned of a wait for a dish that's done.
-- The cook is told that a driver is overdue exactly when the window has passed with no check-in. While that driver is still expected, they're told that a dish won't keep exactly when it's started, isn't past its best yet, and will be before the latest arrival.
+### Booking the stove
+These are about the steps of a booking, and not the whole of it. Each step is told which minutes are already taken. Working that out from the open orders is only tested, including which minutes a dish takes up, and that a swap or a new window gives up the old ones.
+- The count of dishes in each minute, from this one on, is right, up to the limit.
+- The step that books one dish gives it room for all of its cooking. It gets its usual start if that has room, or else the latest earlier one with room that hasn't passed and still keeps, or else the first later one.
+- The dishes of one order never take a minute over the limit between them. With no limit, they get their usual starts, and so does a swap.
+- A check-in never delays a dish, unless the server's clock is set back.
 
-Queries can only read an order through two functions. One is proved to give it just to its driver or a cook. The other gives just its minutes on the stove, and only the function that adds those up may call it. That a driver is sent no more than that count is only tested. The proof covers what an order says, and not who has orders or when those were ended or canceled. No query sends a driver that about anyone else.
+On a stove with a limit, it's only tested that an order, a swap, a new window or a check-in ends up with the right start. That none of them books a full minute is checked at run time, as the next section says.
+
+### What a driver is offered
+The page goes by the server's clock, which is proved to be sent at most a minute behind, and never ahead.
+- The page offers a dish exactly when it isn't sold out, passes the timing test all through that minute, and can be booked by its usual start on the stove as the page last saw it.
+- If the stove has no limit, the server takes an order for such dishes that arrives within that minute, so long as the menu still lists them so. The exceptions, which it always refuses, are a pause, more than 8 open orders, 50 cancellations in 24 hours, and a window that ends over 48 hours away.
+- It takes a swap to such a dish on the same terms, with no exceptions, if the order is the driver's own and is waiting. The order then has that dish.
+- If the stove has a limit, the same holds whenever the server finds room. That it finds the room that the page showed is only tested.
+- The page allows a window exactly when the server would all through that minute. It allows more dishes exactly when the driver would have at most 8 open orders, and has canceled fewer than 50.
+
+### What the screens say
+These go by the same clock. So a sentence can be a minute out of date, plus the time that an update takes: a few seconds, but longer in a hidden tab or with no connection. That a driver is shown "No connection" in its place after 90 seconds is only tested.
+- A checked-in driver is told to come to the counter exactly while their dish is done and still good. They get a warning exactly when it's past its best.
+- Until their window has passed, a driver on the road gets good news exactly when the dish suits, and is warned of a wait exactly when it's late, as those are worked out above.
+- Neither the driver nor the cook is ever warned of a wait for a dish that's done.
+- The cook is told that a driver is overdue exactly when the window has passed with no check-in.
+- While a driver is still expected, the cook is told that a started dish won't keep exactly when it isn't past its best yet, but will be before the latest arrival.
+
+### Who can read an order
+- What an order says is only given to its driver or a cook.
+- The one exception is its minutes on the stove, which only the code that adds those up may read. That a driver is sent just the count is only tested.
+
+The proof doesn't cover who has orders, or when those ended. That no driver is sent that about anyone else is only tested.
 
 ## What's checked at run time
 Two rules aren't proved of every route, but are checked at every change, as the proved rules about saved data also are. A change that breaks one saves nothing.
