@@ -59,7 +59,7 @@ Until its driver checks in:
 - A started dish is called past its best exactly when it has waited longer than it keeps. Before that, it's said not to keep exactly when it will pass its best before the latest arrival.
 
 ### Booking the stove
-These are about the steps of a booking, and not the whole of it. Each step is told which minutes are already taken. Working that out from the open orders is only tested, including which minutes a dish takes up, and that a swap or a new window gives up the old ones.
+These are about the steps of a booking, and not the whole of it. Each step is told which minutes are already taken. Working that out from the open orders is only tested, including which minutes a dish takes up, and that it gives them up when it's swapped or its window changes.
 - The count of dishes in each minute, from this one on, is right, up to the limit.
 - The step that books one dish gives it room for all of its cooking. It gets its usual start if that has room, or else the latest earlier one with room that hasn't passed and still keeps, or else the first later one.
 - The dishes of one order never take a minute over the limit between them. With no limit, they get their usual starts, and so does a swap.
@@ -84,7 +84,7 @@ These go by the same clock. So a sentence can be a minute out of date, plus the 
 - While a driver is still expected, the cook is told that a started dish won't keep exactly when it isn't past its best yet, but will be before the latest arrival.
 
 ### Who can read an order
-- What an order says is only given to its driver or a cook.
+- A query can only read an order on behalf of its driver or a cook.
 - The one exception is its minutes on the stove, which only the code that adds those up may read. That a driver is sent just the count is only tested.
 
 The proof doesn't cover who has orders, or when those ended. That no driver is sent that about anyone else is only tested.
