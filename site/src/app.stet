@@ -2,7 +2,9 @@
 import calls { CallError }
 import router
 import site
+import widgets/dialog
 import ../../src/account
+import ../../src/arrivals
 import ../../src/orders
 import ./layout { Layout, Shell }
 import ./account_screen
@@ -17,6 +19,12 @@ import ./reset_screens
 import ./welcome { Welcome }
 
 const config = site.Config {}
+
+// No screen sends a window that ends over twelve hours later without asking. The server only takes
+// it if `was` is the saved one.
+claim before Server.arrivals.revise(was, window) {
+  window.latest - was.latest <= 12h or dialog.confirm("Move it that far?") returned true
+}
 
 // Sends each person to the screen that they most likely came for.
 view Home() at "/" in Shell {
