@@ -81,6 +81,11 @@ About handing over a whole stop, as its cook:
 24. One press never ends an order that wasn't in the list that I confirmed.
 25. The total that I confirm is the sum of the prices of the dishes that the press hands over.
 
+About a press doing what I meant:
+
+26. My screen never saves a window that ends over twelve hours later than the saved one without
+    asking me.
+
 ## Other rules
 - No two dishes share a name. A dish cooks for 1 to 720 minutes, and keeps for 1 to 720.
 - Editing, selling out or removing a dish leaves the orders that were already placed as they are.

@@ -13,6 +13,7 @@ To read the code, start with share/timing.stet and share/meal.stet, which work o
 - **When revising,** it means the nearest such time to the saved earliest, and the later on a tie. If the whole window would then have passed, it means the first such time that avoids that. A window that ends in the current minute has passed.
 - **On both screens,** a driver can choose the earliest's day: today, tomorrow or the day after. The window keeps its starting time of day and its width. After that, a typed earliest is always on the date that they chose, even if midnight has come since, or the slider has taken the window off it. The marked day is the one that the window begins on.
 - A typed earliest takes the latest along. A typed latest is the next such time after the earliest.
+- **If a new window ends over twelve hours later than the saved one,** however it was entered, "Tell the cook" first asks "Move it that far?", and gives the new window with its day. "Yes, move it" saves it. "Go back" saves nothing, and keeps what was entered.
 - When the clocks go back, both passes of the repeated hour are written alike. In a new order, an earliest that has just passed and is about to come again means the nearer of the two. A time that the clocks skip means when it would have come.
 
 ## What's proved
@@ -82,6 +83,9 @@ These go by the same clock. So a sentence can be a minute out of date, plus the 
 - Neither the driver nor the cook is ever warned of a wait for a dish that's done.
 - The cook is told that a driver is overdue exactly when the window has passed with no check-in.
 - While a driver is still expected, the cook is told that a started dish won't keep exactly when it isn't past its best yet, but will be before the latest arrival.
+
+### Changing a window
+- No screen sends a window that ends over twelve hours later than the one that it replaces, unless the driver has said yes to "Move it that far?". That the question gives the right window, and isn't asked otherwise, is only tested.
 
 ### Who can read an order
 - A query can only read an order on behalf of its driver or a cook.

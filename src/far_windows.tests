@@ -1,7 +1,7 @@
 // The question that a driver is asked before their window moves more than twelve hours later.
 import test_tabs { BrowserTab, css }
 import server/scenarios
-import ../share/timing { between }
+import ../share/timing { ArrivalWindow, at, between }
 import ./kitchen { first_ticket }
 import ./main { play }
 import ./revising { revising }
@@ -57,5 +57,26 @@ test "a window that ends twelve hours later is saved, and a minute more is asked
     if asked is not none { tab.click("Yes, move it") }
     expect first_ticket(cook).meal.window == between("22:00", latest)
     expect not tab.is_visible("Tell the cook")
+  })
+}
+
+test "it's the latest arrival that counts, whichever control moved it, and only if that's later"
+    with scenarios, test_tabs {
+  (days_ahead, control, typed, asked) = each(
+    (0, "Tomorrow", "", some("10:00 AM – 10:10 AM tomorrow")),
+    (0, "Day after", "", some("10:00 AM – 10:10 AM Mar 3")),
+    (0, "Latest", "22:11", some("10:00 AM – 10:11 PM today")),
+    (1, "Today", "", none),
+    (1, "15 min later", "", none),
+  )
+  play(() => {
+    ahead = 24h * days_ahead
+    saved = ArrivalWindow { earliest: at("10:00") + ahead, latest: at("10:10") + ahead }
+    (cook, tab) = revising(saved, now: "11:00")
+    if typed.is_empty() { tab.click(control) } else { tab.type(control, typed) }
+    if days_ahead == 1 { tab.type("Latest", "12:00") }
+    tab.press_in("Latest", "enter")
+    expect asked_about(tab) == asked
+    expect (first_ticket(cook).meal.window == saved) == (asked is not none)
   })
 }

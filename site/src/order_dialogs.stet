@@ -29,13 +29,27 @@ pub view ReviseDialog(
   live refusal = offers.window_obstacle(@choice.window(), clock)
   live revised = stove.revised(stop.map(ticket => ticket.meal), @choice.window())
 
-  <dialog.Dialog class="roomy" aria-label="Change your window" on.close={on.close()}>
-    <form
-      on.submit={
-        await Server.arrivals.revise(@was, @choice.window())
-        on.close()
+  fn tell_the_cook() {
+    (saved, chosen) = (@was, @choice.window())
+
+    // A typed time can land on a day that the driver didn't mean.
+    if chosen.latest - saved.latest > 12h {
+      if not await dialog.confirm(
+        "Move it that far?",
+        times.window_with_day(clock, chosen),
+        accept: "Yes, move it",
+        decline: "Go back",
+      ) {
+        return
       }
-    >
+    }
+
+    await Server.arrivals.revise(saved, chosen)
+    on.close()
+  }
+
+  <dialog.Dialog class="roomy" aria-label="Change your window" on.close={on.close()}>
+    <form on.submit={await tell_the_cook()}>
       <h2>"Change your window"</h2>
       <div class="columns">
         <WindowPicker choice={edit @choice} clock={clock} saved={@was}/>

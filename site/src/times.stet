@@ -37,6 +37,11 @@ pub fn window(clock: DinerClock, shown: ArrivalWindow) -> Text {
   "{from} – {moment(clock, latest)}"
 }
 
+// The same, but it names the day even if that's today.
+pub fn window_with_day(clock: DinerClock, shown: ArrivalWindow) -> Text {
+  if is_today(clock, shown.latest) { "{window(clock, shown)} today" } else { window(clock, shown) }
+}
+
 // As in "in 5 min", "now" or "2 h ago".
 pub fn from_now(clock: DinerClock, at: Moment) -> Text {
   ahead = at.round_down(1m) - clock.now
