@@ -85,6 +85,8 @@ About a press doing what I meant:
 
 26. My screen never saves a window that ends over twelve hours later than the saved one without
     asking me.
+27. A press within half a second of "The driver is here" or "The driver isn't here" changing never
+    does the opposite of what that said before.
 
 ## Other rules
 - No two dishes share a name. A dish cooks for 1 to 720 minutes, and keeps for 1 to 720.
@@ -97,6 +99,9 @@ About a press doing what I meant:
   connection. Last updated at 9:07 AM.", and the cook's board says the same above its tickets. That
   can't be dismissed, and ends when the screen is up to date. It may show for a moment when a hidden
   tab comes back.
+- For 0.7 seconds after the cook's check-in item flips, a press on it is dropped with "That changed
+  just as you pressed it, so nothing was done." So is one on the driver's own button, "Taking
+  orders", "Sold out", "Disable" or "Enable", unless it was their own press that flipped it.
 - The board's title counts the dishes that are due to start, even behind another tab. A browser may
   slow that by a further minute, and a phone or a tablet may stop it.
 - There are no opening hours.

@@ -101,7 +101,7 @@ Two rules aren't proved of every route, but are checked at every change, as the 
 ## What's only tested
 Run `stet test --scripts`.
 - **On the server:** that the other good requests are accepted, that they and an order save what was asked for, that a check-in or a new window reaches the whole stop, that each list has the right rows, the stops and totals that the board is sent, that a revision applies the test of its window, that each route saves the starts that were booked, when the cook is asked about a full stove, the counts of open and canceled orders that the page is sent, the wording of refusals, races, lost replies, restarts, accounts, and that no reply gives away an email address.
-- **On the page:** that each screen gives the proved functions the right order, window and clock, and draws and sends what they answer. So is the rest of the page, including the other sentences, the times inside them, badges, the reading of typed times, time zones, totals, the timelines, whether ticked dishes fit together, the later window that a full stove suggests, what the board says of the stove, the warnings in a stop's list, and noticing a lost connection. No test locks a phone, for which the page also times the silence by the device's clock.
+- **On the page:** that each screen gives the proved functions the right order, window and clock, and draws and sends what they answer. So is the rest of the page, including the other sentences, the times inside them, badges, the reading of typed times, time zones, totals, the timelines, whether ticked dishes fit together, the later window that a full stove suggests, what the board says of the stove, the warnings in a stop's list, dropping a press on a control that has just flipped, and noticing a lost connection. No test locks a phone, for which the page also times the silence by the device's clock.
 
 share/stove_model.tests is a slow, plain model of the stove. The booking functions are compared with it on generated stoves, and src/room_model.tests compares the server with it over generated steps. src/stops_model.tests changes orders while a stop's list is open, and works out from the board what should come of each press.
 

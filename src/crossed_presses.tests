@@ -1,6 +1,6 @@
 // A press that comes just as someone else's change reaches the screen.
 import test_tabs { BrowserTab, css }
-import server/scenarios { TestClient, becomes_true, wait }
+import server/scenarios { TestClient, wait }
 import ../share/timing { between }
 import ./account { joined }
 import ./arrivals
@@ -14,6 +14,15 @@ import ./people { id_of }
 const dropped =
   "That changed just as you pressed it, so nothing was done. Please check it and press again."
 
+// `becomes_true` only looks every 0.4 seconds, which is too coarse to time a press by.
+fn wait_for(condition: fn() -> Bool) {
+  deadline = Clock.now() + 5s
+  while not condition() {
+    expect Clock.now() < deadline
+    wait(20ms)
+  }
+}
+
 test "a cook who checks a driver in just as she does leaves her checked in, and can then undo it"
     with scenarios, test_tabs {
   play(() => {
@@ -25,7 +34,7 @@ test "a cook who checks a driver in just as she does leaves her checked in, and 
     wait(2s)
     ann.send(Server.arrivals.set_arrived(stew.id, true))
     arrival = first_ticket(cook).meal.arrived_at
-    expect becomes_true(5s, () => tab.is_visible("The driver isn't here"))
+    wait_for(() => tab.is_visible("The driver isn't here"))
     wait(200ms)
     tab.pointer_down()
     tab.pointer_up()
@@ -51,7 +60,7 @@ test "a cook who undoes a check-in just as its driver does leaves it undone"
     tab.hover("The driver isn't here")
     wait(2s)
     ann.send(Server.arrivals.set_arrived(stew.id, false))
-    expect becomes_true(5s, () => tab.is_visible("The driver is here"))
+    wait_for(() => tab.is_visible("The driver is here"))
     wait(200ms)
     tab.pointer_down()
     tab.pointer_up()
@@ -110,7 +119,7 @@ fn Control.show(self, is_set: Bool) -> (TestClient, BrowserTab) {
 fn Control.flip(self, cook: TestClient, tab: BrowserTab, is_set: Bool) {
   shown = tab.screen()
   @set(cook, is_set)
-  expect becomes_true(5s, () => tab.screen() != shown)
+  wait_for(() => tab.screen() != shown)
 }
 
 test "no click or tap undoes what someone else has just done, though a later one does"
@@ -122,7 +131,9 @@ test "no click or tap undoes what someone else has just done, though a later one
     (cook, tab) = control.show(was_set)
     if not is_tap { tab.hover(control.label(was_set)) }
     control.flip(cook, tab, not was_set)
-    wait(450ms)
+
+    // On a switch, the steps below take 0.35 seconds by themselves.
+    wait(if control is :pause | :sold_out { 150ms } else { 450ms })
     if is_tap {
       tab.tap(control.label(not was_set))
     } else {

@@ -8,6 +8,7 @@ import ../../src/stops { Stop }
 import ../../src/tickets { Ticket }
 import ./connection
 import ./crowding
+import ./flips
 import ./kitchen_ticket { CancelDialog, KitchenTicket }
 import ./layout { Shell }
 import ./outlook { Outlook }
@@ -131,13 +132,18 @@ fn by_order_id(whole_stops: [Stop]) -> Map<Text, Stop> {
 
 view TakingOrdersSwitch(is_on: Bool) {
   live shown = Server.diner.set_taking_orders.pending.last()?.args.is_on else is_on
+  live flip = flips.guard(@shown)
 
   <label>
     <input
       type="checkbox"
       role="switch"
       checked={@shown}
-      on.change={Server.diner.set_taking_orders(checked)}
+      on.change={
+        @flip.check()
+        Server.diner.set_taking_orders(checked)
+        @flip.allow(checked)
+      }
     />
     "Taking orders"
   </label>

@@ -11,6 +11,7 @@ import ../../src/kitchen
 import ../../src/stops { Stop }
 import ../../src/tickets { Ticket }
 import ./dish_parts { DishTitle }
+import ./flips
 import ./layout { Field }
 import ./times
 import ./words
@@ -32,6 +33,12 @@ pub view KitchenTicket(
 ) {
   live meal = ticket.meal
   live name = name_of(ticket)
+  live flip = flips.guard(@meal.has_arrived())
+
+  fn toggle_check_in() {
+    @flip.check()
+    await Server.arrivals.set_arrived(ticket.id, not @meal.has_arrived())
+  }
 
   <article class="ticket stage-{@meal.stage(clock.now).name}" class.due={is_due(@meal, clock)}>
     (when, countdown) = headline(@meal, clock)
@@ -40,9 +47,7 @@ pub view KitchenTicket(
       <DishTitle dish={@meal.dish} detail="{ticket.driver} · {words.price(@meal.dish.price)}"/>
       <menus.Menu class="ghost icon" aria-label="More on {@name}">
         view label() { <Icon name={icons.ellipsis}/> }
-        <menus.MenuItem
-          on.click={await Server.arrivals.set_arrived(ticket.id, not @meal.has_arrived())}
-        >
+        <menus.MenuItem on.click={await toggle_check_in()}>
           if @meal.has_arrived() { "The driver isn't here" } else { "The driver is here" }
         </menus.MenuItem>
         if stop is some(whole) {

@@ -8,6 +8,7 @@ import ../../src/account
 import ../../src/menu { MenuItem }
 import ./dish_forms { DishEditor, NewDishForm }
 import ./dish_parts { DishTitle }
+import ./flips
 import ./layout { Shell }
 import ./words
 
@@ -76,6 +77,7 @@ view MenuTable(items: List<MenuItem>, is_cook: Bool) {
 
 view SoldOutSwitch(item: MenuItem, is_cook: Bool) {
   live is_on = Server.menu.set_sold_out.pending_for(item.id)?.is_sold_out else item.is_sold_out
+  live flip = flips.guard(@is_on)
 
   <input
     type="checkbox"
@@ -83,7 +85,11 @@ view SoldOutSwitch(item: MenuItem, is_cook: Bool) {
     aria-label="{item.dish.name} is sold out"
     checked={@is_on}
     disabled={not is_cook}
-    on.change={Server.menu.set_sold_out(item.id, checked)}
+    on.change={
+      @flip.check()
+      Server.menu.set_sold_out(item.id, checked)
+      @flip.allow(checked)
+    }
   />
 }
 

@@ -10,6 +10,7 @@ import ../../src/orders
 import ../../src/room
 import ../../src/tickets { Ticket }
 import ./dish_parts { DishTitle }
+import ./flips
 import ./layout { Shell }
 import ./order_dialogs { ReviseDialog, SwapDialog }
 import ./past_orders { Cancellations, PastOrders }
@@ -71,17 +72,21 @@ fn at_stop(open: [Ticket], window: ArrivalWindow) -> List<Ticket> {
 view Stop(first: Ticket, stop: [Ticket], clock: DinerClock, stove: Stove, on.revise) {
   live window = first.meal.window
   live has_arrived = stop.all(ticket => ticket.meal.has_arrived())
+  live flip = flips.guard(@has_arrived)
 
-  // A slip of the thumb could otherwise have supper cooked hours early.
-  fn check_in() {
-    if @window.is_well_after(clock.now) {
+  fn set_arrived(is_here: Bool) {
+    @flip.check()
+
+    // A slip of the thumb could otherwise have supper cooked hours early.
+    if is_here and @window.is_well_after(clock.now) {
       detail = "You're early, and the cook will start your order as soon as they can."
       if not await dialog.confirm("Are you at the diner?", detail, accept: "Yes, I'm here") {
         return
       }
     }
 
-    await Server.arrivals.set_arrived(first.id, true)
+    await Server.arrivals.set_arrived(first.id, is_here)
+    @flip.allow(is_here)
   }
 
   <article class="stop">
@@ -99,11 +104,11 @@ view Stop(first: Ticket, stop: [Ticket], clock: DinerClock, stove: Stove, on.rev
     <div class="pairs">
       <button class="large primary" on.click={on.revise()}>"Change window"</button>
       if @has_arrived {
-        <button class="large" on.click={await Server.arrivals.set_arrived(first.id, false)}>
+        <button class="large" on.click={await set_arrived(false)}>
           "I'm not here yet"
         </button>
       } else {
-        <button class="large" on.click={await check_in()}>
+        <button class="large" on.click={await set_arrived(true)}>
           <Icon name={icons.map_pin}/>"I'm here"
         </button>
       }

@@ -6,6 +6,7 @@ import widgets/menus
 import ../../src/account
 import ../../src/people { Person }
 import ../../src/roles { Role }
+import ./flips
 import ./layout { Field, Shell }
 
 view PeopleScreen() at "/people" in Shell {
@@ -50,7 +51,16 @@ view Standing(person: Person) {
 }
 
 view PersonActions(person: Person, is_admin: Bool) {
+  live flip = flips.guard(person.is_disabled)
+
+  fn enable() {
+    @flip.check()
+    await Server.people.set_disabled(person.id, false)
+    @flip.allow(false)
+  }
+
   fn disable() {
+    @flip.check()
     count = await Server.people.waiting_orders(person.id)
     orders = count.with_noun("order that hasn't", "orders that haven't")
     if count == 0
@@ -62,6 +72,7 @@ view PersonActions(person: Person, is_admin: Bool) {
           is_destructive: true,
         ) {
       await Server.people.set_disabled(person.id, true, count)
+      @flip.allow(true)
     }
   }
 
@@ -73,9 +84,7 @@ view PersonActions(person: Person, is_admin: Bool) {
       </menus.MenuItem>
     }
     if person.is_disabled {
-      <menus.MenuItem on.click={await Server.people.set_disabled(person.id, false)}>
-        "Enable"
-      </menus.MenuItem>
+      <menus.MenuItem on.click={await enable()}>"Enable"</menus.MenuItem>
     } else {
       <menus.MenuItem on.click={await disable()}>"Disable"</menus.MenuItem>
     }
