@@ -2,7 +2,7 @@
 import calls { Seen }
 import test_tabs { css }
 import server/scenarios { TestClient, wait }
-import ../share/timing { between }
+import ../share/timing { ArrivalWindow, between }
 import ./account { joined }
 import ./arrivals
 import ./diner
@@ -25,6 +25,76 @@ test "a driver's new window outlasts the first dish at their stop" with scenario
     expect tab.texts(css("dialog .dish-name")) == ["Beef stew"]
     tab.click("Tell the cook")
     expect first_ticket(cook).meal.window == between("10:15", "10:25")
+  })
+}
+
+const have_changed = "Your orders have changed. Look at them again first."
+
+// The window of each of a driver's open orders, in the order that they were placed.
+fn windows(driver: TestClient) -> List<ArrivalWindow> {
+  driver.send(Server.orders.open()).sorted_by(it => it.id[..]).map(it => it.meal.window)
+}
+
+test "a new window doesn't move an order that has taken the listed one's place"
+    with scenarios, test_tabs {
+  play(() => {
+    (_, ann) = (cook_with_menu(), joined("ann"))
+    (was, noon) = (between("10:00", "10:10"), between("12:00", "12:10"))
+    _ = order_dish(ann, "Beef stew", was)
+    tab = ann.open_tab("/orders")
+    tab.click("Change window")
+    ann.send(Server.arrivals.revise(was, noon))
+    _ = order_dish(ann, "Fries", was)
+    wait(2s)
+    expect tab.texts(css("dialog .dish-name")) == ["Beef stew"]
+    tab.type("Earliest", "15:00")
+    tab.click("Tell the cook")
+    expect windows(ann) == [noon, was] and tab.has_text(css("dialog"), have_changed)
+  })
+}
+
+test "a new window moves an order that joined in time to be listed" with scenarios, test_tabs {
+  play(() => {
+    (cook, ann, was) = (cook_with_menu(), joined("ann"), between("10:00", "10:10"))
+    _ = order_dish(ann, "Beef stew", was)
+    tab = ann.open_tab("/orders")
+    tab.click("Change window")
+    _ = order_dish(ann, "Fries", was)
+    cook.send(Server.kitchen.cancel(Seen.of(order_dish(ann, "Cheeseburger", was)), "No buns"))
+    wait(2s)
+    expect tab.texts(css("dialog .dish-name")) == ["Beef stew", "Fries"]
+    tab.click("15 min later")
+    tab.click("Tell the cook")
+    expect windows(ann) == [between("10:15", "10:25"), between("10:15", "10:25")]
+  })
+}
+
+test "an order that joins the stop after the press stops a new window, and one that ends doesn't"
+    with scenarios, test_tabs {
+  (is_asked, is_joining) = (each(false, true), each(true, false))
+  play(() => {
+    (_, ann, was) = (cook_with_menu(), joined("ann"), between("10:00", "10:10"))
+    (_, fries) = (order_dish(ann, "Beef stew", was), order_dish(ann, "Fries", was))
+    tab = ann.open_tab("/orders")
+    tab.click("Change window")
+
+    // The press waits either for the driver's answer, or for the network.
+    (earliest, latest) = if is_asked { ("23:00", "23:10") } else { ("15:00", "15:10") }
+    tab.click("Today")
+    tab.type("Earliest", earliest)
+    if not is_asked { tab.set_network(:late_request(2s)) }
+    tab.click("Tell the cook")
+    if is_joining {
+      _ = order_dish(ann, "Cheeseburger", was)
+    } else {
+      ann.send(Server.orders.cancel(Seen.of(fries)))
+    }
+
+    wait(3s)
+    if is_asked { tab.click("Yes, move it") }
+    expect windows(ann)
+      == if is_joining { List.filled(3, was) } else { [between(earliest, latest)] }
+    expect tab.has_text(css("body"), have_changed) == is_joining
   })
 }
 
