@@ -13,7 +13,7 @@ import ./main { play }
 import ./menu { item_named }
 import ./orders { order_dish }
 import ./people { id_of, invited }
-import ./arrivals
+import ./arrivals { moving }
 import ./room
 import ./stops { handing_over }
 
@@ -195,7 +195,7 @@ fn set_up_users(name: Str) -> Customer {
 fn order_and_change(driver: TestClient, name: Str) {
   stew = order_dish(driver, "Beef stew", between("10:00", "10:05"), "{name}'s truck")
   driver.send(Server.orders.swap(stew.id, item_named(driver, "Three-bean chili")))
-  driver.send(Server.arrivals.revise(stew.meal.window, stew.meal.window))
+  driver.send(moving(driver, stew.meal.window, stew.meal.window))
 }
 
 fn end_orders_each_way(driver: TestClient, cook: TestClient) {

@@ -14,14 +14,17 @@ import ./state { State }
 import ./tickets
 
 // The new window is saved even if a dish doesn't suit it or the stove is full, since the cook needs
-// the truth.
+// the truth. `listed` has the ids of the orders that the driver's dialog showed.
 export mutation revise(
   user: User,
   edit db: State,
   edit tx: Tx,
   was: ArrivalWindow,
   window: ArrivalWindow,
+  listed: List<Text>,
 ) {
+  claim if succeeds { state.only_moves(old db, db, listed, window) }
+
   ids = stop_ids(db, user, user.id, was)
   if ids.is_empty() {
     fail calls.invalid("Your orders have changed. Look at them again first.")
@@ -42,10 +45,12 @@ fn record_window(
 ) {
   claim if succeeds { state.only_changes_arrivals(old db, db, user.id, user.role) }
   claim if succeeds { state.ends_check_ins(old db, db) }
+  claim if succeeds { state.only_moves(old db, db, ids, window) }
 
   for i, id in ids {
     invariant state.only_changes_arrivals(old db, db, user.id, user.role)
     invariant state.ends_check_ins(old db, db)
+    invariant state.only_moves(old db, db, ids, window)
 
     var saved = access.own_open_order(db, user, id)
     if window != was { saved.former_window = was }

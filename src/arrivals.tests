@@ -8,6 +8,16 @@ import ./main { play }
 import ./menu { cook_with_menu, item_named }
 import ./orders { order_dish }
 
+// The call that a dialog which is up to date makes, to give a stop a new window.
+pub fn moving(
+  driver: TestClient,
+  was: ArrivalWindow,
+  window: ArrivalWindow,
+) -> calls.ExportCall<()> {
+  stop = driver.send(Server.orders.open()).filter(ticket => ticket.meal.window == was)
+  Server.arrivals.revise(was, window, stop.map(ticket => ticket.id))
+}
+
 test "a new window moves the start of each dish at that stop, and no other" with scenarios {
   play(() => {
     (cook, ann, bo, was) =
@@ -16,7 +26,7 @@ test "a new window moves the start of each dish at that stop, and no other" with
     _ = order_dish(ann, "Fries", between("19:00", "19:10"))
     _ = order_dish(bo, "Fries", was)
 
-    ann.send(Server.arrivals.revise(was, between("11:00", "12:00")))
+    ann.send(moving(ann, was, between("11:00", "12:00")))
     starts = cook.send(Server.kitchen.board()).map(ticket => ticket.meal.start_time())
     expect starts == [at("09:54"), at("10:20"), at("11:44"), at("18:54")]
   })
@@ -30,7 +40,7 @@ test "once a dish is started, a new window changes neither it nor its finish" wi
     started = first_ticket(cook).meal
     wait(5m)
 
-    ann.send(Server.arrivals.revise(stew.meal.window, later))
+    ann.send(moving(ann, stew.meal.window, later))
     refusal = "The cook has started that dish, so it can't be swapped or canceled."
     expect ann.send(Server.orders.swap(stew.id, item_named(ann, "Fries"))) fails e
       and e.message == refusal
@@ -80,13 +90,13 @@ test "a window can't be moved into the past, or from a screen that's behind" wit
   play(() => {
     (_, ann, was) = (cook_with_menu(), joined("ann"), between("10:00", "11:00"))
     _ = order_dish(ann, "Beef stew", was)
-    expect ann.send(Server.arrivals.revise(was, between("08:00", "08:59"))) fails e
+    expect ann.send(moving(ann, was, between("08:00", "08:59"))) fails e
       and e.message == "That window has already passed."
     endless = ArrivalWindow { earliest: Moment.epoch(), latest: at("11:00") }
-    expect ann.send(Server.arrivals.revise(was, endless)) fails e
+    expect ann.send(moving(ann, was, endless)) fails e
       and e.message == "Your window can't be longer than 48 hours."
-    ann.send(Server.arrivals.revise(was, between("08:55", "09:30")))
-    expect ann.send(Server.arrivals.revise(was, between("12:00", "13:00"))) fails e
+    ann.send(moving(ann, was, between("08:55", "09:30")))
+    expect ann.send(moving(ann, was, between("12:00", "13:00"))) fails e
       and e.message == "Your orders have changed. Look at them again first."
   })
 }
@@ -97,7 +107,7 @@ test "a driver who pulls in early can be cooked for, until they give a new windo
     (eggs, fries) = (order_dish(ann, "Eggs and toast", window), order_dish(ann, "Fries", window))
     cook.send(Server.arrivals.set_arrived(eggs.id, true))
     cook.send(starting(fries))
-    ann.send(Server.arrivals.revise(window, between("13:00", "13:10")))
+    ann.send(moving(ann, window, between("13:00", "13:10")))
     expect cook.send(starting(eggs)) fails e and e.message.starts_with("It's too soon.")
   })
 }
@@ -113,8 +123,8 @@ test "nobody else can revise, swap or withdraw a driver's order" with scenarios 
       expect other.send(Server.orders.swap(stew.id, item_named(bo, "Fries"))) fails e
         and e.kind == kind
       expect other.send(Server.orders.cancel(Seen.of(stew))) fails e and e.kind == kind
-      expect other.send(Server.arrivals.revise(stew.meal.window, between("12:00", "13:00"))) fails e
-        and e.kind is :invalid
+      revising = Server.arrivals.revise(stew.meal.window, between("12:00", "13:00"), [stew.id])
+      expect other.send(revising) fails e and e.kind is :invalid
     }
 
     expect bo.send(Server.arrivals.set_arrived(stew.id, true)) fails e and e.kind is :not_found
@@ -167,9 +177,10 @@ test "a check-in, a new window and a start that race leave the stop in one piece
     (cook, ann) = (cook_with_menu(), joined("ann"))
     (was, later) = (between("12:00", "12:10"), between("13:00", "13:10"))
     (eggs, fries) = (order_dish(ann, "Eggs and toast", was), order_dish(ann, "Fries", was))
+    revising = moving(ann, was, later)
     statuses = simulate(only: [], () => tasks.map_index(3, i => match i {
       0 => cook.post_call(Server.arrivals.set_arrived(eggs.id, true)).status()
-      1 => ann.post_call(Server.arrivals.revise(was, later)).status()
+      1 => ann.post_call(revising).status()
       else => cook.post_call(starting(fries)).status()
     }))
 

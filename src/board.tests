@@ -3,7 +3,7 @@ import test_tabs { BrowserTab, css }
 import server/scenarios { becomes_true, wait }
 import ../share/timing { ArrivalWindow, at, between }
 import ./account { joined, signed_in }
-import ./arrivals
+import ./arrivals { moving }
 import ./kitchen { starting }
 import ./main { play, wait_until }
 import ./menu { cook_with_menu, item_named }
@@ -45,7 +45,7 @@ test "the cook sees a new window as it's given, and what it means" with scenario
     _ = order_dish(ann, "Fries", was)
     tab = cook.open_tab("/kitchen")
 
-    ann.send(Server.arrivals.revise(was, between("12:00", "13:00")))
+    ann.send(moving(ann, was, between("12:00", "13:00")))
     expect becomes_true(5s, () => lane(tab, "To start") == ["Start at 12:44 PM in 3 h 44 min"])
     expect lane(tab, "On the stove") == ["Ready at 9:40 AM in 40 min"]
     expect tab.texts(css(".whereabouts"))[0]
@@ -293,7 +293,7 @@ test "a window that begins today doesn't read as one for tomorrow" with scenario
     (cook, ann) = (cook_with_menu(), joined("ann"))
     was = ArrivalWindow { earliest: at("10:00") + 24h, latest: at("11:00") + 24h }
     _ = order_dish(ann, "Beef stew", was)
-    ann.send(Server.arrivals.revise(was, ArrivalWindow { ..was, earliest: at("10:00") }))
+    ann.send(moving(ann, was, ArrivalWindow { ..was, earliest: at("10:00") }))
     expect cook.open_tab("/kitchen").texts(css(".whereabouts"))
       == ["10:00 AM today – 11:00 AM tomorrow Changed from 10:00 AM – 11:00 AM tomorrow"]
   })

@@ -4,7 +4,7 @@ import test_tabs { css }
 import server/scenarios { TestClient, wait }
 import ../share/timing { ArrivalWindow, between }
 import ./account { joined }
-import ./arrivals
+import ./arrivals { moving }
 import ./diner
 import ./kitchen { first_ticket, starting }
 import ./main { play }
@@ -43,7 +43,7 @@ test "a new window doesn't move an order that has taken the listed one's place"
     _ = order_dish(ann, "Beef stew", was)
     tab = ann.open_tab("/orders")
     tab.click("Change window")
-    ann.send(Server.arrivals.revise(was, noon))
+    ann.send(moving(ann, was, noon))
     _ = order_dish(ann, "Fries", was)
     wait(2s)
     expect tab.texts(css("dialog .dish-name")) == ["Beef stew"]

@@ -4,7 +4,7 @@ import server/scenarios { TestClient, wait }
 import ../share/meal { Meal }
 import ../share/timing { ArrivalWindow, at, between }
 import ./account { joined }
-import ./arrivals
+import ./arrivals { moving }
 import ./board { lane }
 import ./kitchen { first_ticket, starting }
 import ./main { play, wait_until }
@@ -104,7 +104,7 @@ test "stew that's past its best is said to be, and the cook is only told once"
     was = between("10:00", "12:00")
     (cook, ann) = started("Beef stew", was, "09:22")
     wait_until("10:30")
-    ann.send(Server.arrivals.revise(was, between("10:00", "14:00")))
+    ann.send(moving(ann, was, between("10:00", "14:00")))
     wait_until("13:20")
     (phone, board) = (ann.open_tab("/orders"), cook.open_tab("/kitchen"))
     expect phone.texts(css(".verdict.danger")) == [past_its_best_since("1:02 PM")]
@@ -127,7 +127,7 @@ test "fries pass their best before a later window begins" with scenarios, test_t
   play(() => {
     was = between("10:00", "10:10")
     (_, ann) = started("Fries", was, "09:54")
-    ann.send(Server.arrivals.revise(was, between("10:30", "11:00")))
+    ann.send(moving(ann, was, between("10:30", "11:00")))
     wait_until("10:05")
     phone = ann.open_tab("/orders")
     expect verdicts(phone) == ["Only good until 10:10 AM, which is before your window ends."]
@@ -151,7 +151,7 @@ test "every screen tells the truth about a finished dish, in each minute to the 
       cook.send(starting(fries[i]))
     }
 
-    ann.send(Server.arrivals.revise(was, between("09:08", "09:{latest}")))
+    ann.send(moving(ann, was, between("09:08", "09:{latest}")))
     (phone, board) = (ann.open_tab("/orders"), cook.open_tab("/kitchen"))
     picker = ann.open_tab("/orders")
     picker.click("Change window")

@@ -4,7 +4,7 @@ import test_tabs { BrowserTab, css }
 import server/scenarios { TestClient, becomes_true, wait }
 import ../share/timing { ArrivalWindow, at, between }
 import ./account { joined }
-import ./arrivals
+import ./arrivals { moving }
 import ./main { play, wait_until }
 import ./menu { cook_with_menu, item_named }
 import ./orders { order_and_cancel }
@@ -142,7 +142,7 @@ test "at both ends of the 48 hours, each screen says of a window what the server
     wait_until(now)
     said = objection(revising_tab, "Tell the cook")
     window = ArrivalWindow { earliest: at("08:00") + 24h * days, latest: at(latest) + 24h * days }
-    expect said == refusal(ann, Server.arrivals.revise(saved, window))
+    expect said == refusal(ann, moving(ann, saved, window))
     expect ordering.texts(css("form .alert")).first() == said
     expect ordering.is_enabled("Place order") == (said is none and days == 2)
   })
@@ -153,7 +153,7 @@ test "a revised window that's over 48 hours long can't be sent" with scenarios, 
     (_, ann, saved) = (cook_with_menu(), joined("ann"), between("20:00", "20:05"))
     order_fries(ann, 1)
     longest = ArrivalWindow { earliest: at("08:00"), latest: at("08:00") + 48h }
-    ann.send(Server.arrivals.revise(saved, longest))
+    ann.send(moving(ann, saved, longest))
     tab = ann.open_tab("/orders")
     tab.click("Change window")
     expect objection(tab, "Tell the cook") is none

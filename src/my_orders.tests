@@ -7,7 +7,7 @@ import ./kitchen { first_ticket, starting }
 import ./main { play, wait_until }
 import ./menu { cook_with_menu }
 import ./orders { order_dish }
-import ./arrivals
+import ./arrivals { moving }
 
 pub fn verdicts(tab: BrowserTab) -> List<Text> { tab.texts(css(".order .verdict")) }
 
@@ -148,7 +148,7 @@ test "a revision doesn't overwrite one from another device" with scenarios, test
     _ = order_dish(ann, "Beef stew", was)
     tab = ann.open_tab("/orders")
     tab.click("Change window")
-    ann.send(Server.arrivals.revise(was, between("12:00", "13:00")))
+    ann.send(moving(ann, was, between("12:00", "13:00")))
     wait(2s)
     tab.click("15 min later")
     tab.click("Tell the cook")
@@ -172,7 +172,7 @@ test "a waiting dish is called late once a new window leaves too little time to 
   play(() => {
     (cook, ann, was) = (cook_with_menu(), joined("ann"), between("10:00", "10:10"))
     _ = order_dish(ann, "Fries", was)
-    ann.send(Server.arrivals.revise(was, between("09:06", "09:16")))
+    ann.send(moving(ann, was, between("09:06", "09:16")))
     (phone, board) = (ann.open_tab("/orders"), cook.open_tab("/kitchen"))
     expect verdicts(phone) == ["Suits your window."] and board.count(css(".trouble")) == 0
 
@@ -218,7 +218,7 @@ test "the timeline stretches to a window that outlasts its dish" with scenarios,
   play(() => {
     (cook, ann, was) = (cook_with_menu(), joined("ann"), between("09:07", "09:12"))
     cook.send(starting(order_dish(ann, "Fries", was)))
-    ann.send(Server.arrivals.revise(was, between("14:00", "19:00")))
+    ann.send(moving(ann, was, between("14:00", "19:00")))
     tab = ann.open_tab("/orders")
     expect tab.attribute(css(".track .bar-window"), "style") == "left: 50%; width: 50%;"
   })

@@ -168,6 +168,14 @@ pub spec fn only_checks_in(before: State, after: State, ids: [Text], time: Momen
     })
 }
 
+// Only these orders have a new window, and it's that one.
+pub spec fn only_moves(before: State, after: State, ids: [Text], to: ArrivalWindow) -> Bool {
+  every id: Text {
+    window = after.order(id)?.meal.window
+    window == before.order(id)?.meal.window or (ids.has(id) and window == to)
+  }
+}
+
 // No order that has changed is checked in.
 pub spec fn ends_check_ins(before: State, after: State) -> Bool {
   every id: Text {

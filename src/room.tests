@@ -9,7 +9,7 @@ import ./kitchen { starting }
 import ./main { play, wait_until }
 import ./menu { cook_with_menu, item_named }
 import ./orders { order_dish }
-import ./arrivals
+import ./arrivals { moving }
 
 // Returns a cook, whose diner has the sample menu and this limit.
 pub fn cook_with_limit(limit: stove.StoveLimit) -> TestClient {
@@ -124,7 +124,7 @@ test "a new window with no room is saved, and its dish gets the first later star
     (cook, ann, bob) = (cook_with_limit(1), joined("ann"), joined("bob"))
     hers = order_dish(ann, "Fries", between("10:00", "10:10"))
     his = order_dish(bob, "Fries", between("11:00", "11:10"))
-    bob.send(Server.arrivals.revise(his.meal.window, hers.meal.window))
+    bob.send(moving(bob, his.meal.window, hers.meal.window))
     expect starts(cook) == [at("09:54"), at("10:00")]
     ann.send(Server.orders.cancel(Seen.of(hers)))
     expect starts(cook) == [at("10:00")]
@@ -143,8 +143,8 @@ test "a new window frees the stop's waiting places, but not a started dish's or 
     _ = order_dish(ann, "Fries", was)
     cook.send(starting(order_dish(ann, "Three-bean chili", was)))
     _ = order_dish(ann, "Cheeseburger", between("10:10", "10:20"))
-    ann.send(Server.arrivals.revise(was, between("09:20", "09:30")))
-    ann.send(Server.arrivals.revise(between("10:10", "10:20"), between("10:05", "10:15")))
+    ann.send(moving(ann, was, between("09:20", "09:30")))
+    ann.send(moving(ann, between("10:10", "10:20"), between("10:05", "10:15")))
     [eggs, fries, _, burger] = starts(cook) else panic("there are four")
     expect (eggs, fries, burger) == (at("09:42"), at("09:25"), at("09:53"))
   })
@@ -184,9 +184,10 @@ test "an order, a new window and a check-in that race never share a place" with 
     (soon, later) = (between("09:07", "09:10"), between("12:00", "12:00"))
     placing = Server.orders.place(soon, [item_named(ann, "Fries")], "")
     (_, his) = (order_dish(bob, "Fries", later), order_dish(cy, "Fries", later))
+    revising = moving(bob, later, soon)
     statuses = simulate(only: [], () => tasks.map_index(3, i => match i {
       0 => ann.post_call(placing).status()
-      1 => bob.post_call(Server.arrivals.revise(later, soon)).status()
+      1 => bob.post_call(revising).status()
       else => cy.post_call(Server.arrivals.set_arrived(his.id, true)).status()
     }))
 

@@ -3,7 +3,7 @@ import calls { Seen }
 import server/scenarios { TestClient, wait }
 import ../share/stove_model { Kitchen, Pot, after_nine }
 import ./account { joined }
-import ./arrivals
+import ./arrivals { moving }
 import ./diner { limit_stove }
 import ./kitchen { starting }
 import ./main { play }
@@ -92,7 +92,7 @@ fn Diner.change(edit self, i: Int, step: Step) {
         @model.pots[j].latest = @model.now + ahead + width
       }
 
-      driver.send(Server.arrivals.revise(ticket.meal.window, @model.pots[i].window()))
+      driver.send(moving(driver, ticket.meal.window, @model.pots[i].window()))
       @model.book(stop)
     }
     :check_in(_) => {

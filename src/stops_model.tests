@@ -4,7 +4,7 @@ import calls { Seen }
 import server/scenarios { TestClient }
 import ../share/timing { ArrivalWindow, between }
 import ./account { joined }
-import ./arrivals
+import ./arrivals { moving }
 import ./kitchen { starting }
 import ./main { play }
 import ./menu { cook_with_menu, item_named }
@@ -70,7 +70,7 @@ fn Counter.change(self, ticket: Ticket, step: Step) {
   match step {
     :swap(_, food) if not ticket.meal.is_started() and not ticket.meal.has_arrived() =>
       driver.send(Server.orders.swap(ticket.id, item_named(driver, food.title)))
-    :revise(_, slot) => driver.send(Server.arrivals.revise(ticket.meal.window, slot.window()))
+    :revise(_, slot) => driver.send(moving(driver, ticket.meal.window, slot.window()))
     :check_in(_) => driver.send(Server.arrivals.set_arrived(ticket.id, true))
     :cancel(_) => @cook.send(Server.kitchen.cancel(Seen.of(ticket), "No more"))
     else => {}

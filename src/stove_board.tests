@@ -5,7 +5,7 @@ import test_tabs { BrowserTab, css }
 import server/scenarios { TestClient, becomes_true, wait }
 import ../share/timing { between }
 import ./account { joined, signed_in }
-import ./arrivals
+import ./arrivals { moving }
 import ./board { lane }
 import ./diner { limit_stove }
 import ./kitchen { starting }
@@ -60,7 +60,7 @@ test "a dish is started early with no question if just its own place is in the w
     (cook, ann, bob) = (cook_with_limit(1), joined("ann"), joined("bob"))
     hers = order_dish(ann, "Fries", between("10:00", "10:10"))
     his = order_dish(bob, "Fries", between("11:00", "11:10"))
-    bob.send(Server.arrivals.revise(his.meal.window, hers.meal.window))
+    bob.send(moving(bob, his.meal.window, hers.meal.window))
     ann.send(Server.orders.cancel(Seen.of(hers)))
     wait_until(started_at)
     tab = cook.open_tab("/kitchen")

@@ -5,7 +5,7 @@ import server/scenarios { wait }
 import ../share/dish { Dish }
 import ../share/timing { between }
 import ./account { signed_in }
-import ./arrivals
+import ./arrivals { moving }
 import ./kitchen { starting }
 import ./main { play, wait_until }
 import ./menu { item_named }
@@ -207,7 +207,7 @@ test "a list that an order has joined is refused, and a new window alone is no c
     wait_until("10:02")
     tab = supper.cook.open_tab("/kitchen")
     open_list(tab, "Fries")
-    supper.ann.send(Server.arrivals.revise(chili.meal.window, window))
+    supper.ann.send(moving(supper.ann, chili.meal.window, window))
     wait(5s)
     tab.click("Hand them over")
     expect tab.is_visible(has_changed) and open_orders(supper) == 4
@@ -215,7 +215,7 @@ test "a list that an order has joined is refused, and a new window alone is no c
     tab.click("Not yet")
     open_list(tab, "Fries")
     expect listed(tab) == plain_list[..3] + ["🌶️ Three-bean chili $9.75", "Total $34.75"]
-    supper.ann.send(Server.arrivals.revise(window, between("10:05", "10:20")))
+    supper.ann.send(moving(supper.ann, window, between("10:05", "10:20")))
     wait(5s)
     tab.click("Hand them over")
     expect open_orders(supper) == 0

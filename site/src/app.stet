@@ -22,7 +22,7 @@ const config = site.Config {}
 
 // No screen sends a window that ends over twelve hours later without asking. The server only takes
 // it if `was` is the saved one.
-claim before Server.arrivals.revise(was, window) {
+claim before Server.arrivals.revise(was, window, _) {
   window.latest - was.latest <= 12h or dialog.confirm("Move it that far?") returned true
 }
 

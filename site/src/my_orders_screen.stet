@@ -104,9 +104,7 @@ view Stop(first: Ticket, stop: [Ticket], clock: DinerClock, stove: Stove, on.rev
     <div class="pairs">
       <button class="large primary" on.click={on.revise()}>"Change window"</button>
       if @has_arrived {
-        <button class="large" on.click={await set_arrived(false)}>
-          "I'm not here yet"
-        </button>
+        <button class="large" on.click={await set_arrived(false)}>"I'm not here yet"</button>
       } else {
         <button class="large" on.click={await set_arrived(true)}>
           <Icon name={icons.map_pin}/>"I'm here"

@@ -30,7 +30,7 @@ pub view ReviseDialog(
   live revised = stove.revised(stop.map(ticket => ticket.meal), @choice.window())
 
   fn tell_the_cook() {
-    (saved, chosen) = (@was, @choice.window())
+    (saved, chosen, listed) = (@was, @choice.window(), stop.map(ticket => ticket.id))
 
     // A typed time can land on a day that the driver didn't mean.
     if chosen.latest - saved.latest > 12h {
@@ -44,7 +44,7 @@ pub view ReviseDialog(
       }
     }
 
-    await Server.arrivals.revise(saved, chosen)
+    await Server.arrivals.revise(saved, chosen, listed)
     on.close()
   }
 
