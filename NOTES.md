@@ -87,6 +87,7 @@ About a press doing what I meant:
     asking me.
 27. A press within half a second of "The driver is here" or "The driver isn't here" changing never
     does the opposite of what that said before.
+28. A new window never moves an order that its dialog didn't list.
 
 ## Other rules
 - No two dishes share a name. A dish cooks for 1 to 720 minutes, and keeps for 1 to 720.
@@ -115,6 +116,9 @@ About a press doing what I meant:
   can't be longer than that.
 - The page says beforehand why an order or a new window is over one of those limits or the 50
   cancellations, and disables "Place order" or "Tell the cook".
+- If the stop has left the window that it had when its dialog was opened, or has an order that wasn't
+  listed when "Tell the cook" was pressed, nothing is saved, and the driver is told "Your orders have
+  changed. Look at them again first." A listed order that has ended since is no obstacle.
 - A new window is saved even if the dish doesn't suit it, and the driver is warned. If the dish
   hasn't been started, they may swap it, cancel it or keep it. One that's kept is timed so that the
   driver waits, and the food doesn't.

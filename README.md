@@ -86,6 +86,7 @@ These go by the same clock. So a sentence can be a minute out of date, plus the 
 
 ### Changing a window
 - No screen sends a window that ends over twelve hours later than the one that it replaces, unless the driver has said yes to "Move it that far?". That the question gives the right window, and isn't asked otherwise, is only tested.
+- The server only moves orders that are in the list that came with the new window. That the page sends the list that it showed at the press is only tested.
 
 ### Who can read an order
 - A query can only read an order on behalf of its driver or a cook.

@@ -26,7 +26,7 @@ export mutation revise(
   claim if succeeds { state.only_moves(old db, db, listed, window) }
 
   ids = stop_ids(db, user, user.id, was)
-  if ids.is_empty() {
+  if ids.is_empty() or not ids.all(id => listed.has(id)) {
     fail calls.invalid("Your orders have changed. Look at them again first.")
   }
 
