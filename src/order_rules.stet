@@ -108,6 +108,19 @@ fn OrderChange.respects_new_window(self) -> Bool {
   @before?.meal.window == @after?.meal.window or @after?.meal.arrived_at is none
 }
 
+// An older release may have left a stop partly checked in, so this only looks at one that an order
+// has just joined, or been checked in or out of.
+fn OrderChange.respects_whole_stop(self, after: State) -> Bool {
+  (driver_id, changed) = (@driver_id else return true, @after else return true)
+  (window, is_here) = (changed.meal.window, changed.meal.has_arrived())
+  if @before?.meal.window == window and @before?.meal.has_arrived() == is_here { return true }
+
+  after.open_ids(driver_id).all(id => {
+    other = after.orders.get(id).map(contents)
+    other?.meal.window != window or other?.meal.has_arrived() == is_here
+  })
+}
+
 fn OrderChange.respects_roles(self, user_id: Str, is_cook: Bool) -> Bool {
   changed = @after else return true
   is_driver = @driver_id == user_id

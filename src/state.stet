@@ -208,6 +208,13 @@ pub State is saved_state.Stored {
     kept_window = tx.keeps_rule("a new window begins with no check-in", respects_window)
     proved require kept_window
 
+    respects_stop = orders.all_changes(before.orders, (_, was, row) => {
+      OrderChange(was, row).respects_whole_stop(after)
+    })
+
+    kept_stop = tx.keeps_rule("a stop is checked in whole, or not at all", respects_stop)
+    proved require kept_stop
+
     respects_roles = orders.all_changes(before.orders, (_, was, row) => {
       OrderChange(was, row).respects_roles(tx.user_id, is_cook)
     })

@@ -158,6 +158,40 @@ test "a new window begins with no check-in" {
   expect broken_by_order("ann", here, later.arrived_at("10:30")).contains("no check-in")
 }
 
+// A diner where this driver has that other order.
+fn diner_with(driver: Str, other: Order) -> State {
+  var diner = open_diner()
+  diner.orders.insert("2", Private(driver, other))
+  diner
+}
+
+test "no order, new window, check-in or undone check-in leaves a stop partly checked in" {
+  (waiting, later) = (stew_between("12:00", "13:00"), stew_between("16:00", "17:00"))
+  here = waiting.arrived_at("10:30")
+  broken = [
+    broken_by_order("ann", none, waiting, diner_with("ann", here)),
+    broken_by_order("ann", later, waiting, diner_with("ann", here)),
+    broken_by_order("ann", here, waiting, diner_with("ann", here)),
+    broken_by_order("ann", waiting, waiting.arrived_at("11:00"), diner_with("ann", waiting)),
+  ]
+  for rule in broken { expect rule.contains("checked in whole") }
+
+  for diner in [
+    diner_with("bo", here),
+    diner_with("ann", later.arrived_at("10:30")),
+    diner_with("ann", here.ended(:canceled_by_driver)),
+  ] {
+    expect broken_by_order("ann", none, waiting, diner) == ""
+  }
+}
+
+test "a stop that an older release left partly checked in can still be cooked or canceled" {
+  waiting = stew_between("12:00", "13:00")
+  diner = diner_with("ann", waiting.arrived_at("10:30"))
+  expect broken_by_order("cook", waiting, waiting.ready_at("11:40"), diner) == ""
+  expect broken_by_order("ann", waiting, waiting.ended(:canceled_by_driver), diner) == ""
+}
+
 test "each step of an order is taken by the right person" {
   waiting = stew_between("12:00", "13:00")
   started = waiting.ready_at("11:40")
