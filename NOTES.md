@@ -1,13 +1,5 @@
 # Notes
 
-## Open questions
-- What should handing over a whole stop do if one of its dishes hasn't been started? Rule 8 forbids
-  handing that dish over, so for now none of them are. The list says which dish it is, and the cook
-  can start it, cancel it, or hand over the others one by one.
-- Is the $13.50 in case 6 of "Hand over a whole stop at once" a slip? With the fries canceled, the
-  stew and the cheeseburger come to $21.00, and the list says so, as rule 25 needs. $13.50 is what's
-  left if the stew is canceled.
-
 ## Rules that must always hold
 Who may see and do what:
 - A **visitor** sees the diner's name, and can join as a driver or sign in.
@@ -55,7 +47,8 @@ About what I'm told:
 About checking in:
 
 17. A check-in has the time at which my stop was checked in. It can be undone, but never moved, and
-    a new window ends it.
+    a new window ends it. An order that joins a checked-in stop, by being placed or by a new window,
+    is checked in at once, with that stop's time.
 
 About revising:
 
@@ -73,7 +66,8 @@ About the stove:
     stove is already full.
 21. Nothing that another driver does moves my booked start.
 22. When I order or swap, my booked start has the dish ready by my earliest arrival and good until
-    my latest.
+    my latest. If the order joins a checked-in stop, it's booked so first, and from then on the
+    check-in takes the place of its window.
 23. A check-in never delays my dish.
 
 About handing over a whole stop, as its cook:
@@ -88,6 +82,10 @@ About a press doing what I meant:
 27. A press within half a second of "The driver is here" or "The driver isn't here" changing never
     does the opposite of what that said before.
 28. A new window never moves an order that its dialog didn't list.
+
+About a stop:
+
+29. No change leaves a stop that was wholly checked in only partly so.
 
 ## Other rules
 - No two dishes share a name. A dish cooks for 1 to 720 minutes, and keeps for 1 to 720.
@@ -132,11 +130,13 @@ About a press doing what I meant:
   ends, and for at least an hour, unless ten more of their orders end first. Nothing is sent to a
   phone that doesn't have the app open.
 - A driver's open orders that have the same window are one stop. A new window or a check-in applies
-  to all of them. An order that joins a stop after its check-in has to be checked in too, and then
-  takes the time of the first check-in.
+  to all of them. An order that joins a checked-in stop is first taken or refused by its window, and
+  is then treated as if the driver had pressed "I'm here". A new window's preview allows for that.
+- A stop that an older release left partly checked in stays so until it's checked in or out, given a
+  new window, or joined by an order, which checks in all of it.
 - Once a driver has checked in, that moment takes the place of their window, so the cook may start
-  their dishes at once, and they can't be swapped. Undoing the check-in, or giving a new window, ends
-  that.
+  their dishes at once, and they can't be swapped. Undoing the check-in ends that, and so does a new
+  window, unless it joins another stop that's checked in.
 - A driver may check in at any time, from anywhere. If that's more than 15 minutes before their
   earliest, they're asked first, and the cook's ticket adds "Was expected" and the window.
 - An order stays on the board until it's handed over or canceled, even if its driver never comes.

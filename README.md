@@ -21,9 +21,11 @@ To read the code, start with share/timing.stet and share/meal.stet, which work o
 
 ### Every change that the server saves
 - A dish is only ordered, or swapped to, if it passes the timing test. Its booked start has it ready by the earliest arrival and good until the latest. It has the menu's price and times, and isn't sold out.
+- A new order for a checked-in stop has to pass that test by its window too. Its booked start has it ready by the window's earliest, or by the check-in if that's later, and good at the check-in.
 - Once a dish is started, neither it nor its finishing time changes. That time is the start plus the cooking time.
 - No dish is started too soon to keep until the latest arrival, as that stands at the time. A check-in counts as the arrival.
-- A check-in has the server's time when it was made, or that of an earlier check-in at the same stop. It can be undone but never moved, and a different window ends it. Nothing can show that the driver is really there.
+- A check-in has the server's time when it was made, or that of an earlier check-in at the same stop. It can be undone but never moved. An order with a new or different window has no check-in, or else one that the stop which it joins already had. Nothing can show that the driver is really there.
+- When an order joins a stop, or is checked in or out, that stop ends up checked in whole or not at all. So no change leaves a wholly checked-in stop only partly so.
 - Only a driver sets their dish, window and note. No driver can touch another's order, or move its booked start.
 - Only a cook starts a dish, hands it over, cancels a started one, or changes the menu or the diner.
 - An order that ends is given the server's time, and never changes again. No order is deleted.
@@ -101,7 +103,7 @@ Two rules aren't proved of every route, but are checked at every change, as the 
 
 ## What's only tested
 Run `stet test --scripts`.
-- **On the server:** that the other good requests are accepted, that they and an order save what was asked for, that a check-in or a new window reaches the whole stop, that each list has the right rows, the stops and totals that the board is sent, that a revision applies the test of its window, that each route saves the starts that were booked, when the cook is asked about a full stove, the counts of open and canceled orders that the page is sent, the wording of refusals, races, lost replies, restarts, accounts, and that no reply gives away an email address.
+- **On the server:** that the other good requests are accepted, that they and an order save what was asked for, that a new window reaches the whole stop, that an order which joins a checked-in stop doesn't end that check-in, that each list has the right rows, the stops and totals that the board is sent, that a revision applies the test of its window, that each route saves the starts that were booked, when the cook is asked about a full stove, the counts of open and canceled orders that the page is sent, the wording of refusals, races, lost replies, restarts, accounts, and that no reply gives away an email address.
 - **On the page:** that each screen gives the proved functions the right order, window and clock, and draws and sends what they answer. So is the rest of the page, including the other sentences, the times inside them, badges, the reading of typed times, time zones, totals, the timelines, whether ticked dishes fit together, the later window that a full stove suggests, what the board says of the stove, the warnings in a stop's list, dropping a press on a control that has just flipped, and noticing a lost connection. No test locks a phone, for which the page also times the silence by the device's clock.
 
 share/stove_model.tests is a slow, plain model of the stove. The booking functions are compared with it on generated stoves, and src/room_model.tests compares the server with it over generated steps. src/stops_model.tests changes orders while a stop's list is open, and works out from the board what should come of each press.

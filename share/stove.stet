@@ -243,6 +243,11 @@ pub fn Stove.without(self, meals: [Meal]) -> Stove {
   stove
 }
 
+// The stove once these meals of the driver's own have taken their places.
+pub fn Stove.holding(self, meals: [Meal]) -> Stove {
+  Stove { ..self, own: @own + meals.map(meal => place_of(meal, @this_minute)) }
+}
+
 // A waiting meal as it would be with another dish. Its own place doesn't count.
 pub fn Stove.swapped(self, meal: Meal, dish: Dish) -> Meal {
   claim result == Meal { ..meal, dish, booked_start: result.booked_start }
@@ -337,6 +342,13 @@ pub fn Stove.checked_in(self, stop: [Meal], arrival: Moment) -> List<Meal> {
     }
   }
 
+  // Even then, none is booked for later than it would have been started.
+  claim every i in 0..stop.size {
+    if result[i].booked_start is some(start) {
+      start.micros() <= max(stop[i].start_time().micros(), @this_minute * 60_000_000)
+    }
+  }
+
   turns = booking_order(stop)
   var stove = copy self
   var here =
@@ -352,6 +364,12 @@ pub fn Stove.checked_in(self, stop: [Meal], arrival: Moment) -> List<Meal> {
             and minute_of(stop[j].arrived_at else arrival) <= @this_minute {
               place_of(here[j], @this_minute).from <= place_of(stop[j], @this_minute).from
             })
+    }
+
+    invariant every j in 0..stop.size {
+      if here[j].booked_start is some(start) {
+        start.micros() <= max(stop[j].start_time().micros(), @this_minute * 60_000_000)
+      }
     }
 
     stove = stove.without([stop[i]])

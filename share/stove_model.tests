@@ -5,7 +5,14 @@ import ./meal { Meal }
 import ./stove { Stove, levels_of, minute_of, place_of }
 import ./timing { ArrivalWindow, at }
 
-pub data Pot { dish: Dish, earliest: Int, latest: Int, start: Int = 0, is_started: Bool = false }
+pub data Pot {
+  dish: Dish,
+  earliest: Int,
+  latest: Int,
+  start: Int = 0,
+  is_started: Bool = false,
+  here_since: Int? = none,
+}
 
 pub fn Pot.first_minute(self, now: Int) -> Int {
   if @is_started { @start } else { max(@start, now) }
@@ -55,11 +62,16 @@ fn Kitchen.start_for(self, i: Int, placeless: [Int]) -> Int {
 }
 
 pub fn Kitchen.book(edit self, stop: [Int]) {
+  for i in stop { @pots[i].here_since = none }
+
   turns = @in_turn(stop)
   for turn, i in turns { @pots[i].start = @start_for(i, turns[turn..]) }
 }
 
 pub fn Kitchen.check_in(edit self, stop: [Int]) {
+  since = stop.filter_map(i => @pots[i].here_since).min() else @now
+  for i in stop { @pots[i].here_since = since }
+
   for i in @in_turn(stop) {
     var start = @now
     while start < @pots[i].start and not @has_room(i, start) { start += 1 }

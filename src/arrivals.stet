@@ -24,6 +24,7 @@ export mutation revise(
   listed: List<Text>,
 ) {
   claim if succeeds { state.only_moves(old db, db, listed, window) }
+  claim if succeeds { state.only_joins(old db, db, user.id, window) }
 
   ids = stop_ids(db, user, user.id, was)
   if ids.is_empty() or not ids.all(id => listed.has(id)) {
@@ -33,6 +34,7 @@ export mutation revise(
   orders.check_window(window, tx.now)
   booked = room.for_driver(db, user.id, tx.now).revised(meals_of(db, user, ids), window)
   record_window(edit db, user, ids, was, window, booked)
+  extend_check_in(edit db, user, window, tx.now)
 }
 
 fn record_window(
@@ -44,13 +46,11 @@ fn record_window(
   booked: [Meal],
 ) {
   claim if succeeds { state.only_changes_arrivals(old db, db, user.id, user.role) }
-  claim if succeeds { state.ends_check_ins(old db, db) }
-  claim if succeeds { state.only_moves(old db, db, ids, window) }
+  claim if succeeds { state.ends_check_ins(old db, db, ids, window) }
 
   for i, id in ids {
     invariant state.only_changes_arrivals(old db, db, user.id, user.role)
-    invariant state.ends_check_ins(old db, db)
-    invariant state.only_moves(old db, db, ids, window)
+    invariant state.ends_check_ins(old db, db, ids[..i], window)
 
     var saved = access.own_open_order(db, user, id)
     if window != was { saved.former_window = was }
@@ -74,10 +74,27 @@ export mutation set_arrived(user: User, edit db: State, edit tx: Tx, id: Text, h
   }
 }
 
-// An order can join a stop whose driver has already pulled in.
+// Call this once orders have joined one of the user's own stops. If they've already pulled in
+// there, it does what "I'm here" would.
+pub fn extend_check_in(edit db: State, user: User, window: ArrivalWindow, now: Moment) {
+  claim succeeds
+  claim if succeeds { state.only_extends_check_in(old db, db, user.id, window) }
+  claim if succeeds { state.books_no_later(old db, db, now) }
+  claim if succeeds { state.only_changes_arrivals(old db, db, user.id, user.role) }
+
+  ids = stop_ids(db, user, user.id, window)
+  arrival = earlier_check_in(db, user, ids) else return
+  booked = room.for_driver(db, user.id, now).checked_in(meals_of(db, user, ids), arrival)
+  record_arrival(edit db, user, ids, arrival, booked)
+}
+
 fn earlier_check_in(db: State, user: User, ids: [Text]) -> Moment? {
   claim if result is some(time) {
     any id in ids { db.order(id)?.meal.arrived_at == time }
+  } else {
+    every id in ids {
+      if db.orders.row(id)?.owner == user.id { db.order(id)?.meal.arrived_at is none }
+    }
   }
 
   tickets.with_ids(db, user, ids).filter_map(ticket => ticket.meal.arrived_at).min()
@@ -86,10 +103,28 @@ fn earlier_check_in(db: State, user: User, ids: [Text]) -> Moment? {
 fn record_arrival(edit db: State, user: User, ids: [Text], arrived_at: Moment?, booked: [Meal]) {
   claim if succeeds { state.only_changes_arrivals(old db, db, user.id, user.role) }
   claim if succeeds { state.only_checks_in(old db, db, ids, arrived_at) }
+  claim if succeeds {
+    every id in ids {
+      any i in 0..ids.size {
+        ids[i] == id and db.order(id)?.meal.booked_start == booked[i].booked_start
+      }
+    }
+  }
+
+  claim if every id in ids {
+    (old db).orders.row(id)?.owner == user.id and (old db).order(id)?.ending is none
+  } {
+    succeeds
+  }
 
   for i, id in ids {
     invariant state.only_changes_arrivals(old db, db, user.id, user.role)
-    invariant state.only_checks_in(old db, db, ids, arrived_at)
+    invariant state.only_checks_in(old db, db, ids[..i], arrived_at)
+    invariant every other in ids[..i] {
+      any j in 0..i {
+        ids[j] == other and db.order(other)?.meal.booked_start == booked[j].booked_start
+      }
+    }
 
     var (driver_id, saved) = access.open_order(db, user, id)
     if not saved.meal.has_arrived() or arrived_at is none { saved.meal.arrived_at = arrived_at }
@@ -99,6 +134,10 @@ fn record_arrival(edit db: State, user: User, ids: [Text], arrived_at: Moment?, 
 }
 
 fn meals_of(db: State, user: User, ids: [Text]) -> List<Meal> {
+  claim if every id in ids { db.orders.row(id)?.owner == user.id } {
+    result.size == ids.size and every i in 0..ids.size { db.order(ids[i])?.meal == result[i] }
+  }
+
   tickets.with_ids(db, user, ids).map(ticket => ticket.meal)
 }
 

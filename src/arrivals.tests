@@ -158,14 +158,15 @@ test "a check-in records when it was made, for that stop alone, until it's undon
   })
 }
 
-test "checking in an order that joined a stop later doesn't move the stop's time" with scenarios {
+test "an order that joins a stop later has its time, which checking in again doesn't move"
+    with scenarios {
   play(() => {
     (cook, ann, window) = (cook_with_menu(), joined("ann"), between("12:00", "12:10"))
     eggs = order_dish(ann, "Eggs and toast", window)
     ann.send(Server.arrivals.set_arrived(eggs.id, true))
     wait(5m)
     fries = order_dish(ann, "Fries", window)
-    expect check_ins(ann) == [at("09:00"), none]
+    expect check_ins(ann) == [at("09:00"), at("09:00")]
 
     cook.send(Server.arrivals.set_arrived(each(eggs.id, fries.id), true))
     expect check_ins(ann) == [at("09:00"), at("09:00")]

@@ -8,7 +8,7 @@ import ./board { lane }
 import ./kitchen { starting }
 import ./main { play, wait_until }
 import ./menu { cook_with_menu }
-import ./my_orders { verdicts }
+import ./my_orders { previews, verdicts }
 import ./orders { order_dish }
 import ./room { cook_with_limit }
 import ./tickets { Ticket }
@@ -108,5 +108,26 @@ test "sending a checked-in stop's own window again still ends its check-in" with
     _ = order_dish(ann, "Fries", stew.meal.window)
     ann.send(moving(ann, stew.meal.window, stew.meal.window))
     expect ann.send(Server.orders.open()).map(it => it.meal.has_arrived()) == [false, false]
+  })
+}
+
+test "the preview of a window that joins a checked-in stop has the starts that are then saved"
+    with scenarios, test_tabs {
+  play(() => {
+    (cook, (ann, stew), later) = (cook_with_limit(1), pulled_in(), between("12:00", "12:10"))
+    cook.send(starting(stew))
+    _ = order_dish(joined("bo"), "Fries", between("09:52", "10:02"))
+    for name in ["Fries", "Cheeseburger"] { _ = order_dish(ann, name, later) }
+    tab = ann.open_tab("/orders")
+    tab.click(css(".stop:last-of-type button", text: "Change window"))
+    tab.type("Earliest", "10:00")
+
+    // Bo's fries are on from 9:46, which leaves just enough time for hers after the stew.
+    expected = ["9:46", "10:04"].map(
+      time => "The cook knows that you're here. It should be ready at {time} AM."
+    )
+    expect previews(tab) == expected
+    tab.click("Tell the cook")
+    expect verdicts(tab)[1..] == expected
   })
 }

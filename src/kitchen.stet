@@ -60,6 +60,7 @@ export mutation start(
 
   saved.meal.ready_at = tx.now + saved.meal.dish.cook_time()
   db.orders.put(id, Private(driver_id, saved))
+  prove state.stays_put(old db, db, id)
 }
 
 // A dish may be done a little early, so this doesn't wait for its finishing time.
@@ -68,6 +69,7 @@ export mutation hand_over(cook: Staff, edit db: State, edit tx: Tx, id: Text) {
   if not saved.meal.is_started() { fail calls.invalid("That dish hasn't been started yet.") }
   saved.ending = Ending { outcome: :handed_over, at: tx.now }
   db.orders.put(id, Private(driver_id, saved))
+  prove state.stays_put(old db, db, id)
 }
 
 // `seen` is the list that the cook confirmed. Its stop is found by its first order, which a new
@@ -136,4 +138,5 @@ export mutation cancel(
   seen.check_unchanged(Ticket(db, id, driver_id, saved))
   saved.ending = Ending { outcome: :canceled_by_cook(reason), at: tx.now }
   db.orders.put(id, Private(driver_id, saved))
+  prove state.stays_put(old db, db, id)
 }

@@ -6,6 +6,7 @@ import ../share/meal { Meal }
 import ../share/order { Ending, Note, Usage }
 import ../share/timing { ArrivalWindow }
 import ./access
+import ./arrivals
 import ./menu { MenuItem }
 import ./room
 import ./state { Order, State }
@@ -57,6 +58,10 @@ export mutation place(
       .any(it => it.is_delayed())
   claim if is_within_limits and are_offered and has_room { succeeds }
   claim if succeeds { is_within_limits }
+  claim if succeeds and user.id == (old tx).user_id {
+    state.only_places_and_checks_in(old db, db, old tx)
+      and state.only_joins(old db, db, user.id, window)
+  }
 
   if not db.diner.is_taking_orders { fail calls.invalid("The kitchen has paused new orders.") }
   if items.is_empty() { fail calls.invalid("Choose a dish first.") }
@@ -67,13 +72,15 @@ export mutation place(
   check_window(window, tx.now)
   booked = booked_meals(db, tx.user_id, tx.now, items, window)
   for i, item in items {
-    invariant state.only_places_orders(old db, db, tx)
+    invariant state.only_places_orders(old db, db, window, tx)
 
     check_offered(db, item, window, tx.now)
     if booked[i].is_delayed() { fail refusal(item, no_room) }
     placed = Order { dish_id: item.id, meal: booked[i], note }
     db.orders.insert(tx.new_id(), Private(tx.user_id, placed))
   }
+
+  arrivals.extend_check_in(edit db, user, window, tx.now)
 }
 
 fn booked_meals(
@@ -122,6 +129,7 @@ export mutation cancel(user: User, edit db: State, edit tx: Tx, seen: Seen<Ticke
   seen.check_unchanged(Ticket(db, id, user.id, saved))
   saved.ending = Ending { outcome: :canceled_by_driver, at: tx.now }
   db.orders.put(id, Private(user.id, saved))
+  prove state.stays_put(old db, db, id)
 }
 
 fn waiting_order(db: State, user: User, id: Str) -> Order {

@@ -7,7 +7,7 @@ import ./state { State }
 export query on_stove(user: User, db: State, now: Now) -> Stove { for_driver(db, user.id, now) }
 
 pub fn for_driver(db: State, driver_id: Str, now: Moment) -> Stove {
-  claim result.limit == db.diner.stove_limit
+  claim result.limit == db.diner.stove_limit and result.this_minute == stove.minute_of(now)
 
   this_minute = stove.minute_of(now)
   limit = db.diner.stove_limit else return Stove { limit: none, this_minute }

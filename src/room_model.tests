@@ -27,8 +27,10 @@ type Width = Int where 0 <= it <= 12
 // A u8 picks one of the open orders.
 type Step =
   | order(Driver, Food, Food?, Ahead, Width)
+  | order_more(u8, Food)
   | swap(u8, Food)
   | revise(u8, Ahead, Width)
+  | move_to_own(u8, u8)
   | check_in(u8)
   | undo(u8)
   | start(u8)
@@ -39,8 +41,8 @@ type Step =
 // `board` has the server's open orders, in the same order as the model's pots.
 type Diner { cook: TestClient, drivers: List<TestClient>, model: Kitchen, board: List<Ticket> = [] }
 
-fn Diner.driver_of(self, i: Int) -> TestClient {
-  copy @drivers[Int(Driver.from_name(@board[i].driver) else panic("there are only three"))]
+fn Diner.driver_of(self, i: Int) -> Driver {
+  Driver.from_name(@board[i].driver) else panic("there are only three")
 }
 
 fn Diner.stop_of(self, i: Int) -> List<Int> {
@@ -66,19 +68,41 @@ fn Diner.choose(edit self, take model: Kitchen, chosen: [Int]) -> Bool {
   is_taken
 }
 
-fn Diner.order(edit self, driver: Driver, foods: [Food], ahead: Int, width: Int) {
+// These pots have just been booked for one window. If their driver is checked in there, so are
+// they.
+fn Diner.join(edit self, driver: Driver, joining: [Int]) {
+  window = @model.pots[joining[0]].window()
+  stop = List.filled_by(@model.pots.size, j => j).filter(j => {
+    joining.has(j) or (@driver_of(j) == driver and @model.pots[j].window() == window)
+  })
+
+  if stop.any(j => @model.pots[j].here_since is not none) { @model.check_in(stop) }
+}
+
+fn Diner.revise(edit self, i: Int, earliest: Int, latest: Int) {
+  (stop, driver) = (@stop_of(i), copy @drivers[Int(@driver_of(i))])
+  for j in stop { @model.pots[j] = Pot { ..@model.pots[j], earliest, latest } }
+  driver.send(moving(driver, @board[i].meal.window, @model.pots[i].window()))
+  @model.book(stop)
+  @join(@driver_of(i), stop)
+}
+
+fn Diner.order(edit self, driver: Driver, foods: [Food], earliest: Int, latest: Int) {
   if @board.count(ticket => ticket.driver == driver.name) + foods.size > 8 { return }
-  (items, earliest) = (foods.map(food => item_named(@cook, food.title)), @model.now + ahead)
-  pots = items.map(item => Pot { dish: item.dish, earliest, latest: earliest + width })
+  items = foods.map(food => item_named(@cook, food.title))
+  pots = items.map(item => Pot { dish: item.dish, earliest, latest })
   reply = @drivers[Int(driver)].post_call(Server.orders.place(pots[0].window(), items, ""))
   added = List.filled_by(pots.size, i => @model.pots.size + i)
-  expect reply.status()
-    == if @choose(Kitchen { ..@model, pots: @model.pots + pots }, added) { 200 } else { 400 }
+  is_taken = @choose(Kitchen { ..@model, pots: @model.pots + pots }, added)
+  expect reply.status() == if is_taken { 200 } else { 400 }
+  if is_taken { @join(driver, added) }
 }
 
 fn Diner.change(edit self, i: Int, step: Step) {
-  (ticket, driver, stop) = (copy @board[i], @driver_of(i), @stop_of(i))
+  (ticket, driver, stop) = (copy @board[i], copy @drivers[Int(@driver_of(i))], @stop_of(i))
   match step {
+    :order_more(_, food) =>
+      @order(@driver_of(i), [food], @model.pots[i].earliest, @model.pots[i].latest)
     :swap(_, food) if not ticket.meal.is_started() and not ticket.meal.has_arrived() => {
       item = item_named(driver, food.title)
       var swapped = copy @model
@@ -86,14 +110,11 @@ fn Diner.change(edit self, i: Int, step: Step) {
       reply = driver.post_call(Server.orders.swap(ticket.id, item))
       expect reply.status() == if @choose(swapped, [i]) { 200 } else { 400 }
     }
-    :revise(_, ahead, width) => {
-      for j in stop {
-        @model.pots[j].earliest = @model.now + ahead
-        @model.pots[j].latest = @model.now + ahead + width
-      }
-
-      driver.send(moving(driver, ticket.meal.window, @model.pots[i].window()))
-      @model.book(stop)
+    :revise(_, ahead, width) => @revise(i, @model.now + ahead, @model.now + ahead + width)
+    :move_to_own(_, pick) => {
+      own = List.filled_by(@board.size, j => j).filter(j => @driver_of(j) == @driver_of(i))
+      other = copy @model.pots[own[Int(pick) % own.size]]
+      if other.latest > @model.now { @revise(i, other.earliest, other.latest) }
     }
     :check_in(_) => {
       driver.send(Server.arrivals.set_arrived(ticket.id, true))
@@ -120,8 +141,10 @@ fn Diner.change(edit self, i: Int, step: Step) {
 
 fn Diner.take_step(edit self, step: Step) {
   match step {
-    :order(driver, food, side, ahead, width) =>
-      @order(driver, [some(food), side].filter_map(it => it), ahead, width)
+    :order(driver, food, side, ahead, width) => {
+      earliest = @model.now + ahead
+      @order(driver, [some(food), side].filter_map(it => it), earliest, earliest + width)
+    }
     :pass(minutes) => {
       @model.now += minutes
       wait(after_nine(@model.now) + 5s - Clock.now())
@@ -130,8 +153,10 @@ fn Diner.take_step(edit self, step: Step) {
       limit_stove(@cook, limit)
       @model.limit = limit
     }
-    :swap(pick, _)
+    :order_more(pick, _)
+      | :swap(pick, _)
       | :revise(pick, _, _)
+      | :move_to_own(pick, _)
       | :check_in(pick)
       | :undo(pick)
       | :start(pick)
@@ -139,8 +164,7 @@ fn Diner.take_step(edit self, step: Step) {
   }
 }
 
-test "after any steps, every order has the model's start" (steps: List<Step>) with scenarios {
-  set_time_limit(5m)
+fn follow(steps: [Step]) {
   play(() => {
     var diner = Diner {
       cook: cook_with_limit(1),
@@ -151,6 +175,7 @@ test "after any steps, every order has the model's start" (steps: List<Step>) wi
     // It begins with a stove that's busy enough for the steps to get in each other's way.
     opening =
       Driver.all.map(driver => Step.order(driver, :fries, :burger, 20 + 19 * Int(driver), 5))
+
     for step in opening + steps {
       diner.take_step(step)
       diner.board = diner.cook.send(Server.kitchen.board()).sorted_by(ticket => ticket.id[..])
@@ -158,6 +183,29 @@ test "after any steps, every order has the model's start" (steps: List<Step>) wi
       expect diner.board.map(it => it.meal.finish_time(now).round_down(1m)) == diner.model.pots.map(
         it => after_nine(it.first_minute(diner.model.now) + it.dish.cook_minutes)
       )
+      expect diner.board.map(it => it.meal.arrived_at?.round_down(1m))
+        == diner.model.pots.map(it => it.here_since.map(after_nine))
     }
   })
+}
+
+test "after any steps, every order has the model's start and check-in" (steps: List<Step>)
+    with scenarios {
+  set_time_limit(5m)
+  follow(steps)
+}
+
+test "so it has after joining a checked-in stop in each way, which few generated steps do"
+    with scenarios {
+  follow([
+    :limit(each(2, 3)),
+    :revise(0, 60, 5),
+    :check_in(0),
+    :pass(2),
+    :order_more(0, :eggs),
+    :order(:ann, :chili, :burger, 50, 0),
+    :check_in(7),
+    :pass(2),
+    :move_to_own(7, 0),
+  ])
 }

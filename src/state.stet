@@ -202,16 +202,17 @@ pub State is saved_state.Stored {
     proved require kept_arrival
 
     respects_window = orders.all_changes(before.orders, (_, was, row) => {
-      OrderChange(was, row).respects_new_window()
+      OrderChange(was, row).respects_new_window(before)
     })
 
-    kept_window = tx.keeps_rule("a new window begins with no check-in", respects_window)
+    kept_window =
+      tx.keeps_rule("a new window has no check-in but the one that it joins", respects_window)
     proved require kept_window
 
-    respects_stop = orders.all_changes(before.orders, (_, was, row) => {
-      OrderChange(was, row).respects_whole_stop(after)
-    })
-
+    // An older release may have left a stop partly checked in, so this only looks at one that an
+    // order has just joined, or been checked in or out of.
+    respects_stop =
+      orders.all_new_values(before.orders, row => Presence(row), it => it.is_shared(after))
     kept_stop = tx.keeps_rule("a stop is checked in whole, or not at all", respects_stop)
     proved require kept_stop
 

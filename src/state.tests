@@ -151,11 +151,28 @@ test "an order only takes an earlier check-in from an open order at its own stop
   for rule in broken { expect rule.contains("a check-in has the time") }
 }
 
-test "a new window begins with no check-in" {
+test "a new window has no check-in but the one that it joins" {
   (here, later) =
     (stew_between("12:00", "13:00").arrived_at("10:30"), stew_between("16:00", "17:00"))
   expect broken_by_order("ann", here, later) == ""
   expect broken_by_order("ann", here, later.arrived_at("10:30")).contains("no check-in")
+
+  (was, diner) = (each(none, some(here)), diner_with("ann", later.arrived_at("10:45")))
+  expect broken_by_order("ann", was, later.arrived_at("10:45"), diner) == ""
+  expect broken_by_order("ann", was, later.arrived_at("11:00"), diner).contains("no check-in")
+  expect broken_by_order("ann", here, later.arrived_at("10:30"), diner).contains("no check-in")
+}
+
+test "an order that joins a checked-in stop still has to suit its window, and isn't delayed" {
+  (soon, later) =
+    (stew_between("11:39", "12:00").arrived_at("10:30"), stew_between("13:00", "13:10"))
+  expect broken_by_order("ann", none, soon, diner_with("ann", soon)).contains("can be ready")
+
+  here = later.arrived_at("10:30")
+  diner = diner_with("ann", here)
+  expect broken_by_order("ann", none, here.booked_for("12:20"), diner) == ""
+  expect broken_by_order("ann", none, here.booked_for("12:21"), diner).contains("covers its window")
+  expect broken_by_order("ann", here, here.with_eggs(), diner).contains("can be ready")
 }
 
 // A diner where this driver has that other order.

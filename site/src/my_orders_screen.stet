@@ -56,6 +56,7 @@ view MyOrdersScreen() at "/orders" in Shell {
       <ReviseDialog
         window={window}
         stop={at_stop(@open, window)}
+        open={@open}
         clock={@clock}
         stove={@stove}
         on.close={@revised_ids = []}
