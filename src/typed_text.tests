@@ -1,11 +1,16 @@
 // What people type can run right to left, or hold marks that turn the rest of a line around.
+import calls { Edit, Seen }
 import test_tabs { BrowserTab, css }
 import server/scenarios { TestClient, anonymous, as_user, checkpoint }
+import ../share/dish { Dish }
 import ../share/timing { between }
 import ./account { mailed_code }
+import ./diner { Details }
+import ./kitchen { starting }
 import ./main { play }
-import ./menu { cook_with_menu }
+import ./menu { cook_with_menu, item_named }
 import ./orders { order_dish }
+import ./room { cook_with_limit }
 import ./state { UserName }
 
 fn driver_named(name: UserName, login: Str) -> TestClient {
@@ -64,5 +69,126 @@ test "a driver's name leaves the words and prices around it in order" with scena
     tab.click("Cancel the order…")
     tab.screenshot("name_in_a_cancellation")
     expect outsides(tab, "dialog h2") == ["Cancel Fries for …?"]
+  })
+}
+
+// This gets out of an isolate, if it can, and then turns the rest of its line around.
+const unruly = "x\u{2069}\u{202E}דוד"
+const other_unruly = "y\u{2069}\u{202E}محمد"
+
+fn turns_in(line: Str) -> Int { from_outside(line).split_text("\u{202E}").size - 1 }
+
+// The style sheets draw each of these as a box, which what's in it can't get out of.
+const boxes = ".dish-name, .dish small, .pick > span, .brand span, .wide-only, td"
+
+// Whatever the tab shows that someone typed is either in an isolate, or alone in a box.
+fn expect_in_order(tab: BrowserTab) {
+  alone = tab.texts(css(boxes)).count(text => text == unruly or text == other_unruly)
+  expect turns_in(tab.texts(css("body"))[0]) == alone
+}
+
+fn try_dialog(tab: BrowserTab, clicks: [Str], dismissal: Str) {
+  for target in clicks { tab.click(target) }
+  expect_in_order(tab)
+  tab.click(dismissal)
+}
+
+// Everything that can be typed here is unruly. The driver has two open orders and a canceled one,
+// and the stove has no room for the second dish.
+fn unruly_diner() -> (TestClient, TestClient) {
+  (cook, driver) = (cook_with_limit(1), driver_named(unruly, "eve"))
+  was = cook.send(Server.diner.details())
+  _ = cook.send(Server.diner.update(Edit.of(was, Details { ..was, name: unruly })))
+  first = Dish {
+    name: unruly,
+    description: unruly,
+    price: 5.00,
+    cook_minutes: 5,
+    keep_minutes: 180,
+  }
+
+  cook.send(Server.menu.add(first))
+  cook.send(Server.menu.add(Dish { ..first, name: other_unruly, keep_minutes: 10 }))
+  for _ in 0..3 {
+    _ = order_dish(driver, unruly, between("10:00", "10:10"), unruly)
+  }
+
+  cook.send(Server.kitchen.cancel(Seen.of(cook.send(Server.kitchen.board())[0]), unruly))
+  (cook, driver)
+}
+
+test "nothing that's typed can reorder what's around it on a cook's screens"
+    with scenarios, test_tabs {
+  set_time_limit(120s)
+  play(() => {
+    (cook, _) = unruly_diner()
+    tab = cook.open_tab("/")
+    for screen in ["account", "diner", "history", "menu", "people", "kitchen"] {
+      tab.visit("/{screen}")
+      expect_in_order(tab)
+    }
+
+    more = css(".ticket:first-of-type [aria-label^='More on']")
+    try_dialog(tab, [more, "Hand over the whole stop…"], "Not yet")
+    try_dialog(tab, [more, "Cancel the order…"], "Keep it")
+    tab.click(css(".ticket:first-of-type > button"))
+    try_dialog(tab, [css("button", text: "Start early")], "Cancel")
+    try_dialog(tab, [css("button", text: "Hand over")], "Cancel")
+    tab.visit("/menu")
+    try_dialog(tab, ["Change {unruly}", "Take off the menu"], "Cancel")
+    tab.visit("/people")
+    try_dialog(tab, ["Change eve@example.com", "Disable"], "Don't disable")
+  })
+}
+
+test "nor on a driver's" with scenarios, test_tabs {
+  play(() => {
+    tab = unruly_diner().1.open_tab("/order")
+    tab.click(css("input[aria-label^='x']"))
+    expect_in_order(tab)
+    tab.visit("/orders")
+    expect_in_order(tab)
+    try_dialog(tab, ["Change window"], "Leave it")
+    try_dialog(tab, [css(".order:last-of-type button", text: "Cancel")], "Keep it")
+    tab.click(css(".order:last-of-type button", text: "Swap dish"))
+    expect tab.has_text(css(".no-room"), "محمد")
+    expect_in_order(tab)
+  })
+}
+
+test "nor in a refusal that names a dish" with scenarios {
+  play(() => {
+    (cook, driver) = unruly_diner()
+    ordering = Server.orders.place(between("10:00", "11:00"), [item_named(cook, other_unruly)], "")
+    driver.send(ordering) catch e {
+      expect from_outside(e.message) == "“…” won't keep until your latest arrival."
+    }
+
+    stop = copy cook.send(Server.kitchen.whole_stops())[0]
+    cook.send(Server.kitchen.hand_over_stop(Seen.of(stop))) catch e {
+      expect from_outside(e.message) == "“…” hasn't been started yet."
+    }
+
+    expect cook.send(Server.kitchen.board()).size == 2
+  })
+}
+
+test "nor where a form quotes what another cook has just saved" with scenarios, test_tabs {
+  play(() => {
+    cook = cook_with_menu()
+    (tab, fries) = (cook.open_tab("/menu"), item_named(cook, "Fries"))
+    tab.click("Change Fries")
+    tab.click("Edit")
+    tab.type("Description", "Hand cut.")
+    _ = cook.send(Server.menu.update(fries.id, Edit.of(fries.dish, Dish {
+      ..fries.dish,
+      description: unruly,
+    })))
+
+    tab.click("Save")
+
+    // Stet fills this sentence in, with no isolate, so no word may follow the quotation.
+    expect tab.texts(css(".field-error > :first-child"))[0].ends_with("“{unruly}”.")
+    expect tab.bounding_box("Keep mine").x < tab.bounding_box("Use theirs").x
   })
 }
