@@ -87,6 +87,11 @@ About a stop:
 
 29. No change leaves a stop that was wholly checked in only partly so.
 
+About what people type:
+
+30. On no screen does anything that someone typed reorder the words, times or prices around it.
+    Arabic and Hebrew still read right to left, and what's saved is just what was typed.
+
 ## Other rules
 - No two dishes share a name. A dish cooks for 1 to 720 minutes, and keeps for 1 to 720.
 - Editing, selling out or removing a dish leaves the orders that were already placed as they are.

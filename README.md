@@ -104,7 +104,7 @@ Two rules aren't proved of every route, but are checked at every change, as the 
 ## What's only tested
 Run `stet test --scripts`.
 - **On the server:** that the other good requests are accepted, that they and an order save what was asked for, that a new window reaches the whole stop, that an order which joins a checked-in stop doesn't end that check-in, that each list has the right rows, the stops and totals that the board is sent, that a revision applies the test of its window, that each route saves the starts that were booked, when the cook is asked about a full stove, the counts of open and canceled orders that the page is sent, the wording of refusals, races, lost replies, restarts, accounts, and that no reply gives away an email address.
-- **On the page:** that each screen gives the proved functions the right order, window and clock, and draws and sends what they answer. So is the rest of the page, including the other sentences, the times inside them, badges, the reading of typed times, time zones, totals, the timelines, whether ticked dishes fit together, the later window that a full stove suggests, what the board says of the stove, the warnings in a stop's list, dropping a press on a control that has just flipped, and noticing a lost connection. No test locks a phone, for which the page also times the silence by the device's clock.
+- **On the page:** that each screen gives the proved functions the right order, window and clock, and draws and sends what they answer. So is the rest of the page, including the other sentences, the times inside them, badges, the reading of typed times, time zones, totals, the timelines, whether ticked dishes fit together, the later window that a full stove suggests, what the board says of the stove, the warnings in a stop's list, dropping a press on a control that has just flipped, keeping typed text from reordering a line, and noticing a lost connection. No test locks a phone, for which the page also times the silence by the device's clock. Nor can a test ask where a letter is drawn, so src/typed_text.tests looks for the Unicode isolates around typed text, and saves pictures.
 
 share/stove_model.tests is a slow, plain model of the stove. The booking functions are compared with it on generated stoves, and src/room_model.tests compares the server with it over generated steps. src/stops_model.tests changes orders while a stop's list is open, and works out from the board what should come of each press.
 
@@ -113,7 +113,7 @@ Two request searches in src/access.tests call every route, and between them get 
 `slow/plant_mistakes.py` plants each mistake in slow/mistakes.txt in a copy of the page, and fails if the tests miss one. It takes over ten minutes, so the gate doesn't run it. Many of the tests were written to catch those mistakes, so a pass doesn't say how many others would get through.
 
 ## Stet's parts
-The page uses the look, icons, avatar, data_table, dialog, menus, toasts, combobox and range_slider. It leaves sortable, since time and not dragging decides where a ticket goes; tabs, since a cook needs all three lanes in sight; and tooltips, since it's mostly used by touch. Dishes have emoji in place of icons, since color makes them easier to tell apart.
+The page uses the look, icons, avatar, data_table, dialog, menus, toasts, combobox and range_slider. It leaves sortable, since time and not dragging decides where a ticket goes; tabs, since a cook needs all three lanes in sight; and tooltips, since it's mostly used by touch. Dishes have emoji in place of icons, since color makes them easier to tell apart. site/catalogs/en.json rewords one of Stet's own sentences, so that no word follows the typed text that it quotes.
 
 ## Putting it online
 Stet's pages are experimental, and `stet doc KNOWN.pages` lists their known bugs.

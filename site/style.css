@@ -23,6 +23,9 @@
 
 button.large { width: 100%; min-height: 3rem; font-size: 1.05rem; font-weight: 700 }
 .wraps { white-space: normal; overflow-wrap: anywhere }
+/* Stet's message can quote what another cook typed, which could swap the two buttons after it. So
+   it has a box of its own, and catalogs/en.json puts the quotation last. */
+.field-error:has(button) > :first-child { display: block }
 .pairs { display: grid; grid-template-columns: repeat(2, minmax(0, 1fr)); gap: 1rem; align-items: start }
 
 .road-sign {

@@ -2,6 +2,7 @@
 import calls { Seen }
 import server/backend { Now, Staff, Tx, User }
 import server/private_rows { Private }
+import ../share/direction { isolated }
 import ../share/dish { Dish }
 import ../share/order { Ending, Reason }
 import ../share/stove { overfill_code }
@@ -118,7 +119,7 @@ fn hand_over_all(edit db: State, cook: User, ids: [Text], now: Moment) {
 
     var (driver_id, saved) = access.open_order(db, cook, id)
     if not saved.meal.is_started() {
-      fail calls.invalid("“{saved.meal.dish.name}” hasn't been started yet.")
+      fail calls.invalid("“{isolated(saved.meal.dish.name)}” hasn't been started yet.")
     }
 
     saved.ending = Ending { outcome: :handed_over, at: now }

@@ -2,6 +2,7 @@
 import calls { Seen }
 import server/backend { Now, Tx, User }
 import server/private_rows { Private }
+import ../share/direction { isolated }
 import ../share/meal { Meal }
 import ../share/order { Ending, Note, Usage }
 import ../share/timing { ArrivalWindow }
@@ -162,5 +163,5 @@ fn check_offered(db: State, item: MenuItem, window: ArrivalWindow, now: Moment) 
 const no_room = "doesn't fit on the stove for that window"
 
 fn refusal(item: MenuItem, problem: Str) -> calls.CallError {
-  calls.invalid("“{item.dish.name}” {problem}.")
+  calls.invalid("“{isolated(item.dish.name)}” {problem}.")
 }

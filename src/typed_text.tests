@@ -2,6 +2,7 @@
 import calls { Edit, Seen }
 import test_tabs { BrowserTab, css }
 import server/scenarios { TestClient, anonymous, as_user, checkpoint }
+import ../share/direction { isolated }
 import ../share/dish { Dish }
 import ../share/timing { between }
 import ./account { mailed_code }
@@ -192,3 +193,19 @@ test "nor where a form quotes what another cook has just saved" with scenarios, 
     expect tab.bounding_box("Keep mine").x < tab.bounding_box("Use theirs").x
   })
 }
+
+// These are the marks that set a direction, what ends a paragraph, and right-to-left letters.
+const troublemakers = "\u{61C}\u{200F}\u{202A}\u{202B}\u{202D}\u{202E}\u{2066}\u{2067}\u{2068}\u{2069}\n\r\u{1C}\u{85}\u{2029}\u{5D3}\u{645}\u{663}\u{FB2A}\u{FEE3}\u{10900}\u{1E900}"
+
+test "any text is one isolate, unless it has nothing that could reorder a line" (
+  picks: List<(Text, u8)>,
+) {
+  all = troublemakers.chars.list()
+  typed = picks.map(((text, pick)) => "{text}{all[Int(pick) % all.size]}").join("")
+  seen = from_outside("{isolated(typed)} · $12.00")
+  can_reorder = typed.chars.any(char => char > '\u{85}' and char != '\u{2029}' and all.has(char))
+  expect seen == "… · $12.00" or (not can_reorder and isolated(typed) == typed)
+}
+
+expect isolated("O’Brien 🚚") == "O’Brien 🚚"
+expect isolated("דוד\nלוי") == "\u{2068}דוד לוי\u{2069}"

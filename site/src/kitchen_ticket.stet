@@ -3,6 +3,7 @@ import calls
 import icons { Icon }
 import widgets/dialog
 import widgets/menus
+import ../../share/direction { isolated }
 import ../../share/meal { Meal }
 import ../../share/stove { overfill_code }
 import ../../src/arrivals
@@ -20,7 +21,9 @@ pub fn is_due(meal: Meal, clock: DinerClock) -> Bool {
   not meal.is_started() and meal.start_time() <= clock.now
 }
 
-fn name_of(ticket: Ticket) -> Text { "{ticket.meal.dish.name} for {ticket.driver}" }
+fn name_of(ticket: Ticket) -> Text {
+  "{isolated(ticket.meal.dish.name)} for {isolated(ticket.driver)}"
+}
 
 // `stop` is none if this is the only order at its stop.
 pub view KitchenTicket(
@@ -44,7 +47,10 @@ pub view KitchenTicket(
     (when, countdown) = headline(@meal, clock)
     <div class="headline"><strong>{when}</strong> <span>{countdown}</span></div>
     <div class="row">
-      <DishTitle dish={@meal.dish} detail="{ticket.driver} · {words.price(@meal.dish.price)}"/>
+      <DishTitle
+        dish={@meal.dish}
+        detail="{isolated(ticket.driver)} · {words.price(@meal.dish.price)}"
+      />
       <menus.Menu class="ghost icon" aria-label="More on {@name}">
         view label() { <Icon name={icons.ellipsis}/> }
         <menus.MenuItem on.click={await toggle_check_in()}>
@@ -63,7 +69,7 @@ pub view KitchenTicket(
     }
     if is_disabled { <p><span class="badge danger">"Account disabled"</span></p> }
     <Whereabouts ticket={ticket} clock={clock}/>
-    if not ticket.note.is_blank() { <p class="note">"“{ticket.note}”"</p> }
+    if not ticket.note.is_blank() { <p class="note">"“{isolated(ticket.note)}”"</p> }
     if warning(@meal, clock) is some(text) { <p class="trouble danger">{text}</p> }
     <NextStep id={ticket.id} meal={@meal} name={@name} clock={clock}/>
   </article>

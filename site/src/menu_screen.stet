@@ -4,6 +4,7 @@ import icons { Icon }
 import extra/data_table
 import widgets/dialog
 import widgets/menus
+import ../../share/direction { isolated }
 import ../../src/account
 import ../../src/menu { MenuItem }
 import ./dish_forms { DishEditor, NewDishForm }
@@ -99,7 +100,7 @@ view DishActions(item: MenuItem, on.choose) {
   fn remove() {
     detail = "Orders that have been placed for it will stand."
     if await dialog.confirm(
-      "Take {item.dish.name} off the menu?",
+      "Take {isolated(item.dish.name)} off the menu?",
       detail,
       accept: "Remove",
       is_destructive: true,

@@ -2,6 +2,7 @@
 import calls
 import icons { Icon }
 import widgets/dialog
+import ../../share/direction { isolated }
 import ../../share/stove { Stove }
 import ../../share/timing { ArrivalWindow }
 import ../../src/arrivals
@@ -125,7 +126,7 @@ view OpenOrder(ticket: Ticket, clock: DinerClock, stove: Stove) {
 
   fn cancel() {
     if await dialog.confirm(
-      "Cancel {@dish.name}?",
+      "Cancel {isolated(@dish.name)}?",
       accept: "Cancel it",
       decline: "Keep it",
       is_destructive: true,

@@ -1,5 +1,6 @@
 // The dialogs in which a driver revises their window, or swaps a dish.
 import widgets/dialog
+import ../../share/direction { isolated }
 import ../../share/meal { Meal }
 import ../../share/stove { Stove }
 import ../../share/timing { ArrivalWindow }
@@ -109,7 +110,7 @@ pub view SwapDialog(ticket: Ticket, clock: DinerClock, stove: Stove, on.close) {
 
   <dialog.Dialog aria-label="Swap your dish" on.close={on.close()}>
     <hgroup>
-      <h2>"Swap {ticket.meal.dish.name}"</h2>
+      <h2>"Swap {isolated(ticket.meal.dish.name)}"</h2>
       <p>"For {times.window(clock, @window)}"</p>
     </hgroup>
     if @items is some(items) {
@@ -134,7 +135,9 @@ pub view SwapDialog(ticket: Ticket, clock: DinerClock, stove: Stove, on.close) {
       </ul>
       for item in items if suits(item) {
         reason = obstacle(item) else continue
-        <p class="no-room muted"><strong>"{item.dish.name}:"</strong> " " <span>{reason}</span></p>
+        <p class="no-room muted">
+          <strong>"{isolated(item.dish.name)}:"</strong> " " <span>{reason}</span>
+        </p>
       }
     }
     <footer><button on.click={on.close()}>"Keep my dish"</button></footer>

@@ -1,5 +1,6 @@
 // Every order that falls in the next four hours on one time axis, so that the cook can see a rush
 // coming.
+import ../../share/direction { isolated }
 import ../../share/stove { StoveLimit }
 import ../../share/timing { ArrivalWindow }
 import ../../src/diner { DinerClock }
@@ -30,7 +31,9 @@ pub view Outlook(board: [Ticket], limit: StoveLimit?, clock: DinerClock) {
           <FullTrack full={@full} scale={@scale} now={clock.now}/>
         }
         for ticket in @shown {
-          <p class="who"><strong>{ticket.meal.dish.name}</strong> " for {ticket.driver}"</p>
+          <p class="who">
+            <strong>{isolated(ticket.meal.dish.name)}</strong> " for {isolated(ticket.driver)}"
+          </p>
           <Track meal={ticket.meal} scale={@scale} now={clock.now}/>
         }
       </div>

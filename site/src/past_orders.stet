@@ -1,4 +1,5 @@
 // A driver's orders that have ended.
+import ../../share/direction { isolated }
 import ../../src/diner { DinerClock }
 import ../../src/tickets { Ticket }
 import ./dish_parts { DishTitle }
@@ -13,7 +14,7 @@ pub view Cancellations(past: [Ticket], clock: DinerClock) {
     is_news = clock.now <= max(ticket.meal.window.latest, ending.at + 1h)
     if is_news and ending.outcome is :canceled_by_cook(reason) {
       <p class="alert danger wraps" role="alert">
-        "The kitchen canceled your {ticket.meal.dish.name}: “{reason}”"
+        "The kitchen canceled your {isolated(ticket.meal.dish.name)}: “{isolated(reason)}”"
       </p>
     }
   }

@@ -3,6 +3,7 @@ import icons { Icon }
 import extra/data_table { DataTable }
 import widgets/dialog
 import widgets/menus
+import ../../share/direction { isolated }
 import ../../src/account
 import ../../src/people { Person }
 import ../../src/roles { Role }
@@ -65,7 +66,7 @@ view PersonActions(person: Person, is_admin: Bool) {
     orders = count.with_noun("order that hasn't", "orders that haven't")
     if count == 0
         or await dialog.confirm(
-          "Disable {person.name}?",
+          "Disable {isolated(person.name)}?",
           "This will cancel {orders} been started.",
           accept: "Disable and cancel",
           decline: "Don't disable",

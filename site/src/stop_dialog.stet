@@ -1,6 +1,7 @@
 // The list in which a cook hands over a whole stop.
 import calls { Seen }
 import widgets/dialog
+import ../../share/direction { isolated }
 import ../../share/meal { Meal }
 import ../../src/diner { DinerClock }
 import ../../src/kitchen
@@ -24,7 +25,9 @@ pub view StopDialog(stop: Stop, board: [Ticket], clock: DinerClock, on.close) {
       }
     >
       // With the focus on a button, a long list would open scrolled past its first dishes.
-      <h2 class="wraps" tabindex="-1" autofocus>"Hand over the whole stop for {stop.driver}?"</h2>
+      <h2 class="wraps" tabindex="-1" autofocus>
+        "Hand over the whole stop for {isolated(stop.driver)}?"
+      </h2>
       <ul class="list">
         for listed in stop.orders {
           <li>

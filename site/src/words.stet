@@ -1,5 +1,6 @@
 // How lengths of time, prices and outcomes are written.
 import locale
+import ../../share/direction { isolated }
 import ../../share/dish { Dollars }
 import ../../share/order { Outcome }
 
@@ -16,7 +17,7 @@ pub fn outcome(ended: Outcome, driver: Str) -> Text {
   match ended {
     :handed_over => "Handed over"
     :canceled_by_driver => "Canceled by {driver}"
-    :canceled_by_cook(reason) => "Canceled by the kitchen: {reason}"
+    :canceled_by_cook(reason) => "Canceled by the kitchen: {isolated(reason)}"
   }
 }
 
