@@ -46,8 +46,8 @@ order_dialogs.stet: the saved window is judged in place of the new one
 + window_obstacle(@was,
 
 order_dialogs.stet: a revision overwrites one from another device
-- revise(@was,
-+ revise(if @was == window { @was } else { window },
+- revise(saved,
++ revise(if saved == window { saved } else { window },
 
 order_dialogs.stet: the preview keeps a check-in that saving would end
 - <Preview meal={meal}
@@ -64,10 +64,6 @@ order_dialogs.stet: a swap is offered after a check-in
 order_dialogs.stet: a dish can be swapped for itself
 - item.dish != ticket.meal.dish and offers
 + offers
-
-my_orders_screen.stet: a stop looks checked in though one of its orders isn't
-- stop.all(ticket => ticket.meal.has_arrived())
-+ stop.any(ticket => ticket.meal.has_arrived())
 
 my_orders_screen.stet: windows that only begin together are one stop
 - ticket.meal.window == window)
@@ -344,3 +340,43 @@ stop_dialog.stet: a stop with a waiting dish can be confirmed
 stop_dialog.stet: a stop that has lost an order can't be confirmed, so the cook isn't told
 - ?.is_started() == false
 + ?.is_started() != true
+
+order_dialogs.stet: a window that ends exactly twelve hours later is asked about
+- saved.latest > 12h
++ saved.latest >= 12h
+
+order_dialogs.stet: a far window goes by its earliest, so a long one isn't asked about
+- chosen.latest - saved.latest
++ chosen.earliest - saved.earliest
+
+order_dialogs.stet: an order that joins while the far question is open is moved too
+- revise(saved, chosen, listed)
++ revise(saved, chosen, listed + stop.map(it => it.id))
+
+order_dialogs.stet: the preview ignores the check-in that a new window joins
+- ticket.meal.window == window and not stop.has(ticket)
++ ticket.meal.window == window and stop.has(ticket)
+
+order_dialogs.stet: the preview of a join forgets the places that its dishes were just booked for
+- stove.without(meals).holding(booked)
++ stove.without(meals[..0]).holding(booked[..0])
+
+flips.stet: a control that has flipped never works again
+- await sleep(reaction_time)
++ await sleep(reaction_time + 1h)
+
+flips.stet: a press 0.2 seconds after a flip gets through
+- reaction_time = 700ms
++ reaction_time = 100ms
+
+kitchen_ticket.stet: a note isn't isolated from its quotation marks
+- {isolated(ticket.note)}
++ {ticket.note}
+
+outlook.stet: a dish's name isn't isolated in the outlook
+- {isolated(ticket.meal.dish.name)}
++ {ticket.meal.dish.name}
+
+order_dialogs.stet: a dish's name isn't isolated from why it has no room
+- {isolated(item.dish.name)}
++ {item.dish.name}
