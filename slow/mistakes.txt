@@ -349,9 +349,9 @@ order_dialogs.stet: a far window goes by its earliest, so a long one isn't asked
 - chosen.latest - saved.latest
 + chosen.earliest - saved.earliest
 
-order_dialogs.stet: an order that joins while the far question is open is moved too
+order_dialogs.stet: a new window may move any of the driver's orders, listed or not
 - revise(saved, chosen, listed)
-+ revise(saved, chosen, listed + stop.map(it => it.id))
++ revise(saved, chosen, listed + open.map(it => it.id))
 
 order_dialogs.stet: the preview ignores the check-in that a new window joins
 - ticket.meal.window == window and not stop.has(ticket)

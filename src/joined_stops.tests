@@ -113,19 +113,25 @@ test "sending a checked-in stop's own window again still ends its check-in" with
 
 test "the preview of a window that joins a checked-in stop has the starts that are then saved"
     with scenarios, test_tabs {
+  has_rival = each(true, false)
   play(() => {
     (cook, (ann, stew), later) = (cook_with_limit(1), pulled_in(), between("12:00", "12:10"))
     cook.send(starting(stew))
-    _ = order_dish(joined("bo"), "Fries", between("09:52", "10:02"))
+    if has_rival {
+      _ = order_dish(joined("bo"), "Fries", between("09:52", "10:02"))
+    }
+
     for name in ["Fries", "Cheeseburger"] { _ = order_dish(ann, name, later) }
     tab = ann.open_tab("/orders")
     tab.click(css(".stop:last-of-type button", text: "Change window"))
     tab.type("Earliest", "10:00")
 
-    // Bo's fries are on from 9:46, which leaves just enough time for hers after the stew.
-    expected = ["9:46", "10:04"].map(
-      time => "The cook knows that you're here. It should be ready at {time} AM."
-    )
+    // Bo's fries are on from 9:46, which leaves just enough time for hers after the stew. Without
+    // them, her cheeseburger is booked for 9:42, and holds that place while her fries take their
+    // turn.
+    ready: List<Text> = if has_rival { ["9:46", "10:04"] } else { ["10:00", "9:52"] }
+    expected =
+      ready.map(time => "The cook knows that you're here. It should be ready at {time} AM.")
     expect previews(tab) == expected
     tab.click("Tell the cook")
     expect verdicts(tab)[1..] == expected
