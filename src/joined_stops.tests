@@ -1,11 +1,12 @@
 // An order that joins a stop whose driver has already pulled in. A scene starts at 9:00.
+import calls { Seen }
 import test_tabs { BrowserTab, css }
 import server/scenarios { TestClient, kill, start, wait }
 import ../share/timing { between }
 import ./account { joined }
 import ./arrivals { moving }
 import ./board { lane }
-import ./kitchen { starting }
+import ./kitchen { first_ticket, starting }
 import ./main { play, wait_until }
 import ./menu { cook_with_menu }
 import ./my_orders { previews, verdicts }
@@ -135,5 +136,24 @@ test "the preview of a window that joins a checked-in stop has the starts that a
     expect previews(tab) == expected
     tab.click("Tell the cook")
     expect verdicts(tab)[1..] == expected
+  })
+}
+
+test "a canceled order's check-in isn't joined, and can't be made again" with scenarios, test_tabs {
+  play(() => {
+    (cook, (ann, stew)) = (cook_with_menu(), pulled_in())
+    ann.send(Server.orders.cancel(Seen.of(first_ticket(cook))))
+    fries = order_dish(ann, "Fries", stew.meal.window)
+    expect to_start(cook) == (["Start at 9:54 AM in 54 min"], [])
+
+    for call in [
+      starting(stew),
+      Server.kitchen.hand_over(stew.id),
+      Server.arrivals.set_arrived(stew.id, true),
+    ] {
+      expect cook.send(call) fails e and e.message == "That order has been canceled."
+    }
+
+    expect ann.send(Server.orders.open()) == [fries] and not fries.meal.has_arrived()
   })
 }

@@ -110,3 +110,23 @@ test "a driver reads the menu with no buttons to change it" with scenarios, test
     expect not tab.is_visible("Add a dish") and not tab.is_visible("Change Fries")
   })
 }
+
+test "a new dish's form names each limit that's passed, and takes a dish at the limits"
+    with scenarios, test_tabs {
+  play(() => {
+    tab = cook_with_menu().open_tab("/menu")
+    tab.click("Add a dish")
+    tab.type("Name", "Ox")
+    tab.type("Minutes to cook", "720")
+    tab.type("Minutes it keeps", "721")
+    tab.type("Price in dollars", "1000")
+    tab.click("Add to the menu")
+    expect tab.is_visible("Enter from 1 to 720 minutes.")
+    expect tab.is_visible("Enter a price from 0 to 999.99.")
+
+    tab.type("Minutes it keeps", "720")
+    tab.type("Price in dollars", "999.99")
+    tab.click("Add to the menu")
+    expect tab.texts(css("tbody tr"))[0] == "🍽️ Ox 12 h 12 h $999.99"
+  })
+}

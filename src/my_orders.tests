@@ -8,6 +8,7 @@ import ./main { play, wait_until }
 import ./menu { cook_with_menu }
 import ./orders { order_dish }
 import ./arrivals { moving }
+import ./diner
 
 pub fn verdicts(tab: BrowserTab) -> List<Text> { tab.texts(css(".order .verdict")) }
 
@@ -219,5 +220,40 @@ test "the timeline stretches to a window that outlasts its dish" with scenarios,
     ann.send(moving(ann, was, between("14:00", "19:00")))
     tab = ann.open_tab("/orders")
     expect tab.attribute(css(".track .bar-window"), "style") == "left: 50%; width: 50%;"
+  })
+}
+
+test "during a pause, a driver can still swap a dish and change their window"
+    with scenarios, test_tabs {
+  play(() => {
+    (cook, ann) = (cook_with_menu(), joined("ann"))
+    _ = order_dish(ann, "Beef stew", between("10:00", "11:00"))
+    cook.send(Server.diner.set_taking_orders(false))
+    phone = ann.open_tab("/orders")
+    for target in ["Swap Beef stew", "Swap to Three-bean chili"] { phone.click(target) }
+    for target in ["Change window", "15 min later", "Tell the cook"] { phone.click(target) }
+    expect phone.texts(css(".road-sign")) == ["Arriving 10:15 AM – 11:15 AM $9.75 to pay"]
+
+    board = cook.open_tab("/kitchen")
+    expect board.is_visible("Start at 9:50 AM")
+    expect board.is_visible("Changed from 10:00 AM – 11:00 AM")
+  })
+}
+
+test "a driver who checks in 16 minutes early is asked first, and a minute later isn't"
+    with scenarios, test_tabs {
+  play(() => {
+    (cook, ann) = (cook_with_menu(), joined("ann"))
+    _ = order_dish(ann, "Fries", between("09:16", "09:20"))
+    phone = ann.open_tab("/orders")
+    phone.click("I'm here")
+    expect phone.is_visible("Are you at the diner?")
+    phone.click("Cancel")
+    expect phone.is_visible("Arriving") and not first_ticket(cook).meal.has_arrived()
+
+    wait_until("09:01:10")
+    phone.click("I'm here")
+    expect phone.is_visible("You've pulled in") and not phone.is_visible("Are you at the diner?")
+    expect cook.open_tab("/kitchen").texts(css(".whereabouts")) == ["Here since 9:01 AM"]
   })
 }

@@ -211,3 +211,19 @@ test "a cook finds their way to ordering for themselves, and back to that order"
     expect tab.is_visible("$11.50 to pay")
   })
 }
+
+test "a note holds 120 characters, however many bytes those take" with scenarios, test_tabs {
+  play(() => {
+    (_, ann) = (cook_with_menu(), joined("ann"))
+    tab = ann.open_tab("/order")
+    tab.click("Beef stew")
+    tab.type("Note for the cook", "\u{E9}".repeat(121))
+    tab.click("Place order")
+    expect tab.is_visible("Keep the note to 120 characters.")
+    expect ann.send(Server.orders.open()).is_empty()
+
+    tab.type("Note for the cook", "\u{E9}".repeat(120))
+    tab.click("Place order")
+    expect ann.send(Server.orders.open()).map(ticket => ticket.note) == ["\u{E9}".repeat(120)]
+  })
+}

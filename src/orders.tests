@@ -31,6 +31,13 @@ test "a dish that can't be ready in time, or won't keep, is refused" with scenar
   })
 }
 
+test "an order of no dishes is refused" with scenarios {
+  play(() => {
+    placing = Server.orders.place(between("10:00", "11:00"), [], "")
+    expect joined("ann").send(placing) fails e and e.message == "Choose a dish first."
+  })
+}
+
 test "a window that has passed, or is days away, is refused" with scenarios {
   play(() => {
     (_, ann) = (cook_with_menu(), joined("ann"))

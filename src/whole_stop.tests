@@ -287,3 +287,23 @@ test "a hand-over whose reply is lost isn't called a change" with scenarios, tes
     expect tab.count(css("dialog[open]")) == 0 and open_orders(supper) == 0
   })
 }
+
+test "a list that was left open is taken after a swap and a swap back, a check-in and the starts"
+    with scenarios, test_tabs {
+  play(() => {
+    Supper { cook, ann, stew, burger, fries } = order_supper()
+    tab = cook.open_tab("/kitchen")
+    open_list(tab, "Fries")
+    for name in ["Eggs and toast", "Fries"] {
+      ann.send(Server.orders.swap(fries.id, item_named(ann, name)))
+      wait(2s)
+    }
+
+    ann.send(Server.arrivals.set_arrived(stew.id, true))
+    for ticket in [stew, burger, fries] { cook.send(starting(ticket)) }
+    wait(5s)
+    tab.click("Hand them over")
+    tab.click("History")
+    expect tab.texts(css(".stats dd")) == ["3", "$25.00", "0"]
+  })
+}
