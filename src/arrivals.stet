@@ -45,12 +45,14 @@ fn record_window(
   window: ArrivalWindow,
   booked: [Meal],
 ) {
-  claim if succeeds { state.only_changes_arrivals(old db, db, user.id, user.role) }
-  claim if succeeds { state.ends_check_ins(old db, db, ids, window) }
+  claim if succeeds { state.only_retimes_orders(old db, db, user.id, user.role) }
+  claim if succeeds {
+    state.only_sets_window_and_checks_out(old db, db, ids, window)
+  }
 
   for i, id in ids {
-    invariant state.only_changes_arrivals(old db, db, user.id, user.role)
-    invariant state.ends_check_ins(old db, db, ids[..i], window)
+    invariant state.only_retimes_orders(old db, db, user.id, user.role)
+    invariant state.only_sets_window_and_checks_out(old db, db, ids[..i], window)
 
     var saved = access.own_open_order(db, user, id)
     if window != was { saved.former_window = was }
@@ -80,7 +82,7 @@ pub fn extend_check_in(edit db: State, user: User, window: ArrivalWindow, now: M
   claim succeeds
   claim if succeeds { state.only_extends_check_in(old db, db, user.id, window) }
   claim if succeeds { state.books_no_later(old db, db, now) }
-  claim if succeeds { state.only_changes_arrivals(old db, db, user.id, user.role) }
+  claim if succeeds { state.only_retimes_orders(old db, db, user.id, user.role) }
 
   ids = stop_ids(db, user, user.id, window)
   arrival = earlier_check_in(db, user, ids) else return
@@ -101,7 +103,7 @@ fn earlier_check_in(db: State, user: User, ids: [Text]) -> Moment? {
 }
 
 fn record_arrival(edit db: State, user: User, ids: [Text], arrived_at: Moment?, booked: [Meal]) {
-  claim if succeeds { state.only_changes_arrivals(old db, db, user.id, user.role) }
+  claim if succeeds { state.only_retimes_orders(old db, db, user.id, user.role) }
   claim if succeeds { state.only_checks_in(old db, db, ids, arrived_at) }
   claim if succeeds {
     every id in ids {
@@ -118,7 +120,7 @@ fn record_arrival(edit db: State, user: User, ids: [Text], arrived_at: Moment?, 
   }
 
   for i, id in ids {
-    invariant state.only_changes_arrivals(old db, db, user.id, user.role)
+    invariant state.only_retimes_orders(old db, db, user.id, user.role)
     invariant state.only_checks_in(old db, db, ids[..i], arrived_at)
     invariant every other in ids[..i] {
       any j in 0..i {

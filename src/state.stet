@@ -1,6 +1,6 @@
 // What the server saves, and the rules that it follows. Rows are held in memory, and each change is
 // synced to a log on disk before the reply is sent.
-part order_rules
+part order_rules, route_promises
 
 import server/members
 import server/private_rows { Private }
