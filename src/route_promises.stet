@@ -67,9 +67,9 @@ spec fn OrderChange.is_placing(self, db: State, tx: saved_state.Tx) -> Bool {
     and @driver_id == tx.user_id
     and @after?.ending is none
     and not @starts_dish()
-    and @respects_offer(tx.now)
-    and @respects_both_ends()
-    and @respects_menu(db)
+    and @choice_is_offered(tx.now)
+    and @booking_covers_window()
+    and @choice_is_on_sale(db)
 }
 
 // The only changes are new orders of the user's for this window, none of which is checked in.
@@ -108,7 +108,7 @@ pub spec fn only_retimes_orders(before: State, after: State, user_id: Str, role:
     change = OrderChange(before.orders.row(id), after.orders.row(id))
     identical(before.orders.row(id), after.orders.row(id))
       or (change.keeps_dish(before.orders.row(id))
-        and change.respects_choices(user_id)
+        and change.leaves_choices_to_driver(user_id)
         and (change.driver_id == user_id or role >= Role.cook.rank()))
   }
 }

@@ -101,9 +101,9 @@ pub State is saved_state.Stored {
   staff_role = Role.cook.rank()  // The lowest rank for an export that takes `Staff`.
 
   // This runs after every change, whichever mutation, job or sign-up made it. If a rule is broken,
-  // nothing is saved.
+  // nothing is saved. One that uses `keeps_rule` is also proved of every route.
   fn rules(before: State, after: State, edit tx: saved_state.Tx) {
-    State { names, diner, menu, orders } = after
+    State { names, diner, menu, orders: _ } = after
     is_cook = tx.role >= Role.cook.rank()
 
     only_own_name = names.all_changes(before.names, (member_id, _, _) => member_id == tx.user_id)
@@ -116,125 +116,12 @@ pub State is saved_state.Stored {
     kept_diner = tx.keeps_rule("only a cook can change the diner", is_cook or diner == before.diner)
     proved require kept_diner
 
-    respects_driver = orders.all_changes(before.orders, (_, was, row) => {
-      was is none or row?.owner == was?.owner
-    })
-
-    kept_driver = tx.keeps_rule("no order is deleted or given to another driver", respects_driver)
-    proved require kept_driver
-
-    respects_offer = orders.all_changes(before.orders, (_, was, row) => {
-      OrderChange(was, row).respects_offer(tx.now)
-    })
-
-    kept_offer = tx.keeps_rule("a chosen dish can be ready in time, and will keep", respects_offer)
-    proved require kept_offer
-
-    respects_ends = orders.all_changes(before.orders, (_, was, row) => {
-      OrderChange(was, row).respects_both_ends()
-    })
-
-    kept_ends = tx.keeps_rule("a chosen dish's booked start covers its window", respects_ends)
-    proved require kept_ends
-
-    respects_stove = orders.all_changes(before.orders, (_, was, row) => {
-      OrderChange(was, row).respects_stove(after, tx.now)
-    })
-
-    tx.guard_rule("no dish is booked into a minute when the stove is full", respects_stove)
-
-    respects_listing = orders.all_changes(before.orders, (_, was, row) => {
-      OrderChange(was, row).respects_menu(before)
-    })
-
-    kept_listing = tx.keeps_rule("a dish is only chosen as the menu lists it", respects_listing)
-    proved require kept_listing
-
-    respects_pause = orders.all_changes(before.orders, (_, was, _) => {
-      was is not none or before.diner.is_taking_orders
-    })
-
-    kept_pause = tx.keeps_rule("no order is taken during a pause", respects_pause)
-    proved require kept_pause
-
-    // Canceling is the only way that a driver can make room for more orders without a cook.
-    respects_quota = orders.all_changes(before.orders, (_, was, _) => {
-      was is not none or before.recent_cancellations(tx.user_id, tx.now) < max_cancellations_a_day
-    })
-
-    kept_quota = tx.keeps_rule("no order is taken after too many cancellations", respects_quota)
-    proved require kept_quota
-
-    respects_choices = orders.all_changes(before.orders, (_, was, row) => {
-      OrderChange(was, row).respects_choices(tx.user_id)
-    })
-
-    kept_choices = tx.keeps_rule("only the driver sets a dish, window or note", respects_choices)
-    proved require kept_choices
-
-    respects_start = orders.all_changes(before.orders, (_, was, row) => {
-      OrderChange(was, row).respects_started_dish()
-    })
-
-    kept_start = tx.keeps_rule("a started dish and its finishing time stay", respects_start)
-    proved require kept_start
-
-    respects_finish = orders.all_changes(before.orders, (_, was, row) => {
-      OrderChange(was, row).respects_cooking_time(tx.now)
-    })
-
-    kept_finish =
-      tx.keeps_rule("a dish finishes its cooking time after it's started", respects_finish)
-    proved require kept_finish
-
-    respects_keeping = orders.all_changes(before.orders, (_, was, row) => {
-      OrderChange(was, row).respects_keeping_time()
-    })
-
-    kept_keeping = tx.keeps_rule("no dish is started too soon to keep", respects_keeping)
-    proved require kept_keeping
-
-    respects_arrival = orders.all_changes(before.orders, (_, was, row) => {
-      OrderChange(was, row).respects_arrival_time(before, tx.now)
-    })
-
-    kept_arrival = tx.keeps_rule("a check-in has the time at which it was made", respects_arrival)
-    proved require kept_arrival
-
-    respects_window = orders.all_changes(before.orders, (_, was, row) => {
-      OrderChange(was, row).respects_new_window(before)
-    })
-
-    kept_window =
-      tx.keeps_rule("a new window has no check-in but the one that it joins", respects_window)
-    proved require kept_window
-
-    // An older release may have left a stop partly checked in, so this only looks at one that an
-    // order has just joined, or been checked in or out of.
-    respects_stop =
-      orders.all_new_values(before.orders, row => Presence(row), it => it.is_shared(after))
-    kept_stop = tx.keeps_rule("a stop is checked in whole, or not at all", respects_stop)
-    proved require kept_stop
-
-    respects_roles = orders.all_changes(before.orders, (_, was, row) => {
-      OrderChange(was, row).respects_roles(tx.user_id, is_cook)
-    })
-
-    kept_roles = tx.keeps_rule("each step is taken by the right person", respects_roles)
-    proved require kept_roles
-
-    respects_ending = orders.all_changes(before.orders, (_, was, row) => {
-      OrderChange(was, row).before?.ending is none
-    })
-
-    kept_ending = tx.keeps_rule("an order that has ended never changes", respects_ending)
-    proved require kept_ending
-
-    respects_end_time = orders.all_changes(before.orders, (_, was, row) => {
-      OrderChange(was, row).respects_ending_time(tx.now)
-    })
-
-    kept_end_time = tx.keeps_rule("an ending has the time at which it happened", respects_end_time)
-    proved require kept_end_time
+    // The rest are about orders, and are in order_rules.stet.
+    rules_for_roles(before, after, edit tx, is_cook)
+    rules_for_ordering(before, after, edit tx)
+    rules_for_booking(before, after, edit tx)
+    rules_for_cooking(before, after, edit tx)
+    rules_for_check_ins(before, after, edit tx)
+    rules_for_ending(before, after, edit tx)
   }
 }
