@@ -15,7 +15,7 @@ import ./orders { order_dish }
 import ./people { id_of, invited }
 import ./arrivals { moving }
 import ./room
-import ./stops { handing_over }
+import ./stop_lists { handing_over }
 
 // This fails if a driver can see or change what's another's, or use what's only for cooks. It finds
 // each export by itself.

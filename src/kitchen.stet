@@ -9,7 +9,7 @@ import ../share/stove { overfill_code }
 import ./access
 import ./room
 import ./state { database, State }
-import ./stops { Stop }
+import ./stop_lists { StopList }
 import ./tickets { Ticket }
 
 // Every open order, with the one to start first at the top.
@@ -28,8 +28,8 @@ export query ids_of_disabled(_cook: Staff) -> List<Text> {
 }
 
 // This is apart from the board, since a cancellation is refused if its ticket has changed at all.
-export query whole_stops(cook: Staff, db: State) -> List<Stop> {
-  stops.with_several(db, User.of_staff(cook))
+export query whole_stops(cook: Staff, db: State) -> List<StopList> {
+  stop_lists.with_several(db, User.of_staff(cook))
 }
 
 export query last_week(cook: Staff, db: State, now: Now) -> List<Ticket> {
@@ -75,7 +75,7 @@ export mutation hand_over(cook: Staff, edit db: State, edit tx: Tx, id: Text) {
 
 // `seen` is the list that the cook confirmed. Its stop is found by its first order, which a new
 // window takes along.
-export mutation hand_over_stop(cook: Staff, edit db: State, edit tx: Tx, seen: Seen<Stop>) {
+export mutation hand_over_stop(cook: Staff, edit db: State, edit tx: Tx, seen: Seen<StopList>) {
   spec listed = seen.value.orders
   claim if succeeds {
     state.only_hands_over(old db, db, listed.map(it => it.id), (old tx).now)
@@ -98,7 +98,7 @@ export mutation hand_over_stop(cook: Staff, edit db: State, edit tx: Tx, seen: S
   }
 
   first = seen.value.orders.first() else fail calls.invalid("That list has no dishes.")
-  stop = stops.around(db, User.of_staff(cook), first.id)
+  stop = stop_lists.around(db, User.of_staff(cook), first.id)
   seen.check_unchanged(stop, "That stop has changed. Look at it again first.")
   hand_over_all(edit db, User.of_staff(cook), stop.orders.map(it => it.id), tx.now)
 }

@@ -88,7 +88,7 @@ test "a cook who is disabled or demoted can do nothing with the orders that they
     leaver.send(Server.menu.add_samples())
     ann = joined("ann")
     for _ in 0..2 { _ = order_dish(ann, "Beef stew", between("10:00", "11:00")) }
-    (stew, stop) = (first_ticket(leaver), stops.first_stop(leaver))
+    (stew, stop) = (first_ticket(leaver), stop_lists.first_stop(leaver))
     admin.send(
       if is_disabled {
         Server.people.set_disabled(leaver_id, true)
@@ -102,7 +102,7 @@ test "a cook who is disabled or demoted can do nothing with the orders that they
       leaver.post_call(starting(stew)).status(),
       leaver.post_call(Server.kitchen.hand_over(stew.id)).status(),
       leaver.post_call(Server.kitchen.whole_stops()).status(),
-      leaver.post_call(stops.handing_over(stop)).status(),
+      leaver.post_call(stop_lists.handing_over(stop)).status(),
       leaver.post_call(Server.kitchen.cancel(Seen.of(stew), "No")).status(),
       leaver.post_call(Server.arrivals.set_arrived(stew.id, true)).status(),
     ]

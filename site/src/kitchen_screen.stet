@@ -4,7 +4,7 @@ import ../../share/meal { Stage }
 import ../../src/diner { DinerClock }
 import ../../src/kitchen
 import ../../src/menu
-import ../../src/stops { Stop }
+import ../../src/stop_lists { StopList }
 import ../../src/tickets { Ticket }
 import ./connection
 import ./crowding
@@ -27,7 +27,7 @@ view KitchenScreen() at "/kitchen" in Shell {
   live due = @board.count(ticket => kitchen_ticket.is_due(ticket.meal, @clock))
   live stop_of = by_order_id(@whole_stops)
   var canceling_id: Text? = none
-  var listed_stop: Stop? = none
+  var listed_stop: StopList? = none
 
   fn at_stages(stages: [Stage]) -> List<Ticket> {
     @board.filter(ticket => stages.has(ticket.meal.stage(@clock.now)))
@@ -121,8 +121,8 @@ view KitchenScreen() at "/kitchen" in Shell {
   </main>
 }
 
-fn by_order_id(whole_stops: [Stop]) -> Map<Text, Stop> {
-  var stop_of = Map<Text, Stop>()
+fn by_order_id(whole_stops: [StopList]) -> Map<Text, StopList> {
+  var stop_of = Map<Text, StopList>()
   for stop in whole_stops {
     for listed in stop.orders { stop_of[listed.id] = stop }
   }
@@ -153,11 +153,11 @@ view Lane(
   title: Str,
   empty: Str,
   tickets: [Ticket],
-  stop_of: Map<Text, Stop>,
+  stop_of: Map<Text, StopList>,
   disabled_ids: [Text],
   clock: DinerClock,
   edit canceling_id: Text?,
-  edit listed_stop: Stop?,
+  edit listed_stop: StopList?,
   limit: Int? = none,
 ) {
   count = if limit is some(most) { "{tickets.size} of {most}" } else { "{tickets.size}" }

@@ -9,7 +9,7 @@ import ../../share/stove { overfill_code }
 import ../../src/arrivals
 import ../../src/diner { DinerClock }
 import ../../src/kitchen
-import ../../src/stops { Stop }
+import ../../src/stop_lists { StopList }
 import ../../src/tickets { Ticket }
 import ./dish_parts { DishTitle }
 import ./flips
@@ -28,11 +28,11 @@ fn name_of(ticket: Ticket) -> Text {
 // `stop` is none if this is the only order at its stop.
 pub view KitchenTicket(
   ticket: Ticket,
-  stop: read Stop?,
+  stop: read StopList?,
   is_disabled: Bool,
   clock: DinerClock,
   on.ask_to_cancel,
-  on.list_stop: Stop,
+  on.list_stop: StopList,
 ) {
   live meal = ticket.meal
   live name = name_of(ticket)

@@ -44,7 +44,7 @@ view MyOrdersScreen() at "/orders" in Shell {
     }
     for first in @firsts {
       stop = at_stop(@open, first.meal.window)
-      <Stop
+      <StopCard
         first={first}
         stop={stop}
         clock={@clock}
@@ -71,7 +71,7 @@ fn at_stop(open: [Ticket], window: ArrivalWindow) -> List<Ticket> {
   open.filter(ticket => ticket.meal.window == window)
 }
 
-view Stop(first: Ticket, stop: [Ticket], clock: DinerClock, stove: Stove, on.revise) {
+view StopCard(first: Ticket, stop: [Ticket], clock: DinerClock, stove: Stove, on.revise) {
   live window = first.meal.window
   live has_arrived = stop.all(ticket => ticket.meal.has_arrived())
   live flip = flips.guard(@has_arrived)

@@ -5,7 +5,7 @@ import ../../share/direction { isolated }
 import ../../share/meal { Meal }
 import ../../src/diner { DinerClock }
 import ../../src/kitchen
-import ../../src/stops { Stop, StopOrder }
+import ../../src/stop_lists { StopList, ListedOrder }
 import ../../src/tickets { Ticket }
 import ./dish_parts { DishTitle }
 import ./kitchen_ticket
@@ -13,7 +13,7 @@ import ./words
 
 // `stop` is as it was when the list was opened, and the server refuses it if that's out of date.
 // Only the warnings follow the board.
-pub view StopDialog(stop: Stop, board: [Ticket], clock: DinerClock, on.close) {
+pub view StopDialog(stop: StopList, board: [Ticket], clock: DinerClock, on.close) {
   live is_waiting = stop.orders.any(listed => meal_of(listed, board)?.is_started() == false)
 
   <dialog.Dialog aria-label="Hand over a whole stop" on.close={on.close()}>
@@ -51,11 +51,11 @@ pub view StopDialog(stop: Stop, board: [Ticket], clock: DinerClock, on.close) {
 }
 
 // Returns none if the order has ended or been swapped since it was listed.
-fn meal_of(listed: StopOrder, board: [Ticket]) -> Meal? {
+fn meal_of(listed: ListedOrder, board: [Ticket]) -> Meal? {
   board.first_where(ticket => ticket.id == listed.id and ticket.meal.dish == listed.dish)?.meal
 }
 
-fn warning(listed: StopOrder, board: [Ticket], clock: DinerClock) -> Text? {
+fn warning(listed: ListedOrder, board: [Ticket], clock: DinerClock) -> Text? {
   current = try meal_of(listed, board)
   if not current.is_started() { return "It hasn't been started yet." }
   kitchen_ticket.doubt(current, clock)

@@ -1,3 +1,4 @@
+// Listing a whole stop and handing it over, through the server's routes.
 import calls { Seen }
 import tasks
 import server/scenarios { Reply, TestClient, anonymous, as_user, checkpoint, kill, start }
@@ -39,9 +40,9 @@ pub fn Supper.order_chili(self) -> Ticket {
   order_dish(@ann, "Three-bean chili", between("11:00", "12:00"))
 }
 
-pub fn first_stop(cook: TestClient) -> Stop { copy cook.send(Server.kitchen.whole_stops())[0] }
+pub fn first_stop(cook: TestClient) -> StopList { copy cook.send(Server.kitchen.whole_stops())[0] }
 
-pub fn handing_over(stop: Stop) -> calls.ExportCall<()> {
+pub fn handing_over(stop: StopList) -> calls.ExportCall<()> {
   Server.kitchen.hand_over_stop(Seen.of(stop))
 }
 
@@ -152,22 +153,22 @@ test "a list that's made up is refused" with scenarios {
     real = first_stop(supper.cook)
     (stew, rest) = (copy real.orders[0], real.orders[1..])
     for made_up in [
-      Stop { ..real, total: 24.00 },
-      Stop { ..real, orders: rest, total: 13.50 },
-      Stop { ..real, orders: real.orders + [stew], total: 36.50 },
-      Stop { ..real, orders: rest + [StopOrder { ..stew, id: other.id }] },
-      Stop {
+      StopList { ..real, total: 24.00 },
+      StopList { ..real, orders: rest, total: 13.50 },
+      StopList { ..real, orders: real.orders + [stew], total: 36.50 },
+      StopList { ..real, orders: rest + [ListedOrder { ..stew, id: other.id }] },
+      StopList {
         ..real,
-        orders: [StopOrder { ..stew, dish: Dish { ..stew.dish, price: 1.50 } }] + rest,
+        orders: [ListedOrder { ..stew, dish: Dish { ..stew.dish, price: 1.50 } }] + rest,
         total: 15.00,
       },
     ] {
       expect supper.cook.send(handing_over(made_up)) fails e and e.message == has_changed
     }
 
-    expect supper.cook.send(handing_over(Stop { ..real, orders: [], total: 0.00 })) fails e
+    expect supper.cook.send(handing_over(StopList { ..real, orders: [], total: 0.00 })) fails e
       and e.message == "That list has no dishes."
-    unknown = Stop { ..real, orders: [StopOrder { ..stew, id: "nothing" }] }
+    unknown = StopList { ..real, orders: [ListedOrder { ..stew, id: "nothing" }] }
     expect supper.cook.send(handing_over(unknown)) fails e and e.kind is :not_found
     expect supper.cook.send(Server.kitchen.board()).size == 4
   })

@@ -10,7 +10,7 @@ import ./kitchen { starting }
 import ./main { play, wait_until }
 import ./menu { item_named }
 import ./orders { order_dish }
-import ./stops { Supper, cooked_supper, has_changed, namesake, order_supper }
+import ./stop_lists { Supper, cooked_supper, has_changed, namesake, order_supper }
 
 fn totals(tab: BrowserTab) -> List<Text> { tab.texts(css(".ticket .stop-total")) }
 

@@ -9,7 +9,7 @@ import ./kitchen { starting }
 import ./main { play }
 import ./menu { cook_with_menu, item_named }
 import ./orders { order_dish }
-import ./stops { Stop, first_stop, handing_over, has_changed }
+import ./stop_lists { StopList, first_stop, handing_over, has_changed }
 import ./tickets { Ticket }
 
 // Either dish can be started at once, for either window.
@@ -38,7 +38,7 @@ type Step =
   | list(u8)
   | press
 
-type Counter { cook: TestClient, drivers: List<TestClient>, listed: Stop }
+type Counter { cook: TestClient, drivers: List<TestClient>, listed: StopList }
 
 fn Counter.board(self) -> List<Ticket> {
   @cook.send(Server.kitchen.board()).sorted_by(ticket => ticket.id[..])
@@ -48,7 +48,7 @@ fn at_stop_of(board: [Ticket], ticket: Ticket) -> List<Ticket> {
   board.filter(it => it.driver == ticket.driver and it.meal.window == ticket.meal.window)
 }
 
-fn describes(listed: Stop, stop: [Ticket]) -> Bool {
+fn describes(listed: StopList, stop: [Ticket]) -> Bool {
   listed.orders.map(it => (it.id, it.dish)) == stop.map(it => (it.id, it.meal.dish))
     and listed.driver == stop[0].driver
     and listed.total == stop.sum(it => it.meal.dish.price)

@@ -1,5 +1,5 @@
-// A stop, as a cook sees it at the counter. It has no times, so that a check-in, a new window or a
-// start leaves it the same.
+// The list that a cook confirms to hand over a whole stop. It has no times, so that a check-in, a
+// new window or a start leaves it the same.
 import calls
 import server/backend { User }
 import ../share/dish { Dish, Dollars }
@@ -10,11 +10,11 @@ import ./arrivals
 import ./state { State }
 import ./tickets
 
-pub data Stop { driver: Text, orders: List<StopOrder>, total: Dollars }
-pub data StopOrder { key id: Text, dish: Dish }
+pub data StopList { driver: Text, orders: List<ListedOrder>, total: Dollars }
+pub data ListedOrder { key id: Text, dish: Dish }
 
 // Ids sort by when their orders were placed.
-fn Stop.new(db: State, cook: User, driver_id: Str, ids: [Text]) -> Stop {
+fn StopList.new(db: State, cook: User, driver_id: Str, ids: [Text]) -> StopList {
   claim every it in result.orders { ids.has(it.id) }
   claim every id in ids {
     if db.orders.row(id) is some(row) and access.read_order(cook, row) is not none {
@@ -23,13 +23,13 @@ fn Stop.new(db: State, cook: User, driver_id: Str, ids: [Text]) -> Stop {
   }
 
   orders = tickets.with_ids(db, cook, ids.sorted())
-    .map(ticket => StopOrder { id: ticket.id, dish: ticket.meal.dish })
+    .map(ticket => ListedOrder { id: ticket.id, dish: ticket.meal.dish })
   total = orders.sum(it => it.dish.price)
-  Stop { driver: account.name_of(db, driver_id), orders, total }
+  StopList { driver: account.name_of(db, driver_id), orders, total }
 }
 
 // The stop at an order's present window. That's without the order itself, if it has ended.
-pub fn around(db: State, cook: User, id: Str) -> Stop {
+pub fn around(db: State, cook: User, id: Str) -> StopList {
   claim if succeeds {
     every it in result.orders { db.is_at_stop_of(id, it.id) }
   }
@@ -42,20 +42,20 @@ pub fn around(db: State, cook: User, id: Str) -> Stop {
 
   stored = db.orders.get(id) else fail calls.not_found("There's no such order.")
   saved = access.read_order(cook, stored) else fail calls.not_found("There's no such order.")
-  Stop(db, cook, stored.owner, arrivals.stop_ids(db, cook, stored.owner, saved.meal.window))
+  StopList(db, cook, stored.owner, arrivals.stop_ids(db, cook, stored.owner, saved.meal.window))
 }
 
 // Every stop that has two or more orders. This goes by ids, since two drivers may share a name.
-pub fn with_several(db: State, cook: User) -> List<Stop> {
+pub fn with_several(db: State, cook: User) -> List<StopList> {
   var ids_at = Map<(Text, ArrivalWindow), List<Text>>()
   for id in db.orders.all_by(it => it.open).keys() {
     (driver_id, saved) = access.open_order(db, cook, id)
     ids_at.get_or_insert((driver_id, saved.meal.window), []).push(id)
   }
 
-  var several = List<Stop>()
+  var several = List<StopList>()
   for (driver_id, _), ids in ids_at {
-    if ids.size > 1 { several.push(Stop(db, cook, driver_id, ids)) }
+    if ids.size > 1 { several.push(StopList(db, cook, driver_id, ids)) }
   }
 
   several
