@@ -7,10 +7,10 @@ import ../share/meal { Meal }
 import ../share/order { Ending, Note, Usage }
 import ../share/timing { ArrivalWindow }
 import ./access
-import ./arrivals
 import ./menu { MenuItem }
 import ./room
 import ./state { Order, State }
+import ./stops
 import ./tickets { Ticket }
 
 export query open(user: User, db: State) -> List<Ticket> {
@@ -70,7 +70,7 @@ export mutation place(
     fail calls.invalid(reason)
   }
 
-  check_window(window, tx.now)
+  stops.check_window(window, tx.now)
   booked = booked_meals(db, tx.user_id, tx.now, items, window)
   for i, item in items {
     invariant state.only_places_orders(old db, db, window, tx)
@@ -81,7 +81,7 @@ export mutation place(
     db.orders.insert(tx.new_id(), Private(tx.user_id, placed))
   }
 
-  arrivals.extend_check_in(edit db, user, window, tx.now)
+  stops.extend_check_in(edit db, user, window, tx.now)
 }
 
 fn booked_meals(
@@ -140,12 +140,6 @@ fn waiting_order(db: State, user: User, id: Str) -> Order {
   }
 
   saved
-}
-
-pub fn check_window(window: ArrivalWindow, now: Moment) {
-  claim succeeds == order.is_allowed(window, now)
-
-  if order.window_refusal(window, now) is some(reason) { fail calls.invalid(reason) }
 }
 
 // `item` is what the driver's screen showed, which may be out of date or made up.

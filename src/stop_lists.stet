@@ -6,8 +6,8 @@ import ../share/dish { Dish, Dollars }
 import ../share/timing { ArrivalWindow }
 import ./access
 import ./account
-import ./arrivals
 import ./state { State }
+import ./stops
 import ./tickets
 
 pub data StopList { driver: Text, orders: List<ListedOrder>, total: Dollars }
@@ -42,7 +42,7 @@ pub fn around(db: State, cook: User, id: Str) -> StopList {
 
   stored = db.orders.get(id) else fail calls.not_found("There's no such order.")
   saved = access.read_order(cook, stored) else fail calls.not_found("There's no such order.")
-  StopList(db, cook, stored.owner, arrivals.stop_ids(db, cook, stored.owner, saved.meal.window))
+  StopList(db, cook, stored.owner, stops.order_ids(db, cook, stored.owner, saved.meal.window))
 }
 
 // Every stop that has two or more orders. This goes by ids, since two drivers may share a name.
