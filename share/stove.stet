@@ -1,5 +1,6 @@
 // How much room the stove has, and which start each dish is booked for. The page and the server
 // both ask this file. It reckons in whole minutes, which are numbered from the start of 1970.
+import ./check_ins
 import ./dish { Dish }
 import ./meal { Meal }
 import ./timing { ArrivalWindow, is_ordinary }
@@ -244,7 +245,7 @@ pub fn Stove.without(self, meals: [Meal]) -> Stove {
 }
 
 // The stove once these meals of the driver's own have taken their places.
-pub fn Stove.holding(self, meals: [Meal]) -> Stove {
+fn Stove.holding(self, meals: [Meal]) -> Stove {
   Stove { ..self, own: @own + meals.map(meal => place_of(meal, @this_minute)) }
 }
 
@@ -379,6 +380,20 @@ pub fn Stove.checked_in(self, stop: [Meal], arrival: Moment) -> List<Meal> {
   }
 
   here
+}
+
+// The meals at the stop `was` as they'd be saved with a new window. They're booked again, and then
+// checked in if they've joined a stop that is. `open` has all of the driver's, oldest first.
+pub fn Stove.moved(self, open: [Meal], was: ArrivalWindow, window: ArrivalWindow) -> List<Meal> {
+  var joined = open.filter(meal => meal.window == was or meal.window == window)
+  moving = List.filled_by(joined.size, i => i).filter(i => joined[i].window == was)
+  stop = moving.map(i => joined[i])
+  booked = @revised(stop, window)
+  for turn, i in moving { joined[i] = booked[turn] }
+
+  arrival = check_ins.first_time(joined) else return booked
+  here = @without(stop).holding(booked).checked_in(joined, arrival)
+  moving.map(i => here[i])
 }
 
 // Whether starting a waiting meal now would be ahead of its booking, with no room but its own

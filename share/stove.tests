@@ -46,7 +46,7 @@ test "an earlier start may be in this minute, but not before" {
 
 fn starts(meals: [Meal]) -> List<Moment> { meals.map(meal => meal.start_time()) }
 
-test "dishes that keep alike are booked by name, whatever its capitals" {
+test "dishes that keep alike are booked by name, ignoring the capitals A to Z" {
   window = between("11:00", "12:00")
   meals = ["Stew", "apple stew"].map(name => Meal { dish: Dish { ..stew, name }, window })
   expect starts(stove_with(1, []).book_together(meals)) == [at("09:40"), at("10:20")]
@@ -62,4 +62,14 @@ test "a check-in doesn't take a place that another dish at the stop is holding" 
   here = stove.checked_in(stop, at("09:00:30"))
   expect here.map(meal => place_of(meal, stove.this_minute).from)
     == [minute_at("09:44"), minute_at("09:00")]
+}
+
+test "of two like dishes, the older comes forward first when one joins the other's check-in" {
+  (there, later) = (between("12:00", "12:10"), between("15:00", "15:10"))
+  here = Meal { dish: stew, window: there, arrived_at: at("08:55"), booked_start: at("10:20") }
+  joining = Meal { dish: stew, window: later }
+  stove = stove_with(1, []).holding([here, joining])
+  expect stove.moved([here, joining], later, there) == [Meal { ..here, booked_start: at("09:40") }]
+  expect stove.moved([joining, here], later, there) == [here.with_usual_start()]
+  expect stove.moved([here, joining], there, there) == [Meal { dish: stew, window: there }]
 }

@@ -40,7 +40,7 @@ def first_failure(copy):
 
 
 def is_caught(copy, heading, right, wrong):
-    file = copy / "site/src" / heading.split(":")[0]
+    file = copy / heading.split(":")[0]
     source = file.read_text()
     if source.count(right) != 1:
         sys.exit(f"{heading}\nThe file should have this exactly once: {right}")

@@ -17,7 +17,8 @@ import ./verdict { StageBadge, Verdict }
 import ./window_picker { WindowChoice, WindowPicker }
 import ./words
 
-// Shows how each dish would fare in the new window, before that's saved.
+// Shows how each dish would fare in the new window, before that's saved. `open` has all of the
+// driver's open orders.
 pub view ReviseDialog(
   window: ArrivalWindow,
   stop: [Ticket],
@@ -29,7 +30,8 @@ pub view ReviseDialog(
   var was = window  // This stays put, so that a revision from another device isn't overwritten.
   var choice = WindowChoice(window)
   live refusal = offers.window_obstacle(@choice.window(), clock)
-  live revised = as_revised(stop, @choice.window(), open, stove)
+  live oldest_first = open.sorted_by(ticket => ticket.id[..]).map(ticket => ticket.meal)
+  live revised = stove.moved(@oldest_first, window, @choice.window())
 
   fn tell_the_cook() {
     (saved, chosen, listed) = (@was, @choice.window(), stop.map(ticket => ticket.id))
@@ -66,21 +68,6 @@ pub view ReviseDialog(
       </footer>
     </form>
   </dialog.Dialog>
-}
-
-// A stop's meals as the server would save them with this window. `open` has all the driver's
-// orders.
-fn as_revised(stop: [Ticket], window: ArrivalWindow, open: [Ticket], stove: Stove) -> List<Meal> {
-  meals = stop.map(ticket => ticket.meal)
-  booked = stove.revised(meals, window)
-  there = open.filter(ticket => ticket.meal.window == window and not stop.has(ticket))
-  arrival = there.filter_map(ticket => ticket.meal.arrived_at).min() else return booked
-
-  // They join a checked-in stop, whose dishes the server takes in the order that they were placed.
-  moved = List.filled_by(stop.size, i => Ticket { ..stop[i], meal: booked[i] })
-  joined = (there + moved).sorted_by(ticket => ticket.id[..])
-  here = stove.without(meals).holding(booked).checked_in(joined.map(it => it.meal), arrival)
-  moved.map(ticket => here[joined.find(ticket) else panic("it has joined")])
 }
 
 view Preview(meal: Meal, clock: DinerClock) {
