@@ -73,6 +73,10 @@ site/src/my_orders_screen.stet: a driver who is on time is asked if they're real
 - @window.is_well_after(clock.now)
 + @window.is_well_after(clock.now - @window.width())
 
+site/src/my_orders_screen.stet: a partly checked-in stop goes by its first order
+- stop.all(ticket => ticket.meal.has_arrived())
++ first.meal.has_arrived()
+
 site/src/my_orders_screen.stet: a checked-in driver has a button to swap
 - if not ticket.meal.has_arrived() {
 + if not ticket.meal.is_started() {

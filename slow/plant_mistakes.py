@@ -24,10 +24,10 @@ def read_mistakes():
 
 def first_failure(copy):
     """Returns where the first page test fails, or None if they all pass."""
-    for tests in sorted((copy / "src").glob("*.tests")):
+    for tests in sorted([*copy.glob("site/src/*.tests"), *copy.glob("src/*.tests")]):
         if "test_tabs" not in tests.read_text():
             continue
-        command = ["stet", "test", f"src/{tests.name}"]
+        command = ["stet", "test", str(tests.relative_to(copy))]
         run = subprocess.run(command, cwd=copy, capture_output=True, text=True)
         if run.returncode == 0:
             continue
