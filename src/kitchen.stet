@@ -1,12 +1,12 @@
 // What a cook does with orders.
 import calls { Seen }
 import server/backend { Now, Staff, Tx, User }
-import server/private_rows { Private }
 import ../share/direction { isolated }
 import ../share/dish { Dish }
-import ../share/order { Ending, Reason }
+import ../share/order { Reason }
 import ../share/stove { overfill_code }
 import ./access
+import ./progress
 import ./room
 import ./state { database, State }
 import ./stop_lists { StopList }
@@ -47,7 +47,7 @@ export mutation start(
   seen: Seen<Dish>,
   may_overfill: Bool = true,
 ) {
-  var (driver_id, saved) = access.open_order(db, User.of_staff(cook), id)
+  (driver_id, saved) = access.open_order(db, User.of_staff(cook), id)
   if saved.meal.is_started() { fail calls.invalid("That dish has already been started.") }
   seen.check_unchanged(saved.meal.dish, "The driver has just swapped to another dish.")
   if tx.now < saved.meal.first_safe_start() {
@@ -59,18 +59,14 @@ export mutation start(
       .with_code(overfill_code)
   }
 
-  saved.meal.ready_at = tx.now + saved.meal.dish.cook_time()
-  db.orders.put(id, Private(driver_id, saved))
-  prove state.stays_put(old db, db, id)
+  progress.start(edit db, id, driver_id, saved, tx.now)
 }
 
 // A dish may be done a little early, so this doesn't wait for its finishing time.
 export mutation hand_over(cook: Staff, edit db: State, edit tx: Tx, id: Text) {
-  var (driver_id, saved) = access.open_order(db, User.of_staff(cook), id)
+  (driver_id, saved) = access.open_order(db, User.of_staff(cook), id)
   if not saved.meal.is_started() { fail calls.invalid("That dish hasn't been started yet.") }
-  saved.ending = Ending { outcome: :handed_over, at: tx.now }
-  db.orders.put(id, Private(driver_id, saved))
-  prove state.stays_put(old db, db, id)
+  progress.end(edit db, id, driver_id, saved, :handed_over, tx.now)
 }
 
 // `seen` is the list that the cook confirmed. Its stop is found by its first order, which a new
@@ -117,13 +113,12 @@ fn hand_over_all(edit db: State, cook: User, ids: [Text], now: Moment) {
       every j in 0..i { ids[j] != ids[i] }
     }
 
-    var (driver_id, saved) = access.open_order(db, cook, id)
+    (driver_id, saved) = access.open_order(db, cook, id)
     if not saved.meal.is_started() {
       fail calls.invalid("“{isolated(saved.meal.dish.name)}” hasn't been started yet.")
     }
 
-    saved.ending = Ending { outcome: :handed_over, at: now }
-    db.orders.put(id, Private(driver_id, saved))
+    progress.end(edit db, id, driver_id, saved, :handed_over, now)
   }
 }
 
@@ -135,9 +130,7 @@ export mutation cancel(
   reason: Reason,
 ) {
   id = seen.value.id
-  var (driver_id, saved) = access.open_order(db, User.of_staff(cook), id)
+  (driver_id, saved) = access.open_order(db, User.of_staff(cook), id)
   seen.check_unchanged(Ticket(db, id, driver_id, saved))
-  saved.ending = Ending { outcome: :canceled_by_cook(reason), at: tx.now }
-  db.orders.put(id, Private(driver_id, saved))
-  prove state.stays_put(old db, db, id)
+  progress.end(edit db, id, driver_id, saved, :canceled_by_cook(reason), tx.now)
 }

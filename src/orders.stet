@@ -4,10 +4,11 @@ import server/backend { Now, Tx, User }
 import server/private_rows { Private }
 import ../share/direction { isolated }
 import ../share/meal { Meal }
-import ../share/order { Ending, Note, Usage }
+import ../share/order { Note, Usage }
 import ../share/timing { ArrivalWindow }
 import ./access
 import ./menu { MenuItem }
+import ./progress
 import ./room
 import ./state { Order, State }
 import ./stops
@@ -126,11 +127,9 @@ export mutation swap(user: User, edit db: State, edit tx: Tx, id: Text, item: Me
 
 export mutation cancel(user: User, edit db: State, edit tx: Tx, seen: Seen<Ticket>) {
   id = seen.value.id
-  var saved = waiting_order(db, user, id)
+  saved = waiting_order(db, user, id)
   seen.check_unchanged(Ticket(db, id, user.id, saved))
-  saved.ending = Ending { outcome: :canceled_by_driver, at: tx.now }
-  db.orders.put(id, Private(user.id, saved))
-  prove state.stays_put(old db, db, id)
+  progress.end(edit db, id, user.id, saved, :canceled_by_driver, tx.now)
 }
 
 fn waiting_order(db: State, user: User, id: Str) -> Order {

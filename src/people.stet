@@ -9,12 +9,11 @@ import fields
 import server/backend { After, Staff, Tx, User }
 import server/members
 import server/password_reset
-import server/private_rows { Private }
-import ../share/order { Ending }
 import ./access
 import ./account
 import ./account { UserName }
 import ./account_mail
+import ./progress
 import ./roles
 import ./roles { Role }
 import ./state { database, State }
@@ -154,8 +153,7 @@ fn cancel_for_disabling(edit db: State, cook: User, ids: [Text], now: Moment) {
   for done, id in ids {
     invariant state.only_cancels_for_disabling(old db, db, ids[..done], now)
 
-    var (driver_id, saved) = access.open_order(db, cook, id)
-    saved.ending = Ending { outcome: :canceled_by_cook("Account disabled"), at: now }
-    db.orders.put(id, Private(driver_id, saved))
+    (driver_id, saved) = access.open_order(db, cook, id)
+    progress.end(edit db, id, driver_id, saved, :canceled_by_cook("Account disabled"), now)
   }
 }

@@ -52,13 +52,6 @@ spec fn OrderChange.keeps_dish(self, was: Private<Order>?) -> Bool {
     and not @chooses_dish()
 }
 
-// This order has the window and the check-in that it had. The prover has to be told that, to see
-// that a change to it leaves its stop whole.
-pub spec fn stays_put(before: State, after: State, id: Str) -> Bool {
-  before.order(id)?.meal.window == after.order(id)?.meal.window
-    and before.order(id)?.meal.arrived_at == after.order(id)?.meal.arrived_at
-}
-
 // ## Placing orders
 
 // Whether this is a new order of the user's, which is waiting for a dish that was offered.

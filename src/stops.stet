@@ -46,7 +46,8 @@ pub fn check_window(window: ArrivalWindow, now: Moment) {
   if order.window_refusal(window, now) is some(reason) { fail calls.invalid(reason) }
 }
 
-// Moves these orders of the user's own, which ends their check-in, and books the waiting ones again.
+// Moves these orders of the user's own, which ends their check-in, and books the waiting ones
+// again.
 pub fn set_window(
   edit db: State,
   user: User,
@@ -91,8 +92,8 @@ pub fn extend_check_in(edit db: State, user: User, window: ArrivalWindow, now: M
   spread_check_in(edit db, user, user.id, window, now, otherwise: none)
 }
 
-// Gives the whole stop its first check-in's time, or `otherwise` if it has none, and brings its dishes
-// forward. With neither time, nothing changes.
+// Gives the whole stop its first check-in's time, or `otherwise` if it has none, and brings its
+// dishes forward. With neither time, nothing changes.
 fn spread_check_in(
   edit db: State,
   user: User,
