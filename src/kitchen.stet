@@ -39,6 +39,8 @@ export query last_week(cook: Staff, db: State, now: Now) -> List<Ticket> {
 
 // `seen` is the dish that the cook is putting on, which the driver may just have swapped. It's the
 // server that says whether to ask about the stove, since another cook may just have filled it.
+// Today's page always passes `may_overfill`. Its default skips that check for a tab that's been
+// open since before the stove had a limit, which couldn't ask the cook.
 export mutation start(
   cook: Staff,
   edit db: State,

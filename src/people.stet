@@ -91,7 +91,9 @@ export query waiting_orders(staff: Staff, db: State, id: Text) -> Int {
 }
 
 // For someone who has left. They're signed out and can't sign in, and their orders that haven't
-// been started are canceled. `expected_orders` is how many of those the cook was told of.
+// been started are canceled. `expected_orders` is how many of those the cook was told of. Its
+// default skips that check. That's for enabling, which cancels nothing, and for a tab that's been
+// open since before cooks were asked.
 export mutation set_disabled(
   staff: Staff,
   edit db: State,

@@ -167,7 +167,6 @@ test "the list warns of what's still cooking or past its best, and asks nothing 
   })
 }
 
-// The ticket's case has $13.50 left without the fries, but that's what's left without the stew.
 test "a list that an order has left is refused until it's opened again, and a check-in is no change"
     with scenarios, test_tabs {
   (canceled, left) = each(
