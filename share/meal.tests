@@ -1,4 +1,4 @@
-import ./timing { at, between, eggs, stew }
+import ./samples { at, between, eggs, stew }
 
 test "a dish is started so as to be ready at the earliest arrival" {
   meal = Meal { dish: stew, window: between("12:00", "14:00") }

@@ -1,5 +1,5 @@
 import ./dish { Dish }
-import ./timing { ArrivalWindow, at, between, eggs, fries, stew }
+import ./samples { at, between, eggs, fries, stew }
 
 fn minute_at(time_of_day: Str) -> Int { minute_of(at(time_of_day)) }
 

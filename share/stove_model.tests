@@ -2,8 +2,9 @@
 // 9:00, and tries every start. It shares nothing with stove.stet, and has to stay that way.
 import ./dish { Dish }
 import ./meal { Meal }
+import ./samples { at }
 import ./stove { Stove, levels_of, minute_of, place_of }
-import ./timing { ArrivalWindow, at }
+import ./timing { ArrivalWindow }
 
 pub data Pot {
   dish: Dish,

@@ -4,18 +4,19 @@ import server/request_search
 import server/scenarios { TestClient, anonymous }
 import server/two_worlds
 import ../share/dish { Dish }
+import ../share/samples { at, between }
 import ../share/stove
-import ../share/timing { at, between }
-import ./account { joined, signed_in }
-import ./diner { limit_stove }
-import ./kitchen { first_ticket, starting }
+import ./arrivals
+import ./kitchen
 import ./main { play }
-import ./menu { item_named }
-import ./orders { order_dish }
-import ./people { id_of, invited }
-import ./arrivals { moving }
+import ./menu
+import ./orders
+import ./people
 import ./room
-import ./stop_lists { handing_over }
+import ./scenes/actions {
+  first_ticket, handing_over, item_named, limit_stove, moving, order_dish, starting,
+}
+import ./scenes/users { id_of, invited, joined, signed_in }
 
 // This fails if a driver can see or change what's another's, or use what's only for cooks. It finds
 // each export by itself.
@@ -128,7 +129,7 @@ fn set_up_office(name: Str) -> Customer {
   admin.send(Server.people.invite("guest-{name}", "guest-{name}@example.com", :driver))
   admin.send(Server.people.withdraw(id_of(admin, "guest-{name}")))
 
-  special = Dish { ..timing.stew, name: "{name}'s stew" }
+  special = Dish { ..samples.stew, name: "{name}'s stew" }
   admin.send(Server.menu.add(special))
   id = item_named(admin, special.name).id
   _ = admin.send(Server.menu.update(id, Edit.of(special, Dish { ..special, price: 9.00 })))

@@ -2,11 +2,12 @@
 // request search, this reads their mail, so it can set a password.
 import calls
 import server/scenarios { TestClient, anonymous, checkpoint, kill, start, wait }
-import ./account { mailed_code, signed_in }
+import ./account
 import ./main { play }
-import ./people { id_of }
+import ./people
 import ./reset
 import ./roles { Role }
+import ./scenes/users { id_of, mailed_code, signed_in }
 
 type Step =
   | invite(Role)

@@ -1,22 +1,12 @@
 import calls { Seen }
 import tasks
 import server/scenarios { TestClient, wait }
-import ../share/timing { at, between }
-import ./account { joined }
-import ./kitchen { first_ticket, starting }
+import ../share/samples { at, between }
+import ./kitchen
 import ./main { play }
-import ./menu { cook_with_menu, item_named }
-import ./orders { order_dish }
-
-// The call that a dialog which is up to date makes, to give a stop a new window.
-pub fn moving(
-  driver: TestClient,
-  was: ArrivalWindow,
-  window: ArrivalWindow,
-) -> calls.ExportCall<()> {
-  stop = driver.send(Server.orders.open()).filter(ticket => ticket.meal.window == was)
-  Server.arrivals.revise(was, window, stop.map(ticket => ticket.id))
-}
+import ./orders
+import ./scenes/actions { cook_with_menu, first_ticket, item_named, moving, order_dish, starting }
+import ./scenes/users { joined }
 
 test "a new window moves the start of each dish at that stop, and no other" with scenarios {
   play(() => {

@@ -1,18 +1,17 @@
 // The cook's board, through the page.
 import test_tabs { BrowserTab, css }
 import server/scenarios { becomes_true, wait }
-import ../share/timing { ArrivalWindow, at, between }
-import ./account { joined, signed_in }
-import ./arrivals { moving }
-import ./kitchen { starting }
-import ./main { play, wait_until }
-import ./menu { cook_with_menu, item_named }
-import ./orders { order_dish }
+import ../share/samples { at, between }
+import ../share/timing { ArrivalWindow }
+import ./arrivals
 import ./diner
-
-pub fn lane(tab: BrowserTab, title: Str) -> List<Text> {
-  tab.texts(css("[aria-label='{title}'] .headline"))
-}
+import ./kitchen
+import ./main { play, wait_until }
+import ./menu
+import ./orders
+import ./scenes/actions { cook_with_menu, item_named, moving, order_dish, starting }
+import ./scenes/screens { lane }
+import ./scenes/users { joined, signed_in }
 
 test "a ticket counts down to its start, cooks, keeps, and is handed over"
     with scenarios, test_tabs {

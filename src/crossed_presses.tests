@@ -1,15 +1,14 @@
 // A press that comes just as someone else's change reaches the screen.
 import test_tabs { BrowserTab, css }
 import server/scenarios { TestClient, wait }
-import ../share/timing { between }
-import ./account { joined }
+import ../share/samples { between }
 import ./arrivals
 import ./diner
-import ./kitchen { first_ticket }
 import ./main { play }
-import ./menu { cook_with_menu, item_named }
-import ./orders { order_dish }
-import ./people { id_of }
+import ./menu
+import ./people
+import ./scenes/actions { cook_with_menu, first_ticket, item_named, order_dish }
+import ./scenes/users { id_of, joined }
 
 const dropped =
   "That changed just as you pressed it, so nothing was done. Please check it and press again."

@@ -2,14 +2,15 @@
 import calls { Seen }
 import test_tabs { css }
 import server/scenarios { TestClient, wait }
-import ../share/timing { ArrivalWindow, between }
-import ./account { joined }
-import ./arrivals { moving }
+import ../share/samples { between }
+import ../share/timing { ArrivalWindow }
+import ./arrivals
 import ./diner
-import ./kitchen { first_ticket, starting }
+import ./kitchen
 import ./main { play }
-import ./menu { cook_with_menu, item_named }
-import ./orders { order_dish }
+import ./orders
+import ./scenes/actions { cook_with_menu, first_ticket, item_named, moving, order_dish, starting }
+import ./scenes/users { joined }
 import ./tickets { Ticket }
 
 test "a driver's new window outlasts the first dish at their stop" with scenarios, test_tabs {

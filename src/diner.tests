@@ -1,7 +1,8 @@
 import test_tabs { css, open_tab }
 import server/scenarios { TestClient, anonymous }
-import ./account { joined, signed_in }
 import ./main { play }
+import ./scenes/actions { limit_stove }
+import ./scenes/users { joined, signed_in }
 
 test "a cook names the diner and sets its time zone" with scenarios, test_tabs {
   play(() => {
@@ -25,11 +26,6 @@ test "a driver can't change the diner, and nobody can make up a zone" with scena
     expect ann.send(Server.diner.set_taking_orders(false)) fails e and e.kind is :forbidden
     expect admin.send(moving) fails e and e.message == "Choose a time zone from the list."
   })
-}
-
-pub fn limit_stove(cook: TestClient, stove_limit: StoveLimit?) {
-  was = cook.send(Server.diner.details())
-  _ = cook.send(Server.diner.update(Edit.of(was, Details { ..was, stove_limit })))
 }
 
 test "the stove's limit begins blank, takes a whole number from 1 to 50, and can be cleared"

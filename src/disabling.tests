@@ -3,14 +3,14 @@ import calls { Seen }
 import tasks
 import test_tabs { BrowserTab, css }
 import server/scenarios { TestClient, becomes_true, wait }
-import ../share/timing { between }
-import ./account { joined, signed_in }
-import ./board { lane }
-import ./kitchen { starting }
+import ../share/samples { between }
+import ./kitchen
 import ./main { play, wait_until }
-import ./menu { cook_with_menu, item_named }
-import ./orders { order_dish }
-import ./people { id_of }
+import ./orders
+import ./people
+import ./scenes/actions { cook_with_menu, item_named, order_dish, starting }
+import ./scenes/screens { lane }
+import ./scenes/users { id_of, joined, signed_in }
 
 fn choose_for_ann(office: BrowserTab, action: Str) {
   office.click("Change ann@example.com")

@@ -1,11 +1,11 @@
 // The question that a driver is asked before their window moves more than twelve hours later.
 import test_tabs { BrowserTab, css }
 import server/scenarios
-import ../share/timing { ArrivalWindow, at, between }
-import ./kitchen { first_ticket }
+import ../share/samples { at, between }
+import ../share/timing { ArrivalWindow }
 import ./main { play }
-import ./revising { revising }
-import ./window_picker { picked }
+import ./scenes/actions { first_ticket }
+import ./scenes/screens { picked, revising }
 
 const question = "Move it that far?"
 

@@ -2,15 +2,12 @@
 import test_tabs { BrowserTab, css }
 import server/scenarios { TestClient, wait }
 import ../share/meal { Meal }
-import ../share/timing { ArrivalWindow, at, between }
-import ./account { joined }
-import ./arrivals { moving }
-import ./board { lane }
-import ./kitchen { first_ticket, starting }
+import ../share/samples { between }
+import ../share/timing { ArrivalWindow }
 import ./main { play, wait_until }
-import ./menu { cook_with_menu }
-import ./my_orders { previews, verdicts }
-import ./orders { order_dish }
+import ./scenes/actions { cook_with_menu, first_ticket, moving, order_dish, starting }
+import ./scenes/screens { lane, previews, verdicts }
+import ./scenes/users { joined }
 
 const ready_and_keeps = "It's ready, and keeps for the rest of your window."
 

@@ -2,15 +2,13 @@
 import calls { Seen }
 import test_tabs { BrowserTab, css }
 import server/scenarios { TestClient, becomes_true }
-import ../share/timing { ArrivalWindow, at, between }
-import ./account { joined }
-import ./board { lane }
-import ./kitchen { starting }
+import ../share/samples { at, between }
+import ../share/timing { ArrivalWindow }
 import ./main { play, wait_until }
-import ./my_orders { previews, verdicts }
-import ./ordering { offered }
-import ./orders { order_dish }
-import ./room { cook_with_limit, starts }
+import ./orders
+import ./scenes/actions { cook_with_limit, order_dish, starting, starts }
+import ./scenes/screens { lane, offered, previews, verdicts }
+import ./scenes/users { joined }
 
 // Opens the ordering screen, with a window of ten minutes.
 fn ordering_from(driver: TestClient, earliest: Str) -> BrowserTab {

@@ -2,12 +2,13 @@
 import calls { Seen }
 import test_tabs { css }
 import server/scenarios { TestClient, wait }
-import ../share/timing { ArrivalWindow, at, between }
-import ./account { joined }
-import ./kitchen { first_ticket, starting }
+import ../share/samples { at, between }
+import ../share/timing { ArrivalWindow }
+import ./kitchen
 import ./main { play, wait_until }
-import ./menu { cook_with_menu }
-import ./orders { order_dish }
+import ./orders
+import ./scenes/actions { cook_with_menu, first_ticket, order_dish, starting }
+import ./scenes/users { joined }
 
 // Ann has stew on the first day. On the second she has chili, and two of her orders are canceled.
 fn serve_two_days(cook: TestClient, ann: TestClient) {

@@ -2,16 +2,16 @@
 import calls { Seen }
 import test_tabs { BrowserTab, css }
 import server/scenarios { TestClient, kill, start, wait }
-import ../share/timing { between }
-import ./account { joined }
-import ./arrivals { moving }
-import ./board { lane }
-import ./kitchen { first_ticket, starting }
+import ../share/samples { between }
+import ./arrivals
+import ./kitchen
 import ./main { play, wait_until }
-import ./menu { cook_with_menu }
-import ./my_orders { previews, verdicts }
-import ./orders { order_dish }
-import ./room { cook_with_limit }
+import ./orders
+import ./scenes/actions {
+  cook_with_limit, cook_with_menu, first_ticket, moving, order_dish, starting,
+}
+import ./scenes/screens { lane, previews, verdicts }
+import ./scenes/users { joined }
 import ./tickets { Ticket }
 
 // Ann orders stew for 10:00–10:10, and checks in.

@@ -1,18 +1,14 @@
 import tasks
 import server/scenarios { TestClient, wait }
-import ../share/timing { at, between }
-import ./account { joined, signed_in }
-import ./main { play }
-import ./menu { cook_with_menu }
-import ./orders { order_dish }
-import ./people { invited }
+import ../share/samples { at, between }
 import ./arrivals
-
-pub fn starting(ticket: Ticket) -> calls.ExportCall<()> {
-  Server.kitchen.start(ticket.id, Seen.of(ticket.meal.dish))
+import ./main { play }
+import ./menu
+import ./people
+import ./scenes/actions {
+  cook_with_menu, first_stop, first_ticket, handing_over, order_dish, starting,
 }
-
-pub fn first_ticket(cook: TestClient) -> Ticket { copy cook.send(Server.kitchen.board())[0] }
+import ./scenes/users { invited, joined, signed_in }
 
 test "the board goes by start time, and not by who arrives first" with scenarios {
   play(() => {
@@ -29,18 +25,17 @@ test "a dish is started once it's safe to, and is then handed over once" with sc
   play(() => {
     (cook, ann) = (cook_with_menu(), joined("ann"))
     fries = order_dish(ann, "Fries", between("09:15", "09:20"))
-    handing_over = Server.kitchen.hand_over(fries.id)
+    serving = Server.kitchen.hand_over(fries.id)
     wait(3m)
     expect cook.send(starting(fries)) fails e and e.message.starts_with("It's too soon.")
-    expect cook.send(handing_over) fails e and e.message == "That dish hasn't been started yet."
+    expect cook.send(serving) fails e and e.message == "That dish hasn't been started yet."
 
     wait(1m)
     cook.send(starting(fries))
     expect first_ticket(cook).meal.ready_at?.round_down(1m) == at("09:10")
-    cook.send(handing_over)
+    cook.send(serving)
     expect cook.send(Server.kitchen.board()).is_empty()
-    expect cook.send(handing_over) fails e
-      and e.message == "That order has already been handed over."
+    expect cook.send(serving) fails e and e.message == "That order has already been handed over."
   })
 }
 
@@ -88,7 +83,7 @@ test "a cook who is disabled or demoted can do nothing with the orders that they
     leaver.send(Server.menu.add_samples())
     ann = joined("ann")
     for _ in 0..2 { _ = order_dish(ann, "Beef stew", between("10:00", "11:00")) }
-    (stew, stop) = (first_ticket(leaver), stop_lists.first_stop(leaver))
+    (stew, stop) = (first_ticket(leaver), first_stop(leaver))
     admin.send(
       if is_disabled {
         Server.people.set_disabled(leaver_id, true)
@@ -102,7 +97,7 @@ test "a cook who is disabled or demoted can do nothing with the orders that they
       leaver.post_call(starting(stew)).status(),
       leaver.post_call(Server.kitchen.hand_over(stew.id)).status(),
       leaver.post_call(Server.kitchen.whole_stops()).status(),
-      leaver.post_call(stop_lists.handing_over(stop)).status(),
+      leaver.post_call(handing_over(stop)).status(),
       leaver.post_call(Server.kitchen.cancel(Seen.of(stew), "No")).status(),
       leaver.post_call(Server.arrivals.set_arrived(stew.id, true)).status(),
     ]

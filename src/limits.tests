@@ -2,13 +2,14 @@
 import calls
 import test_tabs { BrowserTab, css }
 import server/scenarios { TestClient, becomes_true, wait }
-import ../share/timing { ArrivalWindow, at, between }
-import ./account { joined }
-import ./arrivals { moving }
+import ../share/samples { at, between }
+import ../share/timing { ArrivalWindow }
 import ./main { play, wait_until }
-import ./menu { cook_with_menu, item_named }
-import ./orders { order_and_cancel }
-import ./revising { revising }
+import ./menu
+import ./orders
+import ./scenes/actions { cook_with_menu, item_named, moving, order_and_cancel }
+import ./scenes/screens { revising }
+import ./scenes/users { joined }
 
 const too_many = "You can have up to 8 dishes on order at once."
 const too_far = "Your window has to end within 48 hours."

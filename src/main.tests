@@ -1,7 +1,7 @@
 // Scenes run the real main on a simulated network, disk and clock.
 import server/scenarios
-import ../share/timing { at }
-import ./account { joined, signed_in }  // so that stet eval has them
+import ../share/samples { at }
+import ./scenes/users { joined, signed_in }  // so that stet eval has them
 
 // Starts the server, with an admin and a mail relay, and runs a scene.
 pub fn play(scene: fn()) {

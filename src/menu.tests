@@ -1,20 +1,8 @@
 import test_tabs { css, open_tab }
 import server/scenarios { TestClient, anonymous }
-import ./account { join_by_form, joined }
 import ./main { play }
-import ./people { invited }
-
-// Returns a cook, who has put the sample dishes on the menu.
-pub fn cook_with_menu() -> TestClient {
-  (cook, _) = invited("cook", :cook)
-  cook.send(Server.menu.add_samples())
-  cook
-}
-
-pub fn item_named(reader: TestClient, name: Str) -> MenuItem {
-  items = reader.send(Server.menu.list())
-  copy (items.first_where(item => item.dish.name == name) else panic("that isn't on the menu"))
-}
+import ./scenes/actions { cook_with_menu, item_named }
+import ./scenes/users { invited, join_by_form, joined }
 
 test "the menu is only for those who are signed in" with scenarios, test_tabs {
   play(() => {

@@ -1,16 +1,13 @@
 // The screen where a driver follows their orders.
 import test_tabs { BrowserTab, css }
 import server/scenarios { becomes_true, wait }
-import ../share/timing { between }
-import ./account { joined }
-import ./kitchen { first_ticket, starting }
-import ./main { play, wait_until }
-import ./menu { cook_with_menu }
-import ./orders { order_dish }
-import ./arrivals { moving }
+import ../share/samples { between }
+import ./arrivals
 import ./diner
-
-pub fn verdicts(tab: BrowserTab) -> List<Text> { tab.texts(css(".order .verdict")) }
+import ./main { play, wait_until }
+import ./scenes/actions { cook_with_menu, first_ticket, moving, order_dish, starting }
+import ./scenes/screens { previews, verdicts }
+import ./scenes/users { joined }
 
 test "orders are grouped into stops, each with its window and total" with scenarios, test_tabs {
   play(() => {
@@ -75,8 +72,6 @@ test "a driver who checks in early is asked first, and can take it back" with sc
     expect verdicts(tab) == ["Suits your window."]
   })
 }
-
-pub fn previews(tab: BrowserTab) -> List<Text> { tab.texts(css(".preview .verdict")) }
 
 test "a driver widens their window, is warned about the fries, and swaps them"
     with scenarios, test_tabs {

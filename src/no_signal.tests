@@ -1,13 +1,11 @@
 // What a screen says once it has lost the server.
 import test_tabs { BrowserTab, css }
 import server/scenarios { TestClient, becomes_true, kill, start, wait }
-import ../share/timing { between }
-import ./account { joined }
-import ./kitchen { starting }
+import ../share/samples { between }
 import ./main { play, wait_until }
-import ./menu { cook_with_menu }
-import ./my_orders { verdicts }
-import ./orders { order_dish }
+import ./scenes/actions { cook_with_menu, order_dish, starting }
+import ./scenes/screens { verdicts }
+import ./scenes/users { joined }
 
 fn since(time: Str) -> Text { "No connection. Last updated at {time}." }
 

@@ -3,14 +3,14 @@ import calls { Edit, Seen }
 import test_tabs { BrowserTab, css }
 import server/scenarios { TestClient, becomes_true, wait }
 import ../share/dish { Dish }
-import ../share/timing { ArrivalWindow, at, between }
-import ./account { joined }
-import ./diner { Details }
+import ../share/samples { at, between }
+import ../share/timing { ArrivalWindow }
 import ./main { play, wait_until }
-import ./menu { cook_with_menu, item_named }
-import ./orders { order_dish }
-
-pub fn offered(tab: BrowserTab) -> List<Text> { tab.texts(css(".offered .dish-name")) }
+import ./menu
+import ./orders
+import ./scenes/actions { cook_with_menu, item_named, move_diner, order_dish }
+import ./scenes/screens { offered }
+import ./scenes/users { joined }
 
 test "a wide window offers stew, and a narrow one adds eggs and fries" with scenarios, test_tabs {
   play(() => {
@@ -107,11 +107,6 @@ test "a typed time means tomorrow once it's over an hour past" with scenarios, t
     tab.type("Latest", "07:59")
     expect tab.is_visible("Arriving 7:59 AM tomorrow")
   })
-}
-
-pub fn move_diner(cook: TestClient, zone: Str) {
-  was = cook.send(Server.diner.details())
-  _ = cook.send(Server.diner.update(Edit.of(was, Details { ..was, zone })))
 }
 
 test "a window is typed by the diner's clock, and may cross midnight" with scenarios, test_tabs {

@@ -1,19 +1,15 @@
 import tasks
 import server/scenarios { TestClient, kill, start, wait }
 import ../share/dish { Dish }
-import ../share/timing { at, between }
-import ./account { joined }
-import ./kitchen { first_ticket, starting }
-import ./main { play }
-import ./menu { cook_with_menu, item_named }
+import ../share/samples { at, between }
 import ./diner
-
-// Orders one dish from the menu, and returns its ticket.
-pub fn order_dish(driver: TestClient, name: Str, window: ArrivalWindow, note: Note = "") -> Ticket {
-  driver.send(Server.orders.place(window, [item_named(driver, name)], note))
-  copy (driver.send(Server.orders.open()).max_by(ticket => ticket.id[..])
-    else panic("it was placed"))
+import ./kitchen
+import ./main { play }
+import ./menu
+import ./scenes/actions {
+  cook_with_menu, first_ticket, in_an_hour, item_named, order_and_cancel, order_dish, starting,
 }
+import ./scenes/users { joined }
 
 test "a dish that can't be ready in time, or won't keep, is refused" with scenarios {
   play(() => {
@@ -106,17 +102,6 @@ test "editing, selling out or removing a dish leaves its orders to be cooked as 
     cook.send(starting(placed))
     expect first_ticket(cook).meal.ready_at?.round_down(1m) == at("09:40")
   })
-}
-
-// Orders fries for an hour from now, and cancels them, this many times.
-pub fn order_and_cancel(driver: TestClient, times: Int) {
-  for _ in 0..times {
-    driver.send(Server.orders.cancel(Seen.of(order_dish(driver, "Fries", in_an_hour()))))
-  }
-}
-
-fn in_an_hour() -> ArrivalWindow {
-  ArrivalWindow { earliest: Clock.now() + 1h, latest: Clock.now() + 1h }
 }
 
 test "a driver who has canceled 50 orders in a day can still cancel, but has to wait to order"

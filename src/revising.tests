@@ -1,27 +1,14 @@
 // What a typed earliest arrival means to a driver who is revising their window.
 import test_tabs { BrowserTab, css }
 import server/scenarios { TestClient }
-import ../share/timing { ArrivalWindow, at, between }
-import ./account { joined }
-import ./board { lane }
-import ./kitchen { first_ticket }
-import ./main { play, wait_until }
-import ./menu { cook_with_menu }
-import ./orders { order_dish }
-import ./window_picker { on_the_clock, picked }
+import ../share/samples { at, between }
+import ../share/timing { ArrivalWindow }
+import ./main { play }
+import ./scenes/actions { first_ticket }
+import ./scenes/screens { lane, on_the_clock, picked, revising }
 
 fn tomorrow(earliest: Str, latest: Str) -> ArrivalWindow {
   ArrivalWindow { earliest: at(earliest) + 24h, latest: at(latest) + 24h }
-}
-
-// Ann orders stew for `saved`, and begins to change that at `now`. Returns the cook and her tab.
-pub fn revising(saved: ArrivalWindow, now: Str? = none) -> (TestClient, BrowserTab) {
-  (cook, ann) = (cook_with_menu(), joined("ann"))
-  _ = order_dish(ann, "Beef stew", saved)
-  if now is some(time_of_day) { wait_until(time_of_day) }
-  tab = ann.open_tab("/orders")
-  tab.click("Change window")
-  (cook, tab)
 }
 
 test "an hour's delay leaves tomorrow's window on tomorrow" with scenarios, test_tabs {

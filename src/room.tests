@@ -2,26 +2,14 @@
 import calls { Seen }
 import tasks
 import server/scenarios { TestClient, kill, start }
-import ../share/timing { at, between }
-import ./account { joined }
-import ./diner { limit_stove }
-import ./kitchen { starting }
+import ../share/samples { at, between }
+import ./arrivals
 import ./main { play, wait_until }
-import ./menu { cook_with_menu, item_named }
-import ./orders { order_dish }
-import ./arrivals { moving }
-
-// Returns a cook, whose diner has the sample menu and this limit.
-pub fn cook_with_limit(limit: stove.StoveLimit) -> TestClient {
-  cook = cook_with_menu()
-  limit_stove(cook, limit)
-  cook
+import ./orders
+import ./scenes/actions {
+  cook_with_limit, cook_with_menu, item_named, limit_stove, moving, order_dish, starting, starts,
 }
-
-// The start of every open order, in the order that they were placed.
-pub fn starts(cook: TestClient) -> List<Moment> {
-  cook.send(Server.kitchen.board()).sorted_by(it => it.id[..]).map(it => it.meal.start_time())
-}
+import ./scenes/users { joined }
 
 fn no_room(name: Str) -> Text { "“{name}” doesn't fit on the stove for that window." }
 

@@ -2,14 +2,12 @@
 import calls { Seen }
 import server/scenarios { TestClient, wait }
 import ../share/stove_model { Kitchen, Pot, after_nine }
-import ./account { joined }
-import ./arrivals { moving }
-import ./diner { limit_stove }
-import ./kitchen { starting }
+import ./arrivals
+import ./kitchen
 import ./main { play }
-import ./menu { item_named }
 import ./orders
-import ./room { cook_with_limit }
+import ./scenes/actions { cook_with_limit, item_named, limit_stove, moving, starting }
+import ./scenes/users { joined }
 import ./tickets { Ticket }
 
 table Food | title: Str {

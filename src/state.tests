@@ -1,6 +1,6 @@
 // These tests break each rule in `State.rules` on purpose. The mutations never do, so nothing else
 // would notice if a rule were weakened or removed.
-import ../share/timing { at, between, eggs, stew }
+import ../share/samples { at, between, eggs, stew }
 
 // The menu has stew and eggs, and there are no orders.
 fn open_diner() -> State {

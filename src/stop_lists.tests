@@ -2,62 +2,15 @@
 import calls { Seen }
 import tasks
 import server/scenarios { Reply, TestClient, anonymous, as_user, checkpoint, kill, start }
-import ../share/timing { at, between }
-import ./account { joined, mailed_code, signed_in }
-import ./kitchen { starting }
+import ../share/samples { at, between }
+import ./kitchen
 import ./main { play, wait_until }
-import ./menu { cook_with_menu, item_named }
-import ./orders { order_dish }
-import ./tickets { Ticket }
-
-pub data Supper { cook: TestClient, ann: TestClient, stew: Ticket, burger: Ticket, fries: Ticket }
-
-// At 9:00, Ann orders three dishes for 10:00 to 10:10.
-pub fn order_supper() -> Supper {
-  (cook, ann, window) = (cook_with_menu(), joined("Ann"), between("10:00", "10:10"))
-  stew = order_dish(ann, "Beef stew", window)
-  burger = order_dish(ann, "Cheeseburger", window)
-  Supper { cook, ann, stew, burger, fries: order_dish(ann, "Fries", window) }
+import ./orders
+import ./scenes/actions {
+  cook_with_menu, first_stop, handing_over, item_named, order_dish, starting,
 }
-
-// Starts her three dishes so that all are ready at 10:00, and any others at the times given.
-pub fn Supper.start_cooking(self, others: [(Text, Ticket)] = []) {
-  var starts: List<(Text, Ticket)> = [("09:20", @stew), ("09:48", @burger), ("09:54", @fries)]
-  starts.extend(others)
-  for (time, ticket) in starts.sorted_by(it => it.0[..]) {
-    wait_until(time)
-    @cook.send(starting(ticket))
-  }
-}
-
-pub fn cooked_supper() -> Supper {
-  supper = order_supper()
-  supper.start_cooking()
-  supper
-}
-
-pub fn Supper.order_chili(self) -> Ticket {
-  order_dish(@ann, "Three-bean chili", between("11:00", "12:00"))
-}
-
-pub fn first_stop(cook: TestClient) -> StopList { copy cook.send(Server.kitchen.whole_stops())[0] }
-
-pub fn handing_over(stop: StopList) -> calls.ExportCall<()> {
-  Server.kitchen.hand_over_stop(Seen.of(stop))
-}
-
-pub const has_changed = "That stop has changed. Look at it again first."
-
-// Another driver, who is also named Ann.
-pub fn namesake() -> TestClient {
-  since = checkpoint()
-  _ = join_as_namesake(none)
-  as_user("other").with_login(join_as_namesake(mailed_code("other", since)))
-}
-
-fn join_as_namesake(code: Text?) -> Reply {
-  anonymous().post_call(Server.account.join("Ann", "other@example.com", "a-password", code))
-}
+import ./scenes/suppers { Supper, cooked_supper, has_changed, order_supper }
+import ./scenes/users { joined, namesake, signed_in }
 
 test "a stop is one driver's orders for exactly one window, in the order that they were placed"
     with scenarios {

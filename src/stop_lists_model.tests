@@ -2,14 +2,18 @@
 // is worked out from the board alone.
 import calls { Seen }
 import server/scenarios { TestClient }
-import ../share/timing { ArrivalWindow, between }
-import ./account { joined }
-import ./arrivals { moving }
-import ./kitchen { starting }
+import ../share/samples { between }
+import ../share/timing { ArrivalWindow }
+import ./arrivals
+import ./kitchen
 import ./main { play }
-import ./menu { cook_with_menu, item_named }
-import ./orders { order_dish }
-import ./stop_lists { StopList, first_stop, handing_over, has_changed }
+import ./orders
+import ./scenes/actions {
+  cook_with_menu, first_stop, handing_over, item_named, moving, order_dish, starting,
+}
+import ./scenes/suppers { has_changed }
+import ./scenes/users { joined }
+import ./stop_lists { StopList }
 import ./tickets { Ticket }
 
 // Either dish can be started at once, for either window.

@@ -3,14 +3,15 @@ import calls { Edit, Seen }
 import test_tabs { BrowserTab, css }
 import server/scenarios { wait }
 import ../share/dish { Dish }
-import ../share/timing { between }
-import ./account { signed_in }
-import ./arrivals { moving }
-import ./kitchen { starting }
+import ../share/samples { between }
+import ./arrivals
+import ./kitchen
 import ./main { play, wait_until }
-import ./menu { item_named }
-import ./orders { order_dish }
-import ./stop_lists { Supper, cooked_supper, has_changed, namesake, order_supper }
+import ./menu
+import ./orders
+import ./scenes/actions { item_named, moving, order_dish, starting }
+import ./scenes/suppers { Supper, cooked_supper, has_changed, order_supper }
+import ./scenes/users { namesake, signed_in }
 
 fn totals(tab: BrowserTab) -> List<Text> { tab.texts(css(".ticket .stop-total")) }
 

@@ -3,16 +3,16 @@ import calls { Seen }
 import tasks
 import test_tabs { BrowserTab, css }
 import server/scenarios { TestClient, becomes_true, wait }
-import ../share/timing { between }
-import ./account { joined, signed_in }
-import ./arrivals { moving }
-import ./board { lane }
-import ./diner { limit_stove }
-import ./kitchen { starting }
+import ../share/samples { between }
+import ./arrivals
+import ./kitchen
 import ./main { play, wait_until }
-import ./menu { cook_with_menu, item_named }
-import ./orders { order_dish }
-import ./room { cook_with_limit }
+import ./orders
+import ./scenes/actions {
+  cook_with_limit, cook_with_menu, item_named, limit_stove, moving, order_dish, starting,
+}
+import ./scenes/screens { lane }
+import ./scenes/users { joined, signed_in }
 
 const question = "The stove has no room for it yet, so it would go over the limit."
 

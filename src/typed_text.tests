@@ -4,14 +4,15 @@ import test_tabs { BrowserTab, css }
 import server/scenarios { TestClient, anonymous, as_user, checkpoint }
 import ../share/direction { isolated }
 import ../share/dish { Dish }
-import ../share/timing { between }
-import ./account { mailed_code }
+import ../share/samples { between }
+import ./account
 import ./diner { Details }
-import ./kitchen { starting }
+import ./kitchen
 import ./main { play }
-import ./menu { cook_with_menu, item_named }
-import ./orders { order_dish }
-import ./room { cook_with_limit }
+import ./menu
+import ./orders
+import ./scenes/actions { cook_with_limit, cook_with_menu, item_named, order_dish }
+import ./scenes/users { mailed_code }
 import ./state { UserName }
 
 fn driver_named(name: UserName, login: Str) -> TestClient {

@@ -2,19 +2,14 @@
 import test_tabs { BrowserTab, css }
 import time
 import server/scenarios { wait }
-import ../share/timing { ArrivalWindow, at }
-import ./account { joined }
+import ../share/samples { at }
+import ../share/timing { ArrivalWindow }
 import ./main { play, wait_until }
-import ./menu { cook_with_menu }
-import ./ordering { move_diner }
+import ./scenes/actions { cook_with_menu, move_diner }
+import ./scenes/screens { on_the_clock, picked }
+import ./scenes/users { joined }
 
 fn typed_window(tab: BrowserTab) -> (Text, Text) { (tab.value("Earliest"), tab.value("Latest")) }
-
-// The picker's window, as in "08:30 today to 09:30 today".
-pub fn picked(tab: BrowserTab) -> Text {
-  days = tab.texts(css(".time-field .muted"))
-  "{tab.value("Earliest")} {days[0]} to {tab.value("Latest")} {days[1]}"
-}
 
 test "sliding the earliest arrival leaves a latest one that was typed" with scenarios, test_tabs {
   play(() => {
@@ -46,9 +41,6 @@ fn try_controls(tab: BrowserTab, window: ArrivalWindow) {
     expect typed_window(tab) == (on_the_clock(from), on_the_clock(to))
   }
 }
-
-// As in "18:30".
-pub fn on_the_clock(moment: Moment) -> Text { "{time.time_of_day(moment)}".first_bytes(5) }
 
 test "each control moves a window just as it says, whichever minutes were typed"
     with scenarios, test_tabs {

@@ -1,5 +1,5 @@
 import messages { Intl, Zone }
-import ../../share/timing { at }
+import ../../share/samples { at }
 
 // A zone that's on UTC until its clocks are moved by `shift`.
 data MovedClocks { change: Moment, shift: Duration }

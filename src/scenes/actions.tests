@@ -1,0 +1,96 @@
+// What the people in a scene do and look up by calling the server, with no page.
+import calls { Edit, Seen }
+import server/scenarios { TestClient }
+import ../../share/order { Note }
+import ../../share/stove { StoveLimit }
+import ../../share/timing { ArrivalWindow }
+import ../arrivals
+import ../diner { Details }
+import ../kitchen
+import ../menu { MenuItem }
+import ../orders
+import ../stop_lists { StopList }
+import ../tickets { Ticket }
+import ./users { invited }
+
+// ## Setting up the diner
+
+// Returns a cook, who has put the sample dishes on the menu.
+pub fn cook_with_menu() -> TestClient {
+  (cook, _) = invited("cook", :cook)
+  cook.send(Server.menu.add_samples())
+  cook
+}
+
+// Returns a cook, whose diner has the sample menu and this limit.
+pub fn cook_with_limit(limit: StoveLimit) -> TestClient {
+  cook = cook_with_menu()
+  limit_stove(cook, limit)
+  cook
+}
+
+pub fn limit_stove(cook: TestClient, stove_limit: StoveLimit?) {
+  was = cook.send(Server.diner.details())
+  _ = cook.send(Server.diner.update(Edit.of(was, Details { ..was, stove_limit })))
+}
+
+pub fn move_diner(cook: TestClient, zone: Str) {
+  was = cook.send(Server.diner.details())
+  _ = cook.send(Server.diner.update(Edit.of(was, Details { ..was, zone })))
+}
+
+// ## Ordering
+
+pub fn item_named(reader: TestClient, name: Str) -> MenuItem {
+  items = reader.send(Server.menu.list())
+  copy (items.first_where(item => item.dish.name == name) else panic("that isn't on the menu"))
+}
+
+// Orders one dish from the menu, and returns its ticket.
+pub fn order_dish(driver: TestClient, name: Str, window: ArrivalWindow, note: Note = "") -> Ticket {
+  driver.send(Server.orders.place(window, [item_named(driver, name)], note))
+  copy (driver.send(Server.orders.open()).max_by(ticket => ticket.id[..])
+    else panic("it was placed"))
+}
+
+// Orders fries for an hour from now, and cancels them, this many times.
+pub fn order_and_cancel(driver: TestClient, times: Int) {
+  for _ in 0..times {
+    driver.send(Server.orders.cancel(Seen.of(order_dish(driver, "Fries", in_an_hour()))))
+  }
+}
+
+pub fn in_an_hour() -> ArrivalWindow {
+  ArrivalWindow { earliest: Clock.now() + 1h, latest: Clock.now() + 1h }
+}
+
+// ## Calls for a test to send
+
+// The call that a dialog which is up to date makes, to give a stop a new window.
+pub fn moving(
+  driver: TestClient,
+  was: ArrivalWindow,
+  window: ArrivalWindow,
+) -> calls.ExportCall<()> {
+  stop = driver.send(Server.orders.open()).filter(ticket => ticket.meal.window == was)
+  Server.arrivals.revise(was, window, stop.map(ticket => ticket.id))
+}
+
+pub fn starting(ticket: Ticket) -> calls.ExportCall<()> {
+  Server.kitchen.start(ticket.id, Seen.of(ticket.meal.dish))
+}
+
+pub fn handing_over(stop: StopList) -> calls.ExportCall<()> {
+  Server.kitchen.hand_over_stop(Seen.of(stop))
+}
+
+// ## Looking orders up
+
+pub fn first_ticket(cook: TestClient) -> Ticket { copy cook.send(Server.kitchen.board())[0] }
+
+pub fn first_stop(cook: TestClient) -> StopList { copy cook.send(Server.kitchen.whole_stops())[0] }
+
+// The start of every open order, in the order that they were placed.
+pub fn starts(cook: TestClient) -> List<Moment> {
+  cook.send(Server.kitchen.board()).sorted_by(it => it.id[..]).map(it => it.meal.start_time())
+}
