@@ -5,7 +5,9 @@ import ../share/samples { at, between }
 import ./kitchen
 import ./main { play }
 import ./orders
-import ./scenes/actions { cook_with_menu, first_ticket, item_named, moving, order_dish, starting }
+import ./scenes/actions {
+  cook_with_menu, first_ticket, item_named, moving, oldest_first, order_dish, starting,
+}
 import ./scenes/users { joined }
 
 test "a new window moves the start of each dish at that stop, and no other" with scenarios {
@@ -123,7 +125,7 @@ test "nobody else can revise, swap or withdraw a driver's order" with scenarios 
 }
 
 fn check_ins(driver: TestClient) -> List<Moment?> {
-  tickets_by_age = driver.send(Server.orders.open()).sorted_by(ticket => ticket.id[..])
+  tickets_by_age = oldest_first(driver.send(Server.orders.open()))
   tickets_by_age.map(ticket => ticket.meal.arrived_at?.round_down(1m))
 }
 

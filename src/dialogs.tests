@@ -9,7 +9,9 @@ import ./diner
 import ./kitchen
 import ./main { play }
 import ./orders
-import ./scenes/actions { cook_with_menu, first_ticket, item_named, moving, order_dish, starting }
+import ./scenes/actions {
+  cook_with_menu, first_ticket, item_named, moving, oldest_first, order_dish, starting,
+}
 import ./scenes/users { joined }
 import ./tickets { Ticket }
 
@@ -33,7 +35,7 @@ const have_changed = "Your orders have changed. Look at them again first."
 
 // The window of each of a driver's open orders, in the order that they were placed.
 fn windows(driver: TestClient) -> List<ArrivalWindow> {
-  driver.send(Server.orders.open()).sorted_by(it => it.id[..]).map(it => it.meal.window)
+  oldest_first(driver.send(Server.orders.open())).map(it => it.meal.window)
 }
 
 test "a new window doesn't move an order that has taken the listed one's place"

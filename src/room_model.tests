@@ -6,7 +6,7 @@ import ./arrivals
 import ./kitchen
 import ./main { play }
 import ./orders
-import ./scenes/actions { cook_with_limit, item_named, limit_stove, moving, starting }
+import ./scenes/actions { cook_with_limit, item_named, limit_stove, moving, oldest_first, starting }
 import ./scenes/users { joined }
 import ./tickets { Ticket }
 
@@ -176,7 +176,7 @@ fn follow(steps: [Step]) {
 
     for step in opening + steps {
       diner.take_step(step)
-      diner.board = diner.cook.send(Server.kitchen.board()).sorted_by(ticket => ticket.id[..])
+      diner.board = oldest_first(diner.cook.send(Server.kitchen.board()))
       now = after_nine(diner.model.now)
       expect diner.board.map(it => it.meal.finish_time(now).round_down(1m)) == diner.model.pots.map(
         it => after_nine(it.first_minute(diner.model.now) + it.dish.cook_minutes)

@@ -10,13 +10,13 @@ import ./scenes/actions {
   cook_with_menu, first_stop, handing_over, item_named, order_dish, starting,
 }
 import ./scenes/suppers { Supper, cooked_supper, has_changed, order_supper }
-import ./scenes/users { joined, namesake, signed_in }
+import ./scenes/users { joined, signed_in }
 
 test "a stop is one driver's orders for exactly one window, in the order that they were placed"
     with scenarios {
   play(() => {
     (cook, ann, other, window) =
-      (cook_with_menu(), joined("Ann"), namesake(), between("10:00", "10:10"))
+      (cook_with_menu(), joined("Ann"), joined("other", name: "Ann"), between("10:00", "10:10"))
     expect cook.send(Server.kitchen.whole_stops()).is_empty()
     for name in ["Fries", "Beef stew", "Fries"] { _ = order_dish(ann, name, window) }
     for name in ["Eggs and toast", "Cheeseburger"] { _ = order_dish(other, name, window) }
@@ -101,7 +101,7 @@ test "nothing is handed over while one of the stop's dishes hasn't been started"
 test "a list that's made up is refused" with scenarios {
   play(() => {
     supper = order_supper()
-    other = order_dish(namesake(), "Beef stew", between("10:00", "10:10"))
+    other = order_dish(joined("other", name: "Ann"), "Beef stew", between("10:00", "10:10"))
     supper.start_cooking([("09:20:30", other)])
     real = first_stop(supper.cook)
     (stew, rest) = (copy real.orders[0], real.orders[1..])

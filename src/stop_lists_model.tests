@@ -9,7 +9,7 @@ import ./kitchen
 import ./main { play }
 import ./orders
 import ./scenes/actions {
-  cook_with_menu, first_stop, handing_over, item_named, moving, order_dish, starting,
+  cook_with_menu, first_stop, handing_over, item_named, moving, oldest_first, order_dish, starting,
 }
 import ./scenes/suppers { has_changed }
 import ./scenes/users { joined }
@@ -44,9 +44,7 @@ type Step =
 
 type Counter { cook: TestClient, drivers: List<TestClient>, listed: StopList }
 
-fn Counter.board(self) -> List<Ticket> {
-  @cook.send(Server.kitchen.board()).sorted_by(ticket => ticket.id[..])
-}
+fn Counter.board(self) -> List<Ticket> { oldest_first(@cook.send(Server.kitchen.board())) }
 
 fn at_stop_of(board: [Ticket], ticket: Ticket) -> List<Ticket> {
   board.filter(it => it.driver == ticket.driver and it.meal.window == ticket.meal.window)

@@ -11,7 +11,7 @@ import ./menu
 import ./orders
 import ./scenes/actions { item_named, moving, order_dish, starting }
 import ./scenes/suppers { Supper, cooked_supper, has_changed, order_supper }
-import ./scenes/users { namesake, signed_in }
+import ./scenes/users { joined, signed_in }
 
 fn totals(tab: BrowserTab) -> List<Text> { tab.texts(css(".ticket .stop-total")) }
 
@@ -76,7 +76,7 @@ test "another window, and another driver of the same name, aren't part of the st
     with scenarios, test_tabs {
   play(() => {
     supper = order_supper()
-    other_stew = order_dish(namesake(), "Beef stew", between("10:00", "10:10"))
+    other_stew = order_dish(joined("other", name: "Ann"), "Beef stew", between("10:00", "10:10"))
     chili = supper.order_chili()
     supper.start_cooking([("09:20:30", other_stew), ("09:30", chili)])
     wait_until("10:02")

@@ -1,26 +1,18 @@
 // What people type can run right to left, or hold marks that turn the rest of a line around.
 import calls { Edit, Seen }
 import test_tabs { BrowserTab, css }
-import server/scenarios { TestClient, anonymous, as_user, checkpoint }
+import server/scenarios { TestClient }
 import ../share/direction { isolated }
 import ../share/dish { Dish }
 import ../share/samples { between }
-import ./account
-import ./diner { Details }
 import ./kitchen
 import ./main { play }
 import ./menu
 import ./orders
-import ./scenes/actions { cook_with_limit, cook_with_menu, item_named, order_dish }
-import ./scenes/users { mailed_code }
-import ./state { UserName }
-
-fn driver_named(name: UserName, login: Str) -> TestClient {
-  (email, since) = (Text("{login}@example.com"), checkpoint())
-  _ = anonymous().post_call(Server.account.join(name, email, "a-password", none))
-  joining = Server.account.join(name, email, "a-password", mailed_code(login, since))
-  as_user(login).with_login(anonymous().post_call(joining))
+import ./scenes/actions {
+  cook_with_limit, cook_with_menu, edit_diner, first_stop, handing_over, item_named, order_dish,
 }
+import ./scenes/users { joined }
 
 // A test can't ask where a letter is drawn. So this writes each isolate as "…", which is how
 // Unicode's bidirectional algorithm sees it from outside. The end of a paragraph ends one too.
@@ -48,8 +40,8 @@ fn outsides(tab: BrowserTab, selector: Str) -> List<Text> {
 test "a driver's name leaves the words and prices around it in order" with scenarios, test_tabs {
   play(() => {
     (cook, window) = (cook_with_menu(), between("10:00", "10:10"))
-    eve = driver_named("Eve\u{202E}", "eve")
-    for driver in [copy eve, driver_named("محمد", "mo"), driver_named("דוד", "david")] {
+    eve = joined("eve", name: "Eve\u{202E}")
+    for driver in [copy eve, joined("mo", name: "محمد"), joined("david", name: "דוד")] {
       _ = order_dish(driver, "Chicken pot pie", window)
     }
 
@@ -98,9 +90,8 @@ fn try_dialog(tab: BrowserTab, clicks: [Str], dismissal: Str) {
 // Everything that can be typed here is unruly. The driver has two open orders and a canceled one,
 // and the stove has no room for the second dish.
 fn unruly_diner() -> (TestClient, TestClient) {
-  (cook, driver) = (cook_with_limit(1), driver_named(unruly, "eve"))
-  was = cook.send(Server.diner.details())
-  _ = cook.send(Server.diner.update(Edit.of(was, Details { ..was, name: unruly })))
+  (cook, driver) = (cook_with_limit(1), joined("eve", name: unruly))
+  edit_diner(cook, details => { details.name = unruly })
   first = Dish {
     name: unruly,
     description: unruly,
@@ -166,8 +157,7 @@ test "nor in a refusal that names a dish" with scenarios {
       expect from_outside(e.message) == "“…” won't keep until your latest arrival."
     }
 
-    stop = copy cook.send(Server.kitchen.whole_stops())[0]
-    cook.send(Server.kitchen.hand_over_stop(Seen.of(stop))) catch e {
+    cook.send(handing_over(first_stop(cook))) catch e {
       expect from_outside(e.message) == "“…” hasn't been started yet."
     }
 

@@ -29,14 +29,19 @@ pub fn cook_with_limit(limit: StoveLimit) -> TestClient {
   cook
 }
 
-pub fn limit_stove(cook: TestClient, stove_limit: StoveLimit?) {
+pub fn edit_diner(cook: TestClient, make_edit: fn(edit Details)) {
   was = cook.send(Server.diner.details())
-  _ = cook.send(Server.diner.update(Edit.of(was, Details { ..was, stove_limit })))
+  var edited = copy was
+  make_edit(edit edited)
+  _ = cook.send(Server.diner.update(Edit.of(was, edited)))
+}
+
+pub fn limit_stove(cook: TestClient, limit: StoveLimit?) {
+  edit_diner(cook, details => { details.stove_limit = limit })
 }
 
 pub fn move_diner(cook: TestClient, zone: Str) {
-  was = cook.send(Server.diner.details())
-  _ = cook.send(Server.diner.update(Edit.of(was, Details { ..was, zone })))
+  edit_diner(cook, details => { details.zone = zone })
 }
 
 // ## Ordering
@@ -49,8 +54,7 @@ pub fn item_named(reader: TestClient, name: Str) -> MenuItem {
 // Orders one dish from the menu, and returns its ticket.
 pub fn order_dish(driver: TestClient, name: Str, window: ArrivalWindow, note: Note = "") -> Ticket {
   driver.send(Server.orders.place(window, [item_named(driver, name)], note))
-  copy (driver.send(Server.orders.open()).max_by(ticket => ticket.id[..])
-    else panic("it was placed"))
+  copy (oldest_first(driver.send(Server.orders.open())).last() else panic("it was placed"))
 }
 
 // Orders fries for an hour from now, and cancels them, this many times.
@@ -86,11 +90,14 @@ pub fn handing_over(stop: StopList) -> calls.ExportCall<()> {
 
 // ## Looking orders up
 
+// Ids sort by when their orders were placed.
+pub fn oldest_first(tickets: [Ticket]) -> List<Ticket> { tickets.sorted_by(it => it.id[..]) }
+
 pub fn first_ticket(cook: TestClient) -> Ticket { copy cook.send(Server.kitchen.board())[0] }
 
 pub fn first_stop(cook: TestClient) -> StopList { copy cook.send(Server.kitchen.whole_stops())[0] }
 
 // The start of every open order, in the order that they were placed.
 pub fn starts(cook: TestClient) -> List<Moment> {
-  cook.send(Server.kitchen.board()).sorted_by(it => it.id[..]).map(it => it.meal.start_time())
+  oldest_first(cook.send(Server.kitchen.board())).map(it => it.meal.start_time())
 }

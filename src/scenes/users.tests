@@ -9,15 +9,17 @@ import ../people
 import ../reset
 import ../roles { Role }
 
-// Returns a new driver.
-pub fn joined(name: Str) -> TestClient {
+// Returns a new driver, whose address is made from `login`. That's their name too, unless one is
+// given.
+pub fn joined(login: Str, name: Str? = none) -> TestClient {
   since = checkpoint()
-  _ = post_join(name, none)
-  as_user(name).with_login(post_join(name, mailed_code(name, since)))
+  _ = post_join(login, none, name)
+  as_user(login).with_login(post_join(login, mailed_code(login, since), name))
 }
 
-pub fn post_join(name: Str, code: Text?) -> Reply {
-  anonymous().post_call(Server.account.join(name, "{name}@example.com", "a-password", code))
+pub fn post_join(login: Str, code: Text?, name: Str? = none) -> Reply {
+  joining = Server.account.join(name else login, "{login}@example.com", "a-password", code)
+  anonymous().post_call(joining)
 }
 
 // Returns someone whom the admin has invited, and their account's id.
@@ -63,15 +65,4 @@ pub fn sign_in_by_form(tab: BrowserTab, name: Str, password: Str) {
   tab.type("Email", "{name}@example.com")
   tab.type("Password", password)
   tab.click("Sign in")
-}
-
-// Another driver, who is also named Ann.
-pub fn namesake() -> TestClient {
-  since = checkpoint()
-  _ = join_as_namesake(none)
-  as_user("other").with_login(join_as_namesake(mailed_code("other", since)))
-}
-
-fn join_as_namesake(code: Text?) -> Reply {
-  anonymous().post_call(Server.account.join("Ann", "other@example.com", "a-password", code))
 }
