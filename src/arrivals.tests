@@ -6,7 +6,7 @@ import ./kitchen
 import ./main { play }
 import ./orders
 import ./scenes/actions {
-  cook_with_menu, first_ticket, item_named, moving, oldest_first, order_dish, starting,
+  check_ins, cook_with_menu, first_ticket, item_named, moving, oldest_first, order_dish, starting,
 }
 import ./scenes/users { joined }
 
@@ -124,11 +124,6 @@ test "nobody else can revise, swap or withdraw a driver's order" with scenarios 
   })
 }
 
-fn check_ins(driver: TestClient) -> List<Moment?> {
-  tickets_by_age = oldest_first(driver.send(Server.orders.open()))
-  tickets_by_age.map(ticket => ticket.meal.arrived_at?.round_down(1m))
-}
-
 test "a check-in records when it was made, for that stop alone, until it's undone" with scenarios {
   play(() => {
     (cook, ann, bo) = (cook_with_menu(), joined("ann"), joined("bo"))
@@ -147,21 +142,6 @@ test "a check-in records when it was made, for that stop alone, until it's undon
     expect check_ins(ann) == [none, none, none]
     ann.send(Server.arrivals.set_arrived(eggs.id, true))
     expect check_ins(ann) == [at("09:05"), at("09:05"), none]
-  })
-}
-
-test "an order that joins a stop later has its time, which checking in again doesn't move"
-    with scenarios {
-  play(() => {
-    (cook, ann, window) = (cook_with_menu(), joined("ann"), between("12:00", "12:10"))
-    eggs = order_dish(ann, "Eggs and toast", window)
-    ann.send(Server.arrivals.set_arrived(eggs.id, true))
-    wait(5m)
-    fries = order_dish(ann, "Fries", window)
-    expect check_ins(ann) == [at("09:00"), at("09:00")]
-
-    cook.send(Server.arrivals.set_arrived(each(eggs.id, fries.id), true))
-    expect check_ins(ann) == [at("09:00"), at("09:00")]
   })
 }
 

@@ -2,13 +2,13 @@
 import calls { Seen }
 import test_tabs { BrowserTab, css }
 import server/scenarios { TestClient, kill, start, wait }
-import ../share/samples { between }
+import ../share/samples { at, between }
 import ./arrivals
 import ./kitchen
 import ./main { play, wait_until }
 import ./orders
 import ./scenes/actions {
-  cook_with_limit, cook_with_menu, first_ticket, moving, order_dish, starting,
+  check_ins, cook_with_limit, cook_with_menu, first_ticket, moving, order_dish, starting,
 }
 import ./scenes/screens { lane, previews, verdicts }
 import ./scenes/users { joined }
@@ -30,6 +30,32 @@ fn to_start(cook: TestClient) -> (List<Text>, List<Text>) {
 
 const both_here: (List<Text>, List<Text>) =
   (["Start now", "Start now"], ["Here since 9:00 AM", "Here since 9:00 AM"])
+
+test "an order that joins a stop after its check-in is checked in too" with scenarios, test_tabs {
+  play(() => {
+    (_, ann, window) = (cook_with_menu(), joined("ann"), between("09:15", "09:20"))
+    ann.send(Server.arrivals.set_arrived(order_dish(ann, "Eggs and toast", window).id, true))
+    wait(2m)
+    _ = order_dish(ann, "Fries", window)
+    tab = ann.open_tab("/orders")
+    expect tab.texts(css(".road-sign")) == ["You've pulled in 9:00 AM $11.25 to pay"]
+  })
+}
+
+test "an order that joins a stop later has its time, which checking in again doesn't move"
+    with scenarios {
+  play(() => {
+    (cook, ann, window) = (cook_with_menu(), joined("ann"), between("12:00", "12:10"))
+    eggs = order_dish(ann, "Eggs and toast", window)
+    ann.send(Server.arrivals.set_arrived(eggs.id, true))
+    wait(5m)
+    fries = order_dish(ann, "Fries", window)
+    expect check_ins(ann) == [at("09:00"), at("09:00")]
+
+    cook.send(Server.arrivals.set_arrived(each(eggs.id, fries.id), true))
+    expect check_ins(ann) == [at("09:00"), at("09:00")]
+  })
+}
 
 test "a dish that's ordered after pulling in can be started at once, also after a restart"
     with scenarios, test_tabs {

@@ -197,17 +197,6 @@ test "a check-in ends the swaps, and a preview shows what a new window would und
   })
 }
 
-test "an order that joins a stop after its check-in is checked in too" with scenarios, test_tabs {
-  play(() => {
-    (_, ann, window) = (cook_with_menu(), joined("ann"), between("09:15", "09:20"))
-    ann.send(Server.arrivals.set_arrived(order_dish(ann, "Eggs and toast", window).id, true))
-    wait(2m)
-    _ = order_dish(ann, "Fries", window)
-    tab = ann.open_tab("/orders")
-    expect tab.texts(css(".road-sign")) == ["You've pulled in 9:00 AM $11.25 to pay"]
-  })
-}
-
 test "the timeline stretches to a window that outlasts its dish" with scenarios, test_tabs {
   play(() => {
     (cook, ann, was) = (cook_with_menu(), joined("ann"), between("09:07", "09:12"))

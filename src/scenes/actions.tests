@@ -101,3 +101,9 @@ pub fn first_stop(cook: TestClient) -> StopList { copy cook.send(Server.kitchen.
 pub fn starts(cook: TestClient) -> List<Moment> {
   oldest_first(cook.send(Server.kitchen.board())).map(it => it.meal.start_time())
 }
+
+// The minute in which each of a driver's open orders was checked in, in the order that they were
+// placed.
+pub fn check_ins(driver: TestClient) -> List<Moment?> {
+  oldest_first(driver.send(Server.orders.open())).map(it => it.meal.arrived_at?.round_down(1m))
+}
