@@ -110,16 +110,16 @@ site/src/connection.stet: a quiet minute is taken for a lost server
 + patience = 55s
 
 site/src/kitchen_screen.stet: the stove isn't in order of finishing
-- sorted_by(it => it.meal.finish_time(@clock.now))
+- sorted_by(it => it.meal.finish_time(clock.now))
 + sorted_by(it => it.meal.start_time())
 
 site/src/kitchen_screen.stet: ready food is in order of starting
-- sorted_by(it => it.meal.good_until(@clock.now))
+- sorted_by(it => it.meal.good_until(clock.now))
 + sorted_by(it => it.meal.start_time())
 
 site/src/kitchen_screen.stet: ready food is in order of finishing
-- sorted_by(it => it.meal.good_until(@clock.now))
-+ sorted_by(it => it.meal.finish_time(@clock.now))
+- sorted_by(it => it.meal.good_until(clock.now))
++ sorted_by(it => it.meal.finish_time(clock.now))
 
 site/src/kitchen_screen.stet: the cook isn't told that everything is sold out
 - @items.all(item => item.is_sold_out)
@@ -254,8 +254,8 @@ site/src/people_screen.stet: more orders are canceled than the cook was asked ab
 + true)
 
 site/src/kitchen_screen.stet: one disabled driver gets every ticket marked
-- disabled_ids.has(ticket.id)
-+ not disabled_ids.is_empty()
+- @disabled_ids.has(ticket.id)
++ not @disabled_ids.is_empty()
 
 site/src/people_screen.stet: withdrawing an invitation only disables it
 - Server.people.withdraw(person.id)

@@ -6,10 +6,11 @@ import ../../src/kitchen
 import ../../src/menu
 import ../../src/stop_lists { StopList }
 import ../../src/tickets { Ticket }
+import ./cancel_dialog { CancelDialog }
 import ./connection
 import ./crowding
 import ./flips
-import ./kitchen_ticket { CancelDialog, KitchenTicket }
+import ./kitchen_ticket { KitchenTicket }
 import ./layout { Shell }
 import ./outlook { Outlook }
 import ./stop_dialog { StopDialog }
@@ -28,13 +29,6 @@ view KitchenScreen() at "/kitchen" in Shell {
   live stop_of = by_order_id(@whole_stops)
   var canceling_id: Text? = none
   var listed_stop: StopList? = none
-
-  fn at_stages(stages: [Stage]) -> List<Ticket> {
-    @board.filter(ticket => stages.has(ticket.meal.stage(@clock.now)))
-  }
-
-  live cooking = at_stages([:cooking]).sorted_by(it => it.meal.finish_time(@clock.now))
-  live ready = at_stages([:ready, :past_its_best]).sorted_by(it => it.meal.good_until(@clock.now))
 
   // The layout stops following changes in a hidden tab, which is when the title's count is needed.
   task refresh_while_hidden {
@@ -72,39 +66,18 @@ view KitchenScreen() at "/kitchen" in Shell {
         <span>"Drivers have nothing to order. " <a href="/menu">"Go to the menu"</a></span>
       </p>
     }
-    <div class="lanes">
-      <Lane
-        title="To start"
-        empty="No orders are waiting."
-        tickets={at_stages([:waiting])}
-        stop_of={@stop_of}
-        disabled_ids={@disabled_ids}
-        clock={@clock}
-        canceling_id={edit @canceling_id}
-        listed_stop={edit @listed_stop}
-      />
-      <Lane
-        title="On the stove"
-        empty="Nothing is cooking."
-        tickets={@cooking}
-        limit={@details.stove_limit}
-        stop_of={@stop_of}
-        disabled_ids={@disabled_ids}
-        clock={@clock}
-        canceling_id={edit @canceling_id}
-        listed_stop={edit @listed_stop}
-      />
-      <Lane
-        title="Ready"
-        empty="Nothing is waiting for a driver."
-        tickets={@ready}
-        stop_of={@stop_of}
-        disabled_ids={@disabled_ids}
-        clock={@clock}
-        canceling_id={edit @canceling_id}
-        listed_stop={edit @listed_stop}
-      />
-    </div>
+    <Lanes board={@board} limit={@details.stove_limit} clock={@clock}>
+      view card(ticket) {
+        <KitchenTicket
+          ticket={ticket}
+          stop={@stop_of.get(ticket.id)}
+          is_disabled={@disabled_ids.has(ticket.id)}
+          clock={@clock}
+          on.ask_to_cancel={@canceling_id = ticket.id}
+          on.list_stop={@listed_stop = value}
+        />
+      }
+    </Lanes>
     <Outlook board={@board} limit={@details.stove_limit} clock={@clock}/>
 
     // These are outside the lanes, since a ticket starts over when it moves to the next.
@@ -149,31 +122,35 @@ view TakingOrdersSwitch(is_on: Bool) {
   </label>
 }
 
-view Lane(
-  title: Str,
-  empty: Str,
-  tickets: [Ticket],
-  stop_of: Map<Text, StopList>,
-  disabled_ids: [Text],
-  clock: DinerClock,
-  edit canceling_id: Text?,
-  edit listed_stop: StopList?,
-  limit: Int? = none,
-) {
+// Sorts the board into its three lanes, each with the most urgent ticket on top. `card` draws one.
+view Lanes(board: [Ticket], limit: Int?, clock: DinerClock, card: view(Ticket)) {
+  fn at_stages(stages: [Stage]) -> List<Ticket> {
+    board.filter(ticket => stages.has(ticket.meal.stage(clock.now)))
+  }
+
+  live waiting = at_stages([:waiting])
+  live cooking = at_stages([:cooking]).sorted_by(it => it.meal.finish_time(clock.now))
+  live ready = at_stages([:ready, :past_its_best]).sorted_by(it => it.meal.good_until(clock.now))
+
+  <div class="lanes">
+    <Lane title="To start" empty="No orders are waiting." tickets={@waiting} card={card}/>
+    <Lane
+      title="On the stove"
+      empty="Nothing is cooking."
+      tickets={@cooking}
+      card={card}
+      limit={limit}
+    />
+    <Lane title="Ready" empty="Nothing is waiting for a driver." tickets={@ready} card={card}/>
+  </div>
+}
+
+view Lane(title: Str, empty: Str, tickets: [Ticket], card: view(Ticket), limit: Int? = none) {
   count = if limit is some(most) { "{tickets.size} of {most}" } else { "{tickets.size}" }
 
   <div class="lane stack" role="region" aria-label={title}>
     <h2>"{title} " <span class="badge">{count}</span></h2>
     if tickets.is_empty() { <p class="empty">{empty}</p> }
-    for ticket in tickets {
-      <KitchenTicket
-        ticket={ticket}
-        stop={stop_of.get(ticket.id)}
-        is_disabled={disabled_ids.has(ticket.id)}
-        clock={clock}
-        on.ask_to_cancel={@canceling_id = ticket.id}
-        on.list_stop={@listed_stop = value}
-      />
-    }
+    for ticket in tickets { card(ticket) }
   </div>
 }

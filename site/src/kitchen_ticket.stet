@@ -13,7 +13,6 @@ import ../../src/stop_lists { StopList }
 import ../../src/tickets { Ticket }
 import ./dish_parts { DishTitle }
 import ./flips
-import ./layout { Field }
 import ./times
 import ./words
 
@@ -21,7 +20,7 @@ pub fn is_due(meal: Meal, clock: DinerClock) -> Bool {
   not meal.is_started() and meal.start_time() <= clock.now
 }
 
-fn name_of(ticket: Ticket) -> Text {
+pub fn name_of(ticket: Ticket) -> Text {
   "{isolated(ticket.meal.dish.name)} for {isolated(ticket.driver)}"
 }
 
@@ -38,6 +37,9 @@ pub view KitchenTicket(
   live name = name_of(ticket)
   live flip = flips.guard(@meal.has_arrived())
 
+  // Unlike the other guarded controls, this never calls `allow`. No press within half a second of
+  // this item changing may do the opposite of what it said before, even if it was this cook who
+  // changed it.
   fn toggle_check_in() {
     @flip.check()
     await Server.arrivals.set_arrived(ticket.id, not @meal.has_arrived())
@@ -176,23 +178,5 @@ view NextStep(id: Text, meal: Meal, name: Str, clock: DinerClock) {
       <Icon name={icons.flame}/>
       if is_due(meal, clock) { "Start cooking" } else { "Start early" }
     </button>
-  }
-}
-
-// This is drawn even while it's closed, so as to notice a change from just before it opened.
-pub view CancelDialog(ticket: Ticket, is_open: Bool, on.close) {
-  live decision = calls.deciding_on(ticket)
-
-  if is_open {
-    <dialog.Dialog aria-label="Cancel an order" on.close={on.close()}>
-      <form on.submit={await Server.kitchen.cancel(@decision.seen, form)}>
-        <h2>"Cancel {name_of(ticket)}?"</h2>
-        <Field label="Tell the driver why" name="reason" required autofocus/>
-        <footer>
-          <button type="button" on.click={on.close()}>"Keep it"</button>
-          <button class="danger">"Cancel it"</button>
-        </footer>
-      </form>
-    </dialog.Dialog>
   }
 }
