@@ -310,7 +310,7 @@ site/src/crowding.stet: the last overflow is named in place of the first
 + .last()?.from
 
 site/src/outlook.stet: a full stove is listed though it's beyond the chart
-- it.overlaps(@scale))
+- @scale.overlaps(it.from, it.to))
 + it.to > @scale.from)
 
 site/src/kitchen_screen.stet: only a stop's first ticket has its total

@@ -2,19 +2,20 @@
 import ../../share/stove { StoveLimit }
 import ../../src/diner { DinerClock }
 import ../../src/tickets { Ticket }
-import ./timeline { Scale }
+
+pub data Stretch { from: Moment, to: Moment } where from < to
 
 // The stretches, from this minute on, in which the stove has at least this many dishes.
-pub fn at_least(dishes: Int, board: [Ticket], clock: DinerClock) -> List<Scale> {
+pub fn at_least(dishes: Int, board: [Ticket], clock: DinerClock) -> List<Stretch> {
   this_minute = stove.minute_of(clock.now)
   places = board.map(ticket => stove.place_of(ticket.meal, this_minute))
   levels = stove.levels_of(places, this_minute, most: dishes)
-  var stretches = List<Scale>()
+  var stretches = List<Stretch>()
   for i, level in levels {
     if level.dishes < dishes { continue }
 
     // The last level is always 0, so this one has an end.
-    stretches.push(Scale {
+    stretches.push(Stretch {
       from: stove.start_of(level.from),
       to: stove.start_of(levels[i + 1].from),
     })

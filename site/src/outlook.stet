@@ -2,10 +2,9 @@
 // coming.
 import ../../share/direction { isolated }
 import ../../share/stove { StoveLimit }
-import ../../share/timing { ArrivalWindow }
 import ../../src/diner { DinerClock }
 import ../../src/tickets { Ticket }
-import ./crowding
+import ./crowding { Stretch }
 import ./timeline { FullTrack, Legend, Scale, Track }
 import ./times
 
@@ -14,9 +13,9 @@ const hours = 4
 pub view Outlook(board: [Ticket], limit: StoveLimit?, clock: DinerClock) {
   live from = clock.now.round_down(30m)
   live scale = Scale { from: @from, to: @from + 1h * hours }
-  live shown = board.filter(ticket => Scale.around(ticket.meal, clock.now).overlaps(@scale))
-  live full =
-    (limit.map(it => crowding.at_least(it, board, clock)) else []).filter(it => it.overlaps(@scale))
+  live shown = board.filter(ticket => @scale.shows_some_of(ticket.meal, clock.now))
+  live all_full = limit.map(it => crowding.at_least(it, board, clock)) else []
+  live full = @all_full.filter(it => @scale.overlaps(it.from, it.to))
 
   if not @shown.is_empty() {
     <section class="outlook">
@@ -42,7 +41,7 @@ pub view Outlook(board: [Ticket], limit: StoveLimit?, clock: DinerClock) {
   }
 }
 
-fn in_words(full: [Scale], clock: DinerClock) -> Text {
-  spans = full.map(it => times.window(clock, ArrivalWindow { earliest: it.from, latest: it.to }))
+fn in_words(full: [Stretch], clock: DinerClock) -> Text {
+  spans = full.map(it => times.span(clock, it.from, it.to))
   "The stove is full {spans.join(", ")}."
 }

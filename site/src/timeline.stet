@@ -1,8 +1,8 @@
 // Draws a meal along a stretch of time: when it cooks, when it's good, and when the driver may
 // come.
 import ../../share/meal { Meal }
-import ../../share/timing { ArrivalWindow }
 import ../../src/diner { DinerClock }
+import ./crowding { Stretch }
 import ./times
 
 pub data Scale { from: Moment, to: Moment } where from < to
@@ -15,7 +15,12 @@ pub fn Scale.around(meal: Meal, now: Moment) -> Scale {
   }
 }
 
-pub fn Scale.overlaps(self, other: Scale) -> Bool { @from < other.to and other.from < @to }
+pub fn Scale.overlaps(self, from: Moment, to: Moment) -> Bool { @from < to and from < @to }
+
+pub fn Scale.shows_some_of(self, meal: Meal, now: Moment) -> Bool {
+  whole = Scale.around(meal, now)
+  @overlaps(whole.from, whole.to)
+}
 
 // How far along the scale a moment is. One that's off the scale is put at its end.
 pub fn Scale.percent(self, at: Moment) -> F64 {
@@ -46,7 +51,7 @@ pub view Track(meal: Meal, scale: Scale, now: Moment) {
 }
 
 // Marks the stretches in which the stove is full.
-pub view FullTrack(full: [Scale], scale: Scale, now: Moment) {
+pub view FullTrack(full: [Stretch], scale: Scale, now: Moment) {
   <div class="track" aria-hidden="true">
     for i, stretch in full key i {
       <Bar class="bar-full" from={stretch.from} to={stretch.to} scale={scale}/>
@@ -71,13 +76,13 @@ view Bar(from: Moment, to: Moment, scale: Scale, ...div) {
 // A track that's just long enough for one meal, with its times written underneath.
 pub view MealTimeline(meal: Meal, clock: DinerClock) {
   start = cooking_start(meal, clock.now)
-  good = ArrivalWindow { earliest: meal.finish_time(clock.now), latest: meal.good_until(clock.now) }
+  good = times.span(clock, meal.finish_time(clock.now), meal.good_until(clock.now))
 
   <div>
     <Track meal={meal} scale={Scale.around(meal, clock.now)} now={clock.now}/>
     <Legend
       cooking="Cooks from {times.moment(clock, start)}"
-      good="Good {times.window(clock, good)}"
+      good="Good {good}"
       window="You arrive"
     />
   </div>

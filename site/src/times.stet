@@ -25,16 +25,19 @@ pub fn moment(clock: DinerClock, at: Moment) -> Text {
 }
 
 // A day that's named just at the end is the day of both times.
-pub fn window(clock: DinerClock, shown: ArrivalWindow) -> Text {
-  ArrivalWindow { earliest, latest } = shown
-  if earliest == latest { return moment(clock, latest) }
-  from = if is_same_day(clock, earliest, latest) {
-    hour(clock, earliest)
+pub fn span(clock: DinerClock, from: Moment, to: Moment) -> Text {
+  if from == to { return moment(clock, to) }
+  beginning = if is_same_day(clock, from, to) {
+    hour(clock, from)
   } else {
-    "{hour(clock, earliest)} {day(clock, earliest)}"
+    "{hour(clock, from)} {day(clock, from)}"
   }
 
-  "{from} – {moment(clock, latest)}"
+  "{beginning} – {moment(clock, to)}"
+}
+
+pub fn window(clock: DinerClock, shown: ArrivalWindow) -> Text {
+  span(clock, shown.earliest, shown.latest)
 }
 
 // The same, but it names the day even if that's today.
